@@ -1,0 +1,39 @@
+# Notes
+
+## Open questions
+- **How private should a month's total be?** The brief hides raw readings, and shows the group's middle. But a middle is often some home's exact total, with no name on it. We show one only when three homes cover the month. Someone who enters false readings, or an organizer who groups a home with two of their own making, can still work out a neighbor's monthly totals. A higher minimum would make that harder, and leave small clubs with nothing to see.
+- **Which side of a reading does its own day fall on?** We take a reading as made at the start of its day. So readings on March 1 and April 1 cover March, and one on March 31 leaves a day open.
+- **What if nobody saw a replaced meter's last number?** We don't guess. The days since the reading before are unknown, and their months stay out of the comparison.
+
+## Rules that always hold
+
+### Who may see and do what
+- **A visitor** can sign up or sign in, and sees nothing else.
+- **A resident** sets up a home, or accepts an invitation to one. They see and change that home's details and readings, and see the middle of its group.
+- **An organizer** makes groups and puts homes in them. They see each home's details, who lives there, and each group's middle. They can invite and disable residents, and can have a home of their own.
+- **An admin** is an organizer who also gives out roles.
+
+### Privacy
+- Only the people who live in a home can see its readings and their notes. An organizer or an admin can't.
+- Only they can change its readings or its details.
+- Nobody gets into a household unless someone who lives there has invited them.
+- Nobody is shown a middle that comes from fewer than three homes.
+- When the last person leaves a home, its readings go with it.
+
+### Readings
+- A home has at most one reading for a date, and none for a date that hasn't come.
+- A meter's number never goes down, unless the meter was replaced.
+- The whole units spread over the days between two readings add up to exactly the difference between those readings.
+- They're spread evenly: no day gets more than one unit above another.
+- Numbers from two different meters are never subtracted from each other.
+
+### Comparing
+- A month's use is the sum of its days.
+- A home joins a month's comparison only when its readings cover every day of that month.
+- The middle is the median: no more than half of the homes used more, and no more than half used less.
+- Only an organizer makes or changes a group, or puts a home in one.
+- A home is only ever in a group that takes its type and its heating.
+
+## Other rules
+- A person lives in one home at a time, and a home has one meter at a time.
+- A meter's number is whole kWh, of up to eight digits. Dates start at the year 2000.
