@@ -1,0 +1,31 @@
+// What makes homes alike, and the groups that an organizer sorts them into.
+
+pub table HomeType | label: Str {
+  apartment        | "Apartment"
+  townhouse        | "Townhouse"
+  duplex           | "Duplex"
+  detached         | "Detached house"
+  mobile           | "Mobile home"
+}
+
+pub table Heating | label: Str {
+  gas             | "Gas"
+  heat_pump       | "Heat pump"
+  electric        | "Electric heaters"
+  oil             | "Oil or propane"
+  wood            | "Wood"
+  district        | "District heat"
+}
+
+pub type GroupName = Text
+  where not it.is_blank() and it.char_count() <= 60, "Enter a name of up to 60 characters."
+
+pub type HomeTypes = List<HomeType>
+  where 1 <= it.size <= HomeType.all.size, "Choose at least one type of home."
+
+pub type Heatings = List<Heating>
+  where 1 <= it.size <= Heating.all.size, "Choose at least one kind of heating."
+
+// A group can take several types and several kinds of heating, so that a small club can still find
+// enough homes to compare.
+pub data GroupDetails { name: GroupName, home_types: HomeTypes, heatings: Heatings }
