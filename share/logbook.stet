@@ -1,0 +1,74 @@
+// A home's meter readings, and what it takes for them to make sense together.
+import time { Date }
+
+pub type MeterNumber = Int
+  where 0 <= it <= 99_999_999, "Enter a whole number of up to eight digits."
+
+// The limit catches a mistyped year, such as 0027.
+pub type ReadingDate = Date where it.year >= 2000, "Enter a date in 2000 or later."
+
+pub type Note = Text where it.char_count() <= 120, "Keep the note to 120 characters."
+
+// `old_number` is the last that the old meter showed, or none if nobody saw it.
+pub data Replacement { old_number: MeterNumber? }
+
+// A reading counts as made at the start of its day. If the meter was replaced that day, `number` is
+// the new meter's.
+pub data Reading {
+  date: ReadingDate,
+  number: MeterNumber,
+  replacement: Replacement? = none,
+  note: Note = "",
+}
+
+// Returns the kWh used from one reading to the next, or none if that can't be known.
+pub fn used_between(earlier: Reading, later: Reading) -> Int? {
+  // Numbers from two different meters are never subtracted from each other.
+  claim if later.replacement is none { result == later.number - earlier.number }
+  claim if later.replacement is some(swap) {
+    if swap.old_number is some(last) { result == last - earlier.number } else { result is none }
+  }
+
+  replacement = later.replacement else return later.number - earlier.number
+  (try replacement.old_number) - earlier.number
+}
+
+pub fn can_follow(earlier: Reading, later: Reading) -> Bool {
+  earlier.date < later.date and (used_between(earlier, later) else 0) >= 0
+}
+
+pub fn are_in_order(readings: [Reading]) -> Bool {
+  claim result == every i in 1..readings.size { can_follow(readings[i - 1], readings[i]) }
+
+  for i in 1..readings.size {
+    if not can_follow(readings[i - 1], readings[i]) { return false }
+  }
+
+  true
+}
+
+pub data Logbook { readings: List<Reading> = [] } where are_in_order(readings)
+
+// Two neighboring readings that can't both be right.
+pub data Conflict { earlier: Reading, later: Reading }
+
+// Puts the readings in order, or fails with the first Conflict among them.
+pub fn Logbook.new(readings: [Reading]) -> Logbook {
+  claim if succeeds { is_permutation(result.readings, readings) }
+
+  sorted = readings.sorted_by(reading => reading.date.day_number())
+  for i in 1..sorted.size {
+    (earlier, later) = (sorted[i - 1], sorted[i])
+    if not can_follow(earlier, later) { fail Conflict { earlier, later } }
+  }
+
+  Logbook { readings: sorted }
+}
+
+pub fn Logbook.reading_on(self, date: Date) -> Reading? {
+  @readings.first_where(reading => reading.date == date)
+}
+
+pub fn Logbook.all_but(self, date: Date) -> List<Reading> {
+  @readings.filter(reading => reading.date != date)
+}
