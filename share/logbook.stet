@@ -34,7 +34,7 @@ pub fn used_between(earlier: Reading, later: Reading) -> Int? {
 }
 
 pub fn can_follow(earlier: Reading, later: Reading) -> Bool {
-  earlier.date < later.date and (used_between(earlier, later) else 0) >= 0
+  earlier.date.day_number() < later.date.day_number() and (used_between(earlier, later) else 0) >= 0
 }
 
 pub fn are_in_order(readings: [Reading]) -> Bool {
