@@ -1,0 +1,31 @@
+// Adds a home's days into calendar months.
+import time { YearMonth }
+import ./daily_use { is_covered, sum_of_days, use_on }
+import ./logbook { Logbook }
+
+// `used` is the kWh on the days that the readings cover, and `missing_days` counts the others.
+pub data MonthUse { used: Int, missing_days: Int }
+
+// The numbers of a month's days run from `start_of` up to `end_of`, which isn't included.
+pub fn start_of(month: YearMonth) -> Int { month.first_day().day_number() }
+pub fn end_of(month: YearMonth) -> Int { start_of(month) + length_of(month) }
+pub fn length_of(month: YearMonth) -> Int { time.days_in_month(month.year, month.month) }
+
+pub fn use_in(logbook: Logbook, month: YearMonth) -> MonthUse {
+  claim result.used == sum_of_days(logbook, start_of(month), end_of(month))
+  claim (result.missing_days == 0) == covers(logbook, month)
+
+  var used = 0, missing_days = 0
+  for day in start_of(month)..end_of(month) {
+    match use_on(logbook, day) {
+      some(units) => used += units
+      none => missing_days += 1
+    }
+  }
+
+  MonthUse { used, missing_days }
+}
+
+pub spec fn covers(logbook: Logbook, month: YearMonth) -> Bool {
+  every day in start_of(month)..end_of(month) { is_covered(logbook.readings, day) }
+}
