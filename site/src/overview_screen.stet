@@ -1,10 +1,9 @@
 // The first screen.
 import ../../src/account
-import ./layout { Layout }
+import ./layout { Shell }
 
-view OverviewScreen() at "/" in Layout {
+view OverviewScreen() at "/" in Shell {
   live name = await Server.account.my_name()
 
   <h1>"Welcome, {@name}"</h1>
-  <button on.click={Server.sign_out("/")}>"Sign out"</button>
 }
