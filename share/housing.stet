@@ -1,4 +1,5 @@
 // What makes homes alike, and the groups that an organizer sorts them into.
+import time { Date }
 
 pub table HomeType | label: Str {
   apartment        | "Apartment"
@@ -17,8 +18,11 @@ pub table Heating | label: Str {
   district        | "District heat"
 }
 
-pub type GroupName = Text
+pub type Name = Text
   where not it.is_blank() and it.char_count() <= 60, "Enter a name of up to 60 characters."
+
+// `since` is when the home became like this, if its type or its heating was once different.
+pub data HomeDetails { name: Name, home_type: HomeType, heating: Heating, since: Date? = none }
 
 pub type HomeTypes = List<HomeType>
   where 1 <= it.size <= HomeType.all.size, "Choose at least one type of home."
@@ -28,4 +32,4 @@ pub type Heatings = List<Heating>
 
 // A group can take several types and several kinds of heating, so that a small club can still find
 // enough homes to compare.
-pub data GroupDetails { name: GroupName, home_types: HomeTypes, heatings: Heatings }
+pub data GroupDetails { name: Name, home_types: HomeTypes, heatings: Heatings }

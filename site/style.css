@@ -20,3 +20,11 @@
 .sign-in-again > .row { order: -1 }
 .sign-in-again::backdrop { background: var(--background) }
 fieldset[name=code] { display: contents }
+
+.columns.top { align-items: start }
+
+/* Radio buttons and checkboxes, as a row of chips. */
+.choices { display: flex; flex-flow: row wrap; gap: 0.5rem }
+.choices label { padding: 0.4rem 0.75rem; border: 1px solid var(--border); border-radius: var(--radius) }
+.choices label:has(:checked) { border-color: var(--ring); background: var(--selected) }
+.choices .field-error { order: 1; flex-basis: 100% }

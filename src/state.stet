@@ -1,9 +1,10 @@
-// What the server saves, and the rules that it follows. Rows are held in memory, and each change is
-// synced to a log on disk before the reply is sent.
+// What the server saves. rules.stet has the rules that every change to it has to follow.
+part rules
+
 import server/members
 import server/saved_state
 import server/store
-import ../share/housing { GroupDetails }
+import ../share/housing { GroupDetails, HomeDetails }
 import ./roles { Role }
 
 // A form shows the message that follows each `where`.
@@ -11,11 +12,29 @@ pub type UserName = Text
   where not it.is_blank() and it.char_count() <= 100, "Enter a name of up to 100 characters."
 
 pub data Group { details: GroupDetails }
+pub data Home { details: HomeDetails }
+
+pub data Resident { home_id: Text, joined: Moment }
+pub data ResidentIndexes { home: store.Index<Text> }
+
+pub ResidentIndexes is store.Indexes<Text, Resident> {
+  fn add_keys(edit self, _user_id: Text, resident: Resident) { @home.add(resident.home_id) }
+}
 
 pub type State {
-  // By user id. Show these to others, and not email addresses.
+  pub groups: store.Table<Text, Group> = store.Table(),
+  pub homes: store.Table<Text, Home> = store.Table(),
+
+  // These are by user id.
   pub names: store.Table<Text, UserName> = store.Table(),
-  pub groups: store.Table<Text, Group> = store.Table(),  // by id
+  pub residents: store.Table<Text, Resident, store.InMemory, ResidentIndexes> = store.Table(),
+}
+
+pub fn State.lives_in(self, user_id: Str, home_id: Str) -> Bool {
+  // The rules and the code both call this, so only this claim would notice a mistake in it.
+  claim result == (@residents.row(user_id) is some(resident) and resident.home_id == home_id)
+
+  @residents.get(user_id)?.home_id == home_id
 }
 
 pub State is store.Tables
@@ -39,16 +58,32 @@ pub State is saved_state.Stored {
 
   // This runs after every change. If a rule is broken, nothing is saved.
   fn rules(before: State, after: State, edit tx: saved_state.Tx) {
-    State { names, groups } = after
+    // A new table won't compile until it's listed here, which is the time to give it a rule.
+    State { groups: _, homes: _, names: _, residents: _ } = after
+
     is_organizer = tx.role >= Role.organizer.rank()
 
-    only_own_name = names.all_changes(before.names, (id, _, _) => id == tx.user_id)
-    tx.guard_rule("only an organizer can set someone else's name", only_own_name or is_organizer)
+    tx.guard_rule(
+      "only an organizer can set someone else's name",
+      after.names.all_changes(before.names, (id, _, _) => id == tx.user_id or is_organizer),
+    )
 
     kept_groups = tx.keeps_rule(
       "only an organizer makes or changes a group",
-      groups.all_changes(before.groups, (_, _, _) => is_organizer),
+      after.groups.all_changes(before.groups, (_, _, _) => is_organizer),
     )
     proved require kept_groups
+
+    kept_details = tx.keeps_rule(
+      "only its household changes a home's details",
+      changes_only_own_details(before, after, tx.user_id),
+    )
+    proved require kept_details
+
+    kept_invited = tx.keeps_rule(
+      "nobody gets into a household uninvited",
+      moves_in_only_if_invited(before, after, tx.user_id),
+    )
+    proved require kept_invited
   }
 }

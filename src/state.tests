@@ -7,9 +7,20 @@ fn townhouses(heating: housing.Heating) -> Group {
   }
 }
 
+fn townhouse(name: housing.Name) -> Home {
+  Home { details: HomeDetails { name, home_type: :townhouse, heating: :gas } }
+}
+
+fn move_in(edit db: State, user_id: Str, home_id: Str) {
+  db.residents.put(user_id, Resident { home_id, joined: Moment.epoch() })
+}
+
+// Ann lives on Elm Street.
 fn sample_state() -> State {
   var sample = State {}
   sample.groups.insert("gas", townhouses(:gas))
+  sample.homes.insert("elm", townhouse("Elm"))
+  move_in(edit sample, "ann", "elm")
   sample
 }
 
@@ -31,4 +42,20 @@ test "only an organizer makes or changes a group" {
   expect is_allowed("organizer", db => db.groups.put("new", townhouses(:gas)))
   expect not is_allowed("ann", db => db.groups.put("new", townhouses(:gas)))
   expect not is_allowed("ann", db => db.groups.put("gas", townhouses(:wood)))
+}
+
+test "only its household changes a home's details" {
+  expect is_allowed("ann", db => db.homes.put("elm", townhouse("Oak")))
+  expect not is_allowed(each("bo", "organizer"), db => db.homes.put("elm", townhouse("Oak")))
+  expect not is_allowed("bo", db => db.homes.put("oak", townhouse("Oak")))
+}
+
+test "nobody gets into a household uninvited" {
+  expect is_allowed("bo", db => {
+    db.homes.put("oak", townhouse("Oak"))
+    move_in(edit db, "bo", "oak")
+  })
+
+  expect not is_allowed(each("ann", "bo", "organizer"), db => move_in(edit db, "bo", "elm"))
+  expect not is_allowed("organizer", db => move_in(edit db, "organizer", "elm"))
 }

@@ -6,6 +6,7 @@ import widgets/dialog
 import widgets/menus
 import widgets/toasts
 import ../../src/account
+import ../../src/homes
 import ./sign_in { SignInAgain }
 
 // Goes around every screen.
@@ -29,6 +30,7 @@ pub view PlainLayout(children: view()) in Layout { <main class="flow narrow">chi
 pub view Shell(children: view()) in Layout {
   live name = await Server.account.my_name()
   live is_organizer = await Server.account.is_organizer()
+  live has_home = await Server.homes.has_one()
 
   task live { await Server.follow_changes() }
 
@@ -37,6 +39,9 @@ pub view Shell(children: view()) in Layout {
       <a class="brand" href="/"><Icon name={icons.zap}/>"Meters Down the Block"</a>
       <nav>
         <a href="/" aria-current={current("")}><Icon name={icons.chart_line}/>"Overview"</a>
+        if @has_home {
+          <a href="/home" aria-current={current("home")}><Icon name={icons.house}/>"Your home"</a>
+        }
         if @is_organizer {
           <a href="/people" aria-current={current("people")}><Icon name={icons.users}/>"People"</a>
         }

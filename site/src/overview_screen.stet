@@ -1,9 +1,11 @@
 // The first screen.
-import ../../src/account
+import ../../src/homes
+import ./home_forms { NewHomeForm }
 import ./layout { Shell }
 
 view OverviewScreen() at "/" in Shell {
-  live name = await Server.account.my_name()
+  live has_home = await Server.homes.has_one()
 
-  <h1>"Welcome, {@name}"</h1>
+  <h1>"Welcome to the club"</h1>
+  if not @has_home { <NewHomeForm/> }
 }

@@ -1,0 +1,76 @@
+// The forms that describe a home.
+import editing { Draft }
+import widgets/toasts
+import ../../share/housing { Heating, HomeDetails, HomeType }
+import ../../src/homes { MyHome }
+
+pub view NewHomeForm() {
+  var draft = Draft<HomeDetails>.blank()
+
+  <form
+    class="card form-card"
+    edits={edit @draft}
+    key={1}
+    on.submit={_ = await Server.homes.set_up(form)}
+  >
+    <h2>"Set up your home"</h2>
+    <HomeFields home={edit @draft}/>
+    <footer><button class="primary">"Add my home"</button></footer>
+  </form>
+}
+
+pub view HomeEditor(home: MyHome) {
+  var draft = Draft.of(home.details)
+
+  <form
+    class="card"
+    edits={edit @draft}
+    key={home.id}
+    on.submit={
+      await Server.homes.update(home.id, form)
+      toasts.show("Your home's details are saved.", kind: :success)
+    }
+  >
+    <h2>"Details"</h2>
+    <HomeFields home={edit @draft}/>
+    <div>
+      <label>
+        "Like this since"
+        <input type="date" aria-label="Like this since" value={edit @draft.since}/>
+        <small>
+          "If your heating or type of home has changed, say when. Earlier months won't be compared."
+        </small>
+      </label>
+    </div>
+    <footer><button class="primary">"Save details"</button></footer>
+  </form>
+}
+
+view HomeFields(edit home: Draft<HomeDetails>) {
+  <div>
+    <label>
+      "Name of your home"
+      <input
+        aria-label="Name of your home"
+        placeholder="14 Alder Street"
+        value={edit @home.name}
+        required
+      />
+      <small>"Your organizer sees these details. Your neighbors don't."</small>
+    </label>
+  </div>
+  <fieldset class="choices">
+    <legend>"Type of home"</legend>
+    for choice in HomeType.all {
+      <label>
+        <input type="radio" value={choice} checked={edit @home.home_type}/>{choice.label}
+      </label>
+    }
+  </fieldset>
+  <fieldset class="choices">
+    <legend>"Main heating"</legend>
+    for choice in Heating.all {
+      <label><input type="radio" value={choice} checked={edit @home.heating}/>{choice.label}</label>
+    }
+  </fieldset>
+}

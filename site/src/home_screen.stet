@@ -1,0 +1,16 @@
+// A home's details.
+import ../../src/homes
+import ./home_forms { HomeEditor }
+import ./layout { Shell }
+
+view HomeScreen() at "/home" in Shell {
+  live home = await Server.homes.mine()
+
+  <title>"Your home"</title>
+  <header>
+    <hgroup><h1>{@home.details.name}</h1></hgroup>
+  </header>
+  <div class="columns top">
+    <HomeEditor home={@home}/>
+  </div>
+}

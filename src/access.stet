@@ -1,0 +1,34 @@
+// Who may see and do what. Queries and mutations get a household's rows from these functions, and
+// don't test the user themselves.
+import calls
+import server/backend { User }
+import ./state { Home, State }
+
+// The home that a caller lives in. Only this module can make one.
+pub check OwnHome { pub readonly id: Text, pub readonly row: Home }
+
+pub fn own_home(db: State, user: User) -> OwnHome {
+  claim if succeeds { db.lives_in(user.id, result.id) }
+
+  resident = db.residents.get(user.id) else fail calls.forbidden(no_home)
+  OwnHome {
+    id: resident.home_id,
+    row: db.homes.get(resident.home_id) else panic("a resident has a home"),
+  }
+}
+
+const no_home = "You aren't in a household. Set up your home first."
+
+// A form may have been filled in before its sender moved, so a change names the home that it's for.
+pub fn home_to_change(db: State, user: User, id: Str) -> OwnHome {
+  claim if succeeds { result.id == id and db.lives_in(user.id, id) }
+
+  if not db.lives_in(user.id, id) { fail calls.not_found("You aren't in that household.") }
+  own_home(db, user)
+}
+
+pub fn check_has_no_home(db: State, user: User) {
+  if db.residents.has(user.id) {
+    fail calls.invalid("You're already in a household. Leave it before you join another.")
+  }
+}

@@ -1,0 +1,56 @@
+import test_tabs { css }
+import server/scenarios { TestClient }
+import ./account { joined, signed_in }
+import ./main { play }
+
+// Someone who has set up a home.
+pub type Neighbor { pub client: TestClient, pub home_id: Text }
+
+pub fn gas_townhouse(name: housing.Name) -> HomeDetails {
+  HomeDetails { name, home_type: :townhouse, heating: :gas }
+}
+
+pub fn neighbor(name: Str) -> Neighbor {
+  client = joined(name)
+  home_id = client.send(Server.homes.set_up(gas_townhouse("{name}'s place")))
+  Neighbor { client, home_id }
+}
+
+pub fn Neighbor.describe(self, details: HomeDetails) {
+  saved = @client.send(Server.homes.mine()).details
+  _ = @client.send(Server.homes.update(@home_id, Edit.of(saved, details)))
+}
+
+test "a newcomer sets up their home, and later changes its details" with scenarios, test_tabs {
+  play(() => {
+    ann = joined("ann")
+    tab = ann.open_tab("/")
+    tab.type("Name of your home", "14 Alder Street")
+    tab.click("Duplex")
+    tab.click("Add my home")
+    expect not ann.send(Server.homes.has_one())
+    tab.click("Wood")
+    tab.click("Add my home")
+
+    tab.click("Your home")
+    expect tab.texts(css("h1")) == ["14 Alder Street"] and tab.is_checked("Wood")
+    tab.click("Heat pump")
+    tab.click("Save details")
+    expect ann.send(Server.homes.mine()).details
+      == HomeDetails { name: "14 Alder Street", home_type: :duplex, heating: :heat_pump }
+  })
+}
+
+test "nobody has two homes, or changes one that isn't theirs" with scenarios {
+  play(() => {
+    ann = neighbor("ann")
+    expect ann.client.send(Server.homes.set_up(gas_townhouse("Another"))) fails e
+      and e.message.starts_with("You're already in a household.")
+
+    change = Edit.of(gas_townhouse("ann's place"), gas_townhouse("Mine"))
+    for outsider in [neighbor("bo").client, joined("cy"), signed_in("admin")] {
+      expect outsider.send(Server.homes.update(ann.home_id, change)) fails e
+        and e.kind is :not_found
+    }
+  })
+}

@@ -1,0 +1,16 @@
+// What the rules in state.stet ask of a change, which is made for the user `user_id`.
+part of state
+
+fn changes_only_own_details(before: State, after: State, user_id: Str) -> Bool {
+  after.homes.all_changes(before.homes, (id, old_home, new_home) => {
+    previous = old_home else return after.lives_in(user_id, id)
+    new_home?.details == previous.details or before.lives_in(user_id, id)
+  })
+}
+
+fn moves_in_only_if_invited(before: State, after: State, user_id: Str) -> Bool {
+  after.residents.all_changes(before.residents, (id, _, new_resident) => {
+    resident = new_resident else return true
+    id == user_id and not before.homes.has(resident.home_id)
+  })
+}
