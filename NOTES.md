@@ -37,3 +37,5 @@
 ## Other rules
 - A person lives in one home at a time, and a home has one meter at a time.
 - A meter's number is whole kWh, of up to eight digits. Dates start at the year 2000.
+- The server doesn't know the club's time zone, so it takes a date once that has begun anywhere. The form stops at the device's today.
+- A replacement can't be moved past another reading, or deleted from between two. If it never happened, untick it.

@@ -72,3 +72,16 @@ pub fn Logbook.reading_on(self, date: Date) -> Reading? {
 pub fn Logbook.all_but(self, date: Date) -> List<Reading> {
   @readings.filter(reading => reading.date != date)
 }
+
+// Whether this is a replacement that has readings on both sides, which would be taken for one
+// meter's without it.
+pub fn Logbook.separates_meters(self, reading: Reading) -> Bool {
+  reading.replacement is not none
+    and @readings.any(other => other.date < reading.date)
+    and @readings.any(other => other.date > reading.date)
+}
+
+// Whether another reading is between these two dates, in either order.
+pub fn Logbook.has_reading_between(self, one: Date, other: Date) -> Bool {
+  @readings.any(reading => one < reading.date < other or other < reading.date < one)
+}

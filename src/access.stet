@@ -2,6 +2,8 @@
 // don't test the user themselves.
 import calls
 import server/backend { User }
+import server/private_rows
+import ../share/logbook { Logbook }
 import ./state { Home, State }
 
 // The home that a caller lives in. Only this module can make one.
@@ -31,4 +33,13 @@ pub fn check_has_no_home(db: State, user: User) {
   if db.residents.has(user.id) {
     fail calls.invalid("You're already in a household. Leave it before you join another.")
   }
+}
+
+// Gives the readings of the caller's own home, and no other.
+pub fn own_logbook(db: State, user: User) -> Logbook {
+  claim before private_rows.read_as(owner) { db.lives_in(user.id, owner) }
+
+  home = own_home(db, user)
+  stored = db.logbooks.get(home.id) else return Logbook {}
+  stored.read(private_rows.read_as(home.id)) else panic("a logbook is owned by its home")
 }

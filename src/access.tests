@@ -1,9 +1,12 @@
 import server/access_test { Customer }
 import server/scenarios { anonymous }
 import server/two_worlds
+import ../share/logbook { reading, replaced }
 import ./account { joined, signed_in }
+import ./homes { neighbor }
 import ./main { play }
 import ./people { invited }
+import ./readings
 
 // This finds each export by itself, and fails if one lets a user see or change what's another's, or
 // use what's only for organizers.
@@ -30,21 +33,38 @@ test "only an organizer can tell what a member's email address is" with scenario
   })
 }
 
+test "no neighbor, organizer or visitor can tell that a meter was read" with scenarios {
+  set_time_limit(5m)
+  two_worlds.run(play, worlds => {
+    (ann, bo, admin) = (neighbor("ann"), neighbor("bo"), signed_in("admin"))
+    _ = worlds.secretly(
+      owner: ann.client,
+      outsiders: [bo.client, admin, anonymous()],
+      () => ann.client.post_call(
+        Server.readings.add(ann.home_id, reading("2027-02-10", 4711, "Away"))
+      ),
+    )
+  })
+}
+
 // List what a lower role may use after `except`, so that a route that's added later is refused too.
 const only_for_admins = """
   /_calls/people/* except /_calls/people/list /_calls/people/invite /_calls/people/withdraw
   /_calls/people/set_disabled
   """
 
-// This is called for each of two users, on one server. If the test can't make an export work, it
-// prints a line to add here, and a release waits for that.
+// This is called for each of two users, on one server.
 fn set_up_users(name: Str) -> Customer {
-  (user, signed_out, admin) = (joined(name), joined("old-{name}"), signed_in("admin"))
+  (user, signed_out, admin) = (neighbor(name), joined("old-{name}"), signed_in("admin"))
+  readings.enter(user, [
+    reading("2027-01-10", 20, "{name} was away"),
+    replaced("2027-02-10", 90, 5),
+  ])
   expect signed_out.post("/_calls/sign_out", "").status() == 204
   ((clerk, _), (leaver, leaver_id)) =
     (invited("clerk-{name}", :organizer), invited("left-{name}", :organizer))
   Customer {
-    people: [user],
+    people: [user.client],
     staff: [copy admin, copy clerk],  // They may see every user's data.
     staff_only: ["/_calls/people/*", "/_calls/groups/*"],
     refused: [(signed_out, "/_calls/account/my_name"), (clerk, only_for_admins)],

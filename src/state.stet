@@ -1,10 +1,13 @@
 // What the server saves. rules.stet has the rules that every change to it has to follow.
 part rules
 
+import time
 import server/members
+import server/private_rows { Private }
 import server/saved_state
 import server/store
 import ../share/housing { GroupDetails, HomeDetails }
+import ../share/logbook { Logbook }
 import ./roles { Role }
 
 // A form shows the message that follows each `where`.
@@ -24,6 +27,10 @@ pub ResidentIndexes is store.Indexes<Text, Resident> {
 pub type State {
   pub groups: store.Table<Text, Group> = store.Table(),
   pub homes: store.Table<Text, Home> = store.Table(),
+
+  // By home id, which is also the owner. A home's readings share one row, so that the row's type
+  // can keep them in order, and no key gives away their dates or their number.
+  pub logbooks: store.Table<Text, Private<Logbook>> = store.Table(),
 
   // These are by user id.
   pub names: store.Table<Text, UserName> = store.Table(),
@@ -59,7 +66,7 @@ pub State is saved_state.Stored {
   // This runs after every change. If a rule is broken, nothing is saved.
   fn rules(before: State, after: State, edit tx: saved_state.Tx) {
     // A new table won't compile until it's listed here, which is the time to give it a rule.
-    State { groups: _, homes: _, names: _, residents: _ } = after
+    State { groups: _, homes: _, logbooks: _, names: _, residents: _ } = after
 
     is_organizer = tx.role >= Role.organizer.rank()
 
@@ -85,5 +92,19 @@ pub State is saved_state.Stored {
       moves_in_only_if_invited(before, after, tx.user_id),
     )
     proved require kept_invited
+
+    kept_readings = tx.keeps_rule(
+      "only its household changes a home's readings",
+      changes_only_own_readings(before, after, tx.user_id),
+    )
+    proved require kept_readings
+
+    none_ahead = after.logbooks.all_changes(before.logbooks, (_, _, new_row) => {
+      stored = new_row else return true
+      book = stored.read(private_rows.read_as(stored.owner)) else return false
+      book.readings.all(reading => has_come(reading.date, tx.now))
+    })
+
+    tx.guard_rule("no reading is for a date that hasn't come", none_ahead)
   }
 }

@@ -1,6 +1,8 @@
 // These tests break each rule on purpose. The mutations never do, so nothing else would notice if a
 // rule were weakened or removed.
 
+import ../share/logbook { day, reading }
+
 fn townhouses(heating: housing.Heating) -> Group {
   Group {
     details: GroupDetails { name: "Townhouses", home_types: [:townhouse], heatings: [heating] },
@@ -15,19 +17,25 @@ fn move_in(edit db: State, user_id: Str, home_id: Str) {
   db.residents.put(user_id, Resident { home_id, joined: Moment.epoch() })
 }
 
+fn read_meter(edit db: State, date: Str, owner: Str = "elm") {
+  db.logbooks.put("elm", Private(owner, Logbook { readings: [reading(date, 100)] }))
+}
+
 // Ann lives on Elm Street.
 fn sample_state() -> State {
   var sample = State {}
   sample.groups.insert("gas", townhouses(:gas))
   sample.homes.insert("elm", townhouse("Elm"))
   move_in(edit sample, "ann", "elm")
+  read_meter(edit sample, "2027-01-01")
   sample
 }
 
 fn is_allowed(user_id: Str, make_edit: fn(edit State)) -> Bool {
   before = sample_state()
   role = if user_id == "organizer" { Role.organizer } else { Role.resident }
-  var after = copy before, tx = saved_state.fake_tx(user_id, Moment.epoch(), role.rank())
+  var after = copy before
+  var tx = saved_state.fake_tx(user_id, day("2027-03-01").start_of_day(), role.rank())
   make_edit(edit after)
   saved_state.run_rules(before, after, edit tx)
   tx.broken_rule is none
@@ -58,4 +66,17 @@ test "nobody gets into a household uninvited" {
 
   expect not is_allowed(each("ann", "bo", "organizer"), db => move_in(edit db, "bo", "elm"))
   expect not is_allowed("organizer", db => move_in(edit db, "organizer", "elm"))
+}
+
+test "only its household changes a home's readings" {
+  expect is_allowed("ann", db => read_meter(edit db, "2027-02-01"))
+  expect not is_allowed("ann", db => read_meter(edit db, "2027-02-01", owner: "oak"))
+  outsider = each("bo", "organizer")
+  expect not is_allowed(outsider, db => read_meter(edit db, "2027-02-01"))
+  expect not is_allowed(outsider, db => db.logbooks.remove("elm"))
+}
+
+test "no reading is for a date that hasn't come" {
+  expect is_allowed("ann", db => read_meter(edit db, "2027-03-01"))
+  expect not is_allowed("ann", db => read_meter(edit db, each("2027-03-02", "9999-12-31")))
 }

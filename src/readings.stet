@@ -1,0 +1,87 @@
+// A household's own readings. A reading goes by its date, since a date has only one.
+import calls { Edit, Seen }
+import time { Date }
+import server/backend { Tx, User }
+import server/private_rows { Private }
+import ../share/logbook { Conflict, Logbook, Reading }
+import ./access { OwnHome }
+import ./state { State }
+
+// Gives the oldest first.
+export query list(user: User, db: State) -> List<Reading> { access.own_logbook(db, user).readings }
+
+export mutation add(user: User, edit db: State, edit tx: Tx, home_id: Text, reading: Reading) {
+  home = access.home_to_change(db, user, home_id)
+  save(edit db, home, access.own_logbook(db, user).readings + [reading], tx.now)
+}
+
+export mutation correct(
+  user: User,
+  edit db: State,
+  edit tx: Tx,
+  home_id: Text,
+  date: Date,
+  change: Edit<Reading>,
+) -> Reading {
+  home = access.home_to_change(db, user, home_id)
+  book = access.own_logbook(db, user)
+  saved = book.reading_on(date) else fail calls.not_found(reading_is_gone)
+  corrected = change.over(saved)
+  if saved.replacement is not none and book.has_reading_between(date, corrected.date) {
+    fail calls.invalid(
+      "A replacement can't move past another reading, which would end up on the wrong meter."
+    )
+  }
+
+  save(edit db, home, book.all_but(date) + [corrected], tx.now)
+  corrected
+}
+
+export mutation delete(
+  user: User,
+  edit db: State,
+  edit tx: Tx,
+  home_id: Text,
+  seen: Seen<Reading>,
+) {
+  home = access.home_to_change(db, user, home_id)
+  book = access.own_logbook(db, user)
+  saved = book.reading_on(seen.value.date) else fail calls.not_found(reading_is_gone)
+  seen.check_unchanged(saved)
+  if book.separates_meters(saved) {
+    fail calls.invalid(
+      "That reading keeps two meters apart. If yours wasn't replaced, edit it to say so first."
+    )
+  }
+
+  save(edit db, home, book.all_but(saved.date), tx.now)
+}
+
+const reading_is_gone = "That reading has been deleted, or moved to another date."
+
+// Makes these the home's readings, or says why they can't be.
+fn save(edit db: State, home: OwnHome, readings: [Reading], now: Moment) {
+  if readings.first_where(reading => not state.has_come(reading.date, now)) is some(early) {
+    fail calls.invalid("{in_words(early.date)} hasn't come yet.")
+  }
+
+  book = Logbook(readings) catch conflict { fail calls.invalid(explain(conflict)) }
+  db.logbooks.put(home.id, Private(home.id, book))
+}
+
+fn explain(conflict: Conflict) -> Text {
+  Conflict { earlier, later } = conflict
+  if earlier.date == later.date {
+    return "There's already a reading for {in_words(later.date)}."
+  }
+
+  lower = later.replacement?.old_number else later.number
+  drop = "from {earlier.number} on {in_words(earlier.date)} to {lower} on {in_words(later.date)}"
+  if later.replacement is none {
+    "The meter would go backward, {drop}. Check the numbers, or note that it was replaced."
+  } else {
+    "The old meter would go backward, {drop}. Check the numbers."
+  }
+}
+
+fn in_words(date: Date) -> Text { "{time.month_names[date.month - 1]} {date.day}, {date.year}" }

@@ -1,0 +1,117 @@
+import tasks
+import server/scenarios { anonymous, kill, start }
+import ../share/logbook { day, reading, replaced }
+import ./account { signed_in }
+import ./homes { Neighbor, neighbor }
+import ./main { play }
+
+pub fn enter(resident: Neighbor, entries: [Reading]) {
+  for entry in entries {
+    resident.client.send(Server.readings.add(resident.home_id, entry))
+  }
+}
+
+pub fn numbers_of(resident: Neighbor) -> List<Int> {
+  resident.client.send(Server.readings.list()).map(entry => Int(entry.number))
+}
+
+test "a reading that can't be right is refused, with the reason" with scenarios {
+  play(() => {
+    ann = neighbor("ann")
+    enter(ann, [reading("2027-02-10", 500), reading("2027-01-10", 200)])
+    expect enter(ann, [reading("2027-03-02", 900)]) fails e
+      and e.message == "March 2, 2027 hasn't come yet."
+    expect enter(ann, [reading("2027-02-10", 500)]) fails e
+      and e.message == "There's already a reading for February 10, 2027."
+    expect enter(ann, [reading("2027-02-20", 499)]) fails e
+      and e.message.contains("from 500 on February 10, 2027 to 499 on February 20, 2027")
+    expect enter(ann, [reading("2027-01-20", 501)]) fails e
+      and e.message.contains("from 501 on January 20, 2027 to 500 on February 10, 2027")
+    expect enter(ann, [replaced("2027-02-20", 450, 0)]) fails e
+      and e.message.starts_with(
+        "The old meter would go backward, from 500 on February 10, 2027 to 450"
+      )
+    expect numbers_of(ann) == [200, 500]
+  })
+}
+
+test "a replacement isn't deleted or moved so that two meters get mixed" with scenarios {
+  play(() => {
+    (ann, swap) = (neighbor("ann"), replaced("2027-01-20", 300, 7000))
+    enter(ann, [reading("2027-01-10", 200), swap, reading("2027-02-10", 7200)])
+    expect ann.client.send(Server.readings.delete(ann.home_id, Seen.of(swap))) fails e
+      and e.message.starts_with("That reading keeps two meters apart.")
+
+    too_far = Edit.of(swap, replaced("2027-02-11", none, 7000))
+    expect ann.client.send(Server.readings.correct(ann.home_id, swap.date, too_far)) fails e
+      and e.message.starts_with("A replacement can't move past another reading")
+    nearby = Edit.of(swap, replaced("2027-01-22", 300, 7000))
+    expect ann.client.send(Server.readings.correct(ann.home_id, swap.date, nearby)).date
+      == day("2027-01-22")
+  })
+}
+
+test "a screen that's out of date can't overwrite or delete a corrected reading" with scenarios {
+  play(() => {
+    (ann, first) = (neighbor("ann"), reading("2027-01-10", 200))
+    enter(ann, [first])
+    _ = ann.client.send(
+      Server.readings.correct(ann.home_id, first.date, Edit.of(first, reading("2027-01-10", 210)))
+    )
+
+    stale = Edit.of(first, reading("2027-01-10", 220))
+    expect ann.client.send(Server.readings.correct(ann.home_id, first.date, stale)) fails e
+      and e.code == "changed_elsewhere"
+    expect ann.client.send(Server.readings.delete(ann.home_id, Seen.of(first))) fails e
+      and e.code == "changed_elsewhere"
+    expect numbers_of(ann) == [210]
+  })
+}
+
+test "no outsider adds, corrects or deletes a home's reading" with scenarios {
+  play(() => {
+    (ann, first) = (neighbor("ann"), reading("2027-01-10", 200))
+    enter(ann, [first])
+    second = reading("2027-01-11", 210)
+    for outsider in [neighbor("bo").client, signed_in("admin")] {
+      expect outsider.send(Server.readings.add(ann.home_id, second)) fails e
+        and e.kind is :not_found
+      expect outsider.send(
+        Server.readings.correct(ann.home_id, first.date, Edit.of(first, second))
+      ) fails e and e.kind is :not_found
+      expect outsider.send(Server.readings.delete(ann.home_id, Seen.of(first))) fails e
+        and e.kind is :not_found
+    }
+
+    expect anonymous().send(Server.readings.list()) fails e and e.kind is :signed_out
+    expect numbers_of(ann) == [200]
+  })
+}
+
+test "of readings that are sent at once and contradict each other, one is kept" with scenarios {
+  play(() => {
+    simulate(only: [], () => {
+      ann = neighbor("ann")
+      rivals = [reading("2027-01-10", 300), reading("2027-01-11", 200), reading("2027-01-12", 100)]
+      replies = tasks.map_index(
+        rivals.size,
+        i => ann.client.post_call(Server.readings.add(ann.home_id, rivals[i])),
+      )
+      expect replies.count(reply => reply.status() == 200) == 1 and numbers_of(ann).size == 1
+    })
+  })
+}
+
+test "a reading is saved once, even if the server crashes or its disk fails" with scenarios {
+  set_time_limit(5m)
+  play(() => {
+    ann = neighbor("ann")
+    same_call = ann.client.with_header("idempotency-key", "first-reading")
+    adding = Server.readings.add(ann.home_id, reading("2027-01-10", 200))
+    _ = simulate(() => same_call.post_call(adding))
+    same_call.send(adding)
+    kill()
+    start([])
+    expect numbers_of(ann) == [200]
+  })
+}
