@@ -28,3 +28,16 @@ fieldset[name=code] { display: contents }
 .choices label { padding: 0.4rem 0.75rem; border: 1px solid var(--border); border-radius: var(--radius) }
 .choices label:has(:checked) { border-color: var(--ring); background: var(--selected) }
 .choices .field-error { order: 1; flex-basis: 100% }
+
+/* A meter's number looks as it does on the meter. */
+.meter-number, .meter-input {
+  font-family: ui-monospace, Menlo, Consolas, monospace;
+  letter-spacing: 0.12em;
+  color: #fafaf9;
+  background: light-dark(#292524, #0c0a09);
+}
+.meter-number { padding: 0.1em 0.3em 0.1em 0.42em; border-radius: 0.25em }
+.meter-input { height: 3.5rem; font-size: 1.9rem; letter-spacing: 0.3em; text-align: center }
+
+td.wraps { white-space: normal }
+.remarks { display: inline-flex; flex-wrap: wrap; align-items: center; gap: 0.25rem 0.5rem }

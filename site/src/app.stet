@@ -6,6 +6,7 @@ import ./account_screen
 import ./home_screen
 import ./overview_screen
 import ./people_screen
+import ./readings_screen
 import ./reset_screens
 import ./welcome { Welcome }
 

@@ -40,6 +40,9 @@ pub view Shell(children: view()) in Layout {
       <nav>
         <a href="/" aria-current={current("")}><Icon name={icons.chart_line}/>"Overview"</a>
         if @has_home {
+          <a href="/readings" aria-current={current("readings")}>
+            <Icon name={icons.gauge}/>"Readings"
+          </a>
           <a href="/home" aria-current={current("home")}><Icon name={icons.house}/>"Your home"</a>
         }
         if @is_organizer {

@@ -1,0 +1,129 @@
+// The dialogs that add a reading and correct one.
+import editing { Draft }
+import icons { Icon }
+import locale
+import widgets/dialog
+import widgets/toasts
+import ../../share/logbook { Reading }
+import ../../src/readings
+import ./layout { Field }
+import ./stretches { Stretch, stretches_of }
+import ./words { daily_rate, kwh }
+
+pub view AddReadingButton(home_id: Str, saved: List<Reading>) {
+  var is_open = false
+
+  <button class="primary" on.click={@is_open = true}>
+    <Icon name={icons.plus}/>"Add a reading"
+  </button>
+  if @is_open {
+    <NewReadingDialog home_id={home_id} saved={saved} on.close={@is_open = false}/>
+  }
+}
+
+view NewReadingDialog(home_id: Str, saved: List<Reading>, on.close) {
+  var today = words.today()
+  var draft = Draft<Reading>.blank().preset((edit new) => new.date.set(@today))
+
+  <dialog.Dialog aria-label="New reading" on.close={on.close()}>
+    <form
+      edits={edit @draft}
+      key={home_id}
+      on.submit={
+        await Server.readings.add(home_id, form)
+        form.reset()
+        toasts.show("Your reading is saved.", kind: :success)
+        on.close()
+      }
+    >
+      <h2>"What does your meter say?"</h2>
+      <ReadingFields reading={edit @draft} others={saved} on.cancel={on.close()}/>
+    </form>
+  </dialog.Dialog>
+}
+
+pub view CorrectionDialog(home_id: Str, reading: Reading, saved: List<Reading>, on.close) {
+  var draft = Draft.of(reading)
+  live others = saved.filter(other => other.date != reading.date)
+
+  <dialog.Dialog aria-label="Edit a reading" on.close={on.close()}>
+    <form
+      edits={edit @draft}
+      key={reading.date}
+      on.submit={
+        await Server.readings.correct(home_id, reading.date, form)
+        await on.close()
+      }
+    >
+      <h2>"Edit a reading"</h2>
+      <ReadingFields reading={edit @draft} others={@others} on.cancel={on.close()}/>
+    </form>
+  </dialog.Dialog>
+}
+
+view ReadingFields(edit reading: Draft<Reading>, others: List<Reading>, on.cancel) {
+  var today = words.today()
+  live is_replaced = @reading.replacement.is_on()
+
+  <div>
+    <label>
+      if @is_replaced { "Number on the new meter" } else { "Number on the meter" }
+      <input
+        class="meter-input"
+        inputmode="numeric"
+        autocomplete="off"
+        value={edit @reading.number}
+        required
+        autofocus
+      />
+    </label>
+  </div>
+  <div role="status"><Preview typed={@reading.value()} others={others}/></div>
+  <Field label="Date" type="date" max="{@today}" value={edit @reading.date} required/>
+  <label>
+    <input type="checkbox" checked={edit @reading.replacement}/>
+    "The meter was replaced on this date"
+  </label>
+  if @is_replaced {
+    <Field
+      label="Last number on the old meter"
+      inputmode="numeric"
+      value={edit @reading.replacement.old_number}
+    />
+    <small class="muted">
+      "It's often on the installer's tag, or on your next bill. Without it, the days since your previous reading stay unknown."
+    </small>
+  }
+  <Field
+    label="Note (optional)"
+    placeholder="Away for a week, new freezer…"
+    value={edit @reading.note}
+  />
+  <footer>
+    <button class="primary">"Save reading"</button>
+    <button type="button" on.click={on.cancel()}>"Cancel"</button>
+  </footer>
+}
+
+// Says what the typed number would mean, so that a slip is noticed while the meter is still in
+// sight.
+view Preview(typed: Reading?, others: List<Reading>) {
+  if typed is some(reading)
+      and others.last_where(other => other.date < reading.date) is some(previous)
+      and Stretch(previous, reading).used is some(used) {
+    stretch = Stretch(previous, reading)
+    since = locale.date(previous.date)
+    rate = daily_rate(used, stretch.days()).to_fixed(1)
+    if used < 0 {
+      <p class="danger">"That's below the {previous.number} that it showed on {since}."</p>
+    } else if stretch.is_doubtful(stretches_of(others.filter(other => other.date < reading.date))) {
+      <p class="alert warning">
+        "That would be {rate} kWh a day, which is a lot. Is there a digit too many?"
+      </p>
+    } else {
+      <p class="muted">"That's {kwh(used)} since {since}, or {rate} a day."</p>
+    }
+  } else {
+    <p class="muted">"Enter whole kWh, without any red digits or decimals."</p>
+  }
+}

@@ -1,0 +1,31 @@
+// The stretches of time from each reading to the next.
+import time { Date }
+import ../../share/logbook { Reading, used_between }
+
+// `used` is none if the stretch ends at a replacement, and nobody saw the old meter's last number.
+pub data Stretch { key from: Date, to: Date, used: Int? }
+
+pub fn Stretch.new(earlier: Reading, later: Reading) -> Stretch {
+  Stretch { from: earlier.date, to: later.date, used: used_between(earlier, later) }
+}
+
+pub fn Stretch.days(self) -> Int { time.days_between(@from, @to) }
+
+pub fn stretches_of(readings: [Reading]) -> List<Stretch> {
+  List.filled_by(max(readings.size - 1, 0), i => Stretch(readings[i], readings[i + 1]))
+}
+
+// A home can use several times as much in winter as in summer, so only a larger jump is doubted.
+const doubtful_factor = 5
+const ordinary_daily_kwh = 60
+
+// Whether this stretch's use is so high that its reading probably has a digit too many.
+pub fn Stretch.is_doubtful(self, history: [Stretch]) -> Bool {
+  used = @used else return false
+  known = history.filter(stretch => stretch.used is not none)
+  if known.is_empty() { return used > doubtful_factor * ordinary_daily_kwh * @days() }
+
+  (usual_units, usual_days) = (known.sum(it => it.used else 0), known.sum(it => it.days()))
+  used > ordinary_daily_kwh * @days()
+    and used * usual_days > doubtful_factor * usual_units * @days()
+}

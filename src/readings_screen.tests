@@ -1,0 +1,95 @@
+import test_tabs { BrowserTab, css }
+import server/scenarios { wait }
+import ../share/logbook { reading, replaced }
+import ./homes { neighbor }
+import ./main { play }
+import ./readings { enter, numbers_of }
+
+// Gives each row of the screen's table, with a bar between the cells that have any text.
+pub fn table_rows(tab: BrowserTab) -> List<Text> {
+  List.filled_by(tab.count(css("tbody tr")), i => {
+    tab.texts(css("tbody tr:nth-child({i + 1}) > *"))
+      .filter(cell => not cell.is_blank())
+      .join(" | ")
+  })
+}
+
+test "a resident enters readings and a replacement, and sees the use between them"
+    with scenarios, test_tabs {
+  play(() => {
+    tab = neighbor("ann").client.open_tab("/readings")
+    expect tab.has_text(css("main"), "There are no readings yet.")
+    tab.click("Add a reading")
+    tab.type("Date", "2027-01-10")
+    tab.type("Number on the meter", "04200")
+    tab.click("Save reading")
+
+    tab.click("Add a reading")
+    tab.type("Date", "2027-01-30")
+    tab.click("The meter was replaced on this date")
+    tab.type("Number on the new meter", "3")
+    tab.type("Last number on the old meter", "4450")
+    tab.click("Save reading")
+
+    tab.click("Add a reading")
+    tab.type("Number on the meter", "333")
+    tab.type("Note (optional)", "Guests")
+    tab.click("Save reading")
+    expect table_rows(tab) == [
+      "Mar 1, 2027 | 00333 | 330 kWh | 30 | 11.0 | Guests",
+      "Jan 30, 2027 | 00003 | 250 kWh | 20 | 12.5 | Replaced at 4450",
+      "Jan 10, 2027 | 04200 | – | – | –",
+    ]
+  })
+}
+
+test "a slip is pointed out as it's typed, and a refused number stays in the form"
+    with scenarios, test_tabs {
+  play(() => {
+    ann = neighbor("ann")
+    enter(ann, [reading("2027-02-09", 4000), reading("2027-02-19", 4200)])
+    tab = ann.client.open_tab("/readings")
+    tab.click("Add a reading")
+    tab.type("Number on the meter", "5200")
+    expect tab.is_visible("That's 1,000 kWh since Feb 19, 2027, or 100.0 a day.")
+    tab.type("Number on the meter", "5201")
+    expect tab.has_text(css("dialog"), "100.1 kWh a day, which is a lot.")
+    tab.type("Number on the meter", "433")
+    expect tab.is_visible("That's below the 4200 that it showed on Feb 19, 2027.")
+    tab.click("Save reading")
+    expect tab.has_text(css("dialog"), "The meter would go backward")
+    expect tab.value("Number on the meter") == "433"
+  })
+}
+
+test "the old meter's number is filled in later, and a reading is deleted"
+    with scenarios, test_tabs {
+  play(() => {
+    ann = neighbor("ann")
+    enter(ann, [reading("2027-02-09", 4000), replaced("2027-02-19", none, 0)])
+    tab = ann.client.open_tab("/readings")
+    expect table_rows(tab)[0] == "Feb 19, 2027 | 00000 | Unknown | 10 | – | Replaced"
+    tab.click("Edit Feb 19, 2027")
+    tab.type("Last number on the old meter", "4088")
+    tab.type("Date", "2027-02-20")
+    tab.click("Save reading")
+    expect table_rows(tab)[0] == "Feb 20, 2027 | 00000 | 88 kWh | 11 | 8.0 | Replaced at 4088"
+
+    tab.click("Delete Feb 9, 2027")
+    tab.click("Delete")
+    expect numbers_of(ann) == [0]
+  })
+}
+
+test "a reading is added once, whatever the network does" with scenarios, test_tabs {
+  play(() => {
+    ann = neighbor("ann")
+    tab = ann.client.open_tab("/readings")
+    tab.click("Add a reading")
+    tab.type("Number on the meter", "4200")
+    tab.set_network(each(:lost_request(1), :lost_reply(1), :repeat(5s)))
+    tab.click("Save reading")
+    wait(45s)
+    expect numbers_of(ann) == [4200] and not tab.is_visible("Save reading")
+  })
+}
