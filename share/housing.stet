@@ -33,3 +33,11 @@ pub type Heatings = List<Heating>
 // A group can take several types and several kinds of heating, so that a small club can still find
 // enough homes to compare.
 pub data GroupDetails { name: Name, home_types: HomeTypes, heatings: Heatings }
+
+pub fn GroupDetails.takes(self, home: HomeDetails) -> Bool {
+  claim result
+    == ((any it in @home_types { it == home.home_type })
+      and (any it in @heatings { it == home.heating }))
+
+  @home_types.has(home.home_type) and @heatings.has(home.heating)
+}

@@ -3,10 +3,12 @@ import server/scenarios { anonymous }
 import server/two_worlds
 import ../share/logbook { reading, replaced }
 import ./account { joined, signed_in }
+import ./groups { gas_townhouses, put_in_group }
 import ./homes { neighbor }
 import ./main { play }
 import ./people { invited }
 import ./readings
+import ../share/housing
 
 // This finds each export by itself, and fails if one lets a user see or change what's another's, or
 // use what's only for organizers.
@@ -56,13 +58,16 @@ const only_for_admins = """
 // This is called for each of two users, on one server.
 fn set_up_users(name: Str) -> Customer {
   (user, signed_out, admin) = (neighbor(name), joined("old-{name}"), signed_in("admin"))
+  expect signed_out.post("/_calls/sign_out", "").status() == 204
+  ((clerk, _), (leaver, leaver_id)) =
+    (invited("clerk-{name}", :organizer), invited("left-{name}", :organizer))
+  group_id =
+    admin.send(Server.groups.add(housing.GroupDetails { ..gas_townhouses, name: "Near {name}" }))
+  put_in_group(admin, user.home_id, group_id)
   readings.enter(user, [
     reading("2027-01-10", 20, "{name} was away"),
     replaced("2027-02-10", 90, 5),
   ])
-  expect signed_out.post("/_calls/sign_out", "").status() == 204
-  ((clerk, _), (leaver, leaver_id)) =
-    (invited("clerk-{name}", :organizer), invited("left-{name}", :organizer))
   Customer {
     people: [user.client],
     staff: [copy admin, copy clerk],  // They may see every user's data.

@@ -1,17 +1,18 @@
 // Setting up a home, and changing its details.
 import calls { Edit }
 import server/backend { Tx, User }
-import ../share/housing { HomeDetails }
+import ../share/housing { GroupDetails, HomeDetails }
 import ./access
 import ./state { Home, Resident, State }
 
-pub data MyHome { id: Text, details: HomeDetails }
+pub data MyHome { id: Text, details: HomeDetails, group: GroupDetails? }
 
 export query has_one(user: User, db: State) -> Bool { db.residents.has(user.id) }
 
 export query mine(user: User, db: State) -> MyHome {
   home = access.own_home(db, user)
-  MyHome { id: home.id, details: home.row.details }
+  group = db.groups.get(home.row.group_id else "")?.details
+  MyHome { id: home.id, details: home.row.details, group }
 }
 
 // Returns the new home's id.
@@ -23,6 +24,7 @@ export mutation set_up(user: User, edit db: State, edit tx: Tx, details: HomeDet
   id
 }
 
+// A home that no longer fits its group leaves it, and waits for an organizer to find it another.
 export mutation update(
   user: User,
   edit db: State,
@@ -31,6 +33,8 @@ export mutation update(
 ) -> HomeDetails {
   home = access.home_to_change(db, user, id)
   details = change.over(home.row.details)
-  db.homes.put(id, Home { details })
+  var changed = Home { ..home.row, details }
+  if not db.fits_its_group(changed) { changed.group_id = none }
+  db.homes.put(id, changed)
   details
 }

@@ -23,3 +23,19 @@ fn changes_only_own_readings(before: State, after: State, user_id: Str) -> Bool 
 
 // The server doesn't know the club's time zone, so a date has come once it has begun anywhere.
 pub fn has_come(date: time.Date, now: Moment) -> Bool { date <= time.date(now + 14h) }
+
+fn changed_homes_fit(before: State, after: State) -> Bool {
+  after.homes.all_changes(before.homes, (_, _, new_home) => {
+    home = new_home else return true
+    group_id = home.group_id else return true
+    after.groups.get(group_id) is some(group) and group.details.takes(home.details)
+  })
+}
+
+fn changed_groups_fit(before: State, after: State) -> Bool {
+  after.groups.all_changes(before.groups, (id, old_group, new_group) => {
+    if old_group is none { return true }
+    group = new_group else return after.homes.count_by(it => it.group, id) == 0
+    after.homes_in(id).all(home => group.details.takes(home.details))
+  })
+}

@@ -15,7 +15,15 @@ pub type UserName = Text
   where not it.is_blank() and it.char_count() <= 100, "Enter a name of up to 100 characters."
 
 pub data Group { details: GroupDetails }
-pub data Home { details: HomeDetails }
+
+pub data Home { details: HomeDetails, group_id: Text? = none }
+pub data HomeIndexes { group: store.Index<Text> }
+
+pub HomeIndexes is store.Indexes<Text, Home> {
+  fn add_keys(edit self, _id: Text, home: Home) {
+    if home.group_id is some(group_id) { @group.add(group_id) }
+  }
+}
 
 pub data Resident { home_id: Text, joined: Moment }
 pub data ResidentIndexes { home: store.Index<Text> }
@@ -26,7 +34,7 @@ pub ResidentIndexes is store.Indexes<Text, Resident> {
 
 pub type State {
   pub groups: store.Table<Text, Group> = store.Table(),
-  pub homes: store.Table<Text, Home> = store.Table(),
+  pub homes: store.Table<Text, Home, store.InMemory, HomeIndexes> = store.Table(),
 
   // By home id, which is also the owner. A home's readings share one row, so that the row's type
   // can keep them in order, and no key gives away their dates or their number.
@@ -42,6 +50,16 @@ pub fn State.lives_in(self, user_id: Str, home_id: Str) -> Bool {
   claim result == (@residents.row(user_id) is some(resident) and resident.home_id == home_id)
 
   @residents.get(user_id)?.home_id == home_id
+}
+
+pub fn State.homes_in(self, group_id: Str) -> List<Home> {
+  @homes.all_with_key(it => it.group, group_id).values()
+}
+
+// A home that's in no group passes too.
+pub fn State.fits_its_group(self, home: Home) -> Bool {
+  group_id = home.group_id else return true
+  @groups.get(group_id) is some(group) and group.details.takes(home.details)
 }
 
 pub State is store.Tables
@@ -81,6 +99,16 @@ pub State is saved_state.Stored {
     )
     proved require kept_groups
 
+    kept_places = tx.keeps_rule(
+      "only an organizer puts a home in a group",
+      after.homes.all_new_values(
+        before.homes,
+        home => home.group_id,
+        id => id is none or is_organizer,
+      ),
+    )
+    proved require kept_places
+
     kept_details = tx.keeps_rule(
       "only its household changes a home's details",
       changes_only_own_details(before, after, tx.user_id),
@@ -106,5 +134,15 @@ pub State is saved_state.Stored {
     })
 
     tx.guard_rule("no reading is for a date that hasn't come", none_ahead)
+  }
+
+  // These also run on all the saved rows, when a new release starts.
+  fn invariants(before: State, after: State, edit checks: saved_state.Checks) {
+    kept_fit = checks.keeps_rule("a home fits its group", changed_homes_fit(before, after))
+    proved require kept_fit
+
+    kept_homes =
+      checks.keeps_rule("a group takes all of its homes", changed_groups_fit(before, after))
+    proved require kept_homes
   }
 }

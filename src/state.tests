@@ -21,13 +21,15 @@ fn read_meter(edit db: State, date: Str, owner: Str = "elm") {
   db.logbooks.put("elm", Private(owner, Logbook { readings: [reading(date, 100)] }))
 }
 
-// Ann lives on Elm Street.
+// Ann lives on Elm Street, which has no group yet. Cy lives on Ash Street, which is in one.
 fn sample_state() -> State {
   var sample = State {}
   sample.groups.insert("gas", townhouses(:gas))
   sample.homes.insert("elm", townhouse("Elm"))
   move_in(edit sample, "ann", "elm")
   read_meter(edit sample, "2027-01-01")
+  sample.homes.insert("ash", Home { ..townhouse("Ash"), group_id: "gas" })
+  move_in(edit sample, "cy", "ash")
   sample
 }
 
@@ -79,4 +81,23 @@ test "only its household changes a home's readings" {
 test "no reading is for a date that hasn't come" {
   expect is_allowed("ann", db => read_meter(edit db, "2027-03-01"))
   expect not is_allowed("ann", db => read_meter(edit db, each("2027-03-02", "9999-12-31")))
+}
+
+test "only an organizer puts a home in a group" {
+  placed = Home { ..townhouse("Elm"), group_id: "gas" }
+  expect is_allowed("organizer", db => db.homes.put("elm", placed))
+  expect not is_allowed("ann", db => db.homes.put("elm", placed))
+}
+
+test "a home is only ever in a group that takes it" {
+  expect not is_allowed("cy", db => {
+    _ = db.homes.update("ash", home => { home.details.heating = :wood })
+  })
+
+  expect not is_allowed("cy", db => {
+    _ = db.homes.update("ash", home => { home.details.home_type = :duplex })
+  })
+
+  expect not is_allowed("organizer", db => db.groups.put("gas", townhouses(:wood)))
+  expect not is_allowed("organizer", db => db.groups.remove("gas"))
 }
