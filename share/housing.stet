@@ -1,6 +1,9 @@
 // What makes homes alike, and the groups that an organizer sorts them into.
 import time { Date }
 
+// With only two homes, each could work out the other's use from their middle.
+pub const least_homes = 3
+
 pub table HomeType | label: Str {
   apartment        | "Apartment"
   townhouse        | "Townhouse"

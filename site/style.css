@@ -41,3 +41,7 @@ fieldset[name=code] { display: contents }
 
 td.wraps { white-space: normal }
 .remarks { display: inline-flex; flex-wrap: wrap; align-items: center; gap: 0.25rem 0.5rem }
+
+.tiles { display: grid; grid-template-columns: repeat(auto-fill, minmax(min(100%, 18rem), 1fr)); gap: 1rem }
+.tiles .card { align-content: space-between; justify-content: stretch }
+.error-page { max-width: 40rem; margin-inline: auto; padding: 3rem 1rem }

@@ -3,6 +3,7 @@ import calls { CallError }
 import site
 import ./layout { Layout }
 import ./account_screen
+import ./club_screen
 import ./home_screen
 import ./overview_screen
 import ./people_screen
@@ -19,9 +20,9 @@ view ErrorPage(error: CallError) at else in Layout {
   if error.kind is :signed_out and not Server.session_ended {
     <Welcome/>
   } else {
-    <main class="flow narrow">
+    <div class="stack error-page">
       <h1>{error.message}</h1>
       <a href="/">"Go to the overview"</a>
-    </main>
+    </div>
   }
 }

@@ -8,7 +8,16 @@ view HomeScreen() at "/home" in Shell {
 
   <title>"Your home"</title>
   <header>
-    <hgroup><h1>{@home.details.name}</h1></hgroup>
+    <hgroup>
+      <h1>{@home.details.name}</h1>
+      <p>
+        if @home.group is some(group) {
+          "In the group “{group.name}”"
+        } else {
+          "Waiting for your organizer to choose a group"
+        }
+      </p>
+    </hgroup>
   </header>
   <div class="columns top">
     <HomeEditor home={@home}/>

@@ -46,6 +46,7 @@ pub view Shell(children: view()) in Layout {
           <a href="/home" aria-current={current("home")}><Icon name={icons.house}/>"Your home"</a>
         }
         if @is_organizer {
+          <a href="/club" aria-current={current("club")}><Icon name={icons.layout_grid}/>"Club"</a>
           <a href="/people" aria-current={current("people")}><Icon name={icons.users}/>"People"</a>
         }
       </nav>
