@@ -41,3 +41,6 @@
 - A replacement can't be moved past another reading, or deleted from between two. If it never happened, untick it.
 - A home whose details stop fitting its group leaves it, and waits for an organizer. A group can't be deleted while it has homes, or changed so that one of them doesn't fit.
 - No two groups have the same name.
+- A home's own month counts toward its group's middle. With an even number of homes, the middle is halfway between the middle two, rounded up.
+- Past months are compared among the homes that are in the group today, with their readings as they stand today.
+- A home that gives a "like this since" date stays out of the months that began before it.

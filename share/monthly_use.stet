@@ -4,7 +4,7 @@ import ./daily_use { is_covered, sum_of_days, use_on }
 import ./logbook { Logbook }
 
 // `used` is the kWh on the days that the readings cover, and `missing_days` counts the others.
-pub data MonthUse { used: Int, missing_days: Int }
+pub data MonthUse { used: Int, missing_days: Size }
 
 // The numbers of a month's days run from `start_of` up to `end_of`, which isn't included.
 pub fn start_of(month: YearMonth) -> Int { month.first_day().day_number() }

@@ -1,0 +1,93 @@
+// Which homes join a month's comparison, and what their middle is.
+import time { Date, YearMonth }
+import ./daily_use { sum_of_days }
+import ./housing { least_homes }
+import ./logbook { Logbook }
+import ./monthly_use { covers, end_of, length_of, start_of, use_in }
+
+// `since` is when the home took its present type and heating, if those have changed.
+pub data MeteredHome { logbook: Logbook, since: Date? = none }
+
+pub fn MeteredHome.was_different_in(self, month: YearMonth) -> Bool {
+  @since is some(since) and month.first_day() < since
+}
+
+// Returns the kWh that the home brings to a month's comparison, or none if it doesn't join.
+pub fn MeteredHome.compared_use(self, month: YearMonth) -> Int? {
+  claim (result is not none) == @joins(month)
+  claim if result is some(used) {
+    used == sum_of_days(@logbook, start_of(month), end_of(month))
+  }
+
+  total = use_in(@logbook, month)
+  if total.missing_days > 0 or @was_different_in(month) { none } else { total.used }
+}
+
+spec fn MeteredHome.joins(self, month: YearMonth) -> Bool {
+  covers(@logbook, month) and not @was_different_in(month)
+}
+
+// Returns the change from the month before, to the nearest percent. It goes by the use per day, so
+// that a short February doesn't look like a saving.
+pub fn MeteredHome.change_in(self, month: YearMonth) -> Int? {
+  claim if result is not none { @joins(month) }
+
+  previous = try month.plus_months(-1)
+  earlier = (try @compared_use(previous)) * length_of(month)
+  later = (try @compared_use(month)) * length_of(previous)
+  if earlier == 0 { return none }
+  (200 * later + earlier) / (2 * earlier) - 100
+}
+
+// All that anyone is told about other homes in a month. `homes` counts those that join it.
+pub data GroupMonth { month: YearMonth, homes: Int = 0, middle: Int? = none, change: Int? = none }
+
+pub fn compare(homes: [MeteredHome], month: YearMonth) -> GroupMonth {
+  claim result.month == month
+  claim result.homes == homes.count(home => home.joins(month))
+  claim (result.middle is not none) == (result.homes >= 3)
+  claim if result.middle is some(it) {
+    is_median(it, homes.filter_map(home => home.compared_use(month)))
+  }
+
+  claim if result.change is not none { result.homes >= 3 }
+
+  totals = homes.filter_map(home => home.compared_use(month))
+
+  // The middle also moves when homes join or drop out, so the group's change is the middle of each
+  // home's own change.
+  changes = homes.filter_map(home => home.change_in(month))
+  prove changes.size == homes.count(home => home.change_in(month) is not none)
+  prove changes.size <= homes.count(home => home.joins(month))
+  GroupMonth { month, homes: totals.size, middle: middle_of(totals), change: middle_of(changes) }
+}
+
+// Compares each month that any of the homes joins, oldest first.
+pub fn compare_all_months(homes: [MeteredHome]) -> List<GroupMonth> {
+  claim every it in result {
+    if it.middle is not none or it.change is not none {
+      homes.count(home => home.joins(it.month)) >= 3
+    }
+  }
+
+  first = homes.filter_map(home => home.logbook.readings.first()?.date).min() else return []
+  last = homes.filter_map(home => home.logbook.readings.last()?.date).max() else return []
+  months = first.year_month().through(last.year_month())
+  months.map(month => compare(homes, month)).filter(it => it.homes > 0)
+}
+
+// With an even number of values, this is halfway between the middle two, rounded up.
+fn middle_of(values: [Int]) -> Int? {
+  claim (result is none) == (values.size < 3)
+  claim if result is some(middle) { is_median(middle, values) }
+
+  if values.size < least_homes { return none }
+  sorted = values.sorted()
+  (low, high) = (sorted[(sorted.size - 1) / 2], sorted[sorted.size / 2])
+  low + (high - low + 1) / 2
+}
+
+spec fn is_median(middle: Int, values: [Int]) -> Bool {
+  2 * values.count(it => it < middle) <= values.size
+    and 2 * values.count(it => it > middle) <= values.size
+}

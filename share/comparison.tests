@@ -1,0 +1,47 @@
+import ./logbook { MeterNumber, day, reading }
+import ./monthly_use { month_of }
+
+// A home that's read on the first of each month, from January 2027 unless it starts later.
+fn home_with(numbers: [MeterNumber], first_month: Int = 1) -> MeteredHome {
+  readings = List.filled_by(numbers.size, i => reading("2027-0{first_month + i}-01", numbers[i]))
+  MeteredHome { logbook: Logbook(readings) }
+}
+
+expect middle_of([]) is none
+expect middle_of([100, 200]) is none
+expect middle_of([9000, 100, 200]) == 200
+expect middle_of([5, 5, 5, 9]) == 5
+expect middle_of([400, 100, 211, 200]) == 206
+expect middle_of([-10, -3, -6, 20]) == -4
+
+test "a home that's one day short stays out of the month" {
+  short = MeteredHome { logbook: Logbook([reading("2027-01-02", 0), reading("2027-02-01", 10)]) }
+  (two, january) = ([home_with([0, 100]), home_with([0, 200])], month_of("2027-01"))
+  expect compare(two + [short], january) == GroupMonth { month: january, homes: 2 }
+  expect compare(two + [short, home_with([0, 900])], january)
+    == GroupMonth { month: january, homes: 3, middle: 200 }
+}
+
+test "a home joins from the first whole month after its heating changed" {
+  home = MeteredHome { ..home_with([0, 100, 300]), since: day(each("2027-01-02", "2027-02-01")) }
+  expect home.compared_use(month_of("2027-01")) is none
+  expect home.compared_use(month_of("2027-02")) == 200
+}
+
+test "a change goes by the day, and there's none from an empty month" {
+  february = month_of("2027-02")
+  expect home_with([0, 310, 590]).change_in(february) == 0
+  expect home_with([0, 310, 620]).change_in(february) == 11
+  expect home_with([0, 310, 310]).change_in(february) == -100
+  expect home_with([0, 0, 310]).change_in(february) is none
+}
+
+test "large homes that join move the middle, but aren't taken for a cold month" {
+  steady = [home_with([0, 310, 590]), home_with([0, 620, 1180]), home_with([0, 930, 1770])]
+  newcomers = [home_with([0, 5000], first_month: 2), home_with([0, 6000], first_month: 2)]
+  expect compare_all_months(steady[..] + newcomers) == [
+    GroupMonth { month: month_of("2027-01"), homes: 3, middle: 620 },
+    GroupMonth { month: month_of("2027-02"), homes: 5, middle: 840, change: 0 },
+  ]
+  expect compare_all_months([home_with([]), home_with([5])]).is_empty()
+}
