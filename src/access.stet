@@ -3,7 +3,9 @@
 import calls
 import server/backend { User }
 import server/private_rows
+import ../share/comparison { GroupMonth, MeteredHome }
 import ../share/logbook { Logbook }
+import ./roles { Role }
 import ./state { Home, State }
 
 // The home that a caller lives in. Only this module can make one.
@@ -42,4 +44,21 @@ pub fn own_logbook(db: State, user: User) -> Logbook {
   home = own_home(db, user)
   stored = db.logbooks.get(home.id) else return Logbook {}
   stored.read(private_rows.read_as(home.id)) else panic("a logbook is owned by its home")
+}
+
+// This is the only way that a home's readings reach anyone outside it: as part of its group's
+// middles, which the group's households and the organizers may see.
+pub fn group_months(db: State, user: User, group_id: Str) -> List<GroupMonth> {
+  if user.role < Role.organizer.rank() and own_home(db, user).row.group_id != group_id {
+    fail calls.forbidden("Your home isn't in that group.")
+  }
+
+  var homes = List<MeteredHome>()
+  for row in db.homes.all_with_key(it => it.group, group_id) {
+    stored = db.logbooks.get(row.key()) else continue
+    book = stored.read(private_rows.read_as(row.key())) else panic("a logbook is owned by its home")
+    homes.push(MeteredHome { logbook: book, since: row.value().details.since })
+  }
+
+  comparison.compare_all_months(homes)
 }

@@ -6,6 +6,7 @@ import ./account { joined, signed_in }
 import ./groups { gas_townhouses, put_in_group }
 import ./homes { neighbor }
 import ./main { play }
+import ./middles { new_block }
 import ./people { invited }
 import ./readings
 import ../share/housing
@@ -49,6 +50,23 @@ test "no neighbor, organizer or visitor can tell that a meter was read" with sce
   })
 }
 
+test "a group's middle doesn't give away the readings behind a month's total" with scenarios {
+  set_time_limit(5m)
+  two_worlds.run(play, worlds => {
+    block = new_block()
+    january = [reading("2027-01-01", 0), reading("2027-02-01", 300)]
+    (ann, bo, _) = (block.add("ann", january), block.add("bo", january), block.add("cy", january))
+    _ = worlds.secretly_either(
+      owner: ann.client,
+      outsiders: [bo.client, block.organizer],
+      () => ann.client.post_call(
+        Server.readings.add(ann.home_id, reading("2027-01-20", 7, "Away"))
+      ),
+      () => ann.client.post_call(Server.readings.add(ann.home_id, replaced("2027-01-09", 90, 90))),
+    )
+  })
+}
+
 // List what a lower role may use after `except`, so that a route that's added later is refused too.
 const only_for_admins = """
   /_calls/people/* except /_calls/people/list /_calls/people/invite /_calls/people/withdraw
@@ -71,7 +89,7 @@ fn set_up_users(name: Str) -> Customer {
   Customer {
     people: [user.client],
     staff: [copy admin, copy clerk],  // They may see every user's data.
-    staff_only: ["/_calls/people/*", "/_calls/groups/*"],
+    staff_only: ["/_calls/people/*", "/_calls/groups/*", "/_calls/middles/of_group"],
     refused: [(signed_out, "/_calls/account/my_name"), (clerk, only_for_admins)],
     leavers: [(leaver, admin.new_call(Server.people.set_disabled(leaver_id, true)))],
   }

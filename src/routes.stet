@@ -5,6 +5,7 @@ import ./account
 import ./account_mail
 import ./groups
 import ./homes
+import ./middles
 import ./people
 import ./readings
 import ./reset
@@ -22,6 +23,7 @@ pub fn add(edit router: backend.Router) {
   account.add_routes(edit router)
   groups.add_routes(edit router)
   homes.add_routes(edit router)
+  middles.add_routes(edit router)
   people.add_routes(edit router)
   readings.add_routes(edit router)
   reset.add_routes(edit router)

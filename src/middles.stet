@@ -1,0 +1,15 @@
+// A group's middle, month by month.
+import server/backend { Staff, User }
+import ../share/comparison { GroupMonth }
+import ./access
+import ./state { State }
+
+// This is empty for someone whose home isn't in a group.
+export query of_my_group(user: User, db: State) -> List<GroupMonth> {
+  group_id = access.own_home(db, user).row.group_id else return []
+  access.group_months(db, user, group_id)
+}
+
+export query of_group(staff: Staff, db: State, id: Text) -> List<GroupMonth> {
+  access.group_months(db, User.of_staff(staff), id)
+}

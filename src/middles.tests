@@ -1,0 +1,51 @@
+import server/scenarios { TestClient }
+import ../share/housing { GroupDetails }
+import ../share/logbook { Reading, reading }
+import ./account { signed_in }
+import ./groups { gas_townhouses, put_in_group }
+import ./homes { Neighbor, neighbor }
+import ./main { play }
+import ./readings { enter }
+
+// A group, with the organizer who made it.
+pub type Block { pub organizer: TestClient, pub group_id: Text }
+
+pub fn new_block(name: housing.Name = "The Row") -> Block {
+  organizer = signed_in("admin")
+  group_id = organizer.send(Server.groups.add(GroupDetails { ..gas_townhouses, name }))
+  Block { organizer, group_id }
+}
+
+// Adds a home that has these readings.
+pub fn Block.add(self, name: Str, entries: [Reading]) -> Neighbor {
+  resident = neighbor(name)
+  put_in_group(@organizer, resident.home_id, @group_id)
+  enter(resident, entries)
+  resident
+}
+
+fn january(used: logbook.MeterNumber) -> List<Reading> {
+  [reading("2027-01-01", 0), reading("2027-02-01", used)]
+}
+
+fn homes_and_middles(resident: Neighbor) -> List<(Int, Int?)> {
+  resident.client.send(Server.middles.of_my_group()).map(month => (month.homes, month.middle))
+}
+
+test "a middle appears once a third home of the same group covers the month" with scenarios {
+  play(() => {
+    (block, other_block) = (new_block(), new_block("The Lane"))
+    (ann, _) = (block.add("ann", january(100)), block.add("bo", january(900)))
+    cy = block.add("cy", [reading("2027-01-01", 0), reading("2027-01-31", 300)])
+    di = other_block.add("di", january(200))
+    expect homes_and_middles(ann) == [(2, none)]
+
+    enter(cy, [reading("2027-02-02", 320)])
+    expect homes_and_middles(ann) == [(3, some(310))]
+    expect homes_and_middles(di) == [(1, none)]
+    expect di.client.send(Server.middles.of_group(block.group_id)) fails e and e.kind is :forbidden
+
+    put_in_group(block.organizer, cy.home_id, none)
+    expect homes_and_middles(ann) == [(2, none)] and homes_and_middles(cy).is_empty()
+  })
+}
