@@ -6,6 +6,7 @@ import ./account_mail
 import ./groups
 import ./homes
 import ./middles
+import ./overview
 import ./people
 import ./readings
 import ./reset
@@ -24,6 +25,7 @@ pub fn add(edit router: backend.Router) {
   groups.add_routes(edit router)
   homes.add_routes(edit router)
   middles.add_routes(edit router)
+  overview.add_routes(edit router)
   people.add_routes(edit router)
   readings.add_routes(edit router)
   reset.add_routes(edit router)

@@ -1,10 +1,19 @@
 // How the screens write amounts and dates.
 import locale
-import time { Date }
+import time { Date, YearMonth }
 
 pub fn kwh(units: Int) -> Text { "{units.with_commas()} kWh" }
 
 pub fn daily_rate(units: Int, days: Int) -> F64 { F64(units) / F64(days) }
+
+pub fn above_or_below(difference: Int) -> Text {
+  if difference == 0 { return "The same" }
+  "{kwh(difference.abs())} {if difference > 0 { "above" } else { "below" }}"
+}
+
+pub fn month_name(month: YearMonth) -> Text { locale.month_name(month.month) }
+
+pub fn month_and_year(month: YearMonth) -> Text { locale.date(month.first_day(), :month_and_year) }
 
 pub fn today() -> Date {
   now = Clock.now()

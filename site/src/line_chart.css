@@ -1,0 +1,26 @@
+figure { margin-inline: 0 }
+figcaption { gap: 0.25rem 1.25rem; font-size: 0.875rem }
+.own { --line: var(--own); --line-style: solid }
+.middle { --line: var(--middle); --line-style: dashed }
+.key { display: flex; align-items: center; gap: 0.5rem }
+.key::before { content: ""; width: 1.5rem; border-top: 3px var(--line-style) var(--line) }
+
+.plot { position: relative; display: flex; height: 16rem; margin: 0.5rem 0 2.5rem 2.75rem; font-size: 0.75rem }
+svg { position: absolute; width: 100%; height: 100%; overflow: visible; pointer-events: none }
+text { fill: var(--muted-foreground); text-anchor: end; dominant-baseline: middle }
+line { stroke: var(--line); stroke-width: 3; stroke-linecap: round }
+.middle line { stroke-width: 2; stroke-dasharray: 5 6 }
+line.rule { stroke: var(--border); stroke-width: 1 }
+circle { fill: var(--line) }
+.long circle { r: 2.5px }
+
+.month { position: relative; flex: 1; color: var(--muted-foreground); text-decoration: none }
+.month:hover { background: var(--selected) }
+.label { position: absolute; top: calc(100% + 0.4rem); left: 50%; translate: -50%; display: grid; text-align: center; white-space: nowrap }
+
+/* Where there's no room to name every month, only the quarters or the years are named. */
+.long .month:not(.quarter) .name, .longest .name { visibility: hidden }
+@media (width < 40rem) {
+  .plot { height: 12rem }
+  .crowded .month:not(.quarter) .name { visibility: hidden }
+}

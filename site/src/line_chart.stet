@@ -1,0 +1,103 @@
+// A home's line and its group's, month by month. Everything is placed in percent, so that the chart
+// fills any width while its text keeps its size.
+import locale
+import time { YearMonth }
+import ./scale { Scale }
+import ./words { kwh, month_and_year }
+
+// A line has a gap where its value is none.
+pub data Point { key month: YearMonth, own: Int?, middle: Int? }
+
+table Span   | label: Str | months: Int {
+  year       | "1 year"   | 13
+  two_years  | "2 years"  | 25
+  five_years | "5 years"  | 61
+}
+
+// `points` has to have every month from its first to its last. A span has one month more than its
+// label says, so that it reaches back to the same season.
+pub view LineChart(title: Str, points: List<Point>) {
+  var span = Span.year
+  live end = (points.find_last_where(it => it.own is not none or it.middle is not none) else -1) + 1
+  live shown = points[max(0, @end - @span.months)..@end].list()
+
+  <figure class="card stack">
+    <div class="row">
+      <h2>{title}</h2>
+      if @end > Span.year.months {
+        <div class="segmented end" role="group" aria-label="Span">
+          for choice in Span.all {
+            <button aria-pressed={choice == @span} on.click={@span = choice}>{choice.label}</button>
+          }
+        </div>
+      }
+    </div>
+    <figcaption class="row muted">
+      if @shown.any(it => it.own is not none) { <span class="key own">"Your home"</span> }
+      if @shown.any(it => it.middle is not none) {
+        <span class="key middle">"Middle of the group"</span>
+      }
+      <span class="end">"kWh a month"</span>
+    </figcaption>
+    <Plot points={@shown}/>
+  </figure>
+}
+
+view Plot(points: List<Point>) {
+  live axis = Scale(points.map(it => max(it.own else 0, it.middle else 0)).max() else 0)
+
+  <div
+    class="plot"
+    class.crowded={points.size > 6}
+    class.long={points.size > Span.year.months}
+    class.longest={points.size > Span.two_years.months}
+  >
+    <svg aria-hidden="true">
+      for mark in @axis.marks() {
+        <line class="rule" x1="0" x2="100%" y1="{@axis.depth(mark)}%" y2="{@axis.depth(mark)}%"/>
+        <text x="-8" y="{@axis.depth(mark)}%">{mark.with_commas()}</text>
+      }
+      <g class="middle"><Line values={points.map(it => it.middle)} axis={@axis}/></g>
+      <g class="own"><Line values={points.map(it => it.own)} axis={@axis}/></g>
+    </svg>
+    for i, point in points { <MonthColumn point={point} is_first={i == 0}/> }
+  </div>
+}
+
+view Line(values: List<Int?>, axis: Scale) {
+  for i, found in values key i {
+    value = found else continue
+    (x, y) = (across(i, values.size), axis.depth(value))
+    if i > 0 and values[i - 1] is some(previous) {
+      <line x1="{across(i - 1, values.size)}%" y1="{axis.depth(previous)}%" x2="{x}%" y2="{y}%"/>
+    }
+    <circle cx="{x}%" cy="{y}%" r="4"/>
+  }
+}
+
+// How far across the chart the middle of a column is, in percent.
+fn across(position: Int, count: Int) -> F64 { 100.0 * (F64(position) + 0.5) / F64(count) }
+
+view MonthColumn(point: Point, is_first: Bool) {
+  live number = point.month.month
+
+  <a
+    class="month"
+    class.quarter={@number % 3 == 1}
+    tabindex="0"
+    aria-label={summary(point)}
+    data-tip={summary(point)}
+  >
+    <span class="label">
+      <span class="name">{locale.month_name(@number, short: true)}</span>
+      if @number == 1 or (is_first and @number <= 10) { <b>"{point.month.year}"</b> }
+    </span>
+  </a>
+}
+
+fn summary(point: Point) -> Text {
+  var parts = List<Text>()
+  if point.own is some(own) { parts.push("your home {kwh(own)}") }
+  if point.middle is some(middle) { parts.push("middle {kwh(middle)}") }
+  "{month_and_year(point.month)}: {if parts.is_empty() { "not covered" } else { parts.join(", ") }}"
+}

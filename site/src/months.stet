@@ -1,0 +1,31 @@
+// A household's months, each beside its group's.
+import time { YearMonth }
+import ../../share/comparison { GroupMonth, MeteredHome }
+import ../../share/monthly_use { MonthUse, use_in }
+
+// `compared` is what the home brings to the month's comparison, if it joins that.
+pub data HomeMonth { key month: YearMonth, own: MonthUse, compared: Int?, group: GroupMonth }
+
+pub fn HomeMonth.new(home: MeteredHome, group: [GroupMonth], month: YearMonth) -> HomeMonth {
+  HomeMonth {
+    month,
+    own: use_in(home.logbook, month),
+    compared: home.compared_use(month),
+    group: group.first_where(it => it.month == month) else GroupMonth { month },
+  }
+}
+
+pub fn HomeMonth.whole_use(self) -> Int? {
+  if @own.missing_days == 0 { @own.used } else { none }
+}
+
+// How many kWh the home is above its group's middle, which is negative if it's below.
+pub fn HomeMonth.difference(self) -> Int? { (try @compared) - (try @group.middle) }
+
+// Gives every month from the first to the last that has a reading or a middle.
+pub fn all_months(home: MeteredHome, group: [GroupMonth]) -> List<HomeMonth> {
+  known = home.logbook.readings.map(reading => reading.date.year_month())
+    + group.filter(it => it.middle is not none).map(it => it.month)
+  first = known.min() else return []
+  first.through(known.max() else first).map(month => HomeMonth(home, group, month))
+}

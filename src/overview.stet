@@ -1,0 +1,20 @@
+// All that a household's charts are drawn from, as of one moment.
+import server/backend { User }
+import ../share/comparison { GroupMonth }
+import ../share/logbook { Reading }
+import ./homes { MyHome }
+import ./middles
+import ./readings
+import ./state { State }
+
+pub data Overview { home: MyHome, readings: List<Reading>, middles: List<GroupMonth> }
+
+// This is none for someone who has no home yet.
+export query get(user: User, db: State) -> Overview? {
+  if not homes.has_one(user, db) { return none }
+  Overview {
+    home: homes.mine(user, db),
+    readings: readings.list(user, db),
+    middles: middles.of_my_group(user, db),
+  }
+}

@@ -1,0 +1,89 @@
+import test_tabs { BrowserTab, css }
+import server/scenarios { becomes_true }
+import ../share/logbook { MeterNumber, reading, replaced }
+import ./homes { Neighbor, neighbor }
+import ./main { play }
+import ./middles { Block, new_block }
+import ./readings { enter }
+
+// Readings on the first of each month, from December 2026.
+pub fn winter(numbers: [MeterNumber]) -> List<Reading> {
+  dates = ["2026-12-01", "2027-01-01", "2027-02-01", "2027-03-01"]
+  List.filled_by(numbers.size, i => reading(dates[i], numbers[i]))
+}
+
+// Fills a group with these homes, and returns Ann.
+//
+//            December   January   February
+//     Ann    310        420       180, in 9 days
+//     Bo     200        300       280
+//     Cy     250        350       560
+//     Di                          100
+pub fn cold_january(block: Block) -> Neighbor {
+  _ = block.add("bo", winter([7000, 7200, 7500, 7780]))
+  _ = block.add("cy", winter([0, 250, 600, 1160]))
+  _ = block.add("di", [reading("2027-02-01", 50), reading("2027-03-01", 150)])
+  block.add("ann", [
+    reading("2026-12-01", 0), reading("2027-01-21", 510), reading("2027-02-10", 910, "Guests"),
+  ])
+}
+
+// Gives how far across and down each of a line's dots is.
+pub fn dots(tab: BrowserTab, line: Str) -> List<Text> {
+  List.filled_by(tab.count(css("g.{line} circle")), i => {
+    dot = css("g.{line} circle:nth-of-type({i + 1})")
+    percents = ["cx", "cy"].map(
+      name => (tab.attribute(dot, name) else "").replace("%", "").to_float() else never
+    )
+    percents.map(percent => percent.to_fixed(0)).join(" ")
+  })
+}
+
+test "the chart has the home's whole months, and the middle of the homes that cover each"
+    with scenarios, test_tabs {
+  play(() => {
+    tab = cold_january(new_block()).client.open_tab("/")
+    expect tab.texts(css(".plot text")) == ["0", "100", "200", "300", "400", "500"]
+    expect tab.texts(css(".plot .name")) == ["Dec", "Jan", "Feb"]
+    expect dots(tab, "own") == ["17 38", "50 16"]
+    expect dots(tab, "middle") == ["17 50", "50 30", "83 44"]
+    expect tab.is_visible("January 2027: your home 420 kWh, middle 350 kWh")
+    expect tab.is_visible("February 2027: middle 280 kWh")
+  })
+}
+
+test "the home's line is broken at a month that has a gap" with scenarios, test_tabs {
+  play(() => {
+    ann = neighbor("ann")
+    enter(ann, winter([0, 320]) + [replaced("2027-01-02", none, 0), reading("2027-03-01", 580)])
+    tab = ann.client.open_tab("/")
+    expect dots(tab, "own") == ["17 20", "83 30"] and tab.count(css("g.own line")) == 0
+    expect dots(tab, "middle").is_empty()
+  })
+}
+
+test "a longer span brings in earlier months" with scenarios, test_tabs {
+  play(() => {
+    ann = neighbor("ann")
+    enter(ann, [reading("2024-01-01", 0), reading("2027-03-01", 9000)])
+    tab = ann.client.open_tab("/")
+    expect dots(tab, "own").size == 13 and tab.texts(css(".plot b")) == ["2026", "2027"]
+    tab.click("5 years")
+    expect dots(tab, "own").size == 38
+  })
+}
+
+test "a neighbor's reading brings the middle to a screen that's open" with scenarios, test_tabs {
+  play(() => {
+    block = new_block()
+    (ann, _) = (block.add("ann", winter([0, 100])), block.add("bo", winter([0, 300])))
+    cy = block.add("cy", winter([0]))
+    tab = ann.client.open_tab("/")
+    expect tab.is_visible("December 2026: your home 100 kWh")
+    enter(cy, [reading("2027-01-01", 250)])
+    expect becomes_true(
+      5s,
+      () => tab.is_visible("December 2026: your home 100 kWh, middle 250 kWh"),
+    )
+  })
+}
