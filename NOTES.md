@@ -44,3 +44,4 @@
 - A home's own month counts toward its group's middle. With an even number of homes, the middle is halfway between the middle two, rounded up.
 - Past months are compared among the homes that are in the group today, with their readings as they stand today.
 - A home that gives a "like this since" date stays out of the months that began before it.
+- A month's verdict sets the home's change in daily use, from the month before, against the middle of the changes of the homes that join both months. A home that ends a tenth above or below that trend has changed by itself.

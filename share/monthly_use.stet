@@ -6,6 +6,11 @@ import ./logbook { Logbook }
 // `used` is the kWh on the days that the readings cover, and `missing_days` counts the others.
 pub data MonthUse { used: Int, missing_days: Size }
 
+// The month's total, if no day is missing.
+pub fn MonthUse.whole(self) -> Int? {
+  if @missing_days == 0 { @used } else { none }
+}
+
 // The numbers of a month's days run from `start_of` up to `end_of`, which isn't included.
 pub fn start_of(month: YearMonth) -> Int { month.first_day().day_number() }
 pub fn end_of(month: YearMonth) -> Int { start_of(month) + length_of(month) }

@@ -87,3 +87,40 @@ test "a neighbor's reading brings the middle to a screen that's open" with scena
     )
   })
 }
+
+test "a cold month for everybody is told from a change at home" with scenarios, test_tabs {
+  play(() => {
+    ann = cold_january(new_block())
+    tab = ann.client.open_tab("/")
+    expect tab.texts(css(".verdict hgroup > *")) == [
+      "January 2027",
+      "It wasn't just you: your group used more too",
+      "From the month before, your daily use rose 35%. In a typical home of your group, it rose 40%.",
+    ]
+    expect tab.texts(css(".stats dd"))
+      == ["420 kWh", "13.5 a day", "350 kWh", "From 3 homes", "70 kWh above"]
+
+    // In February Bo's daily use rose 3%, and Cy's 77%. Di has no January to start from.
+    enter(ann, [reading("2027-03-01", 1570)])
+    tab.reload()
+    expect tab.texts(css(".verdict hgroup > *")) == [
+      "February 2027",
+      "You used more than your group's trend explains",
+      "From the month before, your daily use rose 121%. In a typical home of your group, it rose 77%.",
+    ]
+    expect tab.texts(css(".stats dd"))
+      == ["840 kWh", "30.0 a day", "420 kWh", "From 4 homes", "420 kWh above"]
+  })
+}
+
+test "a home with no group sees its last whole month, and the same month a year before"
+    with scenarios, test_tabs {
+  play(() => {
+    ann = neighbor("ann")
+    enter(ann, [reading("2026-01-01", 0), reading("2026-02-01", 500), reading("2027-02-11", 4250)])
+    tab = ann.client.open_tab("/")
+    expect tab.texts(css(".eyebrow")) == ["January 2027"]
+    expect tab.texts(css(".stats dd"))
+      == ["310 kWh", "10.0 a day", "–", "Needs 3 homes, has 0", "500 kWh"]
+  })
+}

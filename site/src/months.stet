@@ -2,22 +2,31 @@
 import time { YearMonth }
 import ../../share/comparison { GroupMonth, MeteredHome }
 import ../../share/monthly_use { MonthUse, use_in }
+import ../../share/verdict { Verdict }
 
 // `compared` is what the home brings to the month's comparison, if it joins that.
-pub data HomeMonth { key month: YearMonth, own: MonthUse, compared: Int?, group: GroupMonth }
+pub data HomeMonth {
+  key month: YearMonth,
+  own: MonthUse,
+  compared: Int?,
+  change: Int?,
+  year_before: Int?,
+  group: GroupMonth,
+}
 
 pub fn HomeMonth.new(home: MeteredHome, group: [GroupMonth], month: YearMonth) -> HomeMonth {
+  year_before = month.plus_months(-12).map(earlier => use_in(home.logbook, earlier))
   HomeMonth {
     month,
     own: use_in(home.logbook, month),
     compared: home.compared_use(month),
+    change: home.change_in(month),
+    year_before: year_before?.whole(),
     group: group.first_where(it => it.month == month) else GroupMonth { month },
   }
 }
 
-pub fn HomeMonth.whole_use(self) -> Int? {
-  if @own.missing_days == 0 { @own.used } else { none }
-}
+pub fn HomeMonth.verdict(self) -> Verdict? { Verdict(try @change, try @group.change) }
 
 // How many kWh the home is above its group's middle, which is negative if it's below.
 pub fn HomeMonth.difference(self) -> Int? { (try @compared) - (try @group.middle) }

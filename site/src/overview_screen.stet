@@ -5,6 +5,7 @@ import ../../src/overview { Overview }
 import ./home_forms { NewHomeForm }
 import ./layout { Shell }
 import ./line_chart { LineChart, Point }
+import ./month_summary { MonthSummary }
 import ./months { all_months }
 import ./reading_forms { AddReadingButton }
 
@@ -27,6 +28,14 @@ view HomeOverview(mine: Overview) {
 
   live history = all_months(@metered, mine.middles)
 
+  // A month that has been compared says more than a later one that's waiting for the neighbors.
+  live last_compared = @history.last_where(it => it.difference() is not none)
+  live featured = if @last_compared is none {
+    @history.last_where(it => it.own.missing_days == 0)
+  } else {
+    @last_compared
+  }
+
   <header>
     <hgroup>
       <h1>{mine.home.details.name}</h1>
@@ -34,12 +43,13 @@ view HomeOverview(mine: Overview) {
     </hgroup>
     <AddReadingButton home_id={mine.home.id} saved={mine.readings}/>
   </header>
-  if @history.any(it => it.whole_use() is not none or it.group.middle is not none) {
+  if @featured is some(featured) { <MonthSummary shown={featured}/> }
+  if @history.any(it => it.own.whole() is not none or it.group.middle is not none) {
     <LineChart
       title="Your line and your group's"
       points={@history.map(it => Point {
         month: it.month,
-        own: it.whole_use(),
+        own: it.own.whole(),
         middle: it.group.middle,
       })}
     />

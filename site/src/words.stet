@@ -11,6 +11,11 @@ pub fn above_or_below(difference: Int) -> Text {
   "{kwh(difference.abs())} {if difference > 0 { "above" } else { "below" }}"
 }
 
+pub fn rose_or_fell(percent: Int) -> Text {
+  if percent == 0 { return "stayed the same" }
+  "{if percent > 0 { "rose" } else { "fell" }} {percent.abs()}%"
+}
+
 pub fn month_name(month: YearMonth) -> Text { locale.month_name(month.month) }
 
 pub fn month_and_year(month: YearMonth) -> Text { locale.date(month.first_day(), :month_and_year) }

@@ -1,0 +1,38 @@
+// Tells a month that was hard on everybody from a change at home.
+
+pub table Verdict | label: Str            | headline: Str {
+  steady          | "Steady"              | "A steady month, for you and your group"
+  everybody_up    | "Up with the group"   | "It wasn't just you: your group used more too"
+  everybody_down  | "Down with the group" | "A lighter month, for you and your group"
+  up_at_home      | "Higher at home"      | "You used more than your group's trend explains"
+  down_at_home    | "Lower at home"       | "You used less than your group's trend explains"
+}
+
+// Each change is in percent, from the month before. Less than a tenth is put down to chance.
+pub fn Verdict.new(own_change: Int, group_change: Int) -> Verdict {
+  require own_change >= -100 and group_change >= -100
+
+  // A home that did no worse than its group is never blamed, and one that did no better is never
+  // praised.
+  claim if result == :up_at_home { own_change > group_change }
+  claim if result == :down_at_home { own_change < group_change }
+
+  // Nobody is told that they moved with their group when they went the other way.
+  claim if result == :everybody_up { own_change > 0 and group_change > 0 }
+  claim if result == :everybody_down { own_change < 0 and group_change < 0 }
+
+  (own, group) = (100 + own_change, 100 + group_change)
+  if is_a_tenth_above(own, group) { return :up_at_home }
+  if is_a_tenth_above(group, own) { return :down_at_home }
+  if is_a_tenth_above(group, 100) { return :everybody_up }
+  if is_a_tenth_above(100, group) { return :everybody_down }
+  :steady
+}
+
+fn is_a_tenth_above(level: Int, other: Int) -> Bool { level > other and 10 * level >= 11 * other }
+
+expect Verdict(9, 0) == :steady and Verdict(9, 9) == :steady and Verdict(-9, -9) == :steady
+expect Verdict(10, 0) == :up_at_home and Verdict(0, -20) == :up_at_home
+expect Verdict(-10, 0) == :down_at_home and Verdict(0, 10) == :down_at_home
+expect Verdict(10, 10) == :everybody_up and Verdict(75, 60) == :everybody_up
+expect Verdict(-10, -10) == :everybody_down and Verdict(-100, -100) == :everybody_down

@@ -1,0 +1,80 @@
+// What one month came to, and how it compares.
+import icons { Icon }
+import ../../share/housing { least_homes }
+import ../../share/monthly_use { length_of }
+import ../../share/verdict { Verdict }
+import ./months { HomeMonth }
+import ./words { above_or_below, daily_rate, kwh, month_and_year, rose_or_fell }
+
+pub view MonthSummary(shown: HomeMonth) {
+  <section class="card stack summary">
+    if shown.verdict() is some(found) {
+      <div class="verdict {tone(found)}-tone">
+        <VerdictIcon found={found}/>
+        <hgroup>
+          <p class="eyebrow">{month_and_year(shown.month)}</p>
+          <h2>{found.headline}</h2>
+          <p class="reason">
+            "From the month before, your daily use {rose_or_fell(shown.change else 0)}. "
+            "In a typical home of your group, it {rose_or_fell(shown.group.change else 0)}."
+          </p>
+        </hgroup>
+      </div>
+    } else {
+      <p class="eyebrow">{month_and_year(shown.month)}</p>
+    }
+    <Figures shown={shown}/>
+  </section>
+}
+
+pub table tone(found: Verdict) -> Literal {
+  :up_at_home   => "warning"
+  :down_at_home => "success"
+  else          => "primary"
+}
+
+view VerdictIcon(found: Verdict) {
+  <span class="emblem">
+    match found {
+      :steady => <Icon name={icons.equal}/>
+      :everybody_up => <Icon name={icons.trending_up}/>
+      :everybody_down => <Icon name={icons.trending_down}/>
+      :up_at_home => <Icon name={icons.house_plug}/>
+      :down_at_home => <Icon name={icons.leaf}/>
+    }
+  </span>
+}
+
+view Figures(shown: HomeMonth) {
+  live days = length_of(shown.month)
+
+  <dl class="stats">
+    <div>
+      <dt>"Your home"</dt>
+      <dd class="own">
+        if shown.own.missing_days < @days { "{kwh(shown.own.used)}" } else { "–" }
+      </dd>
+      if shown.own.missing_days == 0 {
+        <dd>"{daily_rate(shown.own.used, @days).to_fixed(1)} a day"</dd>
+      } else {
+        <dd>"{@days - shown.own.missing_days} of {@days} days covered"</dd>
+      }
+    </div>
+    <div>
+      <dt>"Middle of the group"</dt>
+      if shown.group.middle is some(middle) {
+        <dd class="middle">{kwh(middle)}</dd>
+        <dd>"From {shown.group.homes} homes"</dd>
+      } else {
+        <dd>"–"</dd>
+        <dd>"Needs {least_homes} homes, has {shown.group.homes}"</dd>
+      }
+    </div>
+    if shown.difference() is some(difference) {
+      <div><dt>"Against the middle"</dt><dd>{above_or_below(difference)}</dd></div>
+    }
+    if shown.year_before is some(earlier) {
+      <div><dt>"Your home a year before"</dt><dd>{kwh(earlier)}</dd></div>
+    }
+  </dl>
+}
