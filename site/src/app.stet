@@ -5,6 +5,7 @@ import ./layout { Layout }
 import ./account_screen
 import ./club_screen
 import ./home_screen
+import ./month_screen
 import ./overview_screen
 import ./people_screen
 import ./readings_screen

@@ -84,6 +84,7 @@ view MonthColumn(point: Point, is_first: Bool) {
   <a
     class="month"
     class.quarter={@number % 3 == 1}
+    href={if point.own is not none { "/months/{point.month}" }}
     tabindex="0"
     aria-label={summary(point)}
     data-tip={summary(point)}

@@ -1,8 +1,14 @@
 // A household's months, each beside its group's.
 import time { YearMonth }
 import ../../share/comparison { GroupMonth, MeteredHome }
+import ../../share/logbook { Logbook }
 import ../../share/monthly_use { MonthUse, use_in }
 import ../../share/verdict { Verdict }
+import ../../src/overview { Overview }
+
+pub fn metered_home(mine: Overview) -> MeteredHome {
+  MeteredHome { logbook: Logbook { readings: mine.readings }, since: mine.home.details.since }
+}
 
 // `compared` is what the home brings to the month's comparison, if it joins that.
 pub data HomeMonth {

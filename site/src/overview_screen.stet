@@ -1,12 +1,11 @@
 // The first screen has a household's line against its group's.
-import ../../share/comparison { MeteredHome }
-import ../../share/logbook { Logbook }
 import ../../src/overview { Overview }
 import ./home_forms { NewHomeForm }
 import ./layout { Shell }
 import ./line_chart { LineChart, Point }
 import ./month_summary { MonthSummary }
-import ./months { all_months }
+import ./months { all_months, metered_home }
+import ./months_table { MonthsTable }
 import ./reading_forms { AddReadingButton }
 
 view OverviewScreen() at "/" in Shell {
@@ -21,12 +20,7 @@ view OverviewScreen() at "/" in Shell {
 }
 
 view HomeOverview(mine: Overview) {
-  live metered = MeteredHome {
-    logbook: Logbook { readings: mine.readings },
-    since: mine.home.details.since,
-  }
-
-  live history = all_months(@metered, mine.middles)
+  live history = all_months(metered_home(mine), mine.middles)
 
   // A month that has been compared says more than a later one that's waiting for the neighbors.
   live last_compared = @history.last_where(it => it.difference() is not none)
@@ -53,5 +47,11 @@ view HomeOverview(mine: Overview) {
         middle: it.group.middle,
       })}
     />
+  }
+  if mine.readings.size > 1 {
+    <section>
+      <h2>"Month by month"</h2>
+      <MonthsTable history={@history}/>
+    </section>
   }
 }

@@ -1,0 +1,62 @@
+import test_tabs { css, role }
+import server/scenarios
+import ../share/housing { HomeDetails }
+import ../share/logbook { day, reading, replaced }
+import ./homes { gas_townhouse, neighbor }
+import ./main { play }
+import ./middles { new_block }
+import ./overview { cold_january }
+import ./readings { enter }
+import ./readings_screen { table_rows }
+
+test "the table has each month's figures, or the reason that it isn't compared"
+    with scenarios, test_tabs {
+  play(() => {
+    ann = cold_january(new_block())
+    tab = ann.client.open_tab("/")
+    expect table_rows(tab) == [
+      "February 2027 | – | 280 kWh | 3 | – | 19 days not covered",
+      "January 2027 | 420 kWh | 350 kWh | 3 | 70 kWh above | Up with the group",
+      "December 2026 | 310 kWh | 250 kWh | 3 | 60 kWh above | No trend to go by",
+    ]
+
+    ann.describe(HomeDetails { ..gas_townhouse("Elm"), since: day("2026-12-15") })
+    tab.reload()
+    expect table_rows(tab)[2] == "December 2026 | 310 kWh | – | 2 | – | Before your home changed"
+  })
+}
+
+test "a month opens from the chart, and shows the days and readings behind it"
+    with scenarios, test_tabs {
+  play(() => {
+    tab = cold_january(new_block()).client.open_tab("/")
+    tab.click("January 2027: your home 420 kWh, middle 350 kWh")
+    expect tab.texts(css(".day b")) == List.filled(20, Text("10")) + List.filled(11, Text("20"))
+    expect tab.is_visible(role(:img, "Read on Jan 21, 2027"))
+      and tab.count(css(".day [role=img]")) == 1
+    expect tab.texts(css(".list small"))
+      == ["510 kWh in 51 days, 20 in January", "400 kWh in 20 days, 11 in January", "“Guests”"]
+    expect tab.texts(css(".list strong")) == ["200 kWh", "220 kWh"]
+
+    // January 1 is a Friday.
+    expect tab.count(css(".calendar > span:not(.weekday)")) == 4
+
+    tab.click("February")
+    expect tab.has_text(css(".alert"), "your readings don't cover every day")
+    expect tab.texts(css(".stats dd"))
+      == ["180 kWh", "9 of 28 days covered", "280 kWh", "From 3 homes"]
+  })
+}
+
+test "the days before an unseen replacement are shown as unknown" with scenarios, test_tabs {
+  play(() => {
+    ann = neighbor("ann")
+    enter(ann, [
+      reading("2027-01-20", 0), reading("2027-02-01", 90), replaced("2027-02-03", none, 0),
+      reading("2027-02-07", 10),
+    ])
+    tab = ann.client.open_tab("/months/2027-02")
+    expect tab.texts(css(".day b"))[..7] == ["–", "–", "2", "3", "2", "3", "–"]
+    expect tab.texts(css(".list strong")) == ["Unknown", "10 kWh"]
+  })
+}
