@@ -1,7 +1,7 @@
 // Tells a month that was hard on everybody from a change at home.
 
 pub table Verdict | label: Str            | headline: Str {
-  steady          | "Steady"              | "A steady month, for you and your group"
+  in_step         | "In step"             | "You kept in step with your group"
   everybody_up    | "Up with the group"   | "It wasn't just you: your group used more too"
   everybody_down  | "Down with the group" | "A lighter month, for you and your group"
   up_at_home      | "Higher at home"      | "You used more than your group's trend explains"
@@ -26,12 +26,12 @@ pub fn Verdict.new(own_change: Int, group_change: Int) -> Verdict {
   if is_a_tenth_above(group, own) { return :down_at_home }
   if is_a_tenth_above(group, 100) { return :everybody_up }
   if is_a_tenth_above(100, group) { return :everybody_down }
-  :steady
+  :in_step
 }
 
 fn is_a_tenth_above(level: Int, other: Int) -> Bool { level > other and 10 * level >= 11 * other }
 
-expect Verdict(9, 0) == :steady and Verdict(9, 9) == :steady and Verdict(-9, -9) == :steady
+expect Verdict(9, 0) == :in_step and Verdict(9, 9) == :in_step and Verdict(-9, -9) == :in_step
 expect Verdict(10, 0) == :up_at_home and Verdict(0, -20) == :up_at_home
 expect Verdict(-10, 0) == :down_at_home and Verdict(0, 10) == :down_at_home
 expect Verdict(10, 10) == :everybody_up and Verdict(75, 60) == :everybody_up

@@ -21,6 +21,7 @@
 .sign-in-again::backdrop { background: var(--background) }
 fieldset[name=code] { display: contents }
 
+main > .alert { max-width: none }
 .columns.top { align-items: start }
 
 /* Radio buttons and checkboxes, as a row of chips. */
@@ -37,7 +38,7 @@ fieldset[name=code] { display: contents }
   background: light-dark(#292524, #0c0a09);
 }
 .meter-number { padding: 0.1em 0.3em 0.1em 0.42em; border-radius: 0.25em }
-.meter-input { height: 3.5rem; font-size: 1.9rem; letter-spacing: 0.3em; text-align: center }
+.meter-input { height: 3.5rem; font-size: 1.9rem; letter-spacing: 0.3em; text-align: center; caret-color: var(--lamp) }
 
 td.wraps { white-space: normal }
 .remarks { display: inline-flex; flex-wrap: wrap; align-items: center; gap: 0.25rem 0.5rem }

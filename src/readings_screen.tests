@@ -69,14 +69,16 @@ test "the old meter's number is filled in later, and a reading is deleted"
     enter(ann, [reading("2027-02-09", 4000), replaced("2027-02-19", none, 0)])
     tab = ann.client.open_tab("/readings")
     expect table_rows(tab)[0] == "Feb 19, 2027 | 00000 | Unknown | 10 | – | Replaced"
-    tab.click("Edit Feb 19, 2027")
+    tab.click("Change Feb 19, 2027")
+    tab.click("Edit")
     tab.type("Last number on the old meter", "4088")
     tab.type("Date", "2027-02-20")
     tab.click("Save reading")
     expect table_rows(tab)[0] == "Feb 20, 2027 | 00000 | 88 kWh | 11 | 8.0 | Replaced at 4088"
 
-    tab.click("Delete Feb 9, 2027")
+    tab.click("Change Feb 9, 2027")
     tab.click("Delete")
+    tab.click("Delete reading")
     expect numbers_of(ann) == [0]
   })
 }

@@ -1,18 +1,23 @@
 figure { margin-inline: 0 }
 figcaption { gap: 0.25rem 1.25rem; font-size: 0.875rem }
-.own { --line: var(--own); --line-style: solid }
-.middle { --line: var(--middle); --line-style: dashed }
+.own { --line: var(--own) }
+.middle { --line: var(--middle) }
 .key { display: flex; align-items: center; gap: 0.5rem }
-.key::before { content: ""; width: 1.5rem; border-top: 3px var(--line-style) var(--line) }
+.key::before { content: ""; width: 1.5rem; height: 3px; border-radius: 1rem; background: var(--line) }
+.key.middle::before { height: 9px; background: var(--band) }
 
 .plot { position: relative; display: flex; height: 16rem; margin: 0.5rem 0 2.5rem 2.75rem; font-size: 0.75rem }
 svg { position: absolute; width: 100%; height: 100%; overflow: visible; pointer-events: none }
 text { fill: var(--muted-foreground); text-anchor: end; dominant-baseline: middle }
 line { stroke: var(--line); stroke-width: 3; stroke-linecap: round }
-.middle line { stroke-width: 2; stroke-dasharray: 5 6 }
 line.rule { stroke: var(--border); stroke-width: 1 }
 circle { fill: var(--line) }
 .long circle { r: 2.5px }
+
+/* The group's line is the wider, so that it still shows when the home is itself the middle. */
+.middle { --band: color-mix(in oklab, var(--middle) 35%, var(--card)) }
+.middle line { stroke: var(--band); stroke-width: 10 }
+.middle circle { stroke: var(--line); stroke-width: 3 }
 
 .month { position: relative; flex: 1; color: var(--muted-foreground); text-decoration: none }
 .month:hover { background: var(--selected) }

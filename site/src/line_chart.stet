@@ -65,13 +65,18 @@ view Plot(points: List<Point>) {
 }
 
 view Line(values: List<Int?>, axis: Scale) {
-  for i, found in values key i {
-    value = found else continue
-    (x, y) = (across(i, values.size), axis.depth(value))
-    if i > 0 and values[i - 1] is some(previous) {
-      <line x1="{across(i - 1, values.size)}%" y1="{axis.depth(previous)}%" x2="{x}%" y2="{y}%"/>
-    }
-    <circle cx="{x}%" cy="{y}%" r="4"/>
+  for i in 1..values.size {
+    (some(from), some(to)) = (values[i - 1], values[i]) else continue
+    <line
+      x1="{across(i - 1, values.size)}%"
+      y1="{axis.depth(from)}%"
+      x2="{across(i, values.size)}%"
+      y2="{axis.depth(to)}%"
+    />
+  }
+  for i in 0..values.size {
+    value = values[i] else continue
+    <circle cx="{across(i, values.size)}%" cy="{axis.depth(value)}%" r="4"/>
   }
 }
 

@@ -55,7 +55,6 @@ view MonthScreen(month: YearMonth) at "/months/{month}" in Shell {
 view Days(book: Logbook, month: YearMonth) {
   live dates = month.first_day().through(month.last_day())
   live uses = @dates.map(date => use_on(book, date.day_number()))
-  live highest = max(1, @uses.map(used => used else 0).max() else 0)
 
   <section>
     <hgroup>
@@ -70,11 +69,7 @@ view Days(book: Logbook, month: YearMonth) {
       }
       for _blank in 1..month.first_day().weekday() { <span></span> }
       for i, date in @dates key i {
-        <div
-          class="day"
-          class.unknown={@uses[i] is none}
-          style.background-size="100% {100 * (@uses[i] else 0) / @highest}%"
-        >
+        <div class="day" class.unknown={@uses[i] is none}>
           <small>
             "{date.day}"
             if book.reading_on(date) is not none {

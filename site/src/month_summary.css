@@ -1,4 +1,4 @@
-.verdict { display: flex; gap: 1rem; align-items: start; padding-bottom: 1.25rem; border-bottom: 1px solid var(--border) }
+.verdict { display: flex; gap: 1rem; align-items: start }
 .verdict h2 { font: 700 1.5rem / 1.2 var(--font-heading) }
 .eyebrow { font-size: 0.8rem; font-weight: 600; letter-spacing: 0.06em; text-transform: uppercase; color: var(--muted-foreground) }
 
@@ -13,4 +13,5 @@
 
 @media (width < 40rem) {
   .emblem { display: none }
+  dt + dd { font-size: 1.3rem }
 }

@@ -36,7 +36,7 @@ pub table tone(found: Verdict) -> Literal {
 view VerdictIcon(found: Verdict) {
   <span class="emblem">
     match found {
-      :steady => <Icon name={icons.equal}/>
+      :in_step => <Icon name={icons.equal}/>
       :everybody_up => <Icon name={icons.trending_up}/>
       :everybody_down => <Icon name={icons.trending_down}/>
       :up_at_home => <Icon name={icons.house_plug}/>
@@ -74,7 +74,7 @@ view Figures(shown: HomeMonth) {
       <div><dt>"Against the middle"</dt><dd>{above_or_below(difference)}</dd></div>
     }
     if shown.year_before is some(earlier) {
-      <div><dt>"Your home a year before"</dt><dd>{kwh(earlier)}</dd></div>
+      <div><dt>"You, a year before"</dt><dd>{kwh(earlier)}</dd></div>
     }
   </dl>
 }

@@ -31,7 +31,7 @@ pub view MonthsTable(history: List<HomeMonth>) {
 
   live table = data_table.table(@rows, row => "{row.start}", @columns, default_sort: "-start")
 
-  <data_table.Table table={@table} label="Month by month">
+  <data_table.Table table={@table} label="Month by month" cards={false} class="pin-first">
     view cell(row, field) {
       month = row.start.year_month()
       match field {

@@ -6,6 +6,7 @@ import locale
 import time { Date }
 import extra/data_table { column }
 import widgets/dialog
+import widgets/menus
 import ../../share/logbook { Reading }
 import ../../src/homes
 import ../../src/readings
@@ -73,7 +74,7 @@ view ReadingsTable(home_id: Str, saved: List<Reading>) {
     column("days", "Days", numeric: true),
     column("rate", "kWh a day", numeric: true),
     column("note", "Note", sortable: false, cell_class: "wraps"),
-    data_table.actions_column("Change", width: 96),
+    data_table.actions_column("Change"),
   ]
   live rows = List.filled_by(saved.size, position => row_at(saved, position))
   live table = data_table.table(@rows, row => "{row.date}", @columns, default_sort: "-date")
@@ -93,7 +94,7 @@ view ReadingsTable(home_id: Str, saved: List<Reading>) {
         "days" => if row.days is some(days) { "{days}" } else { "–" }
         "rate" => if row.rate is some(rate) { "{rate.to_fixed(1)}" } else { "–" }
         "note" => <Remarks reading={row.reading}/>
-        else => <ReadingButtons
+        else => <ReadingMenu
           home_id={home_id}
           reading={row.reading}
           on.correct={@editing = row.date}
@@ -108,6 +109,7 @@ view ReadingsTable(home_id: Str, saved: List<Reading>) {
 }
 
 view Remarks(reading: Reading) {
+  if reading.replacement is none and reading.note.is_blank() { return }
   <span class="remarks">
     if reading.replacement is some(replacement) {
       <span class="badge primary">
@@ -118,26 +120,22 @@ view Remarks(reading: Reading) {
   </span>
 }
 
-view ReadingButtons(home_id: Str, reading: Reading, on.correct) {
+view ReadingMenu(home_id: Str, reading: Reading, on.correct) {
   live decision = calls.deciding_on(reading)
   live date = locale.date(reading.date)
 
-  <button class="ghost icon small" aria-label="Edit {@date}" on.click={on.correct()}>
-    <Icon name={icons.pencil}/>
-  </button>
-  <button
-    class="ghost icon small"
-    aria-label="Delete {@date}"
-    on.click={
-      if await dialog.confirm(
-        "Delete the reading of {@date}?",
-        accept: "Delete",
-        is_destructive: true,
-      ) {
-        await Server.readings.delete(home_id, @decision.seen)
+  <menus.Menu class="ghost icon small" aria-label="Change {@date}">
+    view label() { <Icon name={icons.ellipsis}/> }
+    <menus.MenuItem on.click={on.correct()}>"Edit"</menus.MenuItem>
+    <menus.MenuItem
+      on.click={
+        question = "Delete the reading of {@date}?"
+        if await dialog.confirm(question, accept: "Delete reading", is_destructive: true) {
+          await Server.readings.delete(home_id, @decision.seen)
+        }
       }
-    }
-  >
-    <Icon name={icons.trash}/>
-  </button>
+    >
+      "Delete"
+    </menus.MenuItem>
+  </menus.Menu>
 }
