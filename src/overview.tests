@@ -124,3 +124,20 @@ test "a home with no group sees its last whole month, and the same month a year 
       == ["310 kWh", "10.0 a day", "–", "Needs 3 homes, has 0", "500 kWh"]
   })
 }
+
+test "the overview says which reading would complete the next month" with scenarios, test_tabs {
+  play(() => {
+    (dates, advice) = each(
+      ("", "Start with what your meter says today."),
+      ("2027-02-02", "Any reading after Mar 31 will complete March 2027."),
+      ("2027-02-01", "One today would complete February 2027."),
+      ("2027-01-20 2027-02-28", "One today would complete February 2027."),
+      ("2027-01-20 2027-03-01", "Any reading after Mar 31 will complete March 2027."),
+    )
+    ann = neighbor("ann")
+    for date in dates.words() { enter(ann, [reading(date, 100)]) }
+    tab = ann.client.open_tab("/")
+    expect tab.has_text(css(".next-step"), advice)
+    expect tab.has_text(css("main"), "Your organizer hasn't put your home in a group yet.")
+  })
+}

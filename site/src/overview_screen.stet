@@ -6,7 +6,9 @@ import ./line_chart { LineChart, Point }
 import ./month_summary { MonthSummary }
 import ./months { all_months, metered_home }
 import ./months_table { MonthsTable }
+import ./next_steps { NextSteps }
 import ./reading_forms { AddReadingButton }
+import ./welcome { Street }
 
 view OverviewScreen() at "/" in Shell {
   live found = await Server.overview.get()
@@ -37,6 +39,7 @@ view HomeOverview(mine: Overview) {
     </hgroup>
     <AddReadingButton home_id={mine.home.id} saved={mine.readings}/>
   </header>
+  <NextSteps mine={mine}/>
   if @featured is some(featured) { <MonthSummary shown={featured}/> }
   if @history.any(it => it.own.whole() is not none or it.group.middle is not none) {
     <LineChart
@@ -47,6 +50,11 @@ view HomeOverview(mine: Overview) {
         middle: it.group.middle,
       })}
     />
+  } else {
+    <div class="empty">
+      <div><Street/></div>
+      <p>"Your line will start here, once your readings cover a whole calendar month."</p>
+    </div>
   }
   if mine.readings.size > 1 {
     <section>

@@ -13,7 +13,7 @@ h1 { font-size: clamp(2rem, 5vw, 3.25rem); line-height: 1.05 }
 .lead { font-size: 1.25rem; line-height: 1.35; color: var(--primary-text) }
 ol { display: grid; gap: 0.25rem; margin: 0; padding-inline-start: 1.25rem }
 
-.street { width: 100%; max-width: 28rem; height: auto }
+.street { width: 28rem; max-width: 100%; height: auto }
 .house { fill: color-mix(in oklab, var(--own) 22%, var(--background)) }
 .window, .door, .dial { fill: var(--background) }
 .yours .house { fill: var(--own) }
