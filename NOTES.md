@@ -45,3 +45,4 @@
 - Past months are compared among the homes that are in the group today, with their readings as they stand today.
 - A home that gives a "like this since" date stays out of the months that began before it.
 - A month's verdict sets the home's change in daily use, from the month before, against the middle of the changes of the homes that join both months. A home that ends a tenth above or below that trend has changed by itself.
+- An invitation to a household is for one email address, and works once. It isn't mailed: it shows when that address signs in. A home can have ten open.

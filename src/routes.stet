@@ -5,6 +5,7 @@ import ./account
 import ./account_mail
 import ./groups
 import ./homes
+import ./household
 import ./middles
 import ./overview
 import ./people
@@ -24,6 +25,7 @@ pub fn add(edit router: backend.Router) {
   account.add_routes(edit router)
   groups.add_routes(edit router)
   homes.add_routes(edit router)
+  household.add_routes(edit router)
   middles.add_routes(edit router)
   overview.add_routes(edit router)
   people.add_routes(edit router)

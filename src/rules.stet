@@ -8,10 +8,18 @@ fn changes_only_own_details(before: State, after: State, user_id: Str) -> Bool {
   })
 }
 
-fn moves_in_only_if_invited(before: State, after: State, user_id: Str) -> Bool {
+fn moves_in_only_if_invited(before: State, after: State, user_id: Str, address: Text?) -> Bool {
   after.residents.all_changes(before.residents, (id, _, new_resident) => {
     resident = new_resident else return true
-    id == user_id and not before.homes.has(resident.home_id)
+    is_invited = address is some(it) and before.invitations.has((resident.home_id, it))
+    id == user_id and (is_invited or not before.homes.has(resident.home_id))
+  })
+}
+
+fn invites_only_to_own_home(before: State, after: State, user_id: Str) -> Bool {
+  after.invitations.all_changes(before.invitations, (key, _, new_invitation) => {
+    invitation = new_invitation else return true
+    invitation.invited_by == user_id and before.lives_in(user_id, key.0)
   })
 }
 

@@ -32,6 +32,19 @@ pub ResidentIndexes is store.Indexes<Text, Resident> {
   fn add_keys(edit self, _user_id: Text, resident: Resident) { @home.add(resident.home_id) }
 }
 
+pub data Invitation { invited_by: Text }
+pub data InvitationIndexes { address: store.Index<Text> }
+
+pub InvitationIndexes is store.Indexes<(Text, Text), Invitation> {
+  fn add_keys(edit self, key: (Text, Text), _invitation: Invitation) { @address.add(key.1) }
+}
+
+// Gives a member's email address as an invitation has it, if they've shown that it's theirs.
+pub fn confirmed_address(accounts: members.Members, user_id: Str) -> Text? {
+  member = try accounts.get(user_id)
+  if member.unconfirmed { none } else { member.name.lower_ascii() }
+}
+
 pub type State {
   pub groups: store.Table<Text, Group> = store.Table(),
   pub homes: store.Table<Text, Home, store.InMemory, HomeIndexes> = store.Table(),
@@ -39,6 +52,10 @@ pub type State {
   // By home id, which is also the owner. A home's readings share one row, so that the row's type
   // can keep them in order, and no key gives away their dates or their number.
   pub logbooks: store.Table<Text, Private<Logbook>> = store.Table(),
+
+  // By home id and email address, since the person who is invited may have no account yet.
+  pub invitations: store.Table<(Text, Text), Invitation, store.InMemory, InvitationIndexes> =
+    store.Table(),
 
   // These are by user id.
   pub names: store.Table<Text, UserName> = store.Table(),
@@ -84,7 +101,7 @@ pub State is saved_state.Stored {
   // This runs after every change. If a rule is broken, nothing is saved.
   fn rules(before: State, after: State, edit tx: saved_state.Tx) {
     // A new table won't compile until it's listed here, which is the time to give it a rule.
-    State { groups: _, homes: _, logbooks: _, names: _, residents: _ } = after
+    State { groups: _, homes: _, logbooks: _, invitations: _, names: _, residents: _ } = after
 
     is_organizer = tx.role >= Role.organizer.rank()
 
@@ -117,9 +134,20 @@ pub State is saved_state.Stored {
 
     kept_invited = tx.keeps_rule(
       "nobody gets into a household uninvited",
-      moves_in_only_if_invited(before, after, tx.user_id),
+      moves_in_only_if_invited(
+        before,
+        after,
+        tx.user_id,
+        confirmed_address(tx.members, tx.user_id),
+      ),
     )
     proved require kept_invited
+
+    kept_invitations = tx.keeps_rule(
+      "only its household invites someone to a home",
+      invites_only_to_own_home(before, after, tx.user_id),
+    )
+    proved require kept_invitations
 
     kept_readings = tx.keeps_rule(
       "only its household changes a home's readings",

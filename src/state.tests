@@ -101,3 +101,10 @@ test "a home is only ever in a group that takes it" {
   expect not is_allowed("organizer", db => db.groups.put("gas", townhouses(:wood)))
   expect not is_allowed("organizer", db => db.groups.remove("gas"))
 }
+
+test "only its household invites someone to a home" {
+  inviter = each("ann", "cy", "organizer")
+  invitation = Invitation { invited_by: inviter }
+  expect is_allowed(inviter, db => db.invitations.put(("elm", "bo@example.com"), invitation))
+    == (inviter == "ann")
+}

@@ -1,10 +1,13 @@
 // A home's details.
 import ../../src/homes
+import ../../src/household
 import ./home_forms { HomeEditor }
+import ./household_card { HouseholdCard }
 import ./layout { Shell }
 
 view HomeScreen() at "/home" in Shell {
   live home = await Server.homes.mine()
+  live people = await Server.household.people()
 
   <title>"Your home"</title>
   <header>
@@ -21,5 +24,6 @@ view HomeScreen() at "/home" in Shell {
   </header>
   <div class="columns top">
     <HomeEditor home={@home}/>
+    <HouseholdCard home_id={@home.id} people={@people}/>
   </div>
 }

@@ -1,11 +1,11 @@
 // The first screen has a household's line against its group's.
 import ../../src/overview { Overview }
-import ./home_forms { NewHomeForm }
 import ./layout { Shell }
 import ./line_chart { LineChart, Point }
 import ./month_summary { MonthSummary }
 import ./months { all_months, metered_home }
 import ./months_table { MonthsTable }
+import ./newcomer { Newcomer }
 import ./next_steps { NextSteps }
 import ./reading_forms { AddReadingButton }
 import ./welcome { Street }
@@ -16,8 +16,7 @@ view OverviewScreen() at "/" in Shell {
   if @found is some(mine) {
     <HomeOverview mine={mine}/>
   } else {
-    <h1>"Welcome to the club"</h1>
-    <NewHomeForm/>
+    <Newcomer/>
   }
 }
 

@@ -1,0 +1,51 @@
+// What someone sees until they have a home: any invitations, and the form to set one up.
+import ../../src/household { Offer }
+import ./home_forms { NewHomeForm }
+import ./welcome { Street }
+
+pub view Newcomer() {
+  live offers = Server.household.offers()
+
+  <h1>"Welcome to the club"</h1>
+  for offer in @offers else [] { <OfferCard offer={offer}/> }
+  <div class="columns top">
+    <NewHomeForm/>
+    <div class="stack">
+      <Street/>
+      <hgroup>
+        <h2>"What happens next"</h2>
+        <p>
+          "Your organizer puts your home in a group with others like it. Once your readings cover a whole month, its total counts toward the group's middle. Nobody outside your household sees the readings themselves."
+        </p>
+      </hgroup>
+      <hgroup>
+        <h2>"Has someone at home joined already?"</h2>
+        <p>"Ask them to invite you, under “Your home”, so that your meter is only counted once."</p>
+      </hgroup>
+    </div>
+  </div>
+}
+
+view OfferCard(offer: Offer) {
+  <div class="card row">
+    <hgroup>
+      <h2>"You're invited to {offer.home_name}"</h2>
+      <p>
+        "{offer.sender_name} ({offer.sender_address}) would like to share its readings with you."
+      </p>
+    </hgroup>
+    <button
+      class="primary end"
+      aria-label="Join {offer.home_name}"
+      on.click={await Server.household.accept(offer.home_id)}
+    >
+      "Join"
+    </button>
+    <button
+      aria-label="Decline {offer.home_name}"
+      on.click={await Server.household.decline(offer.home_id)}
+    >
+      "Decline"
+    </button>
+  </div>
+}

@@ -1,0 +1,79 @@
+// The people who share a home, and the invitations that let more of them in.
+import calls
+import email { Email }
+import server/backend { Tx, User }
+import ./access
+import ./account
+import ./state { confirmed_address, database, Invitation, Resident, State }
+
+pub data Housemate { key id: Text, name: Text, is_me: Bool }
+pub data People { housemates: List<Housemate>, invited: List<Text> }
+
+// An offer has the sender's address, since anyone can give themselves any name.
+pub data Offer { key home_id: Text, home_name: Text, sender_name: Text, sender_address: Text }
+
+const most_invitations = 10
+
+export query people(user: User, db: State) -> People {
+  home = access.own_home(db, user)
+  rows = db.residents.all_with_key(it => it.home, home.id).to_list()
+  housemates = rows
+    .sorted_by(((_, resident)) => resident.joined)
+    .map(((id, _)) => Housemate { id, name: account.name_of(db, id), is_me: id == user.id })
+
+  People { housemates, invited: db.invitations.all().under(home.id).map(row => row.key().1) }
+}
+
+// This does the same whether or not the address has an account, so it can't be used to find
+// members.
+export mutation invite(user: User, edit db: State, home_id: Text, address: Email) {
+  home = access.home_to_change(db, user, home_id)
+  if db.invitations.count_under(home.id) >= most_invitations {
+    fail calls.invalid("You have {most_invitations} invitations open. Withdraw one first.")
+  }
+
+  db.invitations.put((home.id, "{address}".lower_ascii()), Invitation { invited_by: user.id })
+}
+
+export mutation withdraw(user: User, edit db: State, home_id: Text, address: Text) {
+  home = access.home_to_change(db, user, home_id)
+  if not db.invitations.has((home.id, address)) {
+    fail calls.invalid("That invitation has already been answered or withdrawn.")
+  }
+
+  db.invitations.remove((home.id, address))
+}
+
+// The homes that the caller is invited to.
+export query offers(user: User) -> List<Offer> {
+  address = confirmed_address(database.members(), user.id) else return []
+  db = database.state()
+  db.invitations.all_with_key(it => it.address, address).map(row => {
+    (home_id, sender_id) = (row.key().0, row.value().invited_by)
+    Offer {
+      home_id,
+      home_name: db.homes.get(home_id)?.details.name else panic("an invitation has a home"),
+      sender_name: account.name_of(db, sender_id),
+      sender_address: database.members().get(sender_id)?.name else "",
+    }
+  })
+}
+
+export mutation accept(user: User, edit db: State, edit tx: Tx, home_id: Text) {
+  access.check_has_no_home(db, user)
+  use_up_invitation(edit db, tx, home_id)
+  db.residents.insert(user.id, Resident { home_id, joined: tx.now })
+}
+
+export mutation decline(edit db: State, edit tx: Tx, home_id: Text) {
+  use_up_invitation(edit db, tx, home_id)
+}
+
+fn use_up_invitation(edit db: State, tx: Tx, home_id: Str) {
+  if confirmed_address(tx.members, tx.user_id) is some(address)
+      and db.invitations.has((home_id, address)) {
+    db.invitations.remove((home_id, address))
+  } else {
+    fail calls.not_found("That invitation is no longer open.")
+  }
+}

@@ -1,0 +1,85 @@
+import test_tabs { css }
+import server/scenarios { becomes_true }
+import ../share/logbook { reading }
+import ./account { joined, signed_in }
+import ./homes { Neighbor, neighbor }
+import ./main { play }
+import ./readings { enter, numbers_of }
+
+pub fn ask_in(host: Neighbor, name: Str) {
+  address = Email.read("{name}@example.com") else panic("that isn't an address")
+  host.client.send(Server.household.invite(host.home_id, address))
+}
+
+pub fn housemate_of(host: Neighbor, name: Str) -> Neighbor {
+  ask_in(host, name)
+  client = joined(name)
+  client.send(Server.household.accept(host.home_id))
+  Neighbor { client, home_id: host.home_id }
+}
+
+test "someone who is invited before they sign up joins the home, and sees its readings"
+    with scenarios, test_tabs {
+  play(() => {
+    ann = neighbor("ann")
+    enter(ann, [reading("2027-02-01", 4200)])
+    anns_tab = ann.client.open_tab("/home")
+    anns_tab.type("Email of someone who lives with you", "Bo@Example.com")
+    anns_tab.click("Invite")
+
+    bos_tab = joined("bo").open_tab("/")
+    expect bos_tab.has_text(css("main"), "ann (ann@example.com) would like to share")
+    bos_tab.click("Join ann's place")
+    bos_tab.click("Readings")
+    expect bos_tab.is_visible("04200")
+    expect becomes_true(5s, () => anns_tab.texts(css(".housemate")) == ["ann (you)", "bo"])
+    expect not anns_tab.is_visible("Withdraw bo@example.com")
+  })
+}
+
+test "an invitation is only for its address, and ends when it's withdrawn or declined"
+    with scenarios {
+  play(() => {
+    (ann, bo, organizer) = (neighbor("ann"), joined("bo"), signed_in("admin"))
+    accepting = Server.household.accept(ann.home_id)
+    ask_in(ann, "bo")
+    expect organizer.send(Server.household.offers()).is_empty()
+    expect organizer.send(accepting) fails e and e.kind is :not_found
+    expect ask_in(Neighbor { client: organizer, home_id: ann.home_id }, "admin") fails e
+      and e.kind is :not_found
+
+    ann.client.send(Server.household.withdraw(ann.home_id, "bo@example.com"))
+    expect bo.send(accepting) fails e and e.message == "That invitation is no longer open."
+    ask_in(ann, "bo")
+    bo.send(Server.household.decline(ann.home_id))
+    expect bo.send(accepting) fails e and e.message == "That invitation is no longer open."
+  })
+}
+
+test "someone who has a home can't join another, and a home has ten invitations at most"
+    with scenarios {
+  play(() => {
+    (ann, bo) = (neighbor("ann"), neighbor("bo"))
+    ask_in(ann, "bo")
+    expect bo.client.send(Server.household.accept(ann.home_id)) fails e
+      and e.message.starts_with("You're already in a household.")
+    for number in 2..=10 { ask_in(ann, "guest{number}") }
+    expect ask_in(ann, "cy") fails e
+      and e.message == "You have 10 invitations open. Withdraw one first."
+  })
+}
+
+test "of two housemates who read the meter on one day, the slower is told"
+    with scenarios, test_tabs {
+  play(() => {
+    ann = neighbor("ann")
+    tab = housemate_of(ann, "bo").client.open_tab("/")
+    tab.click("Add a reading")
+    tab.type("Number on the meter", "4201")
+    tab.set_network(:late_request(2s))
+    tab.click("Save reading")
+    enter(ann, [reading("2027-03-01", 4200)])
+    expect becomes_true(10s, () => tab.is_visible("There's already a reading for March 1, 2027."))
+    expect numbers_of(ann) == [4200]
+  })
+}
