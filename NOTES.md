@@ -17,6 +17,7 @@
 - Only the people who live in a home can see its readings and their notes. An organizer or an admin can't.
 - Only they can change its readings or its details.
 - Nobody gets into a household unless someone who lives there has invited them.
+- Nobody is removed from a household but by themselves, or by a housemate who came before them.
 - Nobody is shown a middle that comes from fewer than three homes.
 - When the last person leaves a home, its readings go with it.
 
@@ -46,3 +47,5 @@
 - A home that gives a "like this since" date stays out of the months that began before it.
 - A month's verdict sets the home's change in daily use, from the month before, against the middle of the changes of the homes that join both months. A home that ends a tenth above or below that trend has changed by itself.
 - An invitation to a household is for one email address, and works once. It isn't mailed: it shows when that address signs in. A home can have ten open.
+- When someone leaves a household, the invitations from them and to them end. The last person leaves by deleting the home.
+- Disabling an account leaves its home in its group. An organizer can take it out.

@@ -37,6 +37,13 @@ pub fn check_has_no_home(db: State, user: User) {
   }
 }
 
+pub fn check_may_remove(db: State, user: User, home: OwnHome, other_id: Str) {
+  if not db.lives_in(other_id, home.id) { fail calls.not_found("They aren't in your household.") }
+  if not db.may_remove(user.id, other_id) {
+    fail calls.forbidden("You can only remove someone who joined your household after you.")
+  }
+}
+
 // Gives the readings of the caller's own home, and no other.
 pub fn own_logbook(db: State, user: User) -> Logbook {
   claim before private_rows.read_as(owner) { db.lives_in(user.id, owner) }

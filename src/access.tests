@@ -1,10 +1,11 @@
 import server/access_test { Customer }
-import server/scenarios { anonymous }
+import server/scenarios { TestClient, anonymous }
 import server/two_worlds
 import ../share/logbook { reading, replaced }
 import ./account { joined, signed_in }
 import ./groups { gas_townhouses, put_in_group }
-import ./homes { neighbor }
+import ./homes { Neighbor, neighbor }
+import ./household { ask_in, housemate_of }
 import ./main { play }
 import ./middles { new_block }
 import ./people { invited }
@@ -73,24 +74,43 @@ const only_for_admins = """
   /_calls/people/set_disabled
   """
 
-// This is called for each of two users, on one server.
+// This is called for each of two households, on one server.
 fn set_up_users(name: Str) -> Customer {
-  (user, signed_out, admin) = (neighbor(name), joined("old-{name}"), signed_in("admin"))
+  (owner, signed_out, admin) = (neighbor(name), joined("old-{name}"), signed_in("admin"))
   expect signed_out.post("/_calls/sign_out", "").status() == 204
   ((clerk, _), (leaver, leaver_id)) =
     (invited("clerk-{name}", :organizer), invited("left-{name}", :organizer))
-  group_id =
-    admin.send(Server.groups.add(housing.GroupDetails { ..gas_townhouses, name: "Near {name}" }))
-  put_in_group(admin, user.home_id, group_id)
-  readings.enter(user, [
-    reading("2027-01-10", 20, "{name} was away"),
+  lodger = housemate_of(owner, "lodger-{name}")
+  evicting = owner.client.new_call(Server.household.remove(owner.home_id, household.id_of(lodger)))
+  guest = joined("guest-{name}")
+  partner = moves_in_with(owner, "partner-{name}")
+  ask_in(owner, "guest-{name}")
+
+  details = housing.GroupDetails { ..gas_townhouses, name: "Near {name}" }
+  put_in_group(admin, owner.home_id, admin.send(Server.groups.add(details)))
+  readings.enter(owner, [
+    reading("2026-12-10", 20, "{name} was away"),
     replaced("2027-02-10", 90, 5),
   ])
   Customer {
-    people: [user.client],
-    staff: [copy admin, copy clerk],  // They may see every user's data.
+    people: [owner.client, partner, guest],
+    staff: [copy admin, copy clerk],
     staff_only: ["/_calls/people/*", "/_calls/groups/*", "/_calls/middles/of_group"],
     refused: [(signed_out, "/_calls/account/my_name"), (clerk, only_for_admins)],
-    leavers: [(leaver, admin.new_call(Server.people.set_disabled(leaver_id, true)))],
+    leavers: [
+      (leaver, admin.new_call(Server.people.set_disabled(leaver_id, true))),
+      (lodger.client, evicting),
+    ],
   }
+}
+
+// This takes the long way in, to show the test the calls that it can't work out by itself.
+fn moves_in_with(owner: Neighbor, name: Str) -> TestClient {
+  mover = neighbor(name)
+  mover.client.send(Server.homes.delete(mover.home_id))
+  ask_in(owner, name)
+  owner.client.send(Server.household.withdraw(owner.home_id, "{name}@example.com"))
+  ask_in(owner, name)
+  mover.client.send(Server.household.accept(owner.home_id))
+  mover.client
 }

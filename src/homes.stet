@@ -1,4 +1,4 @@
-// Setting up a home, and changing its details.
+// Setting up a home, changing its details, and deleting it.
 import calls { Edit }
 import server/backend { Tx, User }
 import ../share/housing { GroupDetails, HomeDetails }
@@ -37,4 +37,17 @@ export mutation update(
   if not db.fits_its_group(changed) { changed.group_id = none }
   db.homes.put(id, changed)
   details
+}
+
+// This is how the last person leaves.
+export mutation delete(user: User, edit db: State, id: Text) {
+  home = access.home_to_change(db, user, id)
+  if db.household_size(home.id) > 1 {
+    fail calls.invalid("Someone else lives here too, so you can leave the home but not delete it.")
+  }
+
+  _ = db.invitations.remove_range(:under(home.id))
+  db.logbooks.remove(home.id)
+  db.residents.remove(user.id)
+  db.homes.remove(home.id)
 }

@@ -6,7 +6,7 @@ import ./access
 import ./account
 import ./state { confirmed_address, database, Invitation, Resident, State }
 
-pub data Housemate { key id: Text, name: Text, is_me: Bool }
+pub data Housemate { key id: Text, name: Text, is_me: Bool, may_remove: Bool }
 pub data People { housemates: List<Housemate>, invited: List<Text> }
 
 // An offer has the sender's address, since anyone can give themselves any name.
@@ -17,9 +17,12 @@ const most_invitations = 10
 export query people(user: User, db: State) -> People {
   home = access.own_home(db, user)
   rows = db.residents.all_with_key(it => it.home, home.id).to_list()
-  housemates = rows
-    .sorted_by(((_, resident)) => resident.joined)
-    .map(((id, _)) => Housemate { id, name: account.name_of(db, id), is_me: id == user.id })
+  housemates = rows.sorted_by(((_, resident)) => resident.joined).map(((id, _)) => Housemate {
+    id,
+    name: account.name_of(db, id),
+    is_me: id == user.id,
+    may_remove: db.may_remove(user.id, id),
+  })
 
   People { housemates, invited: db.invitations.all().under(home.id).map(row => row.key().1) }
 }
@@ -76,4 +79,21 @@ fn use_up_invitation(edit db: State, tx: Tx, home_id: Str) {
   } else {
     fail calls.not_found("That invitation is no longer open.")
   }
+}
+
+// Takes the caller or a housemate out of the household. The readings stay with the home.
+export mutation remove(user: User, edit db: State, edit tx: Tx, home_id: Text, person_id: Text) {
+  home = access.home_to_change(db, user, home_id)
+  access.check_may_remove(db, user, home, person_id)
+  if db.household_size(home.id) == 1 {
+    fail calls.invalid("You're the only one left. To leave, delete the home.")
+  }
+
+  // An invitation from them or to them would be a way back in.
+  address = confirmed_address(tx.members, person_id)
+  for (key, invitation) in db.invitations.all().under(home.id).to_list() {
+    if invitation.invited_by == person_id or key.1 == address { db.invitations.remove(key) }
+  }
+
+  db.residents.remove(person_id)
 }

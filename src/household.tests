@@ -1,3 +1,4 @@
+import tasks
 import test_tabs { css }
 import server/scenarios { becomes_true }
 import ../share/logbook { reading }
@@ -5,6 +6,7 @@ import ./account { joined, signed_in }
 import ./homes { Neighbor, neighbor }
 import ./main { play }
 import ./readings { enter, numbers_of }
+import ./groups
 
 pub fn ask_in(host: Neighbor, name: Str) {
   address = Email.read("{name}@example.com") else panic("that isn't an address")
@@ -16,6 +18,11 @@ pub fn housemate_of(host: Neighbor, name: Str) -> Neighbor {
   client = joined(name)
   client.send(Server.household.accept(host.home_id))
   Neighbor { client, home_id: host.home_id }
+}
+
+pub fn id_of(resident: Neighbor) -> Text {
+  housemates = resident.client.send(Server.household.people()).housemates
+  housemates.first_where(person => person.is_me)?.id else panic("they aren't listed")
 }
 
 test "someone who is invited before they sign up joins the home, and sees its readings"
@@ -81,5 +88,65 @@ test "of two housemates who read the meter on one day, the slower is told"
     enter(ann, [reading("2027-03-01", 4200)])
     expect becomes_true(10s, () => tab.is_visible("There's already a reading for March 1, 2027."))
     expect numbers_of(ann) == [4200]
+  })
+}
+
+test "a lodger can't remove the owner, and has no way back once removed" with scenarios, test_tabs {
+  play(() => {
+    ann = neighbor("ann")
+    bo = housemate_of(ann, "bo")
+    enter(bo, [reading("2027-02-01", 4200)])
+    ask_in(bo, "friend")
+    ask_in(ann, "bo")
+    bos_tab = bo.client.open_tab("/home")
+    expect not bos_tab.is_visible("Remove ann") and not bos_tab.is_visible("Delete this home")
+    expect bo.client.send(Server.household.remove(ann.home_id, id_of(ann))) fails e
+      and e.kind is :forbidden
+    expect bo.client.send(Server.homes.delete(ann.home_id)) fails e
+      and e.message.starts_with("Someone else lives here too")
+
+    bos_tab.click("Readings")
+    anns_tab = ann.client.open_tab("/home")
+    anns_tab.click("Remove bo")
+    anns_tab.click("Remove them")
+    expect becomes_true(5s, () => not bos_tab.is_visible("04200"))
+    expect numbers_of(bo) fails e and e.kind is :forbidden
+    expect ann.client.send(Server.household.people()).invited.is_empty()
+    expect numbers_of(ann) == [4200]
+  })
+}
+
+test "one person leaves, and the last deletes the home with its readings"
+    with scenarios, test_tabs {
+  play(() => {
+    ann = neighbor("ann")
+    bo = housemate_of(ann, "bo")
+    enter(ann, [reading("2027-02-01", 4200)])
+    ask_in(bo, "friend")
+    anns_tab = ann.client.open_tab("/home")
+    anns_tab.click("Leave this household")
+    anns_tab.click("Leave")
+    expect anns_tab.is_visible("Add my home") and numbers_of(bo) == [4200]
+
+    bos_tab = bo.client.open_tab("/home")
+    bos_tab.click("Delete this home")
+    bos_tab.click("Delete it")
+    expect bos_tab.is_visible("Add my home")
+    expect signed_in("admin").send(Server.groups.club()).homes.is_empty()
+  })
+}
+
+test "when the last two leave at once, one stays with the readings" with scenarios {
+  play(() => {
+    simulate(only: [], () => {
+      ann = neighbor("ann")
+      both = [housemate_of(ann, "bo"), ann]
+      replies = tasks.map_index(
+        2,
+        i => both[i].client.post_call(Server.household.remove(both[i].home_id, id_of(both[i]))),
+      )
+      expect replies.count(reply => reply.status() == 200) == 1
+      expect replies.count(reply => reply.contains("You're the only one left.")) == 1
+    })
   })
 }

@@ -23,6 +23,12 @@ fn invites_only_to_own_home(before: State, after: State, user_id: Str) -> Bool {
   })
 }
 
+fn removes_only_by_right(before: State, after: State, user_id: Str) -> Bool {
+  after.residents.all_changes(before.residents, (id, old_resident, _) => {
+    old_resident is none or before.may_remove(user_id, id)
+  })
+}
+
 fn changes_only_own_readings(before: State, after: State, user_id: Str) -> Bool {
   after.logbooks.all_changes(before.logbooks, (home_id, _, new_row) => {
     before.lives_in(user_id, home_id) and (new_row is none or new_row?.owner == home_id)
@@ -45,5 +51,20 @@ fn changed_groups_fit(before: State, after: State) -> Bool {
     if old_group is none { return true }
     group = new_group else return after.homes.count_by(it => it.group, id) == 0
     after.homes_in(id).all(home => group.details.takes(home.details))
+  })
+}
+
+fn deletes_whole_homes(before: State, after: State) -> Bool {
+  after.homes.all_changes(before.homes, (id, _, new_home) => {
+    new_home is not none
+      or (not after.logbooks.has(id)
+        and after.invitations.count_under(id) == 0
+        and after.household_size(id) == 0)
+  })
+}
+
+fn leaves_no_home_empty(before: State, after: State) -> Bool {
+  after.residents.all_old_rows(before.residents, resident => {
+    not after.homes.has(resident.home_id) or after.household_size(resident.home_id) > 0
   })
 }

@@ -69,6 +69,17 @@ pub fn State.lives_in(self, user_id: Str, home_id: Str) -> Bool {
   @residents.get(user_id)?.home_id == home_id
 }
 
+// People can remove themselves, or a housemate who came after them. So a lodger can't lock out the
+// owner.
+pub fn State.may_remove(self, user_id: Str, other_id: Str) -> Bool {
+  (some(user), some(other)) = (@residents.get(user_id), @residents.get(other_id)) else return false
+  user_id == other_id or (user.home_id == other.home_id and user.joined < other.joined)
+}
+
+pub fn State.household_size(self, home_id: Str) -> Int {
+  @residents.count_by(it => it.home, home_id)
+}
+
 pub fn State.homes_in(self, group_id: Str) -> List<Home> {
   @homes.all_with_key(it => it.group, group_id).values()
 }
@@ -149,6 +160,12 @@ pub State is saved_state.Stored {
     )
     proved require kept_invitations
 
+    kept_residents = tx.keeps_rule(
+      "only a housemate who came earlier removes someone",
+      removes_only_by_right(before, after, tx.user_id),
+    )
+    proved require kept_residents
+
     kept_readings = tx.keeps_rule(
       "only its household changes a home's readings",
       changes_only_own_readings(before, after, tx.user_id),
@@ -172,5 +189,14 @@ pub State is saved_state.Stored {
     kept_homes =
       checks.keeps_rule("a group takes all of its homes", changed_groups_fit(before, after))
     proved require kept_homes
+
+    kept_clean =
+      checks.keeps_rule("a deleted home leaves nothing behind", deletes_whole_homes(before, after))
+    proved require kept_clean
+
+    checks.guard_rule(
+      "a home goes when its last resident does",
+      leaves_no_home_empty(before, after),
+    )
   }
 }

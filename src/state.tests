@@ -21,7 +21,8 @@ fn read_meter(edit db: State, date: Str, owner: Str = "elm") {
   db.logbooks.put("elm", Private(owner, Logbook { readings: [reading(date, 100)] }))
 }
 
-// Ann lives on Elm Street, which has no group yet. Cy lives on Ash Street, which is in one.
+// Ann lives on Elm Street, which has no group yet. Cy and a lodger live on Ash Street, which is in
+// one.
 fn sample_state() -> State {
   var sample = State {}
   sample.groups.insert("gas", townhouses(:gas))
@@ -30,6 +31,7 @@ fn sample_state() -> State {
   read_meter(edit sample, "2027-01-01")
   sample.homes.insert("ash", Home { ..townhouse("Ash"), group_id: "gas" })
   move_in(edit sample, "cy", "ash")
+  sample.residents.put("lodger", Resident { home_id: "ash", joined: Moment.epoch() + 1h })
   sample
 }
 
@@ -107,4 +109,21 @@ test "only its household invites someone to a home" {
   invitation = Invitation { invited_by: inviter }
   expect is_allowed(inviter, db => db.invitations.put(("elm", "bo@example.com"), invitation))
     == (inviter == "ann")
+}
+
+test "only a housemate who came earlier removes someone" {
+  expect is_allowed(each("cy", "lodger"), db => db.residents.remove("lodger"))
+  expect not is_allowed(each("ann", "organizer"), db => db.residents.remove("lodger"))
+  expect not is_allowed("lodger", db => db.residents.remove("cy"))
+}
+
+test "a home, its readings and its last resident go together" {
+  forgotten = each("nothing", "home", "readings", "resident")
+  is_saved = is_allowed("ann", db => {
+    if forgotten != "home" { db.homes.remove("elm") }
+    if forgotten != "readings" { db.logbooks.remove("elm") }
+    if forgotten != "resident" { db.residents.remove("ann") }
+  })
+
+  expect is_saved == (forgotten == "nothing")
 }

@@ -1,8 +1,8 @@
-// A home's details.
+// A home's details, and the people who live there.
 import ../../src/homes
 import ../../src/household
 import ./home_forms { HomeEditor }
-import ./household_card { HouseholdCard }
+import ./household_card { HouseholdCard, MovingOutCard }
 import ./layout { Shell }
 
 view HomeScreen() at "/home" in Shell {
@@ -24,6 +24,9 @@ view HomeScreen() at "/home" in Shell {
   </header>
   <div class="columns top">
     <HomeEditor home={@home}/>
-    <HouseholdCard home_id={@home.id} people={@people}/>
+    <div class="stack">
+      <HouseholdCard home_id={@home.id} people={@people}/>
+      <MovingOutCard home_id={@home.id} people={@people}/>
+    </div>
   </div>
 }

@@ -1,5 +1,8 @@
 // Who lives in a home, and who has been invited to.
 import avatar { Avatar }
+import router
+import widgets/dialog
+import ../../src/homes
 import ../../src/household { Housemate, People }
 import ./layout { Field }
 
@@ -10,7 +13,7 @@ pub view HouseholdCard(home_id: Str, people: People) {
       <p>"These are the only people who can see and change your readings."</p>
     </hgroup>
     <ul class="list">
-      for person in people.housemates { <HousemateRow person={person}/> }
+      for person in people.housemates { <HousemateRow home_id={home_id} person={person}/> }
       for address in people.invited {
         <li>
           <div>{address}<small>"Invited"</small></div>
@@ -45,12 +48,69 @@ pub view HouseholdCard(home_id: Str, people: People) {
   </section>
 }
 
-view HousemateRow(person: Housemate) {
+view HousemateRow(home_id: Str, person: Housemate) {
+  fn remove() {
+    detail = "They'll no longer see your readings. Those that they entered will stay."
+    if await dialog.confirm(
+      "Remove {person.name}?",
+      detail,
+      accept: "Remove them",
+      is_destructive: true,
+    ) {
+      await Server.household.remove(home_id, person.id)
+    }
+  }
+
   <li>
     <Avatar name={person.name}/>
     <div class="housemate">
       {person.name}
       if person.is_me { " (you)" }
     </div>
+    if person.may_remove and not person.is_me {
+      <button class="ghost small" aria-label="Remove {person.name}" on.click={await remove()}>
+        "Remove"
+      </button>
+    }
   </li>
+}
+
+pub view MovingOutCard(home_id: Str, people: People) {
+  fn leave() {
+    me = people.housemates.first_where(person => person.is_me) else return
+    detail = "You'll need a new invitation to see its readings again."
+    if await dialog.confirm(
+      "Leave this household?",
+      detail,
+      accept: "Leave",
+      is_destructive: true,
+    ) {
+      await Server.household.remove(home_id, me.id)
+      router.push("/")
+    }
+  }
+
+  fn delete() {
+    detail = "All of its readings will be deleted. This can't be undone."
+    if await dialog.confirm(
+      "Delete this home?",
+      detail,
+      accept: "Delete it",
+      is_destructive: true,
+    ) {
+      await Server.homes.delete(home_id)
+      router.push("/")
+    }
+  }
+
+  <section class="card stack">
+    <h2>"Moving out?"</h2>
+    if people.housemates.size > 1 {
+      <p class="muted">"The home and its readings stay with the others."</p>
+      <button on.click={await leave()}>"Leave this household"</button>
+    } else {
+      <p class="muted">"You're the only one here, so the home and its readings go when you do."</p>
+      <button on.click={await delete()}>"Delete this home"</button>
+    }
+  </section>
 }
