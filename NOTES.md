@@ -49,3 +49,4 @@
 - An invitation to a household is for one email address, and works once. It isn't mailed: it shows when that address signs in. A home can have ten open.
 - When someone leaves a household, the invitations from them and to them end. The last person leaves by deleting the home.
 - Disabling an account leaves its home in its group. An organizer can take it out.
+- Pasted readings are added together or not at all. Their dates have to be written as 2026-01-31, and any that are already saved are skipped.

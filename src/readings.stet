@@ -15,6 +15,23 @@ export mutation add(user: User, edit db: State, edit tx: Tx, home_id: Text, read
   save(edit db, home, access.own_logbook(db, user).readings + [reading], tx.now)
 }
 
+// Adds all of these or none, and returns how many were new. Those that are already saved are
+// skipped, so a spreadsheet can be pasted again after it has grown.
+export mutation add_many(
+  user: User,
+  edit db: State,
+  edit tx: Tx,
+  home_id: Text,
+  readings: List<Reading>,
+) -> Int {
+  home = access.home_to_change(db, user, home_id)
+  saved = access.own_logbook(db, user).readings
+  known = Set.of(saved.map(it => (it.date, it.number, it.replacement)))
+  added = readings.filter(it => not known.has((it.date, it.number, it.replacement)))
+  save(edit db, home, saved + added, tx.now)
+  added.size
+}
+
 export mutation correct(
   user: User,
   edit db: State,

@@ -95,3 +95,29 @@ test "a reading is added once, whatever the network does" with scenarios, test_t
     expect numbers_of(ann) == [4200] and not tab.is_visible("Save reading")
   })
 }
+
+test "pasted readings are added together or not at all, and can be downloaded"
+    with scenarios, test_tabs {
+  play(() => {
+    ann = neighbor("ann")
+    enter(ann, [reading("2027-02-01", 900)])
+    tab = ann.client.open_tab("/readings")
+    tab.click("Spreadsheet")
+    tab.click("Paste old readings")
+    tab.type("Rows", "2026-12-01, 100\n1/1/2027, 500")
+    expect tab.is_visible("Line 2: write the date as 2026-01-31.") and tab.is_disabled("Add these")
+    tab.type("Rows", "2026-12-01, 100\n2027-01-01, 5000")
+    tab.click("Add these")
+    expect tab.has_text(css("dialog"), "The meter would go backward") and numbers_of(ann) == [900]
+
+    tab.type("Rows", "2027-02-01, 900\n2026-12-01, 100\n2027-01-01, 500")
+    expect tab.is_visible("3 readings, ending at 900 on Feb 1, 2027.")
+    tab.click("Add these")
+    expect tab.is_visible("Added 2 new readings.") and numbers_of(ann) == [100, 500, 900]
+
+    tab.click("Spreadsheet")
+    tab.click("Download your readings")
+    expect tab.downloads()[0].text().lines()[1..]
+      == ["2026-12-01,100,,", "2027-01-01,500,,", "2027-02-01,900,,"]
+  })
+}

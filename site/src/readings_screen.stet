@@ -12,6 +12,7 @@ import ../../src/homes
 import ../../src/readings
 import ./layout { Shell }
 import ./reading_forms { AddReadingButton, CorrectionDialog }
+import ./spreadsheet_menu { SpreadsheetMenu }
 import ./stretches { Stretch }
 import ./words { daily_rate, kwh }
 
@@ -56,7 +57,10 @@ view ReadingsScreen() at "/readings" in Shell {
   <title>"Readings"</title>
   <header>
     <hgroup><h1>"Readings"</h1><p>"Only your household can see these."</p></hgroup>
-    <AddReadingButton home_id={@home.id} saved={@saved}/>
+    <div class="row">
+      <SpreadsheetMenu home_id={@home.id} saved={@saved}/>
+      <AddReadingButton home_id={@home.id} saved={@saved}/>
+    </div>
   </header>
   if @saved.is_empty() {
     <p class="empty">"There are no readings yet. Start with what your meter says today."</p>

@@ -1,0 +1,28 @@
+import ../../share/logbook { reading, replaced }
+
+test "a download can be pasted back" {
+  readings = [
+    reading("2026-01-05", 4200, "=cold, “very”"),
+    replaced("2026-02-01", 4500, 0),
+    replaced("2026-03-01", none, 7),
+  ]
+  expect parse(write(readings)) == readings
+}
+
+test "cells that are copied from a spreadsheet are read" {
+  expect parse("2026-01-05\t04200\n\n2026-02-01\t 4500\tAway, mostly\n\t\n")
+    == [reading("2026-01-05", 4200), reading("2026-02-01", 4500, "Away, mostly")]
+  expect parse("").is_empty()
+}
+
+test "a row that could be misread is refused by its line" {
+  bad = each(
+    "01/02/2026;5",
+    "1999-12-31;5",
+    "2026-02-01;4.500",
+    "2026-02-01;-5",
+    "2026-02-01;",
+    "2026-02-01;5;;yes",
+  )
+  expect parse("2026-01-01;1\n{bad}") fails BadRow { line: 2, .. }
+}

@@ -1,0 +1,1 @@
+textarea { min-height: 8rem; max-height: 40dvh; font-family: ui-monospace, Menlo, Consolas, monospace }
