@@ -45,4 +45,5 @@ td.wraps { white-space: normal }
 
 .tiles { display: grid; grid-template-columns: repeat(auto-fill, minmax(min(100%, 18rem), 1fr)); gap: 1rem }
 .tiles .card { align-content: space-between; justify-content: stretch }
+.tile-link { display: flex; justify-content: space-between; align-items: center; color: var(--primary-text) }
 .error-page { max-width: 40rem; margin-inline: auto; padding: 3rem 1rem }

@@ -5,6 +5,8 @@ import ./account { joined, signed_in }
 import ./groups { gas_townhouses, placement_of }
 import ./homes { gas_townhouse, neighbor }
 import ./main { play }
+import ./middles { new_block }
+import ./overview { cold_january, dots }
 import ./readings_screen { table_rows }
 
 test "an organizer makes a group, and is offered it only for the homes that fit"
@@ -64,5 +66,21 @@ test "a resident has no link to the club's screen, and is refused at its address
     expect tab.texts(css("nav a")) == ["Overview"]
     tab.visit("/club")
     expect tab.texts(css("h1")) == ["You don't have permission to do that."]
+  })
+}
+
+test "an organizer sees a group's middle, and how many of its homes cover each month"
+    with scenarios, test_tabs {
+  play(() => {
+    block = new_block()
+    _ = cold_january(block)
+    tab = block.organizer.open_tab("/club")
+    tab.click(css("a", text: "The Row"))
+    expect table_rows(tab) == [
+      "February 2027 | 3 of 4 | 280 kWh | –",
+      "January 2027 | 3 of 4 | 350 kWh | rose 40%",
+      "December 2026 | 3 of 4 | 250 kWh | –",
+    ]
+    expect dots(tab, "middle") == ["17 38", "50 13", "83 30"] and dots(tab, "own").is_empty()
   })
 }

@@ -1,4 +1,5 @@
 // A group's middle, month by month.
+import calls
 import server/backend { Staff, User }
 import ../share/comparison { GroupMonth }
 import ./access
@@ -11,5 +12,6 @@ export query of_my_group(user: User, db: State) -> List<GroupMonth> {
 }
 
 export query of_group(staff: Staff, db: State, id: Text) -> List<GroupMonth> {
+  if not db.groups.has(id) { fail calls.not_found("That group has been deleted.") }
   access.group_months(db, User.of_staff(staff), id)
 }

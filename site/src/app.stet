@@ -4,6 +4,7 @@ import site
 import ./layout { Layout }
 import ./account_screen
 import ./club_screen
+import ./group_screen
 import ./home_screen
 import ./month_screen
 import ./overview_screen

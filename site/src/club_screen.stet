@@ -53,7 +53,9 @@ view GroupCard(group: ListedGroup, size: Int) {
   var is_editing = false
 
   <article class="card stack">
-    <h2>{@name}</h2>
+    <h2>
+      <a class="tile-link" href="/club/{group.id}">{@name}<Icon name={icons.chevron_right}/></a>
+    </h2>
     <div class="remarks">
       for i, home_type in group.details.home_types key i {
         <span class="badge">{home_type.label}</span>
