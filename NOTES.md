@@ -50,3 +50,4 @@
 - When someone leaves a household, the invitations from them and to them end. The last person leaves by deleting the home.
 - Disabling an account leaves its home in its group. An organizer can take it out.
 - Pasted readings are added together or not at all. Their dates have to be written as 2026-01-31, and any that are already saved are skipped.
+- A resident can ask for a reminder, which is mailed at 15:00 UTC on the first of each month. It stops when they leave their household.

@@ -96,4 +96,5 @@ export mutation remove(user: User, edit db: State, edit tx: Tx, home_id: Text, p
   }
 
   db.residents.remove(person_id)
+  db.reminders.remove(person_id)
 }

@@ -10,6 +10,7 @@ import ./middles
 import ./overview
 import ./people
 import ./readings
+import ./reminders
 import ./reset
 import ./state { database }
 
@@ -30,10 +31,12 @@ pub fn add(edit router: backend.Router) {
   overview.add_routes(edit router)
   people.add_routes(edit router)
   readings.add_routes(edit router)
+  reminders.add_routes(edit router)
   reset.add_routes(edit router)
   backend.add_sign_out(edit router, database)
   router.background(() => account_mail.send_codes(database))
   router.background(() => account_mail.send_links(database))
+  reminders.add_jobs(edit router)
 }
 
 // Says who sent each request.

@@ -39,6 +39,13 @@ pub InvitationIndexes is store.Indexes<(Text, Text), Invitation> {
   fn add_keys(edit self, key: (Text, Text), _invitation: Invitation) { @address.add(key.1) }
 }
 
+pub data Reminder { due: Moment }
+pub data ReminderIndexes { due: store.Due }
+
+pub ReminderIndexes is store.Indexes<Text, Reminder> {
+  fn add_keys(edit self, _user_id: Text, reminder: Reminder) { @due.add(reminder.due) }
+}
+
 // Gives a member's email address as an invitation has it, if they've shown that it's theirs.
 pub fn confirmed_address(accounts: members.Members, user_id: Str) -> Text? {
   member = try accounts.get(user_id)
@@ -60,6 +67,7 @@ pub type State {
   // These are by user id.
   pub names: store.Table<Text, UserName> = store.Table(),
   pub residents: store.Table<Text, Resident, store.InMemory, ResidentIndexes> = store.Table(),
+  pub reminders: store.Table<Text, Reminder, store.InMemory, ReminderIndexes> = store.Table(),
 }
 
 pub fn State.lives_in(self, user_id: Str, home_id: Str) -> Bool {
@@ -112,7 +120,15 @@ pub State is saved_state.Stored {
   // This runs after every change. If a rule is broken, nothing is saved.
   fn rules(before: State, after: State, edit tx: saved_state.Tx) {
     // A new table won't compile until it's listed here, which is the time to give it a rule.
-    State { groups: _, homes: _, logbooks: _, invitations: _, names: _, residents: _ } = after
+    State {
+      groups: _,
+      homes: _,
+      logbooks: _,
+      invitations: _,
+      names: _,
+      residents: _,
+      reminders: _,
+    } = after
 
     is_organizer = tx.role >= Role.organizer.rank()
 

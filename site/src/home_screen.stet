@@ -1,6 +1,7 @@
 // A home's details, and the people who live there.
 import ../../src/homes
 import ../../src/household
+import ../../src/reminders
 import ./home_forms { HomeEditor }
 import ./household_card { HouseholdCard, MovingOutCard }
 import ./layout { Shell }
@@ -8,6 +9,7 @@ import ./layout { Shell }
 view HomeScreen() at "/home" in Shell {
   live home = await Server.homes.mine()
   live people = await Server.household.people()
+  live is_reminded = await Server.reminders.is_on()
 
   <title>"Your home"</title>
   <header>
@@ -26,7 +28,28 @@ view HomeScreen() at "/home" in Shell {
     <HomeEditor home={@home}/>
     <div class="stack">
       <HouseholdCard home_id={@home.id} people={@people}/>
+      <ReminderCard is_on={@is_reminded}/>
       <MovingOutCard home_id={@home.id} people={@people}/>
     </div>
   </div>
+}
+
+view ReminderCard(is_on: Bool) {
+  <section class="card stack">
+    <hgroup>
+      <h2>"Reminder"</h2>
+      <p>
+        "Read your meter whenever you like. A reading near the first makes for the truest months."
+      </p>
+    </hgroup>
+    <label>
+      <input
+        type="checkbox"
+        role="switch"
+        checked={is_on}
+        on.change={await Server.reminders.switch(checked)}
+      />
+      "Email me on the first of each month"
+    </label>
+  </section>
 }
