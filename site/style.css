@@ -23,6 +23,8 @@ fieldset[name=code] { display: contents }
 
 main > .alert { max-width: none }
 .columns.top { align-items: start }
+.columns.apart { column-gap: 3rem }
+li:has(> .housemate) { align-items: center; gap: 0.75rem }
 
 /* Radio buttons and checkboxes, as a row of chips. */
 .choices { display: flex; flex-flow: row wrap; gap: 0.5rem }

@@ -35,8 +35,8 @@ pub view HomeEditor(home: MyHome) {
     <HomeFields home={edit @draft}/>
     <div>
       <label>
-        "Like this since"
-        <input type="date" aria-label="Like this since" value={edit @draft.since}/>
+        "Like this since (optional)"
+        <input type="date" aria-label="Like this since (optional)" value={edit @draft.since}/>
         <small>
           "If your heating or type of home has changed, say when. Earlier months won't be compared."
         </small>

@@ -41,7 +41,7 @@ pub view HouseholdCard(home_id: Str, people: People) {
         autocomplete="off"
       />
       <small class="muted">
-        "We don't email them. Ask them to sign up with this address, and they'll find your invitation."
+        "We don't email them. Ask them to sign up with this address, and they'll find your invitation. If they've set up a home already, they'll need to leave that first."
       </small>
       <footer><button>"Invite"</button></footer>
     </form>

@@ -27,5 +27,6 @@ circle { fill: var(--line) }
 .long .month:not(.quarter) .name, .longest .name { visibility: hidden }
 @media (width < 40rem) {
   .plot { height: 12rem }
+  .segmented { margin-inline-start: 0 }
   .crowded .month:not(.quarter) .name { visibility: hidden }
 }

@@ -23,7 +23,7 @@ pub view LineChart(title: Str, points: List<Point>) {
 
   <figure class="card stack">
     <div class="row">
-      <h2>{title}</h2>
+      <hgroup><h2>{title}</h2><p>"In kWh a month"</p></hgroup>
       if @end > Span.year.months {
         <div class="segmented end" role="group" aria-label="Span">
           for choice in Span.all {
@@ -37,7 +37,6 @@ pub view LineChart(title: Str, points: List<Point>) {
       if @shown.any(it => it.middle is not none) {
         <span class="key middle">"Middle of the group"</span>
       }
-      <span class="end">"kWh a month"</span>
     </figcaption>
     <Plot points={@shown}/>
   </figure>

@@ -1,21 +1,30 @@
 // What someone sees until they have a home: any invitations, and the form to set one up.
+import ../../src/account
 import ../../src/household { Offer }
 import ./home_forms { NewHomeForm }
 import ./welcome { Street }
 
 pub view Newcomer() {
   live offers = Server.household.offers()
+  live is_organizer = Server.account.is_organizer()
 
   <h1>"Welcome to the club"</h1>
+  if @is_organizer == true {
+    <p class="alert primary">
+      <span>
+        "You can " <a href="/club">"organize the club"</a> " with or without a home of your own."
+      </span>
+    </p>
+  }
   for offer in @offers else [] { <OfferCard offer={offer}/> }
-  <div class="columns top">
+  <div class="columns top apart">
     <NewHomeForm/>
     <div class="stack">
       <Street/>
       <hgroup>
         <h2>"What happens next"</h2>
         <p>
-          "Your organizer puts your home in a group with others like it. Once your readings cover a whole month, its total counts toward the group's middle. Nobody outside your household sees the readings themselves."
+          "Your organizer puts your home in a group with others like it. Once your readings cover a whole month, its total counts toward the group's middle. If yours is the middle home, the group sees that total, with no name on it. Nobody outside your household sees the readings themselves."
         </p>
       </hgroup>
       <hgroup>
