@@ -45,6 +45,12 @@ pub fn parse(pasted: Str) -> List<Reading> {
 fn parse_row(row: [Text], line: Int) -> Reading {
   // Other ways of writing a date mean different days in different countries.
   date = Date.parse(cell(row, 0)) else fail BadRow { line, problem: "write the date as 2026-01-31" }
+
+  // Where commas separate the cells, 20,412 would pass for the number 20 with a note.
+  if row.get(2) is some(note) and note.size == 3 and note.parse_digits(10) is not none {
+    fail BadRow { line, problem: "write the number with no comma" }
+  }
+
   Reading {
     date: ReadingDate.of(date) else fail BadRow { line, problem: "the date is before 2000" },
     number: parse_number(cell(row, 1), line),

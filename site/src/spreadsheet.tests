@@ -26,3 +26,7 @@ test "a row that could be misread is refused by its line" {
   )
   expect parse("2026-01-01;1\n{bad}") fails BadRow { line: 2, .. }
 }
+
+test "a number with a comma in it isn't cut short" {
+  expect parse("2026-01-31, 20,412") fails BadRow { line: 1, .. }
+}
