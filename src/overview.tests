@@ -1,6 +1,6 @@
 import test_tabs { BrowserTab, css }
 import server/scenarios { becomes_true }
-import ../share/logbook { MeterNumber, reading, replaced }
+import ../share/logbook { MeterNumber, day, reading, replaced }
 import ./homes { Neighbor, neighbor }
 import ./main { play }
 import ./middles { Block, new_block }
@@ -139,5 +139,20 @@ test "the overview says which reading would complete the next month" with scenar
     tab = ann.client.open_tab("/")
     expect tab.has_text(css(".next-step"), advice)
     expect tab.has_text(css("main"), "Your organizer hasn't put your home in a group yet.")
+  })
+}
+
+test "the page keeps up with 27 years of daily readings, and the largest numbers"
+    with scenarios, test_tabs {
+  set_time_limit(5m)
+  play(() => {
+    ann = neighbor("ann")
+    dates = day("2000-01-01").through(day("2027-03-01"))
+    daily = List.filled_by(dates.size, i => Reading { date: dates[i], number: i * 10_000 })
+    _ = ann.client.send(Server.readings.add_many(ann.home_id, daily))
+    tab = ann.client.open_tab("/")
+    expect tab.is_visible("February 2027: your home 280,000 kWh")
+    tab.click("Readings")
+    expect tab.texts(css(".meter-number"))[0] == "99210000"
   })
 }
