@@ -42,15 +42,21 @@ pub fn MeteredHome.change_in(self, month: YearMonth) -> Int? {
 // All that anyone is told about other homes in a month. `homes` counts those that join it.
 pub data GroupMonth { month: YearMonth, homes: Int = 0, middle: Int? = none, change: Int? = none }
 
+// It counts just the homes that join its month, has their median, and says nothing of their use
+// unless there are three.
+spec fn GroupMonth.is_true_of(self, homes: [MeteredHome]) -> Bool {
+  totals = homes.filter_map(home => home.compared_use(@month))
+  @homes == homes.count(home => home.joins(@month))
+    and if @homes < 3 {
+      @middle is none and @change is none
+    } else {
+      @middle is some(middle) and is_median(middle, totals)
+    }
+}
+
 pub fn compare(homes: [MeteredHome], month: YearMonth) -> GroupMonth {
   claim result.month == month
-  claim result.homes == homes.count(home => home.joins(month))
-  claim (result.middle is not none) == (result.homes >= 3)
-  claim if result.middle is some(it) {
-    is_median(it, homes.filter_map(home => home.compared_use(month)))
-  }
-
-  claim if result.change is not none { result.homes >= 3 }
+  claim result.is_true_of(homes)
 
   totals = homes.filter_map(home => home.compared_use(month))
 
@@ -64,11 +70,7 @@ pub fn compare(homes: [MeteredHome], month: YearMonth) -> GroupMonth {
 
 // Compares each month that any of the homes joins, oldest first.
 pub fn compare_all_months(homes: [MeteredHome]) -> List<GroupMonth> {
-  claim every it in result {
-    if it.middle is not none or it.change is not none {
-      homes.count(home => home.joins(it.month)) >= 3
-    }
-  }
+  claim every it in result { it.is_true_of(homes) }
 
   first = homes.filter_map(home => home.logbook.readings.first()?.date).min() else return []
   last = homes.filter_map(home => home.logbook.readings.last()?.date).max() else return []

@@ -80,6 +80,11 @@ pub fn State.lives_in(self, user_id: Str, home_id: Str) -> Bool {
 // People can remove themselves, or a housemate who came after them. So a lodger can't lock out the
 // owner.
 pub fn State.may_remove(self, user_id: Str, other_id: Str) -> Bool {
+  // No outsider can, whatever their role.
+  claim if result {
+    @residents.row(other_id) is some(them) and @lives_in(user_id, them.home_id)
+  }
+
   (some(user), some(other)) = (@residents.get(user_id), @residents.get(other_id)) else return false
   user_id == other_id or (user.home_id == other.home_id and user.joined < other.joined)
 }
