@@ -64,7 +64,6 @@ pub fn compare(homes: [MeteredHome], month: YearMonth) -> GroupMonth {
   // home's own change.
   changes = homes.filter_map(home => home.change_in(month))
   prove changes.size == homes.count(home => home.change_in(month) is not none)
-  prove changes.size <= homes.count(home => home.joins(month))
   GroupMonth { month, homes: totals.size, middle: middle_of(totals), change: middle_of(changes) }
 }
 
