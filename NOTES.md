@@ -51,3 +51,5 @@
 - Disabling an account leaves its home in its group. An organizer can take it out.
 - Pasted readings are added together or not at all. Their dates have to be written as 2026-01-31, and any that are already saved are skipped.
 - A resident can ask for a reminder, which is mailed at 15:00 UTC on the first of each month. It stops when they leave their household.
+- A meter that rolls over to zero is entered as a replacement, with the old number carried on, such as 100020 for 00020.
+- The reading form warns of a number that means over 60 kWh a day and over five times the home's average, or over 300 a day if there's no average yet. It can still be saved.
