@@ -60,3 +60,16 @@ test "the days before an unseen replacement are shown as unknown" with scenarios
     expect tab.texts(css(".list strong")) == ["Unknown", "10 kWh"]
   })
 }
+
+test "a month lists the stretch that has its last day, and not one that ends as it begins"
+    with scenarios, test_tabs {
+  play(() => {
+    ann = neighbor("ann")
+    enter(ann, [
+      reading("2026-12-20", 0), reading("2027-01-01", 50), reading("2027-01-31", 350),
+      reading("2027-02-02", 390),
+    ])
+    expect ann.client.open_tab("/months/2027-01").texts(css(".list strong"))
+      == ["300 kWh", "20 kWh"]
+  })
+}

@@ -5,6 +5,7 @@ import ./homes { Neighbor, neighbor }
 import ./main { play }
 import ./middles { Block, new_block }
 import ./readings { enter }
+import ./readings_screen { table_rows }
 
 // Readings on the first of each month, from December 2026.
 pub fn winter(numbers: [MeterNumber]) -> List<Reading> {
@@ -154,5 +155,23 @@ test "the page keeps up with 27 years of daily readings, and the largest numbers
     expect tab.is_visible("February 2027: your home 280,000 kWh")
     tab.click("Readings")
     expect tab.texts(css(".meter-number"))[0] == "99210000"
+  })
+}
+
+test "a saving at home stays the headline until a later month has been compared"
+    with scenarios, test_tabs {
+  play(() => {
+    block = new_block()
+    _ = block.add("bo", winter([0, 400, 780]))
+    _ = block.add("cy", winter([0, 500, 1000]))
+    tab = block.add("ann", winter([0, 300, 510, 700])).client.open_tab("/")
+    expect tab.texts(css(".verdict hgroup > *")) == [
+      "January 2027",
+      "You used less than your group's trend explains",
+      "From the month before, your daily use fell 30%. In a typical home of your group, it fell 5%.",
+    ]
+    expect tab.texts(css(".stats dd"))
+      == ["210 kWh", "6.8 a day", "380 kWh", "From 3 homes", "170 kWh below"]
+    expect table_rows(tab)[1] == "February 2027 | 190 kWh | – | 1 | – | Too few homes"
   })
 }

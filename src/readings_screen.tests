@@ -1,6 +1,7 @@
-import test_tabs { BrowserTab, css }
+import test_tabs { BrowserTab, css, open_blank_tab }
 import server/scenarios { wait }
 import ../share/logbook { reading, replaced }
+import ./account { sign_in_by_form }
 import ./homes { neighbor }
 import ./main { play }
 import ./readings { enter, numbers_of }
@@ -119,5 +120,21 @@ test "pasted readings are added together or not at all, and can be downloaded"
     tab.click("Download your readings")
     expect tab.downloads()[0].text().lines()[1..]
       == ["2026-12-01,100,,", "2027-01-01,500,,", "2027-02-01,900,,"]
+  })
+}
+
+test "a reading is for the resident's own today, even where that's ahead of UTC"
+    with scenarios, test_tabs {
+  play(() => {
+    _ = neighbor("ann")
+    wait(3h)
+    tab = open_blank_tab()
+    tab.set_time_zone("Pacific/Auckland")
+    tab.visit("/readings")
+    sign_in_by_form(tab, "ann", "a-password")
+    tab.click("Add a reading")
+    tab.type("Number on the meter", "4200")
+    tab.click("Save reading")
+    expect table_rows(tab) == ["Mar 2, 2027 | 04200 | – | – | –"]
   })
 }
