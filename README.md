@@ -20,7 +20,7 @@ Run `stet prove --thorough`, and then `stet test --thorough --scripts`.
 **Proved of every change that the server can save:**
 - Only a household changes its home's readings and details, or invites someone to it, and no outsider removes anyone from it.
 - Nobody enters an existing household without an invitation to their address. Looking up that address is only tested.
-- Only an organizer changes a group or puts a home in one, and neither a home nor a group is changed so that they don't fit.
+- Only an organizer changes a group or puts a home in one, and neither a home nor a group is changed so that they don't fit. Finding the homes of a group that's being changed is only tested.
 - A deleted home leaves no readings, residents or invitations in the store's tables.
 
 **Checked on every save:** a home's readings are in order, with one for a date, none in the future, and no meter running backward. No home is left with nobody in it.
