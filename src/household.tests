@@ -111,6 +111,8 @@ test "a lodger can't remove the owner, and has no way back once removed" with sc
     anns_tab.click("Remove them")
     expect becomes_true(5s, () => not bos_tab.is_visible("04200"))
     expect numbers_of(bo) fails e and e.kind is :forbidden
+    expect enter(bo, [reading("2027-02-02", 4300)]) fails e and e.kind is :not_found
+    expect bo.client.send(Server.household.accept(ann.home_id)) fails e and e.kind is :not_found
     expect ann.client.send(Server.household.people()).invited.is_empty()
     expect numbers_of(ann) == [4200]
   })
