@@ -1,8 +1,14 @@
 // Spreads the use between two readings evenly over the days, in whole kWh. A day is given by its
 // number, as from `Date.day_number`.
+import time { Date }
 import ./logbook { Logbook, Reading, used_between }
 
 pub fn day_of(reading: Reading) -> Int { reading.date.day_number() }
+
+// The code and its claims both call `day_of`, so only this would notice if that were a day off.
+pub proof fn a_reading_starts_its_day(reading: Reading, date: Date) {
+  claim (day_of(reading) <= date.day_number()) == (reading.date <= date)
+}
 
 // Returns what the day at `index` gets, when `units` are spread over `days`. It's the running total
 // that's rounded, so the units that are left over fall at even intervals, and not all in one month.

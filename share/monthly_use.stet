@@ -1,5 +1,5 @@
 // Adds a home's days into calendar months.
-import time { YearMonth }
+import time { Date, YearMonth }
 import ./daily_use { is_covered, sum_of_days, use_on }
 import ./logbook { Logbook }
 
@@ -15,6 +15,14 @@ pub fn MonthUse.whole(self) -> Int? {
 pub fn start_of(month: YearMonth) -> Int { month.first_day().day_number() }
 pub fn end_of(month: YearMonth) -> Int { start_of(month) + length_of(month) }
 pub fn length_of(month: YearMonth) -> Int { time.days_in_month(month.year, month.month) }
+
+// A month's days are just the dates that the calendar puts in it, so each is in exactly one month.
+pub proof fn months_follow_the_calendar(date: Date, month: YearMonth) {
+  claim (start_of(month) <= date.day_number() < end_of(month))
+    == (date.year == month.year and date.month == month.month)
+  claim length_of(month) == month.last_day().day
+  claim end_of(month) - start_of(month) == length_of(month)
+}
 
 pub fn use_in(logbook: Logbook, month: YearMonth) -> MonthUse {
   claim result.used == sum_of_days(logbook, start_of(month), end_of(month))

@@ -18,6 +18,12 @@ test "two readings can cover several months, across a new year and a leap day" {
   expect use_in(book, month_of("2024-03")) == MonthUse { used: 100, missing_days: 21 }
 }
 
+test "February has a leap day in 2000, but not in 2100" {
+  (year, days) = each((2000, 29), (2100, 28))
+  book = Logbook([reading("{year}-02-01", 0), reading("{year}-02-28", 270)])
+  expect use_in(book, month_of("{year}-02")) == MonthUse { used: 270, missing_days: days - 27 }
+}
+
 test "a gap in the middle of a month leaves it incomplete" {
   book = Logbook([
     reading("2026-03-01", 0),
