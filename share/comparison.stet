@@ -19,6 +19,8 @@ pub fn MeteredHome.compared_use(self, month: YearMonth) -> Int? {
     used == sum_of_days(@logbook, start_of(month), end_of(month))
   }
 
+  claim (result else 0) >= 0
+
   total = use_in(@logbook, month)
   if total.missing_days > 0 or @was_different_in(month) { none } else { total.used }
 }
@@ -30,7 +32,22 @@ spec fn MeteredHome.joins(self, month: YearMonth) -> Bool {
 // Returns the change from the month before, to the nearest percent. It goes by the use per day, so
 // that a short February doesn't look like a saving.
 pub fn MeteredHome.change_in(self, month: YearMonth) -> Int? {
+  claim if month.year == 0 and month.month == 1 { result is none }
+  claim every previous: YearMonth {
+    if is_month_before(previous, month) {
+      match (@compared_use(previous), @compared_use(month)) {
+        (some(earlier), some(later)) if earlier > 0 => result is some(percent)
+          and is_nearest_percent(percent, earlier, length_of(previous), later, length_of(month))
+        else => result is none
+      }
+    }
+  }
+
+  // A month that's only partly covered never passes for a saving.
   claim if result is not none { @joins(month) }
+
+  // Nobody saves more than all that they used, which a verdict relies on.
+  claim (result else 0) >= -100
 
   previous = try month.plus_months(-1)
   earlier = (try @compared_use(previous)) * length_of(month)
@@ -39,24 +56,58 @@ pub fn MeteredHome.change_in(self, month: YearMonth) -> Int? {
   (200 * later + earlier) / (2 * earlier) - 100
 }
 
+spec fn is_month_before(previous: YearMonth, month: YearMonth) -> Bool {
+  12 * previous.year + previous.month + 1 == 12 * month.year + month.month
+}
+
+// Whether the later use per day, over the earlier, is within half a point of `100 + percent`
+// percent. A half goes up. The fractions are multiplied out, so that nothing here is rounded.
+spec fn is_nearest_percent(
+  percent: Int,
+  earlier: Int,
+  earlier_days: Int,
+  later: Int,
+  later_days: Int,
+) -> Bool {
+  (199 + 2 * percent) * (earlier * later_days)
+    <= 200 * (later * earlier_days)
+    < (201 + 2 * percent) * (earlier * later_days)
+}
+
 // All that anyone is told about other homes in a month. `homes` counts those that join it.
 pub data GroupMonth { month: YearMonth, homes: Int = 0, middle: Int? = none, change: Int? = none }
 
 // It counts just the homes that join its month, has their median, and says nothing of their use
-// unless there are three.
+// unless there are three. Its change is the median of theirs, and likewise needs three of those.
 spec fn GroupMonth.is_true_of(self, homes: [MeteredHome]) -> Bool {
   totals = homes.filter_map(home => home.compared_use(@month))
+  changes = homes.filter_map(home => home.change_in(@month))
   @homes == homes.count(home => home.joins(@month))
     and if @homes < 3 {
       @middle is none and @change is none
     } else {
-      @middle is some(middle) and is_median(middle, totals)
+      @middle is some(middle) and is_median(middle, totals) and is_halfway(middle, totals)
+    }
+    and if changes.size < 3 {
+      @change is none
+    } else {
+      @change is some(change)
+        and is_median(change, changes)
+        and is_halfway(change, changes)
+        and change >= -100
     }
 }
 
 pub fn compare(homes: [MeteredHome], month: YearMonth) -> GroupMonth {
   claim result.month == month
   claim result.is_true_of(homes)
+
+  // A change from fewer homes would tell each of them about another.
+  claim every previous: YearMonth {
+    if is_month_before(previous, month) and result.change is not none {
+      homes.count(home => home.joins(previous) and home.joins(month)) >= 3
+    }
+  }
 
   totals = homes.filter_map(home => home.compared_use(month))
 
@@ -80,7 +131,7 @@ pub fn compare_all_months(homes: [MeteredHome]) -> List<GroupMonth> {
 // With an even number of values, this is halfway between the middle two, rounded up.
 fn middle_of(values: [Int]) -> Int? {
   claim (result is none) == (values.size < 3)
-  claim if result is some(middle) { is_median(middle, values) }
+  claim if result is some(middle) { is_median(middle, values) and is_halfway(middle, values) }
 
   if values.size < least_homes { return none }
   sorted = values.sorted()
@@ -91,4 +142,11 @@ fn middle_of(values: [Int]) -> Int? {
 spec fn is_median(middle: Int, values: [Int]) -> Bool {
   2 * values.count(it => it < middle) <= values.size
     and 2 * values.count(it => it > middle) <= values.size
+}
+
+// Anything between the middle two values is a median, so this says which.
+spec fn is_halfway(middle: Int, values: [Int]) -> Bool {
+  sorted = values.sorted()
+  half = values.size / 2
+  0 <= 2 * middle - sorted[half] - sorted[values.size - 1 - half] <= 1
 }

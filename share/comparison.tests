@@ -36,6 +36,13 @@ test "a change goes by the day, and there's none from an empty month" {
   expect home_with([0, 0, 310]).change_in(february) is none
 }
 
+test "a group's change takes three homes that used something in the month before" {
+  (two, february) = ([home_with([0, 310, 590]), home_with([0, 310, 870])], month_of("2027-02"))
+  third = each(home_with([0, 420], first_month: 2), home_with([0, 0, 420]))
+  expect compare(two + [third], february) == GroupMonth { month: february, homes: 3, middle: 420 }
+  expect compare(two + [home_with([0, 310, 660])], february).change == 25
+}
+
 test "large homes that join move the middle, but aren't taken for a cold month" {
   steady = [home_with([0, 310, 590]), home_with([0, 620, 1180]), home_with([0, 930, 1770])]
   newcomers = [home_with([0, 5000], first_month: 2), home_with([0, 6000], first_month: 2)]

@@ -27,6 +27,7 @@ pub proof fn months_follow_the_calendar(date: Date, month: YearMonth) {
 pub fn use_in(logbook: Logbook, month: YearMonth) -> MonthUse {
   claim result.used == sum_of_days(logbook, start_of(month), end_of(month))
   claim (result.missing_days == 0) == covers(logbook, month)
+  claim result.used >= 0
 
   var used = 0, missing_days = 0
   for day in start_of(month)..end_of(month) {
