@@ -4,6 +4,7 @@
 - **How private should a month's total be?** The brief hides raw readings, and shows the group's middle. But a middle is often some home's exact total, with no name on it. We show one only when three homes cover the month. Someone who enters false readings, or an organizer who groups a home with two of their own making, can still work out a neighbor's monthly totals. A higher minimum would make that harder, and leave small clubs with nothing to see.
 - **Which side of a reading does its own day fall on?** We take a reading as made at the start of its day. So readings on March 1 and April 1 cover March, and one on March 31 leaves a day open.
 - **What if nobody saw a replaced meter's last number?** We don't guess. The days since the reading before are unknown, and their months stay out of the comparison.
+- **A tenth of what?** A verdict takes a tenth of the lower figure, so "Lower at home" starts at about 9% below the group's trend, and "Higher at home" at 10% above. With a tenth of the trend, a home that didn't change while its group rose 10% would be told that it went up with the group.
 
 ## Rules that always hold
 
@@ -45,7 +46,8 @@
 - A home's own month counts toward its group's middle. With an even number of homes, the middle is halfway between the middle two, rounded up.
 - Past months are compared among the homes that are in the group today, with their readings as they stand today.
 - A home that gives a "like this since" date stays out of the months that began before it.
-- A month's verdict sets the home's change in daily use, from the month before, against the middle of the changes of the homes that join both months. A home that ends a tenth above or below that trend has changed by itself.
+- A month's verdict sets the home's change in daily use, from the month before, against the middle of the changes of the homes that join both months. If either ends at least a tenth above the other, the home has changed by itself. Otherwise it moved with its group, if the group's two months are a tenth apart in the same way, or else it's in step.
+- A change is rounded to the nearest percent. A home that used nothing in the month before has none, and doesn't count toward the three that its group's change needs.
 - An invitation to a household is for one email address, and works once. It isn't mailed: it shows when that address signs in. A home can have ten open.
 - When someone leaves a household, the invitations from them and to them end. The last person leaves by deleting the home.
 - Disabling an account leaves its home in its group. An organizer can take it out.

@@ -12,6 +12,13 @@ pub table Verdict | label: Str            | headline: Str {
 pub fn Verdict.new(own_change: Int, group_change: Int) -> Verdict {
   require own_change >= -100 and group_change >= -100
 
+  // A home changed by itself if it's a tenth apart from its group. If not, it moved with the group,
+  // provided that the group is a tenth apart from the month before.
+  spec is_at_home = are_a_tenth_apart(own_change, group_change)
+  spec is_everybody = not is_at_home and are_a_tenth_apart(group_change, 0)
+  claim (result is :up_at_home | :down_at_home) == is_at_home
+  claim (result is :everybody_up | :everybody_down) == is_everybody
+
   // A home that did no worse than its group is never blamed, and one that did no better is never
   // praised.
   claim if result == :up_at_home { own_change > group_change }
@@ -30,6 +37,12 @@ pub fn Verdict.new(own_change: Int, group_change: Int) -> Verdict {
 }
 
 fn is_a_tenth_above(level: Int, other: Int) -> Bool { level > other and 10 * level >= 11 * other }
+
+// Whether two changes from the same start end at least a tenth of the lower one apart.
+spec fn are_a_tenth_apart(one: Int, other: Int) -> Bool {
+  (low, high) = (min(one, other), max(one, other))
+  low != high and 10 * (high - low) >= 100 + low
+}
 
 expect Verdict(9, 0) == :in_step and Verdict(9, 9) == :in_step and Verdict(-9, -9) == :in_step
 expect Verdict(10, 0) == :up_at_home and Verdict(0, -20) == :up_at_home
