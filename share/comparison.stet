@@ -26,7 +26,7 @@ pub fn MeteredHome.compared_use(self, month: YearMonth) -> Int? {
 }
 
 spec fn MeteredHome.joins(self, month: YearMonth) -> Bool {
-  covers(@logbook, month) and not @was_different_in(month)
+  covers(@logbook, month) and if @since is some(since) { since.day_number() <= start_of(month) }
 }
 
 // Returns the change from the month before, to the nearest percent. It goes by the use per day, so
@@ -56,8 +56,10 @@ pub fn MeteredHome.change_in(self, month: YearMonth) -> Int? {
   (200 * later + earlier) / (2 * earlier) - 100
 }
 
+spec fn month_number(month: YearMonth) -> Int { 12 * month.year + month.month }
+
 spec fn is_month_before(previous: YearMonth, month: YearMonth) -> Bool {
-  12 * previous.year + previous.month + 1 == 12 * month.year + month.month
+  month_number(previous) + 1 == month_number(month)
 }
 
 // Whether the later use per day, over the earlier, is within half a point of `100 + percent`
@@ -120,12 +122,91 @@ pub fn compare(homes: [MeteredHome], month: YearMonth) -> GroupMonth {
 
 // Compares each month that any of the homes joins, oldest first.
 pub fn compare_all_months(homes: [MeteredHome]) -> List<GroupMonth> {
-  claim every it in result { it.is_true_of(homes) }
+  claim every it in result { it.is_true_of(homes) and it.homes > 0 }
+  claim every month: YearMonth {
+    if any home in homes { home.joins(month) } {
+      any it in result { it.month == month }
+    }
+  }
+
+  claim every i in 1..result.size { result[i - 1].month < result[i].month }
+
+  months = months_spanned(homes)
+  months.map(month => compare(homes, month)).filter(it => it.homes > 0)
+}
+
+// Lists the months from the homes' first reading to their last.
+fn months_spanned(homes: [MeteredHome]) -> List<YearMonth> {
+  claim every home in homes {
+    every month: YearMonth {
+      if home.joins(month) { result.has(month) }
+    }
+  }
+
+  claim are_rising(result)
+
+  prove every home in homes {
+    every month: YearMonth {
+      if home.joins(month) { is_spanned(home.logbook, month) }
+    }
+  } by {
+    covered_is_spanned(home.logbook, month)
+  }
 
   first = homes.filter_map(home => home.logbook.readings.first()?.date).min() else return []
   last = homes.filter_map(home => home.logbook.readings.last()?.date).max() else return []
-  months = first.year_month().through(last.year_month())
-  months.map(month => compare(homes, month)).filter(it => it.homes > 0)
+  prove every home in homes {
+    if home.logbook.readings.first() is some(it) { first <= it.date }
+  }
+
+  prove every home in homes {
+    if home.logbook.readings.last() is some(it) { it.date <= last }
+  }
+
+  months_through(first.year_month(), last.year_month())
+}
+
+// This only adds the claims, which std's `through` doesn't make.
+fn months_through(first: YearMonth, last: YearMonth) -> List<YearMonth> {
+  claim every month: YearMonth {
+    if first <= month <= last { result.has(month) }
+  }
+
+  claim are_rising(result)
+
+  months = first.through(last)
+  prove months.size == max(0, month_number(last) - month_number(first) + 1)
+  prove every i, month in months { month_number(month) == month_number(first) + i }
+  prove every month: YearMonth {
+    if first <= month <= last { months[month_number(month) - month_number(first)] == month }
+  }
+
+  months
+}
+
+spec fn are_rising(months: [YearMonth]) -> Bool {
+  every i, earlier in months {
+    every j, later in months {
+      if i < j { earlier < later }
+    }
+  }
+}
+
+spec fn is_spanned(logbook: Logbook, month: YearMonth) -> Bool {
+  logbook.readings.first() is some(first)
+    and logbook.readings.last() is some(last)
+    and first.date.year_month() <= month <= last.date.year_month()
+}
+
+proof fn covered_is_spanned(logbook: Logbook, month: YearMonth) {
+  require covers(logbook, month)
+  claim is_spanned(logbook, month)
+
+  prove daily_use.is_covered(logbook.readings, start_of(month))
+  prove logbook.readings[0].date.day_number() <= start_of(month)
+  prove logbook.readings[logbook.readings.size - 1].date.day_number() > start_of(month)
+  prove logbook.readings[0].date <= month.first_day()
+  prove logbook.readings[logbook.readings.size - 1].date > month.first_day()
 }
 
 // With an even number of values, this is halfway between the middle two, rounded up.

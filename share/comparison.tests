@@ -52,3 +52,8 @@ test "large homes that join move the middle, but aren't taken for a cold month" 
   ]
   expect compare_all_months([home_with([]), home_with([5])]).is_empty()
 }
+
+test "every month that a home joins is listed, oldest first, and none that's between them" {
+  homes = [home_with([0, 10, 20], first_month: 5), home_with([]), home_with([0, 10])]
+  expect compare_all_months(homes).map(it => "{it.month}") == ["2027-01", "2027-05", "2027-06"]
+}
