@@ -47,25 +47,45 @@ pub fn check_may_remove(db: State, user: User, home: OwnHome, other_id: Str) {
 // Gives the readings of the caller's own home, and no other.
 pub fn own_logbook(db: State, user: User) -> Logbook {
   claim before private_rows.read_as(owner) { db.lives_in(user.id, owner) }
+  claim if succeeds {
+    db.residents.row(user.id) is some(resident) and result == db.logbook_of(resident.home_id)
+  }
 
-  home = own_home(db, user)
-  stored = db.logbooks.get(home.id) else return Logbook {}
-  stored.read(private_rows.read_as(home.id)) else panic("a logbook is owned by its home")
+  open_logbook(db, own_home(db, user).id)
 }
 
 // This is the only way that a home's readings reach anyone outside it: as part of its group's
 // middles, which the group's households and the organizers may see.
 pub fn group_months(db: State, user: User, group_id: Str) -> List<GroupMonth> {
+  spec is_member = db.residents.row(user.id) is some(resident)
+    and db.homes.row(resident.home_id) is some(home)
+    and home.group_id == group_id
+  claim succeeds == (is_member or user.role >= Role.organizer.rank())
+  claim if succeeds {
+    result == comparison.compare_all_months(metered_homes(db, db.homes_in(group_id)))
+  }
+
   if user.role < Role.organizer.rank() and own_home(db, user).row.group_id != group_id {
     fail calls.forbidden("Your home isn't in that group.")
   }
 
-  var homes = List<MeteredHome>()
-  for row in db.homes.all_with_key(it => it.group, group_id) {
-    stored = db.logbooks.get(row.key()) else continue
-    book = stored.read(private_rows.read_as(row.key())) else panic("a logbook is owned by its home")
-    homes.push(MeteredHome { logbook: book, since: row.value().details.since })
+  comparison.compare_all_months(metered_homes(db, db.homes_in(group_id)))
+}
+
+// Gives each home its own readings, and its own "like this since" date.
+fn metered_homes(db: State, homes: [(Text, Home)]) -> List<MeteredHome> {
+  claim result.size == homes.size
+  claim every i, it in result {
+    it.logbook == db.logbook_of(homes[i].0) and it.since == homes[i].1.details.since
   }
 
-  comparison.compare_all_months(homes)
+  homes.map(((id, home)) => MeteredHome {
+    logbook: open_logbook(db, id),
+    since: home.details.since,
+  })
+}
+
+fn open_logbook(db: State, home_id: Str) -> Logbook {
+  stored = db.logbooks.get(home_id) else return Logbook {}
+  stored.read(private_rows.read_as(home_id)) else panic("a logbook is owned by its home")
 }

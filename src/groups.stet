@@ -47,7 +47,8 @@ export mutation update(
 ) -> GroupDetails {
   details = change.over(group(db, id).details)
   check_name_is_free(db, id, details.name)
-  if db.homes_in(id).first_where(home => not details.takes(home.details)) is some(misfit) {
+  if db.homes_in(id).first_where(((_, home)) => not details.takes(home.details))
+      is some((_, misfit)) {
     fail calls.invalid("{misfit.details.name} would no longer fit. Move it out of the group first.")
   }
 

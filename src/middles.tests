@@ -1,9 +1,9 @@
 import server/scenarios { TestClient }
-import ../share/housing { GroupDetails }
-import ../share/logbook { Reading, reading }
+import ../share/housing { GroupDetails, HomeDetails }
+import ../share/logbook { Reading, day, reading }
 import ./account { signed_in }
 import ./groups { gas_townhouses, put_in_group }
-import ./homes { Neighbor, neighbor }
+import ./homes { Neighbor, gas_townhouse, neighbor }
 import ./main { play }
 import ./readings { enter }
 
@@ -47,5 +47,19 @@ test "a middle appears once a third home of the same group covers the month" wit
 
     put_in_group(block.organizer, cy.home_id, none)
     expect homes_and_middles(ann) == [(2, none)] and homes_and_middles(cy).is_empty()
+  })
+}
+
+test "a home's \"like this since\" date keeps that home out of a month, and no other"
+    with scenarios {
+  play(() => {
+    block = new_block()
+    (ann, bo) = (block.add("ann", january(100)), block.add("bo", january(200)))
+    _ = block.add("unread", [])
+    _ = (block.add("cy", january(400)), block.add("di", january(800)))
+    expect homes_and_middles(ann) == [(4, some(300))]
+
+    bo.describe(HomeDetails { ..gas_townhouse("Ash"), since: day("2027-01-02") })
+    expect homes_and_middles(ann) == [(3, some(400))] and homes_and_middles(bo) == [(3, some(400))]
   })
 }

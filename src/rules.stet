@@ -50,7 +50,7 @@ fn changed_groups_fit(before: State, after: State) -> Bool {
   after.groups.all_changes(before.groups, (id, old_group, new_group) => {
     if old_group is none { return true }
     group = new_group else return after.homes.count_by(it => it.group, id) == 0
-    after.homes_in(id).all(home => group.details.takes(home.details))
+    after.homes_in(id).all(((_, home)) => group.details.takes(home.details))
   })
 }
 

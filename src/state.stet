@@ -93,8 +93,26 @@ pub fn State.household_size(self, home_id: Str) -> Int {
   @residents.count_by(it => it.home, home_id)
 }
 
-pub fn State.homes_in(self, group_id: Str) -> List<Home> {
-  @homes.all_with_key(it => it.group, group_id).values()
+// Gives each of a group's homes once, with its id, and no others.
+pub fn State.homes_in(self, group_id: Str) -> List<(Text, Home)> {
+  claim every it in result { @homes.row(it.0) == it.1 and it.1.group_id == group_id }
+  claim every id: Text {
+    if @homes.row(id) is some(home) and home.group_id == group_id {
+      any it in result { it.0 == id }
+    }
+  }
+
+  claim every i, one in result {
+    every j, other in result { i == j or one.0 != other.0 }
+  }
+
+  @homes.all_with_key(it => it.group, group_id).to_list()
+}
+
+// A home's readings, for claims. Code gets them from access.stet.
+pub spec fn State.logbook_of(self, home_id: Str) -> Logbook {
+  stored = @logbooks.row(home_id) else return Logbook {}
+  stored.read(private_rows.read_as(stored.owner)) else Logbook {}
 }
 
 // A home that's in no group passes too.
