@@ -49,12 +49,24 @@ pub fn are_in_order(readings: [Reading]) -> Bool {
 
 pub data Logbook { readings: List<Reading> = [] } where are_in_order(readings)
 
+// The type and the code both call `can_follow`, so this says what that has to mean.
+pub proof fn meters_only_run_forward(logbook: Logbook, i: Int) {
+  require 1 <= i < logbook.readings.size
+
+  spec earlier = logbook.readings[i - 1]
+  spec later = logbook.readings[i]
+  claim earlier.date < later.date
+  claim if later.replacement is none { earlier.number <= later.number }
+  claim if later.replacement?.old_number is some(last) { earlier.number <= last }
+}
+
 // Two neighboring readings that can't both be right.
 pub data Conflict { earlier: Reading, later: Reading }
 
 // Puts the readings in order, or fails with the first Conflict among them.
 pub fn Logbook.new(readings: [Reading]) -> Logbook {
   claim if succeeds { is_permutation(result.readings, readings) }
+  claim if are_in_order(readings) { succeeds }
 
   sorted = readings.sorted_by(reading => reading.date.day_number())
   for i in 1..sorted.size {

@@ -11,6 +11,20 @@ import ./state { State }
 export query list(user: User, db: State) -> List<Reading> { access.own_logbook(db, user).readings }
 
 export mutation add(user: User, edit db: State, edit tx: Tx, home_id: Text, reading: Reading) {
+  spec was = (old db).logbook_of(home_id).readings
+  claim changes_only_readings_of(home_id, old db, db)
+  claim if succeeds {
+    is_permutation(db.logbook_of(home_id).readings, was + [reading])
+  }
+
+  // A household's next reading is taken, if it makes sense.
+  claim if (old db).lives_in(user.id, home_id)
+      and (old db).homes.has(home_id)
+      and state.has_come(reading.date, tx.now)
+      and (if was.last() is some(latest) { logbook.can_follow(latest, reading) }) {
+    succeeds
+  }
+
   home = access.home_to_change(db, user, home_id)
   save(edit db, home, access.own_logbook(db, user).readings + [reading], tx.now)
 }
@@ -24,6 +38,14 @@ export mutation add_many(
   home_id: Text,
   readings: List<Reading>,
 ) -> Int {
+  spec was = (old db).logbook_of(home_id).readings
+  claim changes_only_readings_of(home_id, old db, db)
+  claim if succeeds {
+    is_after_pasting(readings, was, db.logbook_of(home_id).readings)
+  }
+
+  claim if succeeds { db.logbook_of(home_id).readings.size == was.size + result }
+
   home = access.home_to_change(db, user, home_id)
   saved = access.own_logbook(db, user).readings
   known = Set.of(saved.map(it => (it.date, it.number, it.replacement)))
@@ -40,6 +62,18 @@ export mutation correct(
   date: Date,
   change: Edit<Reading>,
 ) -> Reading {
+  spec was = (old db).logbook_of(home_id).readings
+  claim changes_only_readings_of(home_id, old db, db)
+  claim if succeeds {
+    is_permutation(db.logbook_of(home_id).readings, was.filter(it => it.date != date) + [result])
+  }
+
+  claim if succeeds {
+    every it in was {
+      if it.date == date { change.over(it) returns typed and typed == result }
+    }
+  }
+
   home = access.home_to_change(db, user, home_id)
   book = access.own_logbook(db, user)
   saved = book.reading_on(date) else fail calls.not_found(reading_is_gone)
@@ -61,6 +95,12 @@ export mutation delete(
   home_id: Text,
   seen: Seen<Reading>,
 ) {
+  spec was = (old db).logbook_of(home_id).readings
+  claim changes_only_readings_of(home_id, old db, db)
+  claim if succeeds {
+    is_permutation(db.logbook_of(home_id).readings, was.filter(it => it.date != seen.value.date))
+  }
+
   home = access.home_to_change(db, user, home_id)
   book = access.own_logbook(db, user)
   saved = book.reading_on(seen.value.date) else fail calls.not_found(reading_is_gone)
@@ -74,10 +114,33 @@ export mutation delete(
   save(edit db, home, book.all_but(saved.date), tx.now)
 }
 
+// No other home's readings change, and nothing is copied to a table that outsiders can see.
+spec fn changes_only_readings_of(home_id: Str, before: State, after: State) -> Bool {
+  identical(after, State { ..before, logbooks: after.logbooks })
+    and after.logbooks.differs_only_at(before.logbooks, home_id)
+}
+
+// What was saved is kept, notes and all. What was pasted is there, and nothing else is new.
+spec fn is_after_pasting(pasted: [Reading], before: [Reading], after: [Reading]) -> Bool {
+  (every it in before { after.has(it) })
+    and (every it in after { before.has(it) or pasted.has(it) })
+    and every row in pasted {
+      any it in after {
+        it.date == row.date and it.number == row.number and it.replacement == row.replacement
+      }
+    }
+}
+
 const reading_is_gone = "That reading has been deleted, or moved to another date."
 
 // Makes these the home's readings, or says why they can't be.
 fn save(edit db: State, home: OwnHome, readings: [Reading], now: Moment) {
+  claim changes_only_readings_of(home.id, old db, db)
+  claim if succeeds { is_permutation(db.logbook_of(home.id).readings, readings) }
+  claim if logbook.are_in_order(readings) and readings.all(it => state.has_come(it.date, now)) {
+    succeeds
+  }
+
   if readings.first_where(reading => not state.has_come(reading.date, now)) is some(early) {
     fail calls.invalid("{in_words(early.date)} hasn't come yet.")
   }
