@@ -41,6 +41,7 @@
 - A meter's number is whole kWh, of up to eight digits. Dates start at the year 2000.
 - The server doesn't know the club's time zone, so it takes a date once that has begun anywhere. The form stops at the device's today.
 - A replacement can't be moved past another reading, or deleted from between two. If it never happened, untick it.
+- A reading belongs to the meter that the home had on its date. So correcting an ordinary reading's date can move it to another meter.
 - A home whose details stop fitting its group leaves it, and waits for an organizer. A group can't be deleted while it has homes, or changed so that one of them doesn't fit.
 - No two groups have the same name.
 - A home's own month counts toward its group's middle. With an even number of homes, the middle is halfway between the middle two, rounded up.

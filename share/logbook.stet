@@ -60,6 +60,12 @@ pub proof fn meters_only_run_forward(logbook: Logbook, i: Int) {
   claim if later.replacement?.old_number is some(last) { earlier.number <= last }
 }
 
+pub proof fn a_date_has_one_reading(logbook: Logbook) {
+  claim every i, one in logbook.readings {
+    every j, other in logbook.readings { i == j or one.date != other.date }
+  }
+}
+
 // Two neighboring readings that can't both be right.
 pub data Conflict { earlier: Reading, later: Reading }
 

@@ -6,6 +6,7 @@ import server/private_rows { Private }
 import ../share/logbook { Conflict, Logbook, Reading }
 import ./access { OwnHome }
 import ./state { State }
+import ./two_meters { keeps_meters_apart, passes_no_reading }
 
 // Gives the oldest first.
 export query list(user: User, db: State) -> List<Reading> { access.own_logbook(db, user).readings }
@@ -74,6 +75,18 @@ export mutation correct(
     }
   }
 
+  // A replacement that's moved leaves every other reading on its own meter's side.
+  claim if succeeds and (any it in was { it.date == date and it.replacement is not none }) {
+    passes_no_reading(was, date, result.date)
+  }
+
+  // Only unticking a replacement says that two meters were one.
+  claim if succeeds
+      and (result.replacement is not none
+        or every it in was { it.date != date or it.replacement is none }) {
+    keeps_meters_apart(was, db.logbook_of(home_id).readings, date)
+  }
+
   home = access.home_to_change(db, user, home_id)
   book = access.own_logbook(db, user)
   saved = book.reading_on(date) else fail calls.not_found(reading_is_gone)
@@ -85,6 +98,17 @@ export mutation correct(
   }
 
   save(edit db, home, book.all_but(date) + [corrected], tx.now)
+
+  spec now = db.logbook_of(home_id)
+  proof logbook.a_date_has_one_reading(book)
+  proof two_meters.added_date_was_free(now, book.all_but(date), corrected)
+  prove if saved.replacement is not none { passes_no_reading(book.readings, date, corrected.date) }
+  prove if saved.replacement is none or corrected.replacement is not none {
+    keeps_meters_apart(book.readings, now.readings, date)
+  } by {
+    two_meters.moving_keeps_meters_apart(book, now, saved, corrected)
+  }
+
   corrected
 }
 
@@ -101,6 +125,10 @@ export mutation delete(
     is_permutation(db.logbook_of(home_id).readings, was.filter(it => it.date != seen.value.date))
   }
 
+  claim if succeeds {
+    keeps_meters_apart(was, db.logbook_of(home_id).readings, seen.value.date)
+  }
+
   home = access.home_to_change(db, user, home_id)
   book = access.own_logbook(db, user)
   saved = book.reading_on(seen.value.date) else fail calls.not_found(reading_is_gone)
@@ -112,6 +140,7 @@ export mutation delete(
   }
 
   save(edit db, home, book.all_but(saved.date), tx.now)
+  proof two_meters.deleting_keeps_meters_apart(book, db.logbook_of(home_id), saved)
 }
 
 // No other home's readings change, and nothing is copied to a table that outsiders can see.

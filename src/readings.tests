@@ -51,6 +51,33 @@ test "a replacement isn't deleted or moved so that two meters get mixed" with sc
   })
 }
 
+test "a replacement can be deleted once it's unticked, or if it's first or last" with scenarios {
+  play(() => {
+    (ann, swap) = (neighbor("ann"), replaced("2027-01-20", 300, 7000))
+    deleting = Server.readings.delete(ann.home_id, Seen.of(swap))
+    (earlier, later) = (reading("2027-01-10", 200), reading("2027-02-10", 7200))
+    (one, other) = each((earlier, later), (later, earlier))
+    enter(ann, [swap, one])
+    ann.client.send(deleting)
+
+    enter(ann, [swap, other])
+    plain = Reading { ..swap, replacement: none }
+    _ = ann.client.send(Server.readings.correct(ann.home_id, swap.date, Edit.of(swap, plain)))
+    ann.client.send(Server.readings.delete(ann.home_id, Seen.of(plain)))
+    expect numbers_of(ann) == [200, 7200]
+  })
+}
+
+test "an ordinary reading whose date was mistyped can be moved past a replacement" with scenarios {
+  play(() => {
+    (ann, mistyped) = (neighbor("ann"), reading("2026-02-10", 90))
+    enter(ann, [mistyped, replaced("2027-01-20", 300, 5)])
+    mended = Edit.of(mistyped, reading("2027-02-10", 90))
+    _ = ann.client.send(Server.readings.correct(ann.home_id, mistyped.date, mended))
+    expect numbers_of(ann) == [5, 90]
+  })
+}
+
 test "a screen that's out of date can't overwrite or delete a corrected reading" with scenarios {
   play(() => {
     (ann, first) = (neighbor("ann"), reading("2027-01-10", 200))
