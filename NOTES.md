@@ -18,7 +18,7 @@
 - Only the people who live in a home can see its readings and their notes. An organizer or an admin can't.
 - Only they can change its readings or its details.
 - Nobody gets into a household unless someone who lives there has invited them.
-- Nobody is removed from a household but by themselves, or by a housemate who came before them.
+- Nobody is removed from a household but by themselves, or by a housemate who came before them. That order holds even if the server's clock is set back.
 - Nobody is shown a middle that comes from fewer than three homes.
 - When the last person leaves a home, its readings go with it.
 

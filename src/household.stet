@@ -65,7 +65,17 @@ export query offers(user: User) -> List<Offer> {
 export mutation accept(user: User, edit db: State, edit tx: Tx, home_id: Text) {
   access.check_has_no_home(db, user)
   use_up_invitation(edit db, tx, home_id)
-  db.residents.insert(user.id, Resident { home_id, joined: tx.now })
+  db.residents.insert(user.id, Resident { home_id, joined: joining_time(db, home_id, tx.now) })
+}
+
+// Who came first decides who may remove whom, so that mustn't hang on the clock. It can be set
+// back, or give two people the same time.
+fn joining_time(db: State, home_id: Str, now: Moment) -> Moment {
+  claim every housemate in db.household(home_id) { housemate.joined < result }
+
+  latest = db.household(home_id).map(resident => resident.joined).max() else return now
+  if latest + 1ms <= latest { panic("there's no later moment") }
+  max(now, latest + 1ms)
 }
 
 export mutation decline(edit db: State, edit tx: Tx, home_id: Text) {

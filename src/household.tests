@@ -1,6 +1,6 @@
 import tasks
 import test_tabs { css }
-import server/scenarios { becomes_true }
+import server/scenarios { becomes_true, move_clock }
 import ../share/logbook { reading }
 import ./account { joined, signed_in }
 import ./homes { Neighbor, neighbor }
@@ -115,6 +115,22 @@ test "a lodger can't remove the owner, and has no way back once removed" with sc
     expect bo.client.send(Server.household.accept(ann.home_id)) fails e and e.kind is :not_found
     expect ann.client.send(Server.household.people()).invited.is_empty()
     expect numbers_of(ann) == [4200]
+  })
+}
+
+test "who came first doesn't change when the server's clock is set back" with scenarios {
+  play(() => {
+    ann = neighbor("ann")
+    move_clock(-1h)
+    bo = housemate_of(ann, "bo")
+    cy = housemate_of(ann, "cy")
+    for (later, earlier) in [(bo, ann), (cy, ann), (cy, bo)] {
+      expect later.client.send(Server.household.remove(ann.home_id, id_of(earlier))) fails e
+        and e.kind is :forbidden
+    }
+
+    bo.client.send(Server.household.remove(ann.home_id, id_of(cy)))
+    ann.client.send(Server.household.remove(ann.home_id, id_of(bo)))
   })
 }
 

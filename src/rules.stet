@@ -29,6 +29,14 @@ fn removes_only_by_right(before: State, after: State, user_id: Str) -> Bool {
   })
 }
 
+fn newcomers_come_last(before: State, after: State) -> Bool {
+  after.residents.all_changes(before.residents, (_, _, new_resident) => {
+    newcomer = new_resident else return true
+    not before.homes.has(newcomer.home_id)
+      or before.household(newcomer.home_id).all(housemate => housemate.joined < newcomer.joined)
+  })
+}
+
 fn changes_only_own_readings(before: State, after: State, user_id: Str) -> Bool {
   after.logbooks.all_changes(before.logbooks, (home_id, _, new_row) => {
     before.lives_in(user_id, home_id) and (new_row is none or new_row?.owner == home_id)

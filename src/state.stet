@@ -89,6 +89,15 @@ pub fn State.may_remove(self, user_id: Str, other_id: Str) -> Bool {
   user_id == other_id or (user.home_id == other.home_id and user.joined < other.joined)
 }
 
+pub fn State.household(self, home_id: Str) -> List<Resident> {
+  claim every it in result { it.home_id == home_id }
+  claim every id: Text {
+    if @residents.row(id) is some(it) and it.home_id == home_id { result.has(it) }
+  }
+
+  @residents.all_with_key(it => it.home, home_id).values()
+}
+
 pub fn State.household_size(self, home_id: Str) -> Int {
   @residents.count_by(it => it.home, home_id)
 }
@@ -204,6 +213,12 @@ pub State is saved_state.Stored {
       removes_only_by_right(before, after, tx.user_id),
     )
     proved require kept_residents
+
+    kept_order = tx.keeps_rule(
+      "a newcomer counts as coming after their housemates",
+      newcomers_come_last(before, after),
+    )
+    proved require kept_order
 
     kept_readings = tx.keeps_rule(
       "only its household changes a home's readings",

@@ -127,3 +127,38 @@ test "a home, its readings and its last resident go together" {
 
   expect is_saved == (forgotten == "nothing")
 }
+
+// Bo moves in with Ann while one invitation is open. Returns the name of the rule that this breaks.
+fn rule_broken_by_bo(
+  invited_to: Str = "elm",
+  address: Str = "bo@example.com",
+  after_ann: Duration = 1ms,
+  is_confirmed: Bool = true,
+) -> Text? {
+  now = day("2027-03-01").start_of_day()
+  var signing_up = saved_state.fake_tx("", now)
+  bo = members.add_account(edit signing_up, "Bo@example.com", members.no_password(), database)
+  if is_confirmed {
+    members.confirm_address(
+      edit signing_up,
+      bo.id,
+      "Bo@example.com",
+      members.allowed_by_app(),
+      database,
+    )
+  }
+
+  var tx = saved_state.fake_tx(bo.id, now), before = sample_state()
+  tx.members = signing_up.members
+  before.invitations.put((invited_to, address), Invitation { invited_by: "ann" })
+  var after = copy before
+  after.residents.put(bo.id, Resident { home_id: "elm", joined: Moment.epoch() + after_ann })
+  saved_state.run_rules(before, after, edit tx)
+  tx.broken_rule.map(rule => "{rule.text()}")
+}
+
+test "a newcomer counts as coming after their housemates" {
+  expect rule_broken_by_bo() is none
+  expect rule_broken_by_bo(after_ann: each(0s, -1h))
+    == "a newcomer counts as coming after their housemates"
+}
