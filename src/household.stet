@@ -93,6 +93,9 @@ fn use_up_invitation(edit db: State, tx: Tx, home_id: Str) {
 
 // Takes the caller or a housemate out of the household. The readings stay with the home.
 export mutation remove(user: User, edit db: State, edit tx: Tx, home_id: Text, person_id: Text) {
+  claim db.residents.differs_only_at((old db).residents, person_id)
+  claim if succeeds { not db.residents.has(person_id) }
+
   home = access.home_to_change(db, user, home_id)
   access.check_may_remove(db, user, home, person_id)
   if db.household_size(home.id) == 1 {

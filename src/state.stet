@@ -80,6 +80,13 @@ pub fn State.lives_in(self, user_id: Str, home_id: Str) -> Bool {
 // People can remove themselves, or a housemate who came after them. So a lodger can't lock out the
 // owner.
 pub fn State.may_remove(self, user_id: Str, other_id: Str) -> Bool {
+  // The rules and the code both call this, so the claims have to say all that it means.
+  claim result
+    == (@residents.row(user_id) is some(me)
+      and @residents.row(other_id) is some(them)
+      and me.home_id == them.home_id
+      and (user_id == other_id or me.joined < them.joined))
+
   // No outsider can, whatever their role.
   claim if result {
     @residents.row(other_id) is some(them) and @lives_in(user_id, them.home_id)
@@ -87,6 +94,12 @@ pub fn State.may_remove(self, user_id: Str, other_id: Str) -> Bool {
 
   (some(user), some(other)) = (@residents.get(user_id), @residents.get(other_id)) else return false
   user_id == other_id or (user.home_id == other.home_id and user.joined < other.joined)
+}
+
+// Whoever can remove someone is safe from them.
+pub proof fn no_two_can_remove_each_other(db: State, one_id: Str, other_id: Str) {
+  require one_id != other_id
+  claim not (db.may_remove(one_id, other_id) and db.may_remove(other_id, one_id))
 }
 
 pub fn State.household(self, home_id: Str) -> List<Resident> {
@@ -99,6 +112,8 @@ pub fn State.household(self, home_id: Str) -> List<Resident> {
 }
 
 pub fn State.household_size(self, home_id: Str) -> Int {
+  claim (result > 0) == any id: Text { @lives_in(id, home_id) }
+
   @residents.count_by(it => it.home, home_id)
 }
 

@@ -1,6 +1,7 @@
 // These tests break each rule on purpose. The mutations never do, so nothing else would notice if a
 // rule were weakened or removed.
 
+import server/scenarios
 import ../share/logbook { day, reading }
 
 fn townhouses(heating: housing.Heating) -> Group {
@@ -32,6 +33,7 @@ fn sample_state() -> State {
   sample.homes.insert("ash", Home { ..townhouse("Ash"), group_id: "gas" })
   move_in(edit sample, "cy", "ash")
   sample.residents.put("lodger", Resident { home_id: "ash", joined: Moment.epoch() + 1h })
+  sample.invitations.put(("elm", "di@example.com"), Invitation { invited_by: "ann" })
   sample
 }
 
@@ -117,15 +119,29 @@ test "only a housemate who came earlier removes someone" {
   expect not is_allowed("lodger", db => db.residents.remove("cy"))
 }
 
-test "a home, its readings and its last resident go together" {
-  forgotten = each("nothing", "home", "readings", "resident")
+test "of two housemates who were saved with the same time, neither removes the other" {
+  var db = sample_state()
+  move_in(edit db, "twin", "elm")
+  expect not db.may_remove("twin", "ann") and not db.may_remove("ann", "twin")
+}
+
+test "a home, its readings, its invitations and its last resident go together" {
+  forgotten = each("nothing", "home", "readings", "invitation", "resident")
   is_saved = is_allowed("ann", db => {
     if forgotten != "home" { db.homes.remove("elm") }
     if forgotten != "readings" { db.logbooks.remove("elm") }
+    if forgotten != "invitation" { db.invitations.remove(("elm", "di@example.com")) }
     if forgotten != "resident" { db.residents.remove("ann") }
   })
 
   expect is_saved == (forgotten == "nothing")
+}
+
+// An account with no password would count as confirmed, since it's waiting on a mailed link.
+fn hashed_password() -> members.PasswordHash {
+  with saved_state.Store = database.open(store_options) {
+    members.hash_password("a-password", database)
+  }
 }
 
 // Bo moves in with Ann while one invitation is open. Returns the name of the rule that this breaks.
@@ -137,7 +153,7 @@ fn rule_broken_by_bo(
 ) -> Text? {
   now = day("2027-03-01").start_of_day()
   var signing_up = saved_state.fake_tx("", now)
-  bo = members.add_account(edit signing_up, "Bo@example.com", members.no_password(), database)
+  bo = members.add_account(edit signing_up, "Bo@example.com", hashed_password(), database)
   if is_confirmed {
     members.confirm_address(
       edit signing_up,
@@ -157,8 +173,16 @@ fn rule_broken_by_bo(
   tx.broken_rule.map(rule => "{rule.text()}")
 }
 
-test "a newcomer counts as coming after their housemates" {
+test "a newcomer counts as coming after their housemates" with scenarios {
   expect rule_broken_by_bo() is none
   expect rule_broken_by_bo(after_ann: each(0s, -1h))
     == "a newcomer counts as coming after their housemates"
+}
+
+test "an invitation only lets in someone who has confirmed its address, and only to its home"
+    with scenarios {
+  uninvited = "nobody gets into a household uninvited"
+  expect rule_broken_by_bo(address: "rob@example.com") == uninvited
+  expect rule_broken_by_bo(is_confirmed: false) == uninvited
+  expect rule_broken_by_bo(invited_to: "ash") == uninvited
 }
