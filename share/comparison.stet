@@ -120,6 +120,26 @@ pub fn compare(homes: [MeteredHome], month: YearMonth) -> GroupMonth {
   GroupMonth { month, homes: totals.size, middle: middle_of(totals), change: middle_of(changes) }
 }
 
+// A month's comparison tells nothing of the readings but the totals of the months that they join.
+pub proof fn only_totals_are_compared(
+  homes: [MeteredHome],
+  others: [MeteredHome],
+  month: YearMonth,
+) {
+  require homes.size == others.size
+  require every i, home in homes {
+    every it: YearMonth { home.compared_use(it) == others[i].compared_use(it) }
+  }
+
+  claim compare(homes, month) == compare(others, month)
+
+  prove every i, home in homes { home.change_in(month) == others[i].change_in(month) }
+  prove homes.filter_map(home => home.compared_use(month))
+    == others.filter_map(home => home.compared_use(month))
+  prove homes.filter_map(home => home.change_in(month))
+    == others.filter_map(home => home.change_in(month))
+}
+
 // Compares each month that any of the homes joins, oldest first.
 pub fn compare_all_months(homes: [MeteredHome]) -> List<GroupMonth> {
   claim every it in result { it.is_true_of(homes) and it.homes > 0 }

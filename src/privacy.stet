@@ -1,0 +1,123 @@
+// Proves that a home's readings reach an outsider only through its group's middles. Nothing calls
+// this code.
+import calls { CallError }
+import error
+import server/backend { Staff, User }
+import server/private_rows { Private }
+import ../share/comparison { GroupMonth }
+import ../share/logbook { Logbook, Reading }
+import ./access
+import ./account
+import ./groups
+import ./homes
+import ./household
+import ./middles
+import ./overview
+import ./readings
+import ./reminders
+import ./state { State }
+
+// Every query that takes `db`. Add a case for each new one.
+pub type Query =
+  | my_readings
+  | my_overview
+  | my_middles
+  | middles_of(group_id: Text)
+  | my_home
+  | has_home
+  | my_household
+  | club
+  | my_name
+  | has_reminder
+
+type Reply =
+  | readings(List<Reading>)
+  | overview(overview.Overview?)
+  | middles(List<GroupMonth>)
+  | home(homes.MyHome)
+  | people(household.People)
+  | club(groups.Club)
+  | text(Text)
+  | flag(Bool)
+  | refused(CallError)
+  | failed(error.Error)
+
+fn answer(db: State, user: User, staff: Staff, asked: Query) -> Reply {
+  match asked {
+    :my_readings => :readings(readings.list(user, db))
+    :my_overview => :overview(overview.get(user, db))
+    :my_middles => :middles(middles.of_my_group(user, db))
+    :middles_of(group_id) => :middles(middles.of_group(staff, db, group_id))
+    :my_home => :home(homes.mine(user, db))
+    :has_home => :flag(homes.has_one(user, db))
+    :my_household => :people(household.people(user, db))
+    :club => :club(groups.club(staff, db))
+    :my_name => :text(account.my_name(user, db))
+    :has_reminder => :flag(reminders.is_on(user, db))
+  }
+}
+
+// A refusal could give a reading away too.
+fn reply_to(db: State, user: User, staff: Staff, asked: Query) -> Reply fails nothing {
+  answer(db, user, staff, asked) catch failure {
+    match failure {
+      CallError(refusal) => :refused(refusal)
+      error.Error(fault) => :failed(fault)
+    }
+  }
+}
+
+// Whatever a home's readings become, someone who doesn't live there now is sent the same reply,
+// unless that shows the middles of the home's group and those have changed. This includes an
+// organizer, someone who was removed, and someone who's only invited.
+pub fn readings_change_no_reply(
+  edit db: State,
+  user: User,
+  staff: Staff,
+  asked: Query,
+  home_id: Str,
+  other: Logbook?,
+) -> ProofOnly<Bool> fails nothing {
+  claim result
+
+  // This doesn't call `lives_in`, or a mistake there would change the rule along with the code.
+  if db.residents.get(user.id)?.home_id == home_id { return proof_only(true) }
+
+  before = reply_to(db, user, staff, asked)
+  middles_before = middles_shown(db, user, staff, asked, home_id)
+  if other is some(book) {
+    db.logbooks.put(home_id, Private(home_id, book))
+  } else {
+    db.logbooks.remove(home_id)
+  }
+
+  after = reply_to(db, user, staff, asked)
+  middles_after = middles_shown(db, user, staff, asked, home_id)
+  proof_only(identical(before, after) or not identical(middles_before, middles_after))
+}
+
+// The middles of the home's group, if this query is meant to show them to this caller.
+fn middles_shown(
+  db: State,
+  user: User,
+  staff: Staff,
+  asked: Query,
+  home_id: Str,
+) -> List<GroupMonth>? {
+  group_id = try db.homes.get(home_id)?.group_id
+  match asked {
+    :middles_of(id) if id == group_id => access.group_months(
+      db,
+      User.of_staff(staff),
+      group_id,
+    ) catch _ {
+      return none
+    }
+    :my_middles | :my_overview => {
+      own_home = try db.homes.get((try db.residents.get(user.id)).home_id)
+      if own_home.group_id != group_id { return none }
+      access.group_months(db, user, group_id) catch _ { return none }
+    }
+    else => none
+  }
+}
