@@ -24,7 +24,7 @@ pub fn Block.add(self, name: Str, entries: [Reading]) -> Neighbor {
   resident
 }
 
-fn january(used: logbook.MeterNumber) -> List<Reading> {
+pub fn january(used: logbook.MeterNumber) -> List<Reading> {
   [reading("2027-01-01", 0), reading("2027-02-01", used)]
 }
 
