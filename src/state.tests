@@ -87,6 +87,12 @@ test "no reading is for a date that hasn't come" {
   expect not is_allowed("ann", db => read_meter(edit db, each("2027-03-02", "9999-12-31")))
 }
 
+// The rule and the code both call `has_come`, so they'd agree on a mistake in it.
+test "a date comes at 10:00 UTC on the day before, when it begins in Kiribati" {
+  (date, midnight_there) = (day("2027-03-02"), day("2027-03-01").start_of_day() + 10h)
+  expect has_come(date, midnight_there) and not has_come(date, midnight_there - 1ms)
+}
+
 test "only an organizer puts a home in a group" {
   placed = Home { ..townhouse("Elm"), group_id: "gas" }
   expect is_allowed("organizer", db => db.homes.put("elm", placed))
