@@ -93,7 +93,13 @@ pub fn readings_change_no_reply(
 
   after = reply_to(db, user, staff, asked)
   middles_after = middles_shown(db, user, staff, asked, home_id)
-  proof_only(identical(before, after) or not identical(middles_before, middles_after))
+
+  // One search over all the queries is too long, so those that show middles go first.
+  spec is_hidden = identical(before, after) or not identical(middles_before, middles_after)
+  prove if asked is :middles_of(_) { is_hidden }
+  prove if asked is :my_middles { is_hidden }
+  prove if asked is :my_overview { is_hidden }
+  proof_only(is_hidden)
 }
 
 // The middles of the home's group, if this query is meant to show them to this caller.
