@@ -133,7 +133,6 @@ pub proof fn only_totals_are_compared(
 
   claim compare(homes, month) == compare(others, month)
 
-  prove every i, home in homes { home.change_in(month) == others[i].change_in(month) }
   prove homes.filter_map(home => home.compared_use(month))
     == others.filter_map(home => home.compared_use(month))
   prove homes.filter_map(home => home.change_in(month))
@@ -175,13 +174,6 @@ fn months_spanned(homes: [MeteredHome]) -> List<YearMonth> {
 
   first = homes.filter_map(home => home.logbook.readings.first()?.date).min() else return []
   last = homes.filter_map(home => home.logbook.readings.last()?.date).max() else return []
-  prove every home in homes {
-    if home.logbook.readings.first() is some(it) { first <= it.date }
-  }
-
-  prove every home in homes {
-    if home.logbook.readings.last() is some(it) { it.date <= last }
-  }
 
   months_through(first.year_month(), last.year_month())
 }
@@ -195,8 +187,6 @@ fn months_through(first: YearMonth, last: YearMonth) -> List<YearMonth> {
   claim are_rising(result)
 
   months = first.through(last)
-  prove months.size == max(0, month_number(last) - month_number(first) + 1)
-  prove every i, month in months { month_number(month) == month_number(first) + i }
   prove every month: YearMonth {
     if first <= month <= last { months[month_number(month) - month_number(first)] == month }
   }
@@ -223,10 +213,7 @@ proof fn covered_is_spanned(logbook: Logbook, month: YearMonth) {
   claim is_spanned(logbook, month)
 
   prove daily_use.is_covered(logbook.readings, start_of(month))
-  prove logbook.readings[0].date.day_number() <= start_of(month)
   prove logbook.readings[logbook.readings.size - 1].date.day_number() > start_of(month)
-  prove logbook.readings[0].date <= month.first_day()
-  prove logbook.readings[logbook.readings.size - 1].date > month.first_day()
 }
 
 // With an even number of values, this is halfway between the middle two, rounded up.

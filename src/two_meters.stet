@@ -58,11 +58,4 @@ pub proof fn added_date_was_free(book: Logbook, others: [Reading], added: Readin
   claim every it in others { it.date != added.date }
 
   logbook.a_date_has_one_reading(book)
-  spec all = others + [added]
-  prove every i, one in all {
-    every j, other in all { i == j or one.date != other.date }
-  }
-
-  prove all[others.size] == added
-  prove every i, it in others { all[i] == it }
 }
