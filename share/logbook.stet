@@ -34,6 +34,13 @@ pub fn used_between(earlier: Reading, later: Reading) -> Int? {
 }
 
 pub fn can_follow(earlier: Reading, later: Reading) -> Bool {
+  // An ordinary next reading always can.
+  claim if later.replacement is none
+      and earlier.date < later.date
+      and earlier.number <= later.number {
+    result
+  }
+
   earlier.date.day_number() < later.date.day_number() and (used_between(earlier, later) else 0) >= 0
 }
 
