@@ -82,6 +82,9 @@ pub fn Logbook.new(readings: [Reading]) -> Logbook {
   claim if are_in_order(readings) { succeeds }
 
   sorted = readings.sorted_by(reading => reading.date.day_number())
+
+  // Sorting leaves readings that are already in order as they are.
+  prove if are_in_order(readings) { sorted == readings }
   for i in 1..sorted.size {
     (earlier, later) = (sorted[i - 1], sorted[i])
     if not can_follow(earlier, later) { fail Conflict { earlier, later } }
