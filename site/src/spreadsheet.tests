@@ -30,3 +30,8 @@ test "a row that could be misread is refused by its line" {
 test "a number with a comma in it isn't cut short" {
   expect parse("2026-01-31, 20,412") fails BadRow { line: 1, .. }
 }
+
+test "a number isn't cut short at its comma, whatever follows it" {
+  row = each("20,412 ", "20,412 kWh", "20,412.0", "1,20,412", "3, New meter, 20,412")
+  expect parse("2026-01-31, {row}") fails BadRow { line: 1, .. }
+}
