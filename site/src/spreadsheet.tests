@@ -35,3 +35,46 @@ test "a number isn't cut short at its comma, whatever follows it" {
   row = each("20,412 ", "20,412 kWh", "20,412.0", "1,20,412", "3, New meter, 20,412")
   expect parse("2026-01-31, {row}") fails BadRow { line: 1, .. }
 }
+
+table Gap     | text: Str {
+  comma       | ","
+  comma_space | ", "
+  semicolon   | ";"
+  tab         | "\t"
+}
+
+table Thousands | mark: Str {
+  unmarked      | ""
+  comma         | ","
+  point         | "."
+  space         | " "
+}
+
+table Ending | text: Str {
+  nothing    | ""
+  space      | " "
+  unit       | " kWh"
+  decimals   | ".0"
+}
+
+// A meter's number as a bill might print it.
+data Printed { number: MeterNumber, thousands: Thousands, ending: Ending }
+
+fn Printed.text(self) -> Text {
+  "{@number.with_commas().replace(",", @thousands.mark)}{@ending.text}"
+}
+
+test "however a row's numbers are printed, it's read as it was meant or else refused" (
+  gap: Gap,
+  shown: Printed,
+  old_meter: Printed?,
+) {
+  var row = "2026-01-31{gap.text}{shown.text()}", meant = reading("2026-01-31", shown.number)
+  if old_meter is some(last) {
+    row.add("{gap.text}{gap.text}{last.text()}")
+    meant = replaced("2026-01-31", last.number, shown.number)
+  }
+
+  found = parse(row) catch _ { return }
+  expect found == [meant]
+}
