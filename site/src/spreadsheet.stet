@@ -30,26 +30,42 @@ fn old_meter(reading: Reading) -> Text {
 // Fails with the first BadRow. The headings and the last two columns may be left out.
 pub fn parse(pasted: Str) -> List<Reading> {
   text = pasted.strip_prefix(byte_order_mark) else pasted
-  var rows = csv.reader(text, csv.guess_separator(text)), readings = List<Reading>()
+  separator = csv.guess_separator(text)
+  var rows = csv.reader(text, separator), readings = List<Reading>()
   while rows.next() catch error {
     fail BadRow { line: error.line, problem: "check its quotation marks" }
   } {
     is_headings = cell(rows.row, 0).equals_no_case_ascii(headings[0])
     if is_headings or rows.row.all(it => it.is_blank()) { continue }
+    if separator == ',' and may_split_a_number(rows.row) {
+      fail BadRow {
+        line: rows.line,
+        problem: "write the number with no comma, or add a space if the comma ends a column",
+      }
+    }
+
     readings.push(parse_row(rows.row, rows.line))
   }
 
   readings
 }
 
+// Where commas separate the cells, 20,412 would pass for a 20 and the start of another cell. The
+// comma that follows the date is in no doubt.
+fn may_split_a_number(row: [Text]) -> Bool {
+  for i in 2..row.size {
+    digits_before = row[i - 1].bytes.reversed().skip(0, digits)
+    if 1 <= digits_before <= 3 and row[i].bytes.skip(0, digits) > 0 { return true }
+  }
+
+  false
+}
+
+const digits = ascii_set("0123456789")
+
 fn parse_row(row: [Text], line: Int) -> Reading {
   // Other ways of writing a date mean different days in different countries.
   date = Date.parse(cell(row, 0)) else fail BadRow { line, problem: "write the date as 2026-01-31" }
-
-  // Where commas separate the cells, 20,412 would pass for the number 20 with a note.
-  if row.get(2) is some(note) and note.size == 3 and note.parse_digits(10) is not none {
-    fail BadRow { line, problem: "write the number with no comma" }
-  }
 
   Reading {
     date: ReadingDate.of(date) else fail BadRow { line, problem: "the date is before 2000" },
