@@ -78,3 +78,18 @@ test "however a row's numbers are printed, it's read as it was meant or else ref
   found = parse(row) catch _ { return }
   expect found == [meant]
 }
+
+test "a download is read back when a note looks like the end of its number" {
+  readings = [reading("2026-01-31", 20, "412")]
+  expect parse(write(readings)) == readings
+}
+
+test "a note's punctuation doesn't get its row refused" {
+  (row, note) = each(
+    ("2026-01-31\t1500\tAway, cold, wet, dark", "Away, cold, wet, dark"),
+    ("2026-01-31,1500,Away; cold", "Away; cold"),
+    (`2026-01-31, 1500, New 55" TV`, `New 55" TV`),
+    (`2026-01-31, 1500, "Away, mostly"`, "Away, mostly"),
+  )
+  expect parse(row) == [reading("2026-01-31", 1500, note)]
+}
