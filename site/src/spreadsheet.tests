@@ -93,3 +93,39 @@ test "a note's punctuation doesn't get its row refused" {
   )
   expect parse(row) == [reading("2026-01-31", 1500, note)]
 }
+
+// What a note is made of, with everything that means something to a spreadsheet.
+table Piece | text: Str {
+  word      | "é"
+  digits    | "412"
+  space     | " "
+  comma     | ","
+  semicolon | ";"
+  bar       | "|"
+  quote     | "\""
+  formula   | "="
+}
+
+type Pieces = List<Piece> where it.size <= 12
+data Entry { number: MeterNumber, replacement: Replacement?, pieces: Pieces }
+
+fn Entry.reading(self) -> Reading {
+  note = @pieces.map(it => it.text).join("")
+  Reading { ..reading("2026-01-31", @number, note.trim()), replacement: @replacement }
+}
+
+test "any download is read back as it was" (entries: List<Entry>) {
+  readings = entries.map(it => it.reading())
+  expect parse(write(readings)) == readings
+}
+
+test "rows with no headings are read, whatever their notes say" (gap: Gap, notes: List<Pieces>) {
+  meant = notes.map(pieces => Entry { number: 1500, replacement: none, pieces }.reading())
+  rows = meant.map(it => {
+    needs_quotes = it.note.has(gap.text[0]) or it.note.starts_with("\"")
+    note: Text = if needs_quotes { "\"" + it.note.replace("\"", "\"\"") + "\"" } else { it.note }
+    "{it.date}{gap.text}{it.number}{gap.text}{note}"
+  })
+
+  expect parse(rows.join("\n")) == meant
+}
