@@ -12,6 +12,8 @@ const byte_order_mark = "\u{feff}"
 
 pub data BadRow { line: Int, problem: Text }
 
+const stray_quotes = "check its quotation marks"
+
 pub fn write(readings: [Reading]) -> Text {
   var sheet = csv.Writer.for_people(',')
   sheet.write_row(headings)
@@ -30,14 +32,18 @@ fn old_meter(reading: Reading) -> Text {
 // Fails with the first BadRow. The headings and the last two columns may be left out.
 pub fn parse(pasted: Str) -> List<Reading> {
   text = pasted.strip_prefix(byte_order_mark) else pasted
-  separator = csv.guess_separator(text)
-  var rows = csv.reader(text, separator), readings = List<Reading>()
-  while rows.next() catch error {
-    fail BadRow { line: error.line, problem: "check its quotation marks" }
-  } {
+  separator = separator_of(text)
+  tidied =
+    csv.repair(text, separator, csv.Leniency { quotes: :allow_bare, trim_around_quotes: true })
+  var rows = csv.reader(tidied, separator), readings = List<Reading>()
+  is_download = text.starts_with(headings.join(","))
+  while rows.next() catch error { fail BadRow { line: error.line, problem: stray_quotes } } {
     is_headings = cell(rows.row, 0).equals_no_case_ascii(headings[0])
     if is_headings or rows.row.all(it => it.is_blank()) { continue }
-    if separator == ',' and may_split_a_number(rows.row) {
+
+    // A split number would give a download's row a cell too many.
+    is_whole = is_download and rows.row.size == headings.size
+    if separator == ',' and not is_whole and may_split_a_number(rows.row) {
       fail BadRow {
         line: rows.line,
         problem: "write the number with no comma, or add a space if the comma ends a column",
@@ -48,6 +54,16 @@ pub fn parse(pasted: Str) -> List<Reading> {
   }
 
   readings
+}
+
+// This goes by what ends the first cell, which is a date or its heading. `csv.guess_separator`
+// would be swayed by the notes.
+fn separator_of(text: Str) -> csv.Separator {
+  for byte in text.trim().bytes {
+    if byte is ',' | ';' | '\t' | '|' { return byte }
+  }
+
+  ','
 }
 
 // Where commas separate the cells, 20,412 would pass for a 20 and the start of another cell. The
@@ -67,6 +83,7 @@ fn parse_row(row: [Text], line: Int) -> Reading {
   // Other ways of writing a date mean different days in different countries.
   date = Date.parse(cell(row, 0)) else fail BadRow { line, problem: "write the date as 2026-01-31" }
 
+  if row.any(it => has_swallowed_a_row(it)) { fail BadRow { line, problem: stray_quotes } }
   Reading {
     date: ReadingDate.of(date) else fail BadRow { line, problem: "the date is before 2000" },
     number: parse_number(cell(row, 1), line),
@@ -74,6 +91,12 @@ fn parse_row(row: [Text], line: Int) -> Reading {
       else fail BadRow { line, problem: "the note is too long" },
     replacement: parse_replacement(cell(row, 3), line),
   }
+}
+
+// Two stray quotation marks make one cell of all the rows between them.
+fn has_swallowed_a_row(text: Str) -> Bool {
+  (_, some(rest)) = text.cut('\n') else return false
+  rest.lines().any(line => Date.parse(line.trim().first_bytes(10)) is not none)
 }
 
 fn parse_replacement(text: Str, line: Int) -> Replacement? {

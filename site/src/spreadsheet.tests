@@ -129,3 +129,13 @@ test "rows with no headings are read, whatever their notes say" (gap: Gap, notes
 
   expect parse(rows.join("\n")) == meant
 }
+
+test "a number with a comma is refused in a row that was added to a download" {
+  row = each("20,412", "20,412,Away", "20,412,,")
+  expect parse("{write([])}2026-01-31,{row}") fails BadRow { line: 2, .. }
+}
+
+test "ditto marks don't swallow a row" {
+  pasted = "2026-01-31, 1, Bill\n2026-02-28, 2, \"\n2026-03-31, 3, \""
+  expect parse(pasted) fails BadRow { line: 2, .. }
+}
