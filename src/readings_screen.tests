@@ -138,3 +138,18 @@ test "a reading is for the resident's own today, even where that's ahead of UTC"
     expect table_rows(tab) == ["Mar 2, 2027 | 04200 | – | – | –"]
   })
 }
+
+fn pasting(rows: Str) -> BrowserTab {
+  tab = neighbor("ann").client.open_tab("/readings")
+  tab.click("Spreadsheet")
+  tab.click("Paste old readings")
+  tab.type("Rows", rows)
+  tab
+}
+
+test "a comma in a pasted note doesn't replace the meter unannounced" with scenarios, test_tabs {
+  play(() => {
+    tab = pasting("2025-12-31, 1200\n2026-01-31, 1500, Bill of January 31, 2026")
+    expect tab.has_text(css("dialog [role=status]"), "replaced at 2026 on Jan 31, 2026")
+  })
+}
