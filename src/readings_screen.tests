@@ -153,3 +153,24 @@ test "a comma in a pasted note doesn't replace the meter unannounced" with scena
     expect tab.has_text(css("dialog [role=status]"), "replaced at 2026 on Jan 31, 2026")
   })
 }
+
+table OldMeter | cell: Str | words: Str {
+  kept         | ""        | ""
+  seen         | "900"     | "replaced at 900"
+  unseen       | "unknown" | "replaced"
+}
+
+test "each replacement in a paste is told before it's saved" (first: OldMeter, second: OldMeter)
+    with scenarios, test_tabs {
+  play(() => {
+    tab = pasting("2027-01-01;10;;{first.cell}\n2027-01-02;20;;{second.cell}\n2027-01-03;30")
+    var told = "3 readings, ending at 30 on Jan 3, 2027."
+    for i, old_meter in [first, second] {
+      if old_meter is not :kept {
+        told.add(" The meter is {old_meter.words} on Jan {i + 1}, 2027.")
+      }
+    }
+
+    expect tab.texts(css("dialog [role=status]")) == [told]
+  })
+}
