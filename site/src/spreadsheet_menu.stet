@@ -48,7 +48,7 @@ view PasteDialog(home_id: Str, on.close) {
     >
       <h2>"Paste old readings"</h2>
       <p class="muted">
-        "Give each line a date, a number and any note. Where the meter was replaced, a fourth column has the old one's last number, or “unknown”."
+        "Give each line a date, a number and any note, in quotation marks if it has a comma. Where the meter was replaced, a fourth column has the old one's last number, or “unknown”."
       </p>
       <textarea
         aria-label="Rows"
@@ -62,6 +62,7 @@ view PasteDialog(home_id: Str, on.close) {
           "{problem}"
         } else if @pasted.rows.max_by(row => row.date) is some(last) {
           "{@pasted.rows.size.with_noun("reading", "readings")}, ending at {last.number} on {locale.date(last.date)}."
+          <Replacements rows={@pasted.rows}/>
         }
       </p>
       <footer>
@@ -70,4 +71,15 @@ view PasteDialog(home_id: Str, on.close) {
       </footer>
     </form>
   </dialog.Dialog>
+}
+
+// A comma in a note, or a column of something else, can pass for an old meter's number.
+view Replacements(rows: List<Reading>) {
+  for i, row in rows.filter(it => it.replacement is not none) key i {
+    <strong>
+      " The meter is replaced"
+      if row.replacement?.old_number is some(last) { " at {last}" }
+      " on {locale.date(row.date)}."
+    </strong>
+  }
 }
