@@ -174,3 +174,19 @@ test "each replacement in a paste is told before it's saved" (first: OldMeter, s
     expect tab.texts(css("dialog [role=status]")) == [told]
   })
 }
+
+fn click_beside_dialog(tab: BrowserTab) {
+  tab.point_at(css("dialog"), -20.0, -20.0)
+  tab.pointer_down()
+  tab.pointer_up()
+}
+
+test "a stray click doesn't throw away the rows that were typed" with scenarios, test_tabs {
+  play(() => {
+    tab = pasting("2026-12-01, 100\n2027-01-01, 500")
+    click_beside_dialog(tab)
+    expect tab.is_visible("2 readings, ending at 500 on Jan 1, 2027.")
+    tab.press("escape")
+    expect not tab.is_visible("Add these")
+  })
+}
