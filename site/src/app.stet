@@ -1,6 +1,7 @@
 // The page. Each screen is a view with an address, in one of the files that are imported here.
 import calls { CallError }
 import site
+import widgets/dialog
 import ./layout { Layout }
 import ./account_screen
 import ./club_screen
@@ -14,6 +15,10 @@ import ./reset_screens
 import ./welcome { Welcome }
 
 const config = site.Config {}
+
+// A click beside one of these closes it, which would throw away what was typed there.
+claim never uses dialog.Dialog
+claim never uses dialog.Sheet
 
 // This takes a screen's place if there's no such address, or if a query that the screen awaits is
 // refused.
