@@ -8,7 +8,7 @@ import ./layout { Field }
 pub view NewGroupDialog(on.close) {
   var draft = Draft<GroupDetails>.blank()
 
-  <dialog.Dialog aria-label="A new group" on.close={on.close()}>
+  <dialog.AlertDialog aria-label="A new group" on.close={on.close()}>
     <form
       edits={edit @draft}
       key={1}
@@ -21,13 +21,13 @@ pub view NewGroupDialog(on.close) {
       <h2>"A new group"</h2>
       <GroupFields group={edit @draft} on.cancel={on.close()}/>
     </form>
-  </dialog.Dialog>
+  </dialog.AlertDialog>
 }
 
 pub view GroupEditor(group: ListedGroup, on.close) {
   var draft = Draft.of(group.details)
 
-  <dialog.Dialog aria-label="Edit a group" on.close={on.close()}>
+  <dialog.AlertDialog aria-label="Edit a group" on.close={on.close()}>
     <form
       edits={edit @draft}
       key={group.id}
@@ -39,7 +39,7 @@ pub view GroupEditor(group: ListedGroup, on.close) {
       <h2>"Edit a group"</h2>
       <GroupFields group={edit @draft} on.cancel={on.close()}/>
     </form>
-  </dialog.Dialog>
+  </dialog.AlertDialog>
 }
 
 view GroupFields(edit group: Draft<GroupDetails>, on.cancel) {

@@ -94,7 +94,7 @@ view PersonMenu(person: Person, is_admin: Bool) {
 }
 
 view InviteDialog(is_admin: Bool, on.close) {
-  <dialog.Dialog aria-label="Invite someone to the club" on.close={on.close()}>
+  <dialog.AlertDialog aria-label="Invite someone to the club" on.close={on.close()}>
     <form
       on.submit={
         await Server.people.invite(form)
@@ -122,5 +122,5 @@ view InviteDialog(is_admin: Bool, on.close) {
         <button type="button" on.click={on.close()}>"Cancel"</button>
       </footer>
     </form>
-  </dialog.Dialog>
+  </dialog.AlertDialog>
 }

@@ -25,7 +25,7 @@ view NewReadingDialog(home_id: Str, saved: List<Reading>, on.close) {
   var today = words.today()
   var draft = Draft<Reading>.blank().preset((edit new) => new.date.set(@today))
 
-  <dialog.Dialog aria-label="New reading" on.close={on.close()}>
+  <dialog.AlertDialog aria-label="New reading" on.close={on.close()}>
     <form
       edits={edit @draft}
       key={home_id}
@@ -39,14 +39,14 @@ view NewReadingDialog(home_id: Str, saved: List<Reading>, on.close) {
       <h2>"What does your meter say?"</h2>
       <ReadingFields reading={edit @draft} others={saved} on.cancel={on.close()}/>
     </form>
-  </dialog.Dialog>
+  </dialog.AlertDialog>
 }
 
 pub view CorrectionDialog(home_id: Str, reading: Reading, saved: List<Reading>, on.close) {
   var draft = Draft.of(reading)
   live others = saved.filter(other => other.date != reading.date)
 
-  <dialog.Dialog aria-label="Edit a reading" on.close={on.close()}>
+  <dialog.AlertDialog aria-label="Edit a reading" on.close={on.close()}>
     <form
       edits={edit @draft}
       key={reading.date}
@@ -58,7 +58,7 @@ pub view CorrectionDialog(home_id: Str, reading: Reading, saved: List<Reading>, 
       <h2>"Edit a reading"</h2>
       <ReadingFields reading={edit @draft} others={@others} on.cancel={on.close()}/>
     </form>
-  </dialog.Dialog>
+  </dialog.AlertDialog>
 }
 
 view ReadingFields(edit reading: Draft<Reading>, others: List<Reading>, on.cancel) {

@@ -38,7 +38,7 @@ view PasteDialog(home_id: Str, on.close) {
   var text = ""
   live pasted = Pasted(@text)
 
-  <dialog.Dialog aria-label="Old readings" on.close={on.close()}>
+  <dialog.AlertDialog aria-label="Old readings" on.close={on.close()}>
     <form
       on.submit={
         count = await Server.readings.add_many(home_id, @pasted.rows)
@@ -70,7 +70,7 @@ view PasteDialog(home_id: Str, on.close) {
         <button type="button" on.click={on.close()}>"Cancel"</button>
       </footer>
     </form>
-  </dialog.Dialog>
+  </dialog.AlertDialog>
 }
 
 // A comma in a note, or a column of something else, can pass for an old meter's number.
