@@ -1,3 +1,4 @@
+import calls { Seen }
 import test_tabs { BrowserTab, css, open_blank_tab }
 import server/scenarios { wait }
 import ../share/logbook { reading, replaced }
@@ -188,5 +189,22 @@ test "a stray click doesn't throw away the rows that were typed" with scenarios,
     expect tab.is_visible("2 readings, ending at 500 on Jan 1, 2027.")
     tab.press("escape")
     expect not tab.is_visible("Add these")
+  })
+}
+
+test "an editor whose reading was deleted doesn't come back by itself" with scenarios, test_tabs {
+  play(() => {
+    (ann, latest) = (neighbor("ann"), reading("2027-03-01", 4200))
+    enter(ann, [reading("2027-02-09", 4000), latest])
+    tab = ann.client.open_tab("/readings")
+    tab.click("Change Mar 1, 2027")
+    tab.click("Edit")
+    ann.client.send(Server.readings.delete(ann.home_id, Seen.of(latest)))
+    wait(5s)
+
+    tab.click("Add a reading")
+    tab.type("Number on the meter", "4300")
+    tab.click("Save reading")
+    expect numbers_of(ann) == [4000, 4300] and tab.count(css("dialog")) == 0
   })
 }
