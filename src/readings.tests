@@ -11,6 +11,11 @@ pub fn enter(resident: Neighbor, entries: [Reading]) {
   }
 }
 
+pub fn mend(resident: Neighbor, saved: Reading, corrected: Reading) {
+  change = Edit.of(saved, corrected)
+  _ = resident.client.send(Server.readings.correct(resident.home_id, saved.date, change))
+}
+
 pub fn numbers_of(resident: Neighbor) -> List<Int> {
   resident.client.send(Server.readings.list()).map(entry => Int(entry.number))
 }

@@ -1,11 +1,11 @@
-import calls { Seen }
+import calls { Edit, Seen }
 import test_tabs { BrowserTab, css, open_blank_tab }
 import server/scenarios { wait }
 import ../share/logbook { reading, replaced }
 import ./account { sign_in_by_form }
 import ./homes { neighbor }
 import ./main { play }
-import ./readings { enter, numbers_of }
+import ./readings { enter, mend, numbers_of }
 
 // Gives each row of the screen's table, with a bar between the cells that have any text.
 pub fn table_rows(tab: BrowserTab) -> List<Text> {
@@ -206,5 +206,37 @@ test "an editor whose reading was deleted doesn't come back by itself" with scen
     tab.type("Number on the meter", "4300")
     tab.click("Save reading")
     expect numbers_of(ann) == [4000, 4300] and tab.count(css("dialog")) == 0
+  })
+}
+
+type Meddling = take_away | move_away | put_back | add_note
+type Meddlings = List<Meddling> where it.size <= 5
+
+test "an editor is open until its reading goes, whatever is done elsewhere" (steps: Meddlings)
+    with scenarios, test_tabs {
+  play(() => {
+    (ann, edited) = (neighbor("ann"), reading("2027-03-01", 4000))
+    enter(ann, [reading("2027-01-01", 4000), edited])
+    tab = ann.client.open_tab("/readings")
+    tab.click("Change Mar 1, 2027")
+    tab.click("Edit")
+    tab.type("Note (optional)", "Guests")
+    var is_there = true, has_gone = false
+    for i, step in steps {
+      if is_there == (step is :put_back) { continue }
+      saved = ann.client.send(Server.readings.list()).last() else never
+      match step {
+        :take_away => ann.client.send(Server.readings.delete(ann.home_id, Seen.of(saved)))
+        :move_away => mend(ann, saved, reading("2027-02-0{i + 1}", 4000))
+        :put_back => enter(ann, [edited])
+        :add_note => mend(ann, saved, reading("2027-03-01", 4000, "Note {i}"))
+      }
+
+      wait(5s)
+      is_there = step is :put_back | :add_note
+      if not is_there { has_gone = true }
+      expect tab.is_visible("Save reading") == not has_gone
+      if has_gone { expect tab.has_text(css("body"), "You had typed: “Guests”") }
+    }
   })
 }
