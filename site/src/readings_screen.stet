@@ -71,6 +71,7 @@ view ReadingsScreen() at "/readings" in Shell {
 
 view ReadingsTable(home_id: Str, saved: List<Reading>) {
   var editing: Date? = none
+  live edited = saved.first_where(reading => reading.date == @editing)
   live columns = [
     column("date", "Date"),
     column("number", "Meter", numeric: true),
@@ -82,6 +83,13 @@ view ReadingsTable(home_id: Str, saved: List<Reading>) {
   ]
   live rows = List.filled_by(saved.size, position => row_at(saved, position))
   live table = data_table.table(@rows, row => "{row.date}", @columns, default_sort: "-date")
+
+  // Otherwise the editor would come back as soon as that date had a reading again.
+  task forget_lost_reading {
+    run while @editing is not none and @edited is none
+
+    @editing = none
+  }
 
   <data_table.Table table={@table} label="Your readings">
     view cell(row, field) {
@@ -107,7 +115,7 @@ view ReadingsTable(home_id: Str, saved: List<Reading>) {
     }
   </data_table.Table>
   <data_table.Footer table={@table}/>
-  if saved.first_where(reading => reading.date == @editing) is some(reading) {
+  if @edited is some(reading) {
     <CorrectionDialog home_id={home_id} reading={reading} saved={saved} on.close={@editing = none}/>
   }
 }
