@@ -1,5 +1,5 @@
 import tasks
-import server/scenarios { anonymous, kill, start }
+import server/scenarios { anonymous, kill, move_clock, start }
 import ../share/logbook { day, reading, replaced }
 import ./account { signed_in }
 import ./homes { Neighbor, neighbor }
@@ -144,6 +144,20 @@ test "a reading is saved once, even if the server crashes or its disk fails" wit
     same_call.send(adding)
     kill()
     start([])
+    expect numbers_of(ann) == [200]
+  })
+}
+
+test "readings that were saved while the server's clock was ahead can be deleted" with scenarios {
+  play(() => {
+    (ann, misdated) = (neighbor("ann"), [reading("2027-02-28", 300), reading("2027-03-01", 310)])
+    enter(ann, misdated)
+    move_clock(-72h)
+    enter(ann, [reading("2027-02-25", 200)])
+    for entry in misdated {
+      ann.client.send(Server.readings.delete(ann.home_id, Seen.of(entry)))
+    }
+
     expect numbers_of(ann) == [200]
   })
 }
