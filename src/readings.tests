@@ -161,3 +161,93 @@ test "readings that were saved while the server's clock was ahead can be deleted
     expect numbers_of(ann) == [200]
   })
 }
+
+// With few dates and numbers, the steps often collide. A scene starts on the last of these days.
+type DayIndex = Int where 0 <= it <= 4
+type SmallNumber = Int where 0 <= it <= 2
+type MeterEvent = kept | swapped(old_number: SmallNumber) | swapped_unseen
+data Entry { day: DayIndex, number: SmallNumber, event: MeterEvent }
+
+fn Entry.reading(self) -> Reading {
+  date = ["2027-02-25", "2027-02-26", "2027-02-27", "2027-02-28", "2027-03-01"][@day]
+  match @event {
+    :kept => reading(date, @number)
+    :swapped(old_number) => replaced(date, old_number, @number)
+    :swapped_unseen => replaced(date, none, @number)
+  }
+}
+
+fn make_sense(entries: [Entry]) -> Bool {
+  sorted = entries.sorted_by(it => it.day)
+  for i in 1..sorted.size {
+    (earlier, later) = (sorted[i - 1], sorted[i])
+    if earlier.day == later.day { return false }
+    if later.event is :kept and later.number < earlier.number { return false }
+    if later.event is :swapped(last) and last < earlier.number { return false }
+  }
+
+  true
+}
+
+// `which` picks one of the saved readings.
+type Request = add(Entry) | paste(Entry, Entry) | correct(which: u8, to: Entry) | delete(which: u8)
+
+// Gives the readings after this request, or none if NOTES.md has it refused.
+fn modeled(saved: [Entry], request: Request, today: DayIndex) -> List<Entry>? {
+  var kept = saved.list(), added = List<Entry>()
+  match request {
+    :add(entry) => added.push(entry)
+    :paste(one, other) => added = [one, other].filter(it => not saved.has(it))
+    :correct(which, entry) => {
+      was = kept.remove(which % saved.size)
+      passes_another = kept.any(it => (it.day < was.day) != (it.day < entry.day))
+      if was.event is not :kept and passes_another { return none }
+      added.push(entry)
+    }
+    :delete(which) => {
+      position = which % saved.size
+      if kept.remove(position).event is not :kept and 0 < position < saved.size - 1 { return none }
+    }
+  }
+
+  if added.any(it => it.day > today) or not make_sense(kept + added) { return none }
+  (kept + added).sorted_by(it => it.day)
+}
+
+fn post(resident: Neighbor, saved: [Entry], request: Request) -> scenarios.Reply {
+  Neighbor { client, home_id } = resident
+  match request {
+    :add(entry) => client.post_call(Server.readings.add(home_id, entry.reading()))
+    :paste(one, other) => {
+      client.post_call(Server.readings.add_many(home_id, [one.reading(), other.reading()]))
+    }
+    :correct(which, entry) => {
+      was = saved[which % saved.size].reading()
+      client.post_call(Server.readings.correct(home_id, was.date, Edit.of(was, entry.reading())))
+    }
+    :delete(which) => {
+      was = saved[which % saved.size].reading()
+      client.post_call(Server.readings.delete(home_id, Seen.of(was)))
+    }
+  }
+}
+
+type DatedRequests = List<(DayIndex, Request)> where it.size <= 20
+
+test "just the fair changes are taken, wherever the clock goes" (requests: DatedRequests)
+    with scenarios {
+  play(() => {
+    ann = neighbor("ann")
+    var saved = List<Entry>(), clock_day = 4
+    for (today, request) in requests {
+      if saved.is_empty() and request is :correct(_, _) | :delete(_) { continue }
+      move_clock(24h * (today - clock_day))
+      clock_day = today
+
+      expected = modeled(saved, request, today)
+      expect post(ann, saved, request).status() == if expected is none { 400 } else { 200 }
+      if expected is some(entries) { saved = entries }
+      expect ann.client.send(Server.readings.list()) == saved.map(it => it.reading())
+    }
+  })
+}
