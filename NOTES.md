@@ -23,7 +23,7 @@
 - When the last person leaves a home, its readings go with it.
 
 ### Readings
-- A home has at most one reading for a date, and none for a date that hasn't come.
+- A home has at most one reading for a date, and none is entered for a date that hasn't come. If the server's clock is set back behind a saved reading, that can stay, or be deleted or given an earlier date.
 - A meter's number never goes down, unless the meter was replaced.
 - The whole units spread over the days between two readings add up to exactly the difference between those readings.
 - They're spread evenly: no day gets more than one unit above another.

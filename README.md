@@ -38,7 +38,7 @@ Run `stet prove --thorough`, and then `stet test --thorough --scripts`.
 
 The other queries, and the mutations' replies, are only tested for leaks, by playing a scene twice with different readings. A correction, a deletion and a paste are each hidden from a removed housemate, someone with an open invitation, a neighbor and an organizer. An added reading is hidden from a neighbor, an organizer and a visitor. Those scenes leave out deleting a group, withdrawing an account and resetting a password, none of which can open readings. Whoever runs the server can read its files.
 
-**Checked on every save:** a home's readings are in order, with one for a date, none in the future, and no meter running backward. No home is left with nobody in it, and only an organizer sets someone else's name.
+**Checked on every save:** a home's readings are in order, with one for a date, no new one in the future, and no meter running backward. No home is left with nobody in it, and only an organizer sets someone else's name.
 
 **Only tested:** the screens and their figures, including that each month's totals and changes reach its verdict and its place on the chart. So are the hour at which a date comes, the refusals' wording, reading and writing spreadsheets, the limit on invitations and when they end, groups' names, reminders, accounts, and what happens with stale screens, races, lost replies and restarts.
 

@@ -27,7 +27,7 @@ export mutation add(user: User, edit db: State, edit tx: Tx, home_id: Text, read
   }
 
   home = access.home_to_change(db, user, home_id)
-  save(edit db, home, access.own_logbook(db, user).readings + [reading], tx.now)
+  save(edit db, home, access.own_logbook(db, user).readings, [reading], tx.now)
 }
 
 // Adds all of these or none, and returns how many were new. Those that are already saved are
@@ -51,7 +51,7 @@ export mutation add_many(
   saved = access.own_logbook(db, user).readings
   known = Set.of(saved.map(it => (it.date, it.number, it.replacement)))
   added = readings.filter(it => not known.has((it.date, it.number, it.replacement)))
-  save(edit db, home, saved + added, tx.now)
+  save(edit db, home, saved, added, tx.now)
   added.size
 }
 
@@ -97,7 +97,7 @@ export mutation correct(
     )
   }
 
-  save(edit db, home, book.all_but(date) + [corrected], tx.now)
+  save(edit db, home, book.all_but(date), [corrected], tx.now)
 
   spec now = db.logbook_of(home_id)
   proof logbook.a_date_has_one_reading(book)
@@ -139,7 +139,7 @@ export mutation delete(
     )
   }
 
-  save(edit db, home, book.all_but(saved.date), tx.now)
+  save(edit db, home, book.all_but(saved.date), [], tx.now)
   proof two_meters.deleting_keeps_meters_apart(book, db.logbook_of(home_id), saved)
 }
 
@@ -162,19 +162,20 @@ spec fn is_after_pasting(pasted: [Reading], before: [Reading], after: [Reading])
 
 const reading_is_gone = "That reading has been deleted, or moved to another date."
 
-// Makes these the home's readings, or says why they can't be.
-fn save(edit db: State, home: OwnHome, readings: [Reading], now: Moment) {
+// Makes these the home's readings, or says why they can't be. A reading that's kept may be ahead of
+// the clock, if that has been set back.
+fn save(edit db: State, home: OwnHome, kept: [Reading], added: [Reading], now: Moment) {
+  spec all = kept + added
+  spec is_in_order = every i in 1..all.size { logbook.can_follow(all[i - 1], all[i]) }
   claim changes_only_readings_of(home.id, old db, db)
-  claim if succeeds { is_permutation(db.logbook_of(home.id).readings, readings) }
-  claim if logbook.are_in_order(readings) and readings.all(it => state.has_come(it.date, now)) {
-    succeeds
-  }
+  claim if succeeds { is_permutation(db.logbook_of(home.id).readings, all) }
+  claim if is_in_order and added.all(it => state.has_come(it.date, now)) { succeeds }
 
-  if readings.first_where(reading => not state.has_come(reading.date, now)) is some(early) {
+  if added.first_where(reading => not state.has_come(reading.date, now)) is some(early) {
     fail calls.invalid("{in_words(early.date)} hasn't come yet.")
   }
 
-  book = Logbook(readings) catch conflict { fail calls.invalid(explain(conflict)) }
+  book = Logbook(kept + added) catch conflict { fail calls.invalid(explain(conflict)) }
   db.logbooks.put(home.id, Private(home.id, book))
 }
 

@@ -43,6 +43,20 @@ fn changes_only_own_readings(before: State, after: State, user_id: Str) -> Bool 
   })
 }
 
+fn enters_none_ahead(before: State, after: State, now: Moment) -> Bool {
+  after.logbooks.all_changes(before.logbooks, (_, old_row, new_row) => {
+    ahead = readings_in(new_row).filter(reading => not has_come(reading.date, now))
+    if ahead.is_empty() { return true }
+    saved = readings_in(old_row)
+    ahead.all(reading => saved.has(reading))
+  })
+}
+
+fn readings_in(row: Private<Logbook>?) -> List<logbook.Reading> {
+  stored = row else return []
+  stored.read(private_rows.read_as(stored.owner))?.readings else panic("its owner can read a row")
+}
+
 // The server doesn't know the club's time zone, so a date has come once it has begun anywhere.
 pub fn has_come(date: time.Date, now: Moment) -> Bool { date <= time.date(now + 14h) }
 

@@ -241,13 +241,10 @@ pub State is saved_state.Stored {
     )
     proved require kept_readings
 
-    none_ahead = after.logbooks.all_changes(before.logbooks, (_, _, new_row) => {
-      stored = new_row else return true
-      book = stored.read(private_rows.read_as(stored.owner)) else return false
-      book.readings.all(reading => has_come(reading.date, tx.now))
-    })
-
-    tx.guard_rule("no reading is for a date that hasn't come", none_ahead)
+    tx.guard_rule(
+      "no reading is entered for a date that hasn't come",
+      enters_none_ahead(before, after, tx.now),
+    )
   }
 
   // These also run on all the saved rows, when a new release starts.

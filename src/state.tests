@@ -37,11 +37,11 @@ fn sample_state() -> State {
   sample
 }
 
-fn is_allowed(user_id: Str, make_edit: fn(edit State)) -> Bool {
+fn is_allowed(user_id: Str, make_edit: fn(edit State), today: Str = "2027-03-01") -> Bool {
   before = sample_state()
   role = if user_id == "organizer" { Role.organizer } else { Role.resident }
   var after = copy before
-  var tx = saved_state.fake_tx(user_id, day("2027-03-01").start_of_day(), role.rank())
+  var tx = saved_state.fake_tx(user_id, day(today).start_of_day(), role.rank())
   make_edit(edit after)
   saved_state.run_rules(before, after, edit tx)
   tx.broken_rule is none
@@ -85,6 +85,14 @@ test "only its household changes a home's readings" {
 test "no reading is for a date that hasn't come" {
   expect is_allowed("ann", db => read_meter(edit db, "2027-03-01"))
   expect not is_allowed("ann", db => read_meter(edit db, each("2027-03-02", "9999-12-31")))
+}
+
+test "a reading that's ahead of the clock can stay, but doesn't let in another" {
+  (date, has_begun) = each(("2026-12-30", true), ("2026-12-31", false))
+  book = Logbook { readings: [reading(date, 90), reading("2027-01-01", 100)] }
+  is_saved =
+    is_allowed("ann", db => db.logbooks.put("elm", Private("elm", book)), today: "2026-12-30")
+  expect is_saved == has_begun
 }
 
 // The rule and the code both call `has_come`, so they'd agree on a mistake in it.
