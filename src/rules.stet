@@ -1,6 +1,14 @@
 // What the rules in state.stet ask of a change, which is made for the user `user_id`.
 part of state
 
+fn ungroups_only_misfits(before: State, after: State) -> Bool {
+  after.homes.all_changes(before.homes, (_, old_home, new_home) => {
+    (some(previous), some(home)) = (old_home, new_home) else return true
+    home.group_id == previous.group_id
+      or not before.fits_its_group(Home { ..home, group_id: previous.group_id })
+  })
+}
+
 fn changes_only_own_details(before: State, after: State, user_id: Str) -> Bool {
   after.homes.all_changes(before.homes, (id, old_home, new_home) => {
     previous = old_home else return after.lives_in(user_id, id)

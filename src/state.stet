@@ -200,6 +200,12 @@ pub State is saved_state.Stored {
     )
     proved require kept_places
 
+    kept_members = tx.keeps_rule(
+      "only an organizer takes a home out of a group that it fits",
+      is_organizer or ungroups_only_misfits(before, after),
+    )
+    proved require kept_members
+
     kept_details = tx.keeps_rule(
       "only its household changes a home's details",
       changes_only_own_details(before, after, tx.user_id),

@@ -107,6 +107,14 @@ test "only an organizer puts a home in a group" {
   expect not is_allowed("ann", db => db.homes.put("elm", placed))
 }
 
+test "only an organizer takes a home out of a group that it fits" {
+  expect is_allowed("organizer", db => db.homes.put("ash", townhouse("Ash")))
+  expect not is_allowed(each("ann", "cy"), db => db.homes.put("ash", townhouse("Ash")))
+
+  refitted = Home { details: HomeDetails { ..townhouse("Ash").details, heating: :wood } }
+  expect is_allowed("cy", db => db.homes.put("ash", refitted))
+}
+
 test "a home is only ever in a group that takes it" {
   expect not is_allowed("cy", db => {
     _ = db.homes.update("ash", home => { home.details.heating = :wood })
