@@ -31,6 +31,12 @@ fn invites_only_to_own_home(before: State, after: State, user_id: Str) -> Bool {
   })
 }
 
+fn ends_only_own_invitations(before: State, after: State, user_id: Str, address: Text?) -> Bool {
+  after.invitations.all_changes(before.invitations, (key, old_invitation, _) => {
+    old_invitation is none or before.lives_in(user_id, key.0) or address == key.1
+  })
+}
+
 fn removes_only_by_right(before: State, after: State, user_id: Str) -> Bool {
   after.residents.all_changes(before.residents, (id, old_resident, _) => {
     old_resident is none or before.may_remove(user_id, id)

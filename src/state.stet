@@ -229,6 +229,17 @@ pub State is saved_state.Stored {
     )
     proved require kept_invitations
 
+    kept_offers = tx.keeps_rule(
+      "only its household or its guest ends an invitation",
+      ends_only_own_invitations(
+        before,
+        after,
+        tx.user_id,
+        confirmed_address(tx.members, tx.user_id),
+      ),
+    )
+    proved require kept_offers
+
     kept_residents = tx.keeps_rule(
       "only a housemate who came earlier removes someone",
       removes_only_by_right(before, after, tx.user_id),

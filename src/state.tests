@@ -135,6 +135,12 @@ test "only its household invites someone to a home" {
     == (inviter == "ann")
 }
 
+test "no outsider ends an invitation that's for someone else" {
+  caller = each("ann", "cy", "organizer")
+  expect is_allowed(caller, db => db.invitations.remove(("elm", "di@example.com")))
+    == (caller == "ann")
+}
+
 test "only a housemate who came earlier removes someone" {
   expect is_allowed(each("cy", "lodger"), db => db.residents.remove("lodger"))
   expect not is_allowed(each("ann", "organizer"), db => db.residents.remove("lodger"))
