@@ -98,6 +98,9 @@ pub fn Logbook.reading_on(self, date: Date) -> Reading? {
 }
 
 pub fn Logbook.all_but(self, date: Date) -> List<Reading> {
+  claim result.size >= @readings.size - 1
+
+  proof a_date_has_one_reading(self)
   @readings.filter(reading => reading.date != date)
 }
 

@@ -57,6 +57,12 @@ fn changes_only_own_readings(before: State, after: State, user_id: Str) -> Bool 
   })
 }
 
+fn loses_readings_singly(before: State, after: State) -> Bool {
+  after.logbooks.all_changes(before.logbooks, (home_id, old_row, new_row) => {
+    not after.homes.has(home_id) or readings_in(new_row).size >= readings_in(old_row).size - 1
+  })
+}
+
 fn enters_none_ahead(before: State, after: State, now: Moment) -> Bool {
   after.logbooks.all_changes(before.logbooks, (_, old_row, new_row) => {
     ahead = readings_in(new_row).filter(reading => not has_come(reading.date, now))

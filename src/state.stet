@@ -258,6 +258,12 @@ pub State is saved_state.Stored {
     )
     proved require kept_readings
 
+    kept_history = tx.keeps_rule(
+      "a home that stays loses at most one reading at a time",
+      loses_readings_singly(before, after),
+    )
+    proved require kept_history
+
     tx.guard_rule(
       "no reading is entered for a date that hasn't come",
       enters_none_ahead(before, after, tx.now),

@@ -33,6 +33,8 @@ fn sample_state() -> State {
   sample.homes.insert("ash", Home { ..townhouse("Ash"), group_id: "gas" })
   move_in(edit sample, "cy", "ash")
   sample.residents.put("lodger", Resident { home_id: "ash", joined: Moment.epoch() + 1h })
+  history = Logbook { readings: [reading("2026-12-01", 0), reading("2026-12-20", 200)] }
+  sample.logbooks.put("ash", Private("ash", history))
   sample.invitations.put(("elm", "di@example.com"), Invitation { invited_by: "ann" })
   sample
 }
@@ -80,6 +82,16 @@ test "only its household changes a home's readings" {
   outsider = each("bo", "organizer")
   expect not is_allowed(outsider, db => read_meter(edit db, "2027-02-01"))
   expect not is_allowed(outsider, db => db.logbooks.remove("elm"))
+}
+
+test "a home that stays loses at most one reading at a time" {
+  one_left = Logbook { readings: [reading("2026-12-01", 0)] }
+  expect is_allowed("cy", db => db.logbooks.put("ash", Private("ash", one_left)))
+  expect not is_allowed("cy", db => db.logbooks.put("ash", Private("ash", Logbook {})))
+  expect not is_allowed("lodger", db => {
+    db.residents.remove("lodger")
+    db.logbooks.remove("ash")
+  })
 }
 
 test "no reading is for a date that hasn't come" {
