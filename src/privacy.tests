@@ -2,14 +2,17 @@
 // sign-in. Each is played with and without a change to Ann's readings, and fails if any route then
 // sends an outsider something different. access.tests does the same for adding a reading.
 import calls { Edit, Seen }
-import server/scenarios { TestClient }
+import server/scenarios { TestClient, checkpoint }
 import server/two_worlds
 import ../share/logbook { reading, replaced }
-import ./account { joined }
+import ./account { joined, mailed_code }
+import ./groups { ListedGroup, gas_townhouses }
 import ./homes { Neighbor }
 import ./household { ask_in, housemate_of, id_of }
 import ./main { play }
 import ./middles { new_block }
+import ./people
+import ./reset
 
 fn midway() -> Reading { reading("2027-01-20", 170, "Away") }
 
@@ -56,6 +59,7 @@ fn check_hidden(change: concurrent fn(Neighbor) -> scenarios.Reply) {
       expect worlds.secretly(owner: ann.client, outsiders: outsiders, () => change(ann)).status()
         == 200
       for outsider in outsiders { guess_the_reading(outsider, ann.home_id) }
+      run_the_club(block.organizer)
       expect lodger.client.send(Server.household.accept(ann.home_id)) fails e
         and e.kind is :not_found
     },
@@ -71,4 +75,18 @@ fn guess_the_reading(outsider: TestClient, home_id: Str) {
   _ = outsider.post_call(Server.readings.add_many(home_id, [guess]))
   _ = outsider.post_call(Server.readings.correct(home_id, guess.date, Edit.of(guess, guess)))
   _ = outsider.post_call(Server.readings.delete(home_id, Seen.of(guess)))
+}
+
+// Makes the calls for which two_worlds finds no arguments.
+fn run_the_club(organizer: TestClient) {
+  id = organizer.send(Server.groups.add(gas_townhouses))
+  organizer.send(Server.groups.delete(Seen.of(ListedGroup { id, details: gas_townhouses })))
+
+  organizer.send(Server.people.invite("ed", "ed@example.com", :resident))
+  ed = organizer.send(Server.people.list()).first_where(it => it.is_invited) else never
+  organizer.send(Server.people.withdraw(ed.id))
+
+  since = checkpoint()
+  organizer.send(Server.people.invite("di", "di@example.com", :resident))
+  organizer.send(Server.reset.set_password(mailed_code("di", since), "a-password"))
 }
