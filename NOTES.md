@@ -1,7 +1,11 @@
 # Notes
 
 ## Open questions
-- **How private should a month's total be?** The brief hides raw readings, and shows the group's middle. But a middle is often some home's exact total, with no name on it. We show one only when three homes cover the month. Someone who enters false readings, or an organizer who groups a home with two of their own making, can still work out a neighbor's monthly totals. A higher minimum would make that harder, and leave small clubs with nothing to see.
+- **Should a home that's seldom read get a verdict, or count toward its group's change?** Even spreading gives it no change between two months that lie between the same two readings. Say that three homes all use 40% more in January. One that's read only on December 1 and February 1 is told "Lower at home". If two are read like that, the third is told "Higher at home". We could give a home a change only if it has a reading near the turn of the month, and there would then be far fewer verdicts.
+- **How private should a month's total be?** The brief hides raw readings, and shows the group's middle. But a middle is often some home's exact total, with no name on it. We show one only when three homes cover the month. Someone who enters false readings can still work out a neighbor's monthly totals. An organizer needs no false ones: by moving real homes in and out of a group, they can put a name to a total. A higher minimum would make both harder, and leave small clubs with nothing to see. The brief doesn't ask for organizers to see middles at all.
+- **Should the count of homes show when it's under three?** It does, so that a group can see what it's waiting for. But it tells the other home of a pair, or an organizer who leaves a home alone in a group, which months that home's readings cover. We could say just "fewer than three".
+- **May a correction move a reading past a replacement?** It may, since that mends a mistyped date, and the reading then counts as the other meter's. But if the new date is the slip, an old meter's 40100 is taken as 40,100 kWh on the new one, with at most the form's warning of a digit too many. We could refuse the move, so that the reading has to be deleted and added again.
+- **Who removes a household's first resident, once they've gone?** Nobody can, even if their account is disabled. So the others can leave, but can never delete the home and its readings. Letting them remove a disabled housemate would give an organizer a say in who lives there.
 - **Which side of a reading does its own day fall on?** We take a reading as made at the start of its day. So readings on March 1 and April 1 cover March, and one on March 31 leaves a day open.
 - **What if nobody saw a replaced meter's last number?** We don't guess. The days since the reading before are unknown, and their months stay out of the comparison.
 - **A tenth of what?** A verdict takes a tenth of the lower figure, so "Lower at home" starts at about 9% below the group's trend, and "Higher at home" at 10% above. With a tenth of the trend, a home that didn't change while its group rose 10% would be told that it went up with the group.
@@ -18,9 +22,10 @@
 - Only the people who live in a home can see its readings and their notes. An organizer or an admin can't.
 - Only they can change its readings or its details.
 - Nobody gets into a household unless someone who lives there has invited them.
+- Only its household, or the person whom it's for, ends an invitation.
 - Nobody is removed from a household but by themselves, or by a housemate who came before them. That order holds even if the server's clock is set back.
 - Nobody is shown a middle that comes from fewer than three homes.
-- When the last person leaves a home, its readings go with it.
+- When the last person leaves a home, its readings go with it. Until then, no change takes away more than one.
 
 ### Readings
 - A home has at most one reading for a date, and none is entered for a date that hasn't come. If the server's clock is set back behind a saved reading, that can stay, or be deleted or given an earlier date.
@@ -33,7 +38,7 @@
 - A month's use is the sum of its days.
 - A home joins a month's comparison only when its readings cover every day of that month.
 - The middle is the median: no more than half of the homes used more, and no more than half used less.
-- Only an organizer makes or changes a group, or puts a home in one.
+- Only an organizer makes or changes a group, puts a home in one, or takes out a home that still fits.
 - A home is only ever in a group that takes its type and its heating.
 
 ## Other rules
@@ -41,7 +46,7 @@
 - A meter's number is whole kWh, of up to eight digits. Dates start at the year 2000.
 - The server doesn't know the club's time zone, so it takes a date once that has begun anywhere. The form stops at the device's today.
 - A replacement can't be moved past another reading, or deleted from between two. If it never happened, untick it.
-- A reading belongs to the meter that the home had on its date. So correcting an ordinary reading's date can move it to another meter.
+- A reading belongs to the meter that the home had on its date.
 - A home whose details stop fitting its group leaves it, and waits for an organizer. A group can't be deleted while it has homes, or changed so that one of them doesn't fit.
 - No two groups have the same name.
 - A home's own month counts toward its group's middle. With an even number of homes, the middle is halfway between the middle two, rounded up.
@@ -52,7 +57,9 @@
 - An invitation to a household is for one email address, and works once. It isn't mailed: it shows when that address signs in. A home can have ten open.
 - When someone leaves a household, the invitations from them and to them end. The last person leaves by deleting the home.
 - Disabling an account leaves its home in its group. An organizer can take it out.
-- Pasted readings are added together or not at all. Their dates have to be written as 2026-01-31, and any that are already saved are skipped.
+- Pasted readings are added together or not at all. Their dates have to be written as 2026-01-31, and any that are already saved are skipped. The dialog names each replacement among them before they're saved.
+- Where commas separate the pasted columns, a row is refused if one of them could be inside a number, as in 20,412. A row of the app's own download is taken as it stands.
+- A dialog closes at Escape or Cancel, and not at a click beside it.
 - A resident can ask for a reminder, which is mailed at 15:00 UTC on the first of each month. It stops when they leave their household.
 - A meter that rolls over to zero is entered as a replacement, with the old number carried on, such as 100020 for 00020.
 - The reading form warns of a number that means over 60 kWh a day and over five times the home's average, or over 300 a day if there's no average yet. It can still be saved.

@@ -9,7 +9,7 @@ A web app for an energy club. Households read their electric meters whenever the
 That needs Node 22.15 or later. Open http://127.0.0.1:8081, sign in, and make a group under Club. Residents sign up with a mailed code, which `stet run` prints, and set up their homes. You then put each home in a group. Under People you can name more organizers and admins, and any admin can demote or disable another. With no settings, the server starts with no organizer.
 
 ## What's proved, and what's tested
-Run `stet prove --thorough`, and then `stet test --thorough --scripts`.
+Run `stet prove --thorough`, and then `stet test --thorough --scripts`. The scene of a stray click needs Chromium.
 
 **Proved of the arithmetic in share/, for any readings:**
 - The days between two neighboring readings add up to exactly their difference, and no day gets more than one kWh above another. At a replacement, the difference is taken on the old meter, or else is unknown.
@@ -17,26 +17,27 @@ Run `stet prove --thorough`, and then `stet test --thorough --scripts`.
 - A home joins a month exactly when its readings cover every day of it, and the month didn't begin before its "like this since" date.
 - A middle is the median of the homes that join its month, and there is one exactly when three or more do. Every month that a home joins is listed once, oldest first.
 - A home's change is that of its daily use from the month before, to the nearest percent. It has one exactly when it joins both months and used something in the first. The group's change is the median of those, and there is one exactly when three or more homes have one.
-- Each pair of changes gets the verdict that NOTES.md describes. That never blames a home that did no worse than its group, or praises one that did no better.
+- Each pair of changes gets the verdict that NOTES.md describes. That never blames a home whose change is no higher than its group's, or praises one whose change is no lower. Those changes come from the evenly spread days, so a verdict can still be wrong about homes that are seldom read, as NOTES.md's first question shows.
 
 **Proved of every change that the server can save:**
 - Only a household changes its home's readings and details, or invites someone to it.
+- A home's count of readings never drops by more than one at a time, unless the home is deleted.
 - Nobody is removed from a household but by themselves or an earlier housemate, and a newcomer always counts as the latest.
-- Nobody enters an existing household without an invitation to their address. Looking up that address is only tested.
-- Only an organizer changes a group or puts a home in one, and neither a home nor a group is changed so that they don't fit.
+- Nobody enters an existing household without an invitation to their address, and only they or the household can end that invitation. Looking up that address is only tested.
+- Only an organizer changes a group, puts a home in one, or takes out a home that still fits. Neither a home nor a group is changed so that they don't fit.
 - A deleted home leaves no readings, residents or invitations in the store's tables.
 
 **Proved of adding, pasting, correcting and deleting readings.** A fifth way to change them would need its own claims.
 - Each saves just what was asked for, and leaves the home's other readings, other homes and the app's other tables as they were.
 - A replacement is never moved past another reading. If two of the other readings were on different meters, they still are after a deletion or a correction, unless that unticks the replacement.
-- A household's ordinary next reading is accepted if its date has come and its number isn't lower. That other fair changes are accepted is only tested.
+- A household's ordinary next reading is accepted if its date has come and its number isn't lower. That other fair changes are accepted is only tested, against a plain model of the rules.
 
 **Proved of who sees readings:**
 - Only three functions can open them, which the compiler checks. One gives the caller their own home's, and one checks a save. The third works out a group's middles from just its homes, each with its own readings and date, and only for its households and the organizers.
 - For anyone who doesn't live in a home, its readings make no difference to a query's reply or refusal, unless that shows the middles of the home's group and they've changed. Those depend only on which months each home joins, and its totals for them.
 - That covers the queries listed in src/privacy.stet, which are all but the list of accounts, a person's invitations and the two that give their role. It trusts sign-in to say who is calling, and says nothing of timing or panics.
 
-The other queries, and the mutations' replies, are only tested for leaks, by playing a scene twice with different readings. A correction, a deletion and a paste are each hidden from a removed housemate, someone with an open invitation, a neighbor and an organizer. An added reading is hidden from a neighbor, an organizer and a visitor. Those scenes leave out deleting a group, withdrawing an account and resetting a password, none of which can open readings. Whoever runs the server can read its files.
+The other queries, and the mutations' replies, are only tested for leaks, by playing a scene twice with different readings. A correction, a deletion and a paste are each hidden from a removed housemate, someone with an open invitation, a neighbor and an organizer. An added reading is hidden from a neighbor, an organizer and a visitor. The scenes of an added reading leave out deleting a group, withdrawing an account and resetting a password, none of which can open readings. Whoever runs the server can read its files.
 
 **Checked on every save:** a home's readings are in order, with one for a date, no new one in the future, and no meter running backward. No home is left with nobody in it, and only an organizer sets someone else's name.
 
@@ -49,7 +50,7 @@ The proofs take the word of Stet's libraries, such as its store, and are about c
 - src/ is the server. state.stet and rules.stet have the data and its rules, and access.stet says who may see what. privacy.stet and two_meters.stet are only proofs. The tests that open the page are here too.
 - site/src/ is the page, which starts in app.stet.
 
-The page uses Stet's look, data tables, dialogs, menus, toasts, tooltips and icons. Stet has no part for charts, so the line chart and the calendar are drawn here. The chart's span is a segmented control and not tabs, since it changes one picture and has no panels. Old readings are pasted and not sent by uploads, since no file is kept and a refused line can be mended in place.
+The page uses Stet's look, data tables, dialogs, menus, toasts, tooltips and icons. Its forms are in an AlertDialog, since a click beside a plain Dialog would throw away their typing. Stet has no part for charts, so the line chart and the calendar are drawn here. The chart's span is a segmented control and not tabs, since it changes one picture and has no panels. Old readings are pasted and not sent by uploads, since no file is kept and a refused line can be mended in place.
 
 ## Putting it online
 Stet's pages are experimental, and `stet doc KNOWN.pages` lists their known bugs.
