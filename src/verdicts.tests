@@ -1,0 +1,69 @@
+// Which homes get a verdict, when some are seldom read.
+import test_tabs { BrowserTab, css }
+import server/scenarios
+import ../share/comparison { GroupMonth }
+import ../share/logbook { Reading, reading }
+import ../share/monthly_use { month_of }
+import ./homes { Neighbor }
+import ./main { play }
+import ./middles { new_block }
+import ./readings { enter, mend }
+import ./readings_screen { table_rows }
+
+// This home uses 310 kWh in December, and 40% more in January.
+pub fn read_monthly() -> List<Reading> {
+  [reading("2025-12-01", 1000), reading("2026-01-01", 1310), reading("2026-02-01", 1744)]
+}
+
+fn read_seldom() -> List<Reading> { [reading("2025-12-01", 1000), reading("2026-02-01", 1744)] }
+
+fn groups_january(resident: Neighbor) -> GroupMonth? {
+  resident.client.send(Server.middles.of_my_group())
+    .first_where(it => it.month == month_of("2026-01"))
+}
+
+fn january_verdict(resident: Neighbor) -> List<Text> {
+  resident.client.open_tab("/months/2026-01").texts(css(".verdict h2"))
+}
+
+fn row_of(resident: Neighbor, month: Str) -> Text {
+  table_rows(resident.client.open_tab("/")).first_where(row => row.starts_with(month)) else never
+}
+
+test "nobody is blamed because their neighbors seldom read their meters" with scenarios, test_tabs {
+  play(() => {
+    block = new_block()
+    ann = block.add("ann", read_monthly())
+    (bo, cy) = (block.add("bo", read_seldom()), block.add("cy", read_seldom()))
+    expect [ann, bo, cy].flat_map(january_verdict) == []
+    expect groups_january(ann) == GroupMonth { month: month_of("2026-01"), homes: 3, middle: 372 }
+    expect ann.client.open_tab("/months/2026-01").texts(css(".stats dd"))
+      == ["434 kWh", "14.0 a day", "372 kWh", "From 3 homes", "62 kWh above"]
+
+    for resident in [bo, cy] { enter(resident, [reading("2026-01-01", 1310)]) }
+    enter(ann, [reading("2025-08-01", 0), reading("2026-06-01", 3000)])
+    expect groups_january(ann)?.change == 40
+    for resident in [ann, bo, cy] {
+      expect row_of(resident, "January 2026")
+        == "January 2026 | 434 kWh | 434 kWh | 3 | The same | Up with the group"
+    }
+  })
+}
+
+test "readings 45 days apart give a verdict, and 46 days apart only a total"
+    with scenarios, test_tabs {
+  play(() => {
+    (block, midway) = (new_block(), reading("2026-01-15", 450))
+    others = ["ann", "bo", "cy"].map(name => block.add(name, read_monthly()))
+    di = block.add("di", [reading("2025-12-01", 0), midway, reading("2026-02-01", 620)])
+    figures = "January 2026 | 310 kWh | 434 kWh | 4 | 124 kWh below"
+    expect row_of(di, "January 2026") == "{figures} | Lower at home"
+
+    mend(di, midway, reading("2026-01-16", 460))
+    expect january_verdict(di) == [] and row_of(di, "January 2026").starts_with(figures)
+    expect row_of(di, "December 2025").starts_with("December 2025 | 310 kWh")
+    for resident in others {
+      expect row_of(resident, "January 2026").ends_with("4 | The same | Up with the group")
+    }
+  })
+}
