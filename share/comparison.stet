@@ -3,6 +3,7 @@ import time { Date, YearMonth }
 import ./daily_use { sum_of_days }
 import ./housing { least_homes }
 import ./logbook { Logbook }
+import ./long_gaps { is_long_gap }
 import ./monthly_use { covers, end_of, length_of, start_of, use_in }
 
 // `since` is when the home took its present type and heating, if those have changed.
@@ -45,6 +46,13 @@ pub fn MeteredHome.change_in(self, month: YearMonth) -> Int? {
 
   // A month that's only partly covered never passes for a saving.
   claim if result is not none { @joins(month) }
+
+  // No change, and so no verdict, rests on readings that are over 45 days apart.
+  claim every previous: YearMonth {
+    if is_month_before(previous, month) and result is not none {
+      every i: Int { not is_long_gap(@logbook.readings, i, start_of(previous), end_of(month)) }
+    }
+  }
 
   // Nobody saves more than all that they used, which a verdict relies on.
   claim (result else 0) >= -100
