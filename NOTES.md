@@ -1,7 +1,6 @@
 # Notes
 
 ## Open questions
-- **Should a home that's seldom read get a verdict, or count toward its group's change?** Even spreading gives it no change between two months that lie between the same two readings. Say that three homes all use 40% more in January. One that's read only on December 1 and February 1 is told "Lower at home". If two are read like that, the third is told "Higher at home". We could give a home a change only if it has a reading near the turn of the month, and there would then be far fewer verdicts.
 - **How private should a month's total be?** The brief hides raw readings, and shows the group's middle. But a middle is often some home's exact total, with no name on it. We show one only when three homes cover the month. Someone who enters false readings can still work out a neighbor's monthly totals. An organizer needs no false ones: by moving real homes in and out of a group, they can put a name to a total. A higher minimum would make both harder, and leave small clubs with nothing to see. The brief doesn't ask for organizers to see middles at all.
 - **Should the count of homes show when it's under three?** It does, so that a group can see what it's waiting for. But it tells the other home of a pair, or an organizer who leaves a home alone in a group, which months that home's readings cover. We could say just "fewer than three".
 - **May a correction move a reading past a replacement?** It may, since that mends a mistyped date, and the reading then counts as the other meter's. But if the new date is the slip, an old meter's 40100 is taken as 40,100 kWh on the new one, with at most the form's warning of a digit too many. We could refuse the move, so that the reading has to be deleted and added again.
@@ -37,6 +36,7 @@
 ### Comparing
 - A month's use is the sum of its days.
 - A home joins a month's comparison only when its readings cover every day of that month.
+- No verdict, a home's own or a neighbor's, rests on readings that are more than 45 days apart. Beyond a home's totals, the comparison learns only whether it passes that rule.
 - The middle is the median: no more than half of the homes used more, and no more than half used less.
 - Only an organizer makes or changes a group, puts a home in one, or takes out a home that still fits.
 - A home is only ever in a group that takes its type and its heating.
@@ -52,8 +52,8 @@
 - A home's own month counts toward its group's middle. With an even number of homes, the middle is halfway between the middle two, rounded up.
 - Past months are compared among the homes that are in the group today, with their readings as they stand today.
 - A home that gives a "like this since" date stays out of the months that began before it.
-- A month's verdict sets the home's change in daily use, from the month before, against the middle of the changes of the homes that join both months. If either ends at least a tenth above the other, the home has changed by itself. Otherwise it moved with its group, if the group's two months are a tenth apart in the same way, or else it's in step.
-- A change is rounded to the nearest percent. A home that used nothing in the month before has none, and doesn't count toward the three that its group's change needs.
+- A month's verdict sets the home's change in daily use, from the month before, against the middle of its group's changes. If either ends at least a tenth above the other, the home has changed by itself. Otherwise it moved with its group, if the group's two months are a tenth apart in the same way, or else it's in step.
+- A change is rounded to the nearest percent. A home has one only if it joins both months, used something in the first, and every day of both lies between neighboring readings at most 45 days apart. Without one it gets no verdict and doesn't count toward its group's change, which takes three. It still has its total, and counts toward the middle.
 - An invitation to a household is for one email address, and works once. It isn't mailed: it shows when that address signs in. A home can have ten open.
 - When someone leaves a household, the invitations from them and to them end. The last person leaves by deleting the home.
 - Disabling an account leaves its home in its group. An organizer can take it out.

@@ -3,7 +3,7 @@ import time { Date, YearMonth }
 import ./daily_use { sum_of_days }
 import ./housing { least_homes }
 import ./logbook { Logbook }
-import ./long_gaps { is_long_gap }
+import ./long_gaps { is_long_gap, is_read_often, long_gap_in }
 import ./monthly_use { covers, end_of, length_of, start_of, use_in }
 
 // `since` is when the home took its present type and heating, if those have changed.
@@ -37,7 +37,8 @@ pub fn MeteredHome.change_in(self, month: YearMonth) -> Int? {
   claim every previous: YearMonth {
     if is_month_before(previous, month) {
       match (@compared_use(previous), @compared_use(month)) {
-        (some(earlier), some(later)) if earlier > 0 => result is some(percent)
+        (some(earlier), some(later)) if earlier > 0 and @is_read_often_for(month) => result
+            is some(percent)
           and is_nearest_percent(percent, earlier, length_of(previous), later, length_of(month))
         else => result is none
       }
@@ -50,7 +51,10 @@ pub fn MeteredHome.change_in(self, month: YearMonth) -> Int? {
   // No change, and so no verdict, rests on readings that are over 45 days apart.
   claim every previous: YearMonth {
     if is_month_before(previous, month) and result is not none {
-      every i: Int { not is_long_gap(@logbook.readings, i, start_of(previous), end_of(month)) }
+      every i: Int {
+        not is_long_gap(@logbook.readings, i, previous)
+          and not is_long_gap(@logbook.readings, i, month)
+      }
     }
   }
 
@@ -61,7 +65,17 @@ pub fn MeteredHome.change_in(self, month: YearMonth) -> Int? {
   earlier = (try @compared_use(previous)) * length_of(month)
   later = (try @compared_use(month)) * length_of(previous)
   if earlier == 0 { return none }
+  if long_gap_in(@logbook, previous) is not none or long_gap_in(@logbook, month) is not none {
+    return none
+  }
+
   (200 * later + earlier) / (2 * earlier) - 100
+}
+
+spec fn MeteredHome.is_read_often_for(self, month: YearMonth) -> Bool {
+  is_read_often(@logbook, month)
+    and month.plus_months(-1) is some(previous)
+    and is_read_often(@logbook, previous)
 }
 
 spec fn month_number(month: YearMonth) -> Int { 12 * month.year + month.month }
@@ -128,7 +142,8 @@ pub fn compare(homes: [MeteredHome], month: YearMonth) -> GroupMonth {
   GroupMonth { month, homes: totals.size, middle: middle_of(totals), change: middle_of(changes) }
 }
 
-// A month's comparison tells nothing of the readings but the totals of the months that they join.
+// A month's comparison tells nothing of the readings but the totals of the months that they join,
+// and whether they're close enough together for a change.
 pub proof fn only_totals_are_compared(
   homes: [MeteredHome],
   others: [MeteredHome],
@@ -137,6 +152,10 @@ pub proof fn only_totals_are_compared(
   require homes.size == others.size
   require every i, home in homes {
     every it: YearMonth { home.compared_use(it) == others[i].compared_use(it) }
+  }
+
+  require every i, home in homes {
+    home.is_read_often_for(month) == others[i].is_read_often_for(month)
   }
 
   claim compare(homes, month) == compare(others, month)

@@ -36,6 +36,21 @@ test "a change goes by the day, and there's none from an empty month" {
   expect home_with([0, 0, 310]).change_in(february) is none
 }
 
+test "a change takes close readings all through both months, and none outside them" {
+  (dates, has_change) = each(
+    ("2026-06-01 2027-01-01 2027-02-01 2027-03-01 2027-09-01", true),
+    ("2026-11-18 2027-01-02 2027-02-16 2027-04-02", true),
+    ("2026-11-17 2027-01-02 2027-02-01 2027-03-01", false),
+    ("2027-01-01 2027-02-16 2027-03-01", false),
+    ("2027-01-01 2027-02-01 2027-02-28 2027-04-15", false),
+    ("2026-06-01 2027-09-01", false),
+  )
+  readings = dates.words().list().map(date => reading(date, day(date).day_number()))
+  (home, february) = (MeteredHome { logbook: Logbook(readings) }, month_of("2027-02"))
+  expect home.compared_use(february) == 28
+  expect home.change_in(february) == if has_change { some(0) } else { none }
+}
+
 test "a group's change takes three homes that used something in the month before" {
   (two, february) = ([home_with([0, 310, 590]), home_with([0, 310, 870])], month_of("2027-02"))
   third = each(home_with([0, 420], first_month: 2), home_with([0, 0, 420]))

@@ -31,7 +31,7 @@ pub fn use_on(logbook: Logbook, day: Int) -> Int? {
 }
 
 // Returns the position of the first reading that was made after this day.
-fn next_reading(logbook: Logbook, day: Int) -> Int {
+pub fn next_reading(logbook: Logbook, day: Int) -> Int {
   claim 0 <= result <= logbook.readings.size
   claim every i, reading in logbook.readings { (i < result) == (day_of(reading) <= day) }
 

@@ -1,13 +1,60 @@
 // Finds readings that are too far apart for a verdict. Spreading the use evenly hides whatever
 // changed between them.
-import ./daily_use { day_of }
-import ./logbook { Reading }
+import time { Date, YearMonth }
+import ./daily_use { day_of, next_reading }
+import ./logbook { Logbook, Reading }
+import ./monthly_use { covers, end_of, start_of }
 
-// Whether the readings at `i - 1` and `i` are over 45 days apart, and have any of the days from
-// `from` up to `to`, which isn't included.
-pub spec fn is_long_gap(readings: [Reading], i: Int, from: Int, to: Int) -> Bool {
+pub const most_days_apart = 45
+
+// The dates of two neighboring readings.
+pub data LongGap { from: Date, to: Date }
+
+// Returns the earliest long gap that has a day of this month.
+pub fn long_gap_in(logbook: Logbook, month: YearMonth) -> LongGap? {
+  spec readings = logbook.readings
+  claim if covers(logbook, month) { (result is none) == is_read_often(logbook, month) }
+  claim (result is none) == every i: Int { not is_long_gap(readings, i, month) }
+  claim if result is some(gap) {
+    any i in 1..readings.size {
+      gap == LongGap { from: readings[i - 1].date, to: readings[i].date }
+        and is_long_gap(readings, i, month)
+        and every j in 1..i { not is_long_gap(readings, j, month) }
+    }
+  }
+
+  for i in max(next_reading(logbook, start_of(month)), 1)..logbook.readings.size {
+    (earlier, later) = (logbook.readings[i - 1], logbook.readings[i])
+    if day_of(earlier) >= end_of(month) { break }
+    if day_of(later) - day_of(earlier) > most_days_apart {
+      return LongGap { from: earlier.date, to: later.date }
+    }
+  }
+
+  prove every i in 1..readings.size {
+    day_of(readings[i]) - day_of(readings[i - 1]) <= 45
+      or day_of(readings[i - 1]) >= end_of(month)
+      or day_of(readings[i]) <= start_of(month)
+  }
+
+  none
+}
+
+// Every day of the month lies between neighboring readings that are at most 45 days apart.
+pub spec fn is_read_often(logbook: Logbook, month: YearMonth) -> Bool {
+  readings = logbook.readings
+  every day in start_of(month)..end_of(month) {
+    any i in 1..readings.size {
+      day_of(readings[i - 1]) <= day < day_of(readings[i])
+        and day_of(readings[i]) - day_of(readings[i - 1]) <= 45
+    }
+  }
+}
+
+// Whether the readings at `i - 1` and `i` are over 45 days apart, and have a day of this month.
+pub spec fn is_long_gap(readings: [Reading], i: Int, month: YearMonth) -> Bool {
   1 <= i < readings.size
     and day_of(readings[i]) - day_of(readings[i - 1]) > 45
-    and day_of(readings[i - 1]) < to
-    and from < day_of(readings[i])
+    and day_of(readings[i - 1]) < end_of(month)
+    and start_of(month) < day_of(readings[i])
 }

@@ -35,7 +35,7 @@ test "a month opens from the chart, and shows the days and readings behind it"
     expect tab.is_visible(role(:img, "Read on Jan 21, 2027"))
       and tab.count(css(".day [role=img]")) == 1
     expect tab.texts(css(".list small"))
-      == ["510 kWh in 51 days, 20 in January", "400 kWh in 20 days, 11 in January", "“Guests”"]
+      == ["310 kWh in 31 days, 20 in January", "400 kWh in 20 days, 11 in January", "“Guests”"]
     expect tab.texts(css(".list strong")) == ["200 kWh", "220 kWh"]
 
     // January 1 is a Friday.

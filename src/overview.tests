@@ -25,7 +25,8 @@ pub fn cold_january(block: Block) -> Neighbor {
   _ = block.add("cy", winter([0, 250, 600, 1160]))
   _ = block.add("di", [reading("2027-02-01", 50), reading("2027-03-01", 150)])
   block.add("ann", [
-    reading("2026-12-01", 0), reading("2027-01-21", 510), reading("2027-02-10", 910, "Guests"),
+    reading("2026-12-01", 0), reading("2026-12-21", 200), reading("2027-01-21", 510),
+    reading("2027-02-10", 910, "Guests"),
   ])
 }
 
