@@ -17,7 +17,7 @@ test "the table has each month's figures, or the reason that it isn't compared"
     expect table_rows(tab) == [
       "February 2027 | – | 280 kWh | 3 | – | 19 days not covered",
       "January 2027 | 420 kWh | 350 kWh | 3 | 70 kWh above | Up with the group",
-      "December 2026 | 310 kWh | 250 kWh | 3 | 60 kWh above | No trend to go by",
+      "December 2026 | 310 kWh | 250 kWh | 3 | 60 kWh above | Month before isn't compared",
     ]
 
     ann.describe(HomeDetails { ..gas_townhouse("Elm"), since: day("2026-12-15") })

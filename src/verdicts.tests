@@ -1,10 +1,11 @@
-// Which homes get a verdict, when some are seldom read.
-import test_tabs { BrowserTab, css }
+// Which homes get a verdict, and what the others are told.
+import test_tabs { css }
 import server/scenarios
 import ../share/comparison { GroupMonth }
-import ../share/logbook { Reading, reading }
+import ../share/housing { HomeDetails }
+import ../share/logbook { Reading, day, reading }
 import ../share/monthly_use { month_of }
-import ./homes { Neighbor }
+import ./homes { Neighbor, gas_townhouse }
 import ./main { play }
 import ./middles { new_block }
 import ./readings { enter, mend }
@@ -30,6 +31,22 @@ fn row_of(resident: Neighbor, month: Str) -> Text {
   table_rows(resident.client.open_tab("/")).first_where(row => row.starts_with(month)) else never
 }
 
+// Gives what January's row and its summary say of a month with no verdict.
+fn january_reasons(resident: Neighbor) -> (Text, Text) {
+  summary = resident.client.open_tab("/months/2026-01").texts(css(".reason")).join(" ")
+  (
+    row_of(resident, "January 2026").cut_last('|').1?.trim() else never,
+    summary.strip_prefix("There's no verdict, because ") else summary,
+  )
+}
+
+fn too_far_apart(dates: Str) -> (Text, Text) {
+  ("Readings too far apart", "your readings of {dates} are more than 45 days apart.")
+}
+
+const no_month_before: (Text, Text) =
+  ("Month before isn't compared", "the month before isn't compared.")
+
 test "nobody is blamed because their neighbors seldom read their meters" with scenarios, test_tabs {
   play(() => {
     block = new_block()
@@ -39,6 +56,9 @@ test "nobody is blamed because their neighbors seldom read their meters" with sc
     expect groups_january(ann) == GroupMonth { month: month_of("2026-01"), homes: 3, middle: 372 }
     expect ann.client.open_tab("/months/2026-01").texts(css(".stats dd"))
       == ["434 kWh", "14.0 a day", "372 kWh", "From 3 homes", "62 kWh above"]
+    expect january_reasons(ann)
+      == ("Too few homes have a change", "too few homes have a change from the month before.")
+    expect january_reasons(bo) == too_far_apart("December 1, 2025 and February 1, 2026")
 
     for resident in [bo, cy] { enter(resident, [reading("2026-01-01", 1310)]) }
     enter(ann, [reading("2025-08-01", 0), reading("2026-06-01", 3000)])
@@ -60,10 +80,48 @@ test "readings 45 days apart give a verdict, and 46 days apart only a total"
     expect row_of(di, "January 2026") == "{figures} | Lower at home"
 
     mend(di, midway, reading("2026-01-16", 460))
-    expect january_verdict(di) == [] and row_of(di, "January 2026").starts_with(figures)
+    expect january_verdict(di) == []
+      and row_of(di, "January 2026") == "{figures} | Readings too far apart"
     expect row_of(di, "December 2025").starts_with("December 2025 | 310 kWh")
     for resident in others {
       expect row_of(resident, "January 2026").ends_with("4 | The same | Up with the group")
     }
+  })
+}
+
+test "a month with no verdict gives the first reason that applies, and the earliest long gap"
+    with scenarios, test_tabs {
+  play(() => {
+    block = new_block()
+    _ = ["bo", "cy", "di"].map(name => block.add(name, read_seldom()))
+    ann = block.add("ann", [reading("2025-12-02", 0), reading("2026-03-01", 0)])
+    expect january_reasons(ann) == no_month_before
+
+    enter(ann, [reading("2025-10-01", 0), reading("2026-01-05", 0)])
+    expect january_reasons(ann)
+      == ("Nothing used the month before", "your home used nothing in the month before.")
+
+    mend(ann, reading("2026-03-01", 0), reading("2026-03-01", 900))
+    mend(ann, reading("2026-01-05", 0), reading("2026-01-05", 340))
+    expect january_reasons(ann) == too_far_apart("October 1, 2025 and December 2, 2025")
+
+    enter(ann, [reading("2025-12-01", 0)])
+    expect january_reasons(ann) == too_far_apart("January 5, 2026 and March 1, 2026")
+
+    ann.describe(HomeDetails { ..gas_townhouse("Elm"), since: day("2025-12-15") })
+    expect january_reasons(ann) == no_month_before
+  })
+}
+
+test "a month that too few homes join isn't compared, and so gives the next no verdict"
+    with scenarios, test_tabs {
+  play(() => {
+    block = new_block()
+    _ = ["bo", "cy"].map(name => block.add(name, read_monthly()[1..]))
+    ann = block.add("ann", each(read_monthly(), read_seldom()))
+    expect january_reasons(ann) == no_month_before
+    expect ann.client.open_tab("/").texts(css(".reason"))
+      == ["There's no verdict, because the month before isn't compared."]
+    expect ann.client.open_tab("/months/2025-12").count(css(".reason")) == 0
   })
 }

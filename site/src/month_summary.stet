@@ -1,9 +1,11 @@
 // What one month came to, and how it compares.
 import icons { Icon }
+import locale
 import ../../share/housing { least_homes }
+import ../../share/long_gaps { most_days_apart }
 import ../../share/monthly_use { length_of }
 import ../../share/verdict { Verdict }
-import ./months { HomeMonth }
+import ./months { HomeMonth, Obstacle }
 import ./words { above_or_below, daily_rate, kwh, month_and_year, rose_or_fell }
 
 pub view MonthSummary(shown: HomeMonth) {
@@ -21,10 +23,27 @@ pub view MonthSummary(shown: HomeMonth) {
         </hgroup>
       </div>
     } else {
-      <p class="eyebrow">{month_and_year(shown.month)}</p>
+      <hgroup>
+        <p class="eyebrow">{month_and_year(shown.month)}</p>
+        if shown.difference() is not none {
+          <p class="reason">"There's no verdict, because {explain(shown.obstacle)}."</p>
+        }
+      </hgroup>
     }
     <Figures shown={shown}/>
   </section>
+}
+
+fn explain(obstacle: Obstacle) -> Text {
+  match obstacle {
+    :no_month_before => "the month before isn't compared"
+    :nothing_used_before => "your home used nothing in the month before"
+    :too_far_apart(gap) => {
+      (from, to) = (locale.date(gap.from, :long), locale.date(gap.to, :long))
+      "your readings of {from} and {to} are more than {most_days_apart} days apart"
+    }
+    :too_few_changes => "too few homes have a change from the month before"
+  }
 }
 
 pub table tone(found: Verdict) -> Literal {

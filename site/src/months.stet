@@ -2,6 +2,7 @@
 import time { YearMonth }
 import ../../share/comparison { GroupMonth, MeteredHome }
 import ../../share/logbook { Logbook }
+import ../../share/long_gaps { LongGap, long_gap_in }
 import ../../share/monthly_use { MonthUse, use_in }
 import ../../share/verdict { Verdict }
 import ../../src/overview { Overview }
@@ -10,12 +11,14 @@ pub fn metered_home(mine: Overview) -> MeteredHome {
   MeteredHome { logbook: Logbook { readings: mine.readings }, since: mine.home.details.since }
 }
 
-// `compared` is what the home brings to the month's comparison, if it joins that.
+// `compared` is what the home brings to the month's comparison, if it joins that. `obstacle` is the
+// reason to give if the month is compared but has no verdict.
 pub data HomeMonth {
   key month: YearMonth,
   own: MonthUse,
   compared: Int?,
   change: Int?,
+  obstacle: Obstacle,
   year_before: Int?,
   group: GroupMonth,
 }
@@ -27,6 +30,7 @@ pub fn HomeMonth.new(home: MeteredHome, group: [GroupMonth], month: YearMonth) -
     own: use_in(home.logbook, month),
     compared: home.compared_use(month),
     change: home.change_in(month),
+    obstacle: Obstacle(home, group, month),
     year_before: year_before?.whole(),
     group: group.first_where(it => it.month == month) else GroupMonth { month },
   }
@@ -36,6 +40,24 @@ pub fn HomeMonth.verdict(self) -> Verdict? { Verdict(try @change, try @group.cha
 
 // How many kWh the home is above its group's middle, which is negative if it's below.
 pub fn HomeMonth.difference(self) -> Int? { (try @compared) - (try @group.middle) }
+
+pub type Obstacle = no_month_before | nothing_used_before | too_far_apart(LongGap) | too_few_changes
+
+// Gives the first that applies.
+fn Obstacle.new(home: MeteredHome, group: [GroupMonth], month: YearMonth) -> Obstacle {
+  // The neighbors aren't blamed for what's missing at home.
+  claim if result is :too_few_changes and home.compared_use(month) is not none {
+    home.change_in(month) is not none
+  }
+
+  previous = month.plus_months(-1) else return :no_month_before
+  used = home.compared_use(previous) else return :no_month_before
+  if not group.any(it => it.month == previous and it.middle is not none) { return :no_month_before }
+  if used == 0 { return :nothing_used_before }
+  if long_gap_in(home.logbook, previous) is some(gap) { return :too_far_apart(gap) }
+  if long_gap_in(home.logbook, month) is some(gap) { return :too_far_apart(gap) }
+  :too_few_changes
+}
 
 // Gives every month from the first to the last that has a reading or a middle.
 pub fn all_months(home: MeteredHome, group: [GroupMonth]) -> List<HomeMonth> {

@@ -4,7 +4,7 @@ import time { Date }
 import extra/data_table
 import extra/data_table { column }
 import ./month_summary { tone }
-import ./months { HomeMonth }
+import ./months { HomeMonth, Obstacle }
 import ./words { above_or_below, kwh, month_and_year }
 
 // What the table sorts by.
@@ -59,6 +59,13 @@ view Outcome(shown: HomeMonth) {
   } else if shown.group.middle is none {
     <span class="muted">"Too few homes"</span>
   } else {
-    <span class="muted">"No trend to go by"</span>
+    <span class="muted">{in_short(shown.obstacle)}</span>
   }
+}
+
+table in_short(obstacle: Obstacle) -> Str {
+  :no_month_before     => "Month before isn't compared"
+  :nothing_used_before => "Nothing used the month before"
+  :too_far_apart(_)    => "Readings too far apart"
+  :too_few_changes     => "Too few homes have a change"
 }
