@@ -83,6 +83,23 @@ test "an ordinary reading whose date was mistyped can be moved past a replacemen
   })
 }
 
+test "a mistyped date doesn't put a reading on another meter" with scenarios {
+  play(() => {
+    ann = neighbor("ann")
+    (on_old, on_new) = (reading("2025-12-10", 40100), reading("2026-01-01", 180))
+    entries = [reading("2025-11-01", 39500), on_old, replaced("2025-12-20", 40250, 0), on_new]
+    enter(ann, entries)
+    (saved, mistyped) = each((on_old, "2026-02-10"), (on_new, "2025-10-01"))
+    expect mend(ann, saved, reading(mistyped, saved.number)) fails e
+      and e.message
+        == "That's past a replacement, so the reading would land on another meter. If you mean that, delete it and add it again."
+    expect ann.client.send(Server.readings.list()) == entries
+
+    mend(ann, on_old, reading("2025-12-12", 40100))
+    expect ann.client.send(Server.readings.list())[1] == reading("2025-12-12", 40100)
+  })
+}
+
 test "a screen that's out of date can't overwrite or delete a corrected reading" with scenarios {
   play(() => {
     (ann, first) = (neighbor("ann"), reading("2027-01-10", 200))
