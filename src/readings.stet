@@ -6,7 +6,7 @@ import server/private_rows { Private }
 import ../share/logbook { Conflict, Logbook, Reading }
 import ./access { OwnHome }
 import ./state { State }
-import ./two_meters { keeps_meters_apart, passes_no_reading }
+import ./two_meters { keeps_meters_apart, meter_on, passes_no_reading }
 
 // Gives the oldest first.
 export query list(user: User, db: State) -> List<Reading> { access.own_logbook(db, user).readings }
@@ -78,6 +78,20 @@ export mutation correct(
   // A replacement that's moved leaves every other reading on its own meter's side.
   claim if succeeds and (any it in was { it.date == date and it.replacement is not none }) {
     passes_no_reading(was, date, result.date)
+  }
+
+  // Unless a replacement is ticked or unticked, every reading stays on the meter that it was on.
+  claim if succeeds {
+    every saved in was {
+      if saved.date == date and (saved.replacement is none) == (result.replacement is none) {
+        every it in was {
+          meter_on(
+            db.logbook_of(home_id).readings,
+            if it.date == date { result.date } else { it.date },
+          ) == meter_on(was, it.date)
+        }
+      }
+    }
   }
 
   // Only unticking a replacement says that two meters were one.

@@ -2,6 +2,11 @@
 import time { Date }
 import ../share/logbook { Logbook, Reading }
 
+// Which meter the home had on this date, counting its first as 0.
+pub spec fn meter_on(readings: [Reading], date: Date) -> Int {
+  readings.count(it => it.replacement is not none and it.date <= date)
+}
+
 // Any two readings that were from different meters still are, so their numbers aren't subtracted.
 // This is about all but the reading that was changed.
 pub spec fn keeps_meters_apart(before: [Reading], after: [Reading], changed: Date) -> Bool {
