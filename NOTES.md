@@ -3,7 +3,6 @@
 ## Open questions
 - **How private should a month's total be?** The brief hides raw readings, and shows the group's middle. But a middle is often some home's exact total, with no name on it. We show one only when three homes cover the month. Someone who enters false readings can still work out a neighbor's monthly totals. An organizer needs no false ones: by moving real homes in and out of a group, they can put a name to a total. A higher minimum would make both harder, and leave small clubs with nothing to see. The brief doesn't ask for organizers to see middles at all.
 - **Should the count of homes show when it's under three?** It does, so that a group can see what it's waiting for. But it tells the other home of a pair, or an organizer who leaves a home alone in a group, which months that home's readings cover. We could say just "fewer than three".
-- **May a correction move a reading past a replacement?** It may, since that mends a mistyped date, and the reading then counts as the other meter's. But if the new date is the slip, an old meter's 40100 is taken as 40,100 kWh on the new one, with at most the form's warning of a digit too many. We could refuse the move, so that the reading has to be deleted and added again.
 - **Who removes a household's first resident, once they've gone?** Nobody can, even if their account is disabled. So the others can leave, but can never delete the home and its readings. Letting them remove a disabled housemate would give an organizer a say in who lives there.
 - **Which side of a reading does its own day fall on?** We take a reading as made at the start of its day. So readings on March 1 and April 1 cover March, and one on March 31 leaves a day open.
 - **What if nobody saw a replaced meter's last number?** We don't guess. The days since the reading before are unknown, and their months stay out of the comparison.
@@ -32,6 +31,7 @@
 - The whole units spread over the days between two readings add up to exactly the difference between those readings.
 - They're spread evenly: no day gets more than one unit above another.
 - Numbers from two different meters are never subtracted from each other.
+- Correcting a date never moves a reading onto another meter.
 
 ### Comparing
 - A month's use is the sum of its days.
@@ -46,7 +46,7 @@
 - A meter's number is whole kWh, of up to eight digits. Dates start at the year 2000.
 - The server doesn't know the club's time zone, so it takes a date once that has begun anywhere. The form stops at the device's today.
 - A replacement can't be moved past another reading, or deleted from between two. If it never happened, untick it.
-- A reading belongs to the meter that the home had on its date.
+- A reading belongs to the meter that the home had on its date. A correction can't move it past a replacement, in either direction, but it can be deleted and added again.
 - A home whose details stop fitting its group leaves it, and waits for an organizer. A group can't be deleted while it has homes, or changed so that one of them doesn't fit.
 - No two groups have the same name.
 - A home's own month counts toward its group's middle. With an even number of homes, the middle is halfway between the middle two, rounded up.

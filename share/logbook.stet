@@ -116,3 +116,8 @@ pub fn Logbook.separates_meters(self, reading: Reading) -> Bool {
 pub fn Logbook.has_reading_between(self, one: Date, other: Date) -> Bool {
   @readings.any(reading => one < reading.date < other or other < reading.date < one)
 }
+
+// Whether the meter was replaced between these two dates, in either order.
+pub fn Logbook.has_replacement_between(self, one: Date, other: Date) -> Bool {
+  @readings.any(it => it.replacement is not none and (one < it.date < other or other < it.date < one))
+}

@@ -6,7 +6,7 @@ import server/private_rows { Private }
 import ../share/logbook { Conflict, Logbook, Reading }
 import ./access { OwnHome }
 import ./state { State }
-import ./two_meters { keeps_meters_apart, meter_on, passes_no_reading }
+import ./two_meters { keeps_each_on_its_meter, keeps_meters_apart, passes_no_reading }
 
 // Gives the oldest first.
 export query list(user: User, db: State) -> List<Reading> { access.own_logbook(db, user).readings }
@@ -80,16 +80,16 @@ export mutation correct(
     passes_no_reading(was, date, result.date)
   }
 
+  // No reading is moved past a replacement, whatever else is changed with its date.
+  claim if succeeds {
+    passes_no_reading(was.filter(it => it.replacement is not none), date, result.date)
+  }
+
   // Unless a replacement is ticked or unticked, every reading stays on the meter that it was on.
   claim if succeeds {
     every saved in was {
       if saved.date == date and (saved.replacement is none) == (result.replacement is none) {
-        every it in was {
-          meter_on(
-            db.logbook_of(home_id).readings,
-            if it.date == date { result.date } else { it.date },
-          ) == meter_on(was, it.date)
-        }
+        keeps_each_on_its_meter(was, db.logbook_of(home_id).readings, date, result.date)
       }
     }
   }
@@ -105,6 +105,12 @@ export mutation correct(
   book = access.own_logbook(db, user)
   saved = book.reading_on(date) else fail calls.not_found(reading_is_gone)
   corrected = change.over(saved)
+  if book.has_replacement_between(date, corrected.date) {
+    fail calls.invalid(
+      "That's past a replacement, so the reading would land on another meter. If you mean that, delete it and add it again."
+    )
+  }
+
   if saved.replacement is not none and book.has_reading_between(date, corrected.date) {
     fail calls.invalid(
       "A replacement can't move past another reading, which would end up on the wrong meter."
@@ -121,6 +127,12 @@ export mutation correct(
     keeps_meters_apart(book.readings, now.readings, date)
   } by {
     two_meters.moving_keeps_meters_apart(book, now, saved, corrected)
+  }
+
+  prove if (saved.replacement is none) == (corrected.replacement is none) {
+    keeps_each_on_its_meter(book.readings, now.readings, date, corrected.date)
+  } by {
+    two_meters.moving_keeps_each_on_its_meter(book, now, saved, corrected)
   }
 
   corrected

@@ -73,12 +73,12 @@ test "a replacement can be deleted once it's unticked, or if it's first or last"
   })
 }
 
-test "an ordinary reading whose date was mistyped can be moved past a replacement" with scenarios {
+test "a reading that belongs past a replacement can be deleted and added again" with scenarios {
   play(() => {
     (ann, mistyped) = (neighbor("ann"), reading("2026-02-10", 90))
     enter(ann, [mistyped, replaced("2027-01-20", 300, 5)])
-    mended = Edit.of(mistyped, reading("2027-02-10", 90))
-    _ = ann.client.send(Server.readings.correct(ann.home_id, mistyped.date, mended))
+    ann.client.send(Server.readings.delete(ann.home_id, Seen.of(mistyped)))
+    enter(ann, [reading("2027-02-10", 90)])
     expect numbers_of(ann) == [5, 90]
   })
 }
@@ -217,8 +217,8 @@ fn modeled(saved: [Entry], request: Request, today: DayIndex) -> List<Entry>? {
     :paste(one, other) => added = [one, other].filter(it => not saved.has(it))
     :correct(which, entry) => {
       was = kept.remove(which % saved.size)
-      passes_another = kept.any(it => (it.day < was.day) != (it.day < entry.day))
-      if was.event is not :kept and passes_another { return none }
+      passed = kept.filter(it => (it.day < was.day) != (it.day < entry.day))
+      if passed.any(it => it.event is not :kept or was.event is not :kept) { return none }
       added.push(entry)
     }
     :delete(which) => {

@@ -2,8 +2,20 @@
 import time { Date }
 import ../share/logbook { Logbook, Reading }
 
+// The reading of `from` has moved to `to`, and no reading is on another meter than it was.
+pub spec fn keeps_each_on_its_meter(
+  before: [Reading],
+  after: [Reading],
+  from: Date,
+  to: Date,
+) -> Bool {
+  every it in before {
+    meter_on(after, if it.date == from { to } else { it.date }) == meter_on(before, it.date)
+  }
+}
+
 // Which meter the home had on this date, counting its first as 0.
-pub spec fn meter_on(readings: [Reading], date: Date) -> Int {
+spec fn meter_on(readings: [Reading], date: Date) -> Int {
   readings.count(it => it.replacement is not none and it.date <= date)
 }
 
@@ -49,6 +61,36 @@ pub proof fn moving_keeps_meters_apart(
   claim keeps_meters_apart(before.readings, after.readings, saved.date)
 
   logbook.a_date_has_one_reading(before)
+}
+
+pub proof fn moving_keeps_each_on_its_meter(
+  before: Logbook,
+  after: Logbook,
+  saved: Reading,
+  moved: Reading,
+) {
+  spec others = before.readings.filter(it => it.date != saved.date)
+
+  require before.readings.has(saved) and is_permutation(after.readings, others + [moved])
+  require (saved.replacement is none) == (moved.replacement is none)
+  require every it in others {
+    if it.replacement is not none or saved.replacement is not none {
+      it.date != moved.date and (it.date < saved.date) == (it.date < moved.date)
+    }
+  }
+
+  claim keeps_each_on_its_meter(before.readings, after.readings, saved.date, moved.date)
+
+  logbook.a_date_has_one_reading(before)
+  prove every date: Date {
+    meter_on(before.readings, date) == meter_on(others, date) + meter_on([saved], date)
+  }
+
+  prove every date: Date {
+    meter_on(after.readings, date) == meter_on(others, date) + meter_on([moved], date)
+  }
+
+  prove meter_on(others, saved.date) == meter_on(others, moved.date)
 }
 
 pub spec fn passes_no_reading(readings: [Reading], from: Date, to: Date) -> Bool {
