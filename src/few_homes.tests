@@ -1,0 +1,33 @@
+// What's told of a month that fewer than three homes join.
+import test_tabs { css }
+import server/scenarios
+import ../share/logbook { reading }
+import ./homes { Neighbor }
+import ./main { play }
+import ./middles { Block, new_block }
+import ./readings { enter }
+import ./verdicts { read_monthly }
+import ./overview
+
+fn sent_and_shown(block: Block, resident: Neighbor) -> List<Text> {
+  [
+    resident.client.post_call(Server.overview.get()).body,
+    resident.client.post_call(Server.middles.of_my_group()).body,
+    block.organizer.post_call(Server.middles.of_group(block.group_id)).body,
+    resident.client.open_tab("/").screen(),
+    resident.client.open_tab("/months/2025-06").screen(),
+    resident.client.open_tab("/months/2026-01").screen(),
+    block.organizer.open_tab("/club/{block.group_id}").screen(),
+  ]
+}
+
+test "in a group of two, nobody can tell which months a neighbor's readings cover"
+    with scenarios, test_tabs {
+  play(() => {
+    block = new_block()
+    (ann, bo) = (block.add("ann", read_monthly()), block.add("bo", []))
+    before = sent_and_shown(block, ann)
+    enter(bo, [reading("2025-01-01", 0), reading("2026-02-01", 4000)])
+    expect sent_and_shown(block, ann) == before
+  })
+}
