@@ -166,6 +166,14 @@ pub proof fn only_totals_are_compared(
     == others.filter_map(home => home.change_in(month))
 }
 
+// Nobody can tell whether none, one or two homes join a month.
+pub proof fn few_homes_look_alike(homes: [MeteredHome], others: [MeteredHome], month: YearMonth) {
+  require homes.count(home => home.joins(month)) < 3
+  require others.count(home => home.joins(month)) < 3
+  claim compare(homes, month) == compare(others, month)
+  claim every it in compare_all_months(homes) { it.month != month }
+}
+
 // Compares each month that any of the homes joins, oldest first.
 pub fn compare_all_months(homes: [MeteredHome]) -> List<GroupMonth> {
   claim every it in result { it.is_true_of(homes) and it.homes > 0 }
