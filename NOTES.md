@@ -2,7 +2,6 @@
 
 ## Open questions
 - **How private should a month's total be?** The brief hides raw readings, and shows the group's middle. But a middle is often some home's exact total, with no name on it. We show one only when three homes cover the month. Someone who enters false readings can still work out a neighbor's monthly totals. An organizer needs no false ones: by moving real homes in and out of a group, they can put a name to a total. A higher minimum would make both harder, and leave small clubs with nothing to see. The brief doesn't ask for organizers to see middles at all.
-- **Should the count of homes show when it's under three?** It does, so that a group can see what it's waiting for. But it tells the other home of a pair, or an organizer who leaves a home alone in a group, which months that home's readings cover. We could say just "fewer than three".
 - **Who removes a household's first resident, once they've gone?** Nobody can, even if their account is disabled. So the others can leave, but can never delete the home and its readings. Letting them remove a disabled housemate would give an organizer a say in who lives there.
 - **Which side of a reading does its own day fall on?** We take a reading as made at the start of its day. So readings on March 1 and April 1 cover March, and one on March 31 leaves a day open.
 - **What if nobody saw a replaced meter's last number?** We don't guess. The days since the reading before are unknown, and their months stay out of the comparison.
@@ -23,6 +22,7 @@
 - Only its household, or the person whom it's for, ends an invitation.
 - Nobody is removed from a household but by themselves, or by a housemate who came before them. That order holds even if the server's clock is set back.
 - Nobody is shown a middle that comes from fewer than three homes.
+- Below three homes, nobody is told how many join a month, even by which months are listed.
 - When the last person leaves a home, its readings go with it. Until then, no change takes away more than one.
 
 ### Readings
@@ -50,6 +50,7 @@
 - A home whose details stop fitting its group leaves it, and waits for an organizer. A group can't be deleted while it has homes, or changed so that one of them doesn't fit.
 - No two groups have the same name.
 - A home's own month counts toward its group's middle. With an even number of homes, the middle is halfway between the middle two, rounded up.
+- Where a month with too few homes shows, it says "Fewer than three homes". A household sees all of its own months, and an organizer sees those from the group's first middle to its last.
 - Past months are compared among the homes that are in the group today, with their readings as they stand today.
 - A home that gives a "like this since" date stays out of the months that began before it.
 - A month's verdict sets the home's change in daily use, from the month before, against the middle of its group's changes. If either ends at least a tenth above the other, the home has changed by itself. Otherwise it moved with its group, if the group's two months are a tenth apart in the same way, or else it's in step.

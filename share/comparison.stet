@@ -98,20 +98,21 @@ spec fn is_nearest_percent(
     < (201 + 2 * percent) * (earlier * later_days)
 }
 
-// All that anyone is told about other homes in a month. `homes` counts those that join it.
-pub data GroupMonth { month: YearMonth, homes: Int = 0, middle: Int? = none, change: Int? = none }
+pub type EnoughHomes = Int where it >= least_homes
 
-// It counts just the homes that join its month, has their median, and says nothing of their use
-// unless there are three. Its change is the median of theirs, and likewise needs three of those.
+// All that anyone is told about other homes in a month. `homes` counts those that join it. A month
+// with too few has none of these, since even a count would tell what a neighbor's readings cover.
+pub data GroupMonth { month: YearMonth, homes: EnoughHomes, middle: Int, change: Int? = none }
+
+// It counts just the homes that join its month, which are three or more, and has their median. Its
+// change is the median of theirs, and likewise needs three of those.
 spec fn GroupMonth.is_true_of(self, homes: [MeteredHome]) -> Bool {
   totals = homes.filter_map(home => home.compared_use(@month))
   changes = homes.filter_map(home => home.change_in(@month))
   @homes == homes.count(home => home.joins(@month))
-    and if @homes < 3 {
-      @middle is none and @change is none
-    } else {
-      @middle is some(middle) and is_median(middle, totals) and is_halfway(middle, totals)
-    }
+    and @homes >= 3
+    and is_median(@middle, totals)
+    and is_halfway(@middle, totals)
     and if changes.size < 3 {
       @change is none
     } else {
@@ -122,24 +123,33 @@ spec fn GroupMonth.is_true_of(self, homes: [MeteredHome]) -> Bool {
     }
 }
 
-pub fn compare(homes: [MeteredHome], month: YearMonth) -> GroupMonth {
-  claim result.month == month
-  claim result.is_true_of(homes)
+pub fn compare(homes: [MeteredHome], month: YearMonth) -> GroupMonth? {
+  claim (result is none) == (homes.count(home => home.joins(month)) < 3)
+  claim if result is some(it) { it.month == month and it.is_true_of(homes) }
 
   // A change from fewer homes would tell each of them about another.
   claim every previous: YearMonth {
-    if is_month_before(previous, month) and result.change is not none {
+    if is_month_before(previous, month) and result?.change is not none {
       homes.count(home => home.joins(previous) and home.joins(month)) >= 3
     }
   }
 
   totals = homes.filter_map(home => home.compared_use(month))
+  middle = try middle_of(totals)
 
   // The middle also moves when homes join or drop out, so the group's change is the middle of each
   // home's own change.
   changes = homes.filter_map(home => home.change_in(month))
+  prove every previous: YearMonth {
+    if is_month_before(previous, month) {
+      every home in homes {
+        if home.change_in(month) is not none { home.joins(previous) and home.joins(month) }
+      }
+    }
+  }
+
   prove changes.size == homes.count(home => home.change_in(month) is not none)
-  GroupMonth { month, homes: totals.size, middle: middle_of(totals), change: middle_of(changes) }
+  GroupMonth { month, homes: totals.size, middle, change: middle_of(changes) }
 }
 
 // A month's comparison tells nothing of the readings but the totals of the months that they join,
@@ -174,11 +184,11 @@ pub proof fn few_homes_look_alike(homes: [MeteredHome], others: [MeteredHome], m
   claim every it in compare_all_months(homes) { it.month != month }
 }
 
-// Compares each month that any of the homes joins, oldest first.
+// Compares each month that three or more of the homes join, oldest first.
 pub fn compare_all_months(homes: [MeteredHome]) -> List<GroupMonth> {
-  claim every it in result { it.is_true_of(homes) and it.homes > 0 }
+  claim every it in result { it.is_true_of(homes) }
   claim every month: YearMonth {
-    if any home in homes { home.joins(month) } {
+    if homes.count(home => home.joins(month)) >= 3 {
       any it in result { it.month == month }
     }
   }
@@ -186,7 +196,7 @@ pub fn compare_all_months(homes: [MeteredHome]) -> List<GroupMonth> {
   claim every i in 1..result.size { result[i - 1].month < result[i].month }
 
   months = months_spanned(homes)
-  months.map(month => compare(homes, month)).filter(it => it.homes > 0)
+  months.filter_map(month => compare(homes, month))
 }
 
 // Lists the months from the homes' first reading to their last.

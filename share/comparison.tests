@@ -17,7 +17,7 @@ expect middle_of([-10, -3, -6, 20]) == -4
 test "a home that's one day short stays out of the month" {
   short = MeteredHome { logbook: Logbook([reading("2027-01-02", 0), reading("2027-02-01", 10)]) }
   (two, january) = ([home_with([0, 100]), home_with([0, 200])], month_of("2027-01"))
-  expect compare(two + [short], january) == GroupMonth { month: january, homes: 2 }
+  expect compare(two + [short], january) is none
   expect compare(two + [short, home_with([0, 900])], january)
     == GroupMonth { month: january, homes: 3, middle: 200 }
 }
@@ -55,7 +55,7 @@ test "a group's change takes three homes that used something in the month before
   (two, february) = ([home_with([0, 310, 590]), home_with([0, 310, 870])], month_of("2027-02"))
   third = each(home_with([0, 420], first_month: 2), home_with([0, 0, 420]))
   expect compare(two + [third], february) == GroupMonth { month: february, homes: 3, middle: 420 }
-  expect compare(two + [home_with([0, 310, 660])], february).change == 25
+  expect compare(two + [home_with([0, 310, 660])], february)?.change == 25
 }
 
 test "large homes that join move the middle, but aren't taken for a cold month" {
@@ -68,7 +68,8 @@ test "large homes that join move the middle, but aren't taken for a cold month" 
   expect compare_all_months([home_with([]), home_with([5])]).is_empty()
 }
 
-test "every month that a home joins is listed, oldest first, and none that's between them" {
-  homes = [home_with([0, 10, 20], first_month: 5), home_with([]), home_with([0, 10])]
+test "every month that three homes join is listed, oldest first, and none that's between them" {
+  (early, late) = (home_with([0, 10]), home_with([0, 10, 20], first_month: 5))
+  homes = [late, late, home_with([]), early, home_with([0, 10, 20]), home_with([0, 1, 2, 3]), late]
   expect compare_all_months(homes).map(it => "{it.month}") == ["2027-01", "2027-05", "2027-06"]
 }

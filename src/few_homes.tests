@@ -2,11 +2,13 @@
 import test_tabs { css }
 import server/scenarios
 import server/two_worlds
-import ../share/logbook { reading }
+import ../share/logbook { reading, replaced }
 import ./homes { Neighbor }
 import ./main { play }
 import ./middles { Block, new_block }
+import ./privacy { run_the_club }
 import ./readings { enter }
+import ./readings_screen { table_rows }
 import ./verdicts { read_monthly }
 import ./overview
 
@@ -30,6 +32,41 @@ test "in a group of two, nobody can tell which months a neighbor's readings cove
     before = sent_and_shown(block, ann)
     enter(bo, [reading("2025-01-01", 0), reading("2026-02-01", 4000)])
     expect sent_and_shown(block, ann) == before
+
+    tab = ann.client.open_tab("/")
+    expect table_rows(tab) == [
+      "February 2026 | – | – | Fewer than three homes | – | 28 days not covered",
+      "January 2026 | 434 kWh | – | Fewer than three homes | – | Too few homes",
+      "December 2025 | 310 kWh | – | Fewer than three homes | – | Too few homes",
+    ]
+    expect tab.texts(css(".stats dd")) == ["434 kWh", "14.0 a day", "–", "Fewer than three homes"]
+    expect block.organizer.open_tab("/club/{block.group_id}")
+      .is_visible("Fewer than three homes cover any one month.")
+  })
+}
+
+test "an organizer is shown the same gap in the line, whether it has none, one or two homes"
+    with scenarios, test_tabs {
+  play(() => {
+    (block, covering) = (new_block(), each(0, 1, 2))
+    for i, name in ["ann", "bo", "cy"] {
+      unseen = replaced("2026-02-01", none, 1744)
+      _ = block.add(
+        name,
+        read_monthly()[..2] + [
+          if i < covering { reading("2026-02-01", 1744) } else { unseen },
+          reading("2026-03-01", 2000),
+        ],
+      )
+    }
+
+    tab = block.organizer.open_tab("/club/{block.group_id}")
+    expect table_rows(tab) == [
+      "February 2026 | 3 of 3 | 256 kWh | –",
+      "January 2026 | Fewer than three homes | – | –",
+      "December 2025 | 3 of 3 | 310 kWh | –",
+    ]
+    expect tab.is_visible("January 2026: fewer than three homes")
   })
 }
 
@@ -44,5 +81,6 @@ test "no route tells whether none, one or two homes join a month" with scenarios
       outsiders: [ann.client, block.organizer],
       () => bo.client.post_call(Server.readings.add_many(bo.home_id, history)),
     )
+    run_the_club(block.organizer)
   })
 }

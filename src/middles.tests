@@ -28,8 +28,8 @@ pub fn january(used: logbook.MeterNumber) -> List<Reading> {
   [reading("2027-01-01", 0), reading("2027-02-01", used)]
 }
 
-fn homes_and_middles(resident: Neighbor) -> List<(Int, Int?)> {
-  resident.client.send(Server.middles.of_my_group()).map(month => (month.homes, month.middle))
+fn homes_and_middles(resident: Neighbor) -> List<(Int, Int)> {
+  resident.client.send(Server.middles.of_my_group()).map(month => (Int(month.homes), month.middle))
 }
 
 test "a middle appears once a third home of the same group covers the month" with scenarios {
@@ -38,15 +38,15 @@ test "a middle appears once a third home of the same group covers the month" wit
     (ann, _) = (block.add("ann", january(100)), block.add("bo", january(900)))
     cy = block.add("cy", [reading("2027-01-01", 0), reading("2027-01-31", 300)])
     di = other_block.add("di", january(200))
-    expect homes_and_middles(ann) == [(2, none)]
+    expect homes_and_middles(ann).is_empty()
 
     enter(cy, [reading("2027-02-02", 320)])
-    expect homes_and_middles(ann) == [(3, some(310))]
-    expect homes_and_middles(di) == [(1, none)]
+    expect homes_and_middles(ann) == [(3, 310)]
+    expect homes_and_middles(di).is_empty()
     expect di.client.send(Server.middles.of_group(block.group_id)) fails e and e.kind is :forbidden
 
     put_in_group(block.organizer, cy.home_id, none)
-    expect homes_and_middles(ann) == [(2, none)] and homes_and_middles(cy).is_empty()
+    expect homes_and_middles(ann).is_empty() and homes_and_middles(cy).is_empty()
   })
 }
 
@@ -57,9 +57,9 @@ test "a home's \"like this since\" date keeps that home out of a month, and no o
     (ann, bo) = (block.add("ann", january(100)), block.add("bo", january(200)))
     _ = block.add("unread", [])
     _ = (block.add("cy", january(400)), block.add("di", january(800)))
-    expect homes_and_middles(ann) == [(4, some(300))]
+    expect homes_and_middles(ann) == [(4, 300)]
 
     bo.describe(HomeDetails { ..gas_townhouse("Ash"), since: day("2027-01-02") })
-    expect homes_and_middles(ann) == [(3, some(400))] and homes_and_middles(bo) == [(3, some(400))]
+    expect homes_and_middles(ann) == [(3, 400)] and homes_and_middles(bo) == [(3, 400)]
   })
 }

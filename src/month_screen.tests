@@ -22,7 +22,8 @@ test "the table has each month's figures, or the reason that it isn't compared"
 
     ann.describe(HomeDetails { ..gas_townhouse("Elm"), since: day("2026-12-15") })
     tab.reload()
-    expect table_rows(tab)[2] == "December 2026 | 310 kWh | – | 2 | – | Before your home changed"
+    expect table_rows(tab)[2]
+      == "December 2026 | 310 kWh | – | Fewer than three homes | – | Before your home changed"
   })
 }
 

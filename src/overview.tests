@@ -81,7 +81,7 @@ test "a neighbor's reading brings the middle to a screen that's open" with scena
     (ann, _) = (block.add("ann", winter([0, 100])), block.add("bo", winter([0, 300])))
     cy = block.add("cy", winter([0]))
     tab = ann.client.open_tab("/")
-    expect tab.is_visible("December 2026: your home 100 kWh")
+    expect tab.is_visible("December 2026: your home 100 kWh, fewer than three homes")
     enter(cy, [reading("2027-01-01", 250)])
     expect becomes_true(
       5s,
@@ -123,7 +123,7 @@ test "a home with no group sees its last whole month, and the same month a year 
     tab = ann.client.open_tab("/")
     expect tab.texts(css(".eyebrow")) == ["January 2027"]
     expect tab.texts(css(".stats dd"))
-      == ["310 kWh", "10.0 a day", "–", "Needs 3 homes, has 0", "500 kWh"]
+      == ["310 kWh", "10.0 a day", "–", "Fewer than three homes", "500 kWh"]
   })
 }
 
@@ -153,7 +153,7 @@ test "the page keeps up with 27 years of daily readings, and the largest numbers
     daily = List.filled_by(dates.size, i => Reading { date: dates[i], number: i * 10_000 })
     _ = ann.client.send(Server.readings.add_many(ann.home_id, daily))
     tab = ann.client.open_tab("/")
-    expect tab.is_visible("February 2027: your home 280,000 kWh")
+    expect tab.is_visible("February 2027: your home 280,000 kWh, fewer than three homes")
     tab.click("Readings")
     expect tab.texts(css(".meter-number"))[0] == "99210000"
   })
@@ -173,6 +173,7 @@ test "a saving at home stays the headline until a later month has been compared"
     ]
     expect tab.texts(css(".stats dd"))
       == ["210 kWh", "6.8 a day", "380 kWh", "From 3 homes", "170 kWh below"]
-    expect table_rows(tab)[1] == "February 2027 | 190 kWh | – | 1 | – | Too few homes"
+    expect table_rows(tab)[1]
+      == "February 2027 | 190 kWh | – | Fewer than three homes | – | Too few homes"
   })
 }

@@ -78,7 +78,7 @@ fn guess_the_reading(outsider: TestClient, home_id: Str) {
 }
 
 // Makes the calls for which two_worlds finds no arguments.
-fn run_the_club(organizer: TestClient) {
+pub fn run_the_club(organizer: TestClient) {
   id = organizer.send(Server.groups.add(gas_townhouses))
   organizer.send(Server.groups.delete(Seen.of(ListedGroup { id, details: gas_townhouses })))
 

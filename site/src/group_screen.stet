@@ -1,6 +1,6 @@
 // An organizer's view of one group: its middle, and how many of its homes cover each month.
 import fields
-import time { Date }
+import time { Date, YearMonth }
 import extra/data_table
 import extra/data_table { column }
 import ../../share/comparison { GroupMonth }
@@ -9,7 +9,7 @@ import ../../src/groups
 import ../../src/middles
 import ./layout { Shell }
 import ./line_chart { LineChart, Point }
-import ./words { kwh, month_and_year, rose_or_fell }
+import ./words { few_homes, kwh, month_and_year, rose_or_fell }
 
 view GroupScreen(id: Text) at "/club/{id}" in Shell {
   live club = await Server.groups.club()
@@ -25,7 +25,7 @@ view GroupScreen(id: Text) at "/club/{id}" in Shell {
     </hgroup>
     <a class="button" href="/club">"All groups"</a>
   </header>
-  if @history.any(it => it.middle is not none) {
+  if not @history.is_empty() {
     <LineChart title="The group's line" points={points_of(@history)}/>
   } else {
     <p class="empty">
@@ -38,16 +38,17 @@ view GroupScreen(id: Text) at "/club/{id}" in Shell {
   </section>
 }
 
-fn points_of(history: [GroupMonth]) -> List<Point> {
+// Gives every month from the first that has a middle to the last.
+fn with_gaps(history: [GroupMonth]) -> List<(YearMonth, GroupMonth?)> {
   (some(first), some(last)) = (history.first(), history.last()) else return []
-  first.month.through(last.month).map(month => Point {
-    month,
-    own: none,
-    middle: history.first_where(it => it.month == month)?.middle,
-  })
+  first.month.through(last.month).map(month => (month, history.first_where(it => it.month == month)))
 }
 
-data CoverageRow { start: Date, homes: Int, middle: Int?, change: Int? }
+fn points_of(history: [GroupMonth]) -> List<Point> {
+  with_gaps(history).map(((month, group)) => Point { month, own: none, middle: group?.middle })
+}
+
+data CoverageRow { start: Date, homes: Int?, middle: Int?, change: Int? }
 
 CoverageRow is fields.Fields
 
@@ -58,11 +59,11 @@ view CoverageTable(history: List<GroupMonth>, size: Int) {
     column("middle", "Middle", numeric: true),
     column("change", "Typical daily use", numeric: true),
   ]
-  live rows = history.map(it => CoverageRow {
-    start: it.month.first_day(),
-    homes: it.homes,
-    middle: it.middle,
-    change: it.change,
+  live rows = with_gaps(history).map(((month, group)) => CoverageRow {
+    start: month.first_day(),
+    homes: group?.homes,
+    middle: group?.middle,
+    change: group?.change,
   })
 
   live table = data_table.table(@rows, row => "{row.start}", @columns, default_sort: "-start")
@@ -70,14 +71,14 @@ view CoverageTable(history: List<GroupMonth>, size: Int) {
   <data_table.Table
     table={@table}
     label="The group's months"
-    empty="No home covers a whole month yet."
+    empty="{few_homes} cover any one month."
     cards={false}
     class="pin-first"
   >
     view cell(row, field) {
       match field {
         "start" => "{month_and_year(row.start.year_month())}"
-        "homes" => "{row.homes} of {size}"
+        "homes" => if row.homes is some(homes) { "{homes} of {size}" } else { <span class="muted">{few_homes}</span> }
         "middle" => "{row.middle.map(kwh) else "–"}"
         else => "{row.change.map(rose_or_fell) else "–"}"
       }

@@ -3,7 +3,7 @@
 import locale
 import time { YearMonth }
 import ./scale { Scale }
-import ./words { kwh, month_and_year }
+import ./words { few_homes, kwh, month_and_year }
 
 // A line has a gap where its value is none.
 pub data Point { key month: YearMonth, own: Int?, middle: Int? }
@@ -103,6 +103,6 @@ view MonthColumn(point: Point, is_first: Bool) {
 fn summary(point: Point) -> Text {
   var parts = List<Text>()
   if point.own is some(own) { parts.push("your home {kwh(own)}") }
-  if point.middle is some(middle) { parts.push("middle {kwh(middle)}") }
-  "{month_and_year(point.month)}: {if parts.is_empty() { "not covered" } else { parts.join(", ") }}"
+  parts.push(point.middle.map(middle => "middle {kwh(middle)}") else few_homes.lower_ascii())
+  "{month_and_year(point.month)}: {parts.join(", ")}"
 }

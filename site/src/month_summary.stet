@@ -1,12 +1,11 @@
 // What one month came to, and how it compares.
 import icons { Icon }
 import locale
-import ../../share/housing { least_homes }
 import ../../share/long_gaps { most_days_apart }
 import ../../share/monthly_use { length_of }
 import ../../share/verdict { Verdict }
 import ./months { HomeMonth, Obstacle }
-import ./words { above_or_below, daily_rate, kwh, month_and_year, rose_or_fell }
+import ./words { above_or_below, daily_rate, few_homes, kwh, month_and_year, rose_or_fell }
 
 pub view MonthSummary(shown: HomeMonth) {
   <section class="card stack summary">
@@ -18,7 +17,7 @@ pub view MonthSummary(shown: HomeMonth) {
           <h2>{found.headline}</h2>
           <p class="reason">
             "From the month before, your daily use {rose_or_fell(shown.change else 0)}. "
-            "In a typical home of your group, it {rose_or_fell(shown.group.change else 0)}."
+            "In a typical home of your group, it {rose_or_fell(shown.group?.change else 0)}."
           </p>
         </hgroup>
       </div>
@@ -81,12 +80,12 @@ view Figures(shown: HomeMonth) {
     </div>
     <div>
       <dt>"Middle of the group"</dt>
-      if shown.group.middle is some(middle) {
-        <dd class="middle">{kwh(middle)}</dd>
-        <dd>"From {shown.group.homes} homes"</dd>
+      if shown.group is some(group) {
+        <dd class="middle">{kwh(group.middle)}</dd>
+        <dd>"From {group.homes} homes"</dd>
       } else {
         <dd>"–"</dd>
-        <dd>"Needs {least_homes} homes, has {shown.group.homes}"</dd>
+        <dd>{few_homes}</dd>
       }
     </div>
     if shown.difference() is some(difference) {

@@ -20,7 +20,7 @@ pub data HomeMonth {
   change: Int?,
   obstacle: Obstacle,
   year_before: Int?,
-  group: GroupMonth,
+  group: GroupMonth?,
 }
 
 pub fn HomeMonth.new(home: MeteredHome, group: [GroupMonth], month: YearMonth) -> HomeMonth {
@@ -32,14 +32,14 @@ pub fn HomeMonth.new(home: MeteredHome, group: [GroupMonth], month: YearMonth) -
     change: home.change_in(month),
     obstacle: Obstacle(home, group, month),
     year_before: year_before?.whole(),
-    group: group.first_where(it => it.month == month) else GroupMonth { month },
+    group: group.first_where(it => it.month == month),
   }
 }
 
-pub fn HomeMonth.verdict(self) -> Verdict? { Verdict(try @change, try @group.change) }
+pub fn HomeMonth.verdict(self) -> Verdict? { Verdict(try @change, try @group?.change) }
 
 // How many kWh the home is above its group's middle, which is negative if it's below.
-pub fn HomeMonth.difference(self) -> Int? { (try @compared) - (try @group.middle) }
+pub fn HomeMonth.difference(self) -> Int? { (try @compared) - (try @group?.middle) }
 
 pub type Obstacle = no_month_before | nothing_used_before | too_far_apart(LongGap) | too_few_changes
 
@@ -52,7 +52,7 @@ fn Obstacle.new(home: MeteredHome, group: [GroupMonth], month: YearMonth) -> Obs
 
   previous = month.plus_months(-1) else return :no_month_before
   used = home.compared_use(previous) else return :no_month_before
-  if not group.any(it => it.month == previous and it.middle is not none) { return :no_month_before }
+  if not group.any(it => it.month == previous) { return :no_month_before }
   if used == 0 { return :nothing_used_before }
   if long_gap_in(home.logbook, previous) is some(gap) { return :too_far_apart(gap) }
   if long_gap_in(home.logbook, month) is some(gap) { return :too_far_apart(gap) }
@@ -62,7 +62,7 @@ fn Obstacle.new(home: MeteredHome, group: [GroupMonth], month: YearMonth) -> Obs
 // Gives every month from the first to the last that has a reading or a middle.
 pub fn all_months(home: MeteredHome, group: [GroupMonth]) -> List<HomeMonth> {
   known = home.logbook.readings.map(reading => reading.date.year_month())
-    + group.filter(it => it.middle is not none).map(it => it.month)
+    + group.map(it => it.month)
   first = known.min() else return []
   first.through(known.max() else first).map(month => HomeMonth(home, group, month))
 }

@@ -5,10 +5,10 @@ import extra/data_table
 import extra/data_table { column }
 import ./month_summary { tone }
 import ./months { HomeMonth, Obstacle }
-import ./words { above_or_below, kwh, month_and_year }
+import ./words { above_or_below, few_homes, kwh, month_and_year }
 
 // What the table sorts by.
-data MonthRow { start: Date, own: Int?, middle: Int?, homes: Int, difference: Int? }
+data MonthRow { start: Date, own: Int?, middle: Int?, homes: Int?, difference: Int? }
 
 MonthRow is fields.Fields
 
@@ -24,8 +24,8 @@ pub view MonthsTable(history: List<HomeMonth>) {
   live rows = history.map(it => MonthRow {
     start: it.month.first_day(),
     own: it.own.whole(),
-    middle: it.group.middle,
-    homes: it.group.homes,
+    middle: it.group?.middle,
+    homes: it.group?.homes,
     difference: it.difference(),
   })
 
@@ -38,7 +38,7 @@ pub view MonthsTable(history: List<HomeMonth>) {
         "start" => <a class="row-link" href="/months/{month}">{month_and_year(month)}</a>
         "own" => "{row.own.map(kwh) else "–"}"
         "middle" => "{row.middle.map(kwh) else "–"}"
-        "homes" => "{row.homes}"
+        "homes" => if row.homes is some(homes) { "{homes}" } else { <span class="muted">{few_homes}</span> }
         "difference" => "{row.difference.map(above_or_below) else "–"}"
         else => if history.first_where(it => it.month == month) is some(shown) {
           <Outcome shown={shown}/>
@@ -56,7 +56,7 @@ view Outcome(shown: HomeMonth) {
     <span class="muted">"{shown.own.missing_days.with_noun("day", "days")} not covered"</span>
   } else if shown.compared is none {
     <span class="muted">"Before your home changed"</span>
-  } else if shown.group.middle is none {
+  } else if shown.group is none {
     <span class="muted">"Too few homes"</span>
   } else {
     <span class="muted">{in_short(shown.obstacle)}</span>

@@ -40,13 +40,13 @@ view HomeOverview(mine: Overview) {
   </header>
   <NextSteps mine={mine}/>
   if @featured is some(featured) { <MonthSummary shown={featured}/> }
-  if @history.any(it => it.own.whole() is not none or it.group.middle is not none) {
+  if @history.any(it => it.own.whole() is not none or it.group is not none) {
     <LineChart
       title="Your line and your group's"
       points={@history.map(it => Point {
         month: it.month,
         own: it.own.whole(),
-        middle: it.group.middle,
+        middle: it.group?.middle,
       })}
     />
   } else {

@@ -2,6 +2,9 @@
 import locale
 import time { Date, YearMonth }
 
+// Nobody is told whether that's none, one or two.
+pub const few_homes = "Fewer than three homes"
+
 pub fn kwh(units: Int) -> Text { "{units.with_commas()} kWh" }
 
 pub fn daily_rate(units: Int, days: Int) -> F64 { F64(units) / F64(days) }
