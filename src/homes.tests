@@ -1,5 +1,6 @@
 import test_tabs { css }
 import server/scenarios { TestClient }
+import ../share/logbook { day }
 import ./account { joined, signed_in }
 import ./main { play }
 
@@ -52,5 +53,25 @@ test "nobody has two homes, or changes one that isn't theirs" with scenarios {
       expect outsider.send(Server.homes.update(ann.home_id, change)) fails e
         and e.kind is :not_found
     }
+  })
+}
+
+pub fn like_this_since(date: Str, name: housing.Name = "Elm") -> HomeDetails {
+  HomeDetails { ..gas_townhouse(name), since: day(date) }
+}
+
+test "a \"like this since\" date is refused until it has come" with scenarios {
+  play(() => {
+    (ann, bo, mistyped) = (neighbor("ann"), joined("bo"), like_this_since("2062-01-01"))
+    expect ann.describe(mistyped) fails e and e.message == "January 1, 2062 hasn't come yet."
+    expect ann.client.send(Server.homes.mine()).details.since is none
+    expect bo.send(Server.homes.set_up(mistyped)) fails e
+      and e.message == "January 1, 2062 hasn't come yet."
+    expect not bo.send(Server.homes.has_one())
+
+    today = like_this_since("2027-03-01")
+    ann.describe(today)
+    _ = bo.send(Server.homes.set_up(today))
+    for client in [ann.client, bo] { expect client.send(Server.homes.mine()).details == today }
   })
 }
