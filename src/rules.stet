@@ -16,6 +16,13 @@ fn changes_only_own_details(before: State, after: State, user_id: Str) -> Bool {
   })
 }
 
+fn dates_no_home_ahead(before: State, after: State, now: Moment) -> Bool {
+  after.homes.all_changes(before.homes, (_, old_home, new_home) => {
+    since = new_home?.details.since else return true
+    has_come(since, now) or old_home?.details.since == since
+  })
+}
+
 fn moves_in_only_if_invited(before: State, after: State, user_id: Str, address: Text?) -> Bool {
   after.residents.all_changes(before.residents, (id, _, new_resident) => {
     resident = new_resident else return true

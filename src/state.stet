@@ -212,6 +212,12 @@ pub State is saved_state.Stored {
     )
     proved require kept_details
 
+    kept_since = tx.keeps_rule(
+      "no home is said to be like this since a date that hasn't come",
+      dates_no_home_ahead(before, after, tx.now),
+    )
+    proved require kept_since
+
     kept_invited = tx.keeps_rule(
       "nobody gets into a household uninvited",
       moves_in_only_if_invited(

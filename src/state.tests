@@ -107,6 +107,16 @@ test "a reading that's ahead of the clock can stay, but doesn't let in another" 
   expect is_saved == has_begun
 }
 
+test "no home is said to be like this since a date that hasn't come" {
+  (date, has_begun) = each(("2027-03-01", true), ("2027-03-02", false), ("2062-01-01", false))
+  home = Home { details: HomeDetails { ..townhouse("Elm").details, since: day(date) } }
+  expect is_allowed("ann", db => db.homes.put("elm", home)) == has_begun
+  expect has_begun == is_allowed("bo", db => {
+    db.homes.put("oak", home)
+    move_in(edit db, "bo", "oak")
+  })
+}
+
 // The rule and the code both call `has_come`, so they'd agree on a mistake in it.
 test "a date comes at 10:00 UTC on the day before, when it begins in Kiribati" {
   (date, midnight_there) = (day("2027-03-02"), day("2027-03-01").start_of_day() + 10h)
