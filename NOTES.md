@@ -39,12 +39,13 @@
 - No verdict, a home's own or a neighbor's, rests on readings that are more than 45 days apart. Beyond a home's totals, the comparison learns only whether it passes that rule.
 - The middle is the median: no more than half of the homes used more, and no more than half used less.
 - Only an organizer makes or changes a group, puts a home in one, or takes out a home that still fits.
+- No "like this since" date is entered or changed to one that hasn't come. One that's already saved can stay, and doesn't block other changes to the home.
 - A home is only ever in a group that takes its type and its heating.
 
 ## Other rules
 - A person lives in one home at a time, and a home has one meter at a time.
 - A meter's number is whole kWh, of up to eight digits. Dates start at the year 2000.
-- The server doesn't know the club's time zone, so it takes a date once that has begun anywhere. The form stops at the device's today.
+- The server doesn't know the club's time zone, so it takes a reading's date, or a "like this since" date, once that has begun anywhere. The forms stop at the device's today.
 - A replacement can't be moved past another reading, or deleted from between two. If it never happened, untick it.
 - A reading belongs to the meter that the home had on its date. A correction can't move it past a replacement, in either direction, but it can be deleted and added again.
 - A home whose details stop fitting its group leaves it, and waits for an organizer. A group can't be deleted while it has homes, or changed so that one of them doesn't fit.

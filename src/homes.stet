@@ -4,6 +4,7 @@ import server/backend { Tx, User }
 import ../share/housing { GroupDetails, HomeDetails }
 import ./access
 import ./state { Home, Resident, State }
+import ./words { not_yet }
 
 pub data MyHome { id: Text, details: HomeDetails, group: GroupDetails? }
 
@@ -18,6 +19,7 @@ export query mine(user: User, db: State) -> MyHome {
 // Returns the new home's id.
 export mutation set_up(user: User, edit db: State, edit tx: Tx, details: HomeDetails) -> Text {
   access.check_has_no_home(db, user)
+  check_since(details, tx.now)
   id = tx.new_id()
   db.homes.insert(id, Home { details })
   db.residents.insert(user.id, Resident { home_id: id, joined: tx.now })
@@ -28,15 +30,23 @@ export mutation set_up(user: User, edit db: State, edit tx: Tx, details: HomeDet
 export mutation update(
   user: User,
   edit db: State,
+  edit tx: Tx,
   id: Text,
   change: Edit<HomeDetails>,
 ) -> HomeDetails {
   home = access.home_to_change(db, user, id)
   details = change.over(home.row.details)
+  if details.since != home.row.details.since { check_since(details, tx.now) }
   var changed = Home { ..home.row, details }
   if not db.fits_its_group(changed) { changed.group_id = none }
   db.homes.put(id, changed)
   details
+}
+
+fn check_since(details: HomeDetails, now: Moment) {
+  if details.since is some(since) and not state.has_come(since, now) {
+    fail calls.invalid(not_yet(since), field: "since")
+  }
 }
 
 // This is how the last person leaves.

@@ -1,5 +1,5 @@
 import test_tabs { css }
-import server/scenarios { TestClient }
+import server/scenarios { TestClient, move_clock, wait }
 import ../share/logbook { day }
 import ./account { joined, signed_in }
 import ./main { play }
@@ -73,5 +73,46 @@ test "a \"like this since\" date is refused until it has come" with scenarios {
     ann.describe(today)
     _ = bo.send(Server.homes.set_up(today))
     for client in [ann.client, bo] { expect client.send(Server.homes.mine()).details == today }
+  })
+}
+
+test "a date that hasn't come can stay if it's saved, and the form takes no other"
+    with scenarios, test_tabs {
+  play(() => {
+    (home_id, years) = (neighbor("ann").home_id, 24h * 365 * 36)
+    move_clock(years)
+    Neighbor { client: signed_in("ann"), home_id }.describe(like_this_since("2062-01-01"))
+    move_clock(-years)
+
+    ann = signed_in("ann")
+    tab = ann.open_tab("/home")
+    expect tab.attribute("Like this since (optional)", "max") is none
+    tab.type("Name of your home", "Oak")
+    tab.click("Save details")
+    kept = like_this_since("2062-01-01", name: "Oak")
+    expect ann.send(Server.homes.mine()).details == kept
+
+    change = Edit.of(kept, like_this_since("2061-01-01"))
+    expect ann.send(Server.homes.update(home_id, change)) fails e and e.kind is :invalid
+    tab.type("Like this since (optional)", "2027-03-02")
+    expect tab.attribute("Like this since (optional)", "max") == "2027-03-01"
+    tab.click("Save details")
+    expect ann.send(Server.homes.mine()).details == kept
+
+    (typed, since) = each(("", none), ("2027-03-01", some(day("2027-03-01"))))
+    tab.type("Like this since (optional)", typed)
+    tab.click("Save details")
+    expect ann.send(Server.homes.mine()).details == HomeDetails { ..kept, since }
+  })
+}
+
+test "a form that was opened yesterday takes today's date" with scenarios, test_tabs {
+  play(() => {
+    ann = neighbor("ann")
+    tab = ann.client.open_tab("/home")
+    wait(24h)
+    tab.type("Like this since (optional)", "2027-03-02")
+    tab.click("Save details")
+    expect ann.client.send(Server.homes.mine()).details.since == day("2027-03-02")
   })
 }

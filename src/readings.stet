@@ -7,6 +7,7 @@ import ../share/logbook { Conflict, Logbook, Reading }
 import ./access { OwnHome }
 import ./state { State }
 import ./two_meters { keeps_each_on_its_meter, keeps_meters_apart, passes_no_reading }
+import ./words { in_words, not_yet }
 
 // Gives the oldest first.
 export query list(user: User, db: State) -> List<Reading> { access.own_logbook(db, user).readings }
@@ -198,7 +199,7 @@ fn save(edit db: State, home: OwnHome, kept: [Reading], added: [Reading], now: M
   claim if is_in_order and added.all(it => state.has_come(it.date, now)) { succeeds }
 
   if added.first_where(reading => not state.has_come(reading.date, now)) is some(early) {
-    fail calls.invalid("{in_words(early.date)} hasn't come yet.")
+    fail calls.invalid(not_yet(early.date))
   }
 
   book = Logbook(kept + added) catch conflict { fail calls.invalid(explain(conflict)) }
@@ -219,5 +220,3 @@ fn explain(conflict: Conflict) -> Text {
     "The old meter would go backward, {drop}. Check the numbers."
   }
 }
-
-fn in_words(date: Date) -> Text { "{time.month_names[date.month - 1]} {date.day}, {date.year}" }

@@ -3,6 +3,7 @@ import editing { Draft }
 import widgets/toasts
 import ../../share/housing { Heating, HomeDetails, HomeType }
 import ../../src/homes { MyHome }
+import ./words
 
 pub view NewHomeForm() {
   var draft = Draft<HomeDetails>.blank()
@@ -21,6 +22,10 @@ pub view NewHomeForm() {
 
 pub view HomeEditor(home: MyHome) {
   var draft = Draft.of(home.details)
+  var today = words.today()  // This is read again as a date is typed, since a tab may stay open.
+
+  // A saved date may be later than today, and mustn't hold up the other details.
+  live is_since_changed = @draft.since.value() != home.details.since
 
   <form
     class="card"
@@ -36,7 +41,13 @@ pub view HomeEditor(home: MyHome) {
     <div>
       <label>
         "Like this since (optional)"
-        <input type="date" aria-label="Like this since (optional)" value={edit @draft.since}/>
+        <input
+          type="date"
+          aria-label="Like this since (optional)"
+          max={if @is_since_changed { "{@today}" }}
+          value={edit @draft.since}
+          on.input={@today = words.today()}
+        />
         <small>
           "If your heating or type of home has changed, say when. Earlier months won't be compared."
         </small>
