@@ -148,6 +148,29 @@ fn pasting(rows: Str) -> BrowserTab {
   tab
 }
 
+test "a row that's pasted twice counts once, and two that conflict are refused as that"
+    with scenarios, test_tabs {
+  play(() => {
+    tab = pasting("2026-03-01,2000,away\n2026-03-01,2000,back\n2026-04-01,2300")
+    told = tab.texts(css("dialog [role=status]"))
+    tab.click("Add these")
+    expect tab.is_visible("Added 2 new readings.")
+    expect told == ["2 readings, ending at 2300 on Apr 1, 2026."]
+    added: List<Text> = [
+      "Apr 1, 2026 | 02300 | 300 kWh | 31 | 9.7",
+      "Mar 1, 2026 | 02000 | – | – | – | away",
+    ]
+    expect table_rows(tab) == added
+
+    tab.click("Spreadsheet")
+    tab.click("Paste old readings")
+    tab.type("Rows", "2026-05-01,2600\n2026-05-01,2610")
+    tab.click("Add these")
+    expect tab.has_text(css("dialog"), "The paste has May 1, 2026 twice")
+    expect table_rows(tab) == added
+  })
+}
+
 test "a comma in a pasted note doesn't replace the meter unannounced" with scenarios, test_tabs {
   play(() => {
     tab = pasting("2025-12-31, 1200\n2026-01-31, 1500, Bill of January 31, 2026")
