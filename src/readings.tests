@@ -1,4 +1,5 @@
 import tasks
+import server/saved_state
 import server/scenarios { anonymous, kill, move_clock, start }
 import ../share/logbook { day, reading, replaced }
 import ./account { signed_in }
@@ -214,7 +215,7 @@ fn modeled(saved: [Entry], request: Request, today: DayIndex) -> List<Entry>? {
   var kept = saved.list(), added = List<Entry>()
   match request {
     :add(entry) => added.push(entry)
-    :paste(one, other) => added = [one, other].filter(it => not saved.has(it))
+    :paste(one, other) => added = Set.of([one, other]).into_list().filter(it => not saved.has(it))
     :correct(which, entry) => {
       was = kept.remove(which % saved.size)
       passed = kept.filter(it => (it.day < was.day) != (it.day < entry.day))
@@ -267,4 +268,50 @@ test "just the fair changes are taken, wherever the clock goes" (requests: Dated
       expect ann.client.send(Server.readings.list()) == saved.map(it => it.reading())
     }
   })
+}
+
+// Each row is one of three entries, so most pastes repeat one.
+type Pick = Int where 0 <= it <= 2
+type Picks = List<Pick> where it.size <= 6
+
+// This calls the exports with no server, so that it can try thousands of pastes.
+test "a paste adds the first of each new row, or is refused for a reason that's true" (
+  saved: Entry?,
+  entries: (Entry, Entry, Entry),
+  picks: Picks,
+) {
+  ann = backend.fake_user("ann")
+  var db = State {}, tx = saved_state.fake_tx(ann.id, day("2027-03-01").start_of_day())
+  home_id = homes.set_up(ann, edit db, edit tx, homes.gas_townhouse("Elm"))
+  kept = [saved].filter_map(it => it)
+  for entry in kept { add(ann, edit db, edit tx, home_id, entry.reading()) }
+
+  var rows = List<Reading>(), added = List<Entry>(), expected = list(ann, db)
+  for i, pick in picks {
+    entry = [entries.0, entries.1, entries.2][pick]
+    rows.push(Reading { ..entry.reading(), note: "Row {i}" })
+    if kept.has(entry) or added.has(entry) { continue }
+    added.push(entry)
+    expected.push(rows[i])
+  }
+
+  if make_sense(kept + added) {
+    expect add_many(ann, edit db, edit tx, home_id, rows) == added.size
+    expect list(ann, db) == expected.sorted_by(it => it.date)
+  } else {
+    expect add_many(ann, edit db, edit tx, home_id, rows) fails calls.CallError { message, .. }
+      and is_true_reason(message, kept, added)
+    expect list(ann, db) == kept.map(it => it.reading())
+  }
+}
+
+fn is_true_reason(message: Str, kept: [Entry], added: [Entry]) -> Bool {
+  twice = added.filter(one => added.count(it => it.day == one.day) > 1)
+  if not twice.is_empty() {
+    return twice.any(it => message.starts_with("The paste has {in_words(it.reading().date)} twice"))
+  }
+
+  taken = kept.filter(one => added.any(it => it.day == one.day))
+  message.contains("meter would go backward")
+    or taken.any(it => message == "There's already a reading for {in_words(it.reading().date)}.")
 }
