@@ -21,6 +21,40 @@ pub data Reading {
   note: Note = "",
 }
 
+// Two readings that agree in all of this are the same reading, whatever their notes.
+fn Reading.facts(self) -> (Date, Int, Replacement?) { (@date, @number, @replacement) }
+
+// Leaves out each row that's the same as a saved reading, or as an earlier row.
+pub fn without_repeats(rows: [Reading], saved: [Reading] = []) -> List<Reading> {
+  claim every it in result { is_first_among(rows, it) }
+  claim every row in rows {
+    (any it in saved { are_alike(it, row) }) or any it in result { are_alike(it, row) }
+  }
+
+  var known = Set.of(saved.map(it => it.facts())), fresh = List<Reading>()
+  for at, row in rows {
+    invariant every earlier in rows[..at] { known.has(earlier.facts()) }
+    invariant every facts in known {
+      (any it in saved { it.facts() == facts }) or any it in fresh { it.facts() == facts }
+    }
+
+    if known.add(row.facts()) { fresh.push(row) }
+  }
+
+  fresh
+}
+
+pub spec fn are_alike(one: Reading, other: Reading) -> Bool {
+  one.date == other.date and one.number == other.number and one.replacement == other.replacement
+}
+
+// It's one of the rows, note and all, and no row before it is alike.
+pub spec fn is_first_among(rows: [Reading], reading: Reading) -> Bool {
+  any i, row in rows {
+    row == reading and every j in 0..i { not are_alike(rows[j], reading) }
+  }
+}
+
 // Returns the kWh used from one reading to the next, or none if that can't be known.
 pub fn used_between(earlier: Reading, later: Reading) -> Int? {
   // Numbers from two different meters are never subtracted from each other.
@@ -119,5 +153,7 @@ pub fn Logbook.has_reading_between(self, one: Date, other: Date) -> Bool {
 
 // Whether the meter was replaced between these two dates, in either order.
 pub fn Logbook.has_replacement_between(self, one: Date, other: Date) -> Bool {
-  @readings.any(it => it.replacement is not none and (one < it.date < other or other < it.date < one))
+  @readings.any(
+    it => it.replacement is not none and (one < it.date < other or other < it.date < one)
+  )
 }

@@ -3,7 +3,7 @@ import calls { Edit, Seen }
 import time { Date }
 import server/backend { Tx, User }
 import server/private_rows { Private }
-import ../share/logbook { Conflict, Logbook, Reading }
+import ../share/logbook { Conflict, Logbook, Reading, are_alike, is_first_among }
 import ./access { OwnHome }
 import ./state { State }
 import ./two_meters { keeps_each_on_its_meter, keeps_meters_apart, passes_no_reading }
@@ -32,7 +32,7 @@ export mutation add(user: User, edit db: State, edit tx: Tx, home_id: Text, read
 }
 
 // Adds all of these or none, and returns how many were new. Those that are already saved are
-// skipped, so a spreadsheet can be pasted again after it has grown.
+// skipped, so a spreadsheet can be pasted again after it has grown. A repeated row counts once.
 export mutation add_many(
   user: User,
   edit db: State,
@@ -50,10 +50,21 @@ export mutation add_many(
 
   home = access.home_to_change(db, user, home_id)
   saved = access.own_logbook(db, user).readings
-  known = Set.of(saved.map(it => (it.date, it.number, it.replacement)))
-  added = readings.filter(it => not known.has((it.date, it.number, it.replacement)))
+  added = logbook.without_repeats(readings, saved: saved)
+  check_no_date_twice(added)
   save(edit db, home, saved, added, tx.now)
   added.size
+}
+
+fn check_no_date_twice(rows: [Reading]) {
+  var dates = Set<Date>()
+  for row in rows {
+    if not dates.add(row.date) {
+      fail calls.invalid(
+        "The paste has {in_words(row.date)} twice, with different readings. Keep the right one."
+      )
+    }
+  }
 }
 
 export mutation correct(
@@ -176,14 +187,13 @@ spec fn changes_only_readings_of(home_id: Str, before: State, after: State) -> B
     and after.logbooks.differs_only_at(before.logbooks, home_id)
 }
 
-// What was saved is kept, notes and all. What was pasted is there, and nothing else is new.
+// What was saved is kept, notes and all. What was pasted is there, and nothing else is new. Of rows
+// that are the same but for their notes, it's the first that's added.
 spec fn is_after_pasting(pasted: [Reading], before: [Reading], after: [Reading]) -> Bool {
   (every it in before { after.has(it) })
-    and (every it in after { before.has(it) or pasted.has(it) })
+    and (every it in after { before.has(it) or is_first_among(pasted, it) })
     and every row in pasted {
-      any it in after {
-        it.date == row.date and it.number == row.number and it.replacement == row.replacement
-      }
+      any it in after { are_alike(it, row) }
     }
 }
 

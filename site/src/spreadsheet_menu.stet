@@ -5,7 +5,7 @@ import locale
 import widgets/dialog
 import widgets/menus
 import widgets/toasts
-import ../../share/logbook { Reading }
+import ../../share/logbook { Reading, without_repeats }
 import ../../src/readings
 import ./spreadsheet
 
@@ -31,7 +31,7 @@ fn Pasted.new(text: Str) -> Pasted {
     return Pasted { problem: "Line {bad.line}: {bad.problem}." }
   }
 
-  Pasted { rows }
+  Pasted { rows: without_repeats(rows) }
 }
 
 view PasteDialog(home_id: Str, on.close) {
