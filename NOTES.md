@@ -1,11 +1,7 @@
 # Notes
 
 ## Open questions
-- **How private should a month's total be?** The brief hides raw readings, and shows the group's middle. But a middle is often some home's exact total, with no name on it. We show one only when three homes cover the month. Someone who enters false readings can still work out a neighbor's monthly totals. An organizer needs no false ones: by moving real homes in and out of a group, they can put a name to a total. A higher minimum would make both harder, and leave small clubs with nothing to see. The brief doesn't ask for organizers to see middles at all.
-- **Who removes a household's first resident, once they've gone?** Nobody can, even if their account is disabled. So the others can leave, but can never delete the home and its readings. Letting them remove a disabled housemate would give an organizer a say in who lives there.
-- **Which side of a reading does its own day fall on?** We take a reading as made at the start of its day. So readings on March 1 and April 1 cover March, and one on March 31 leaves a day open.
-- **What if nobody saw a replaced meter's last number?** We don't guess. The days since the reading before are unknown, and their months stay out of the comparison.
-- **A tenth of what?** A verdict takes a tenth of the lower figure, so "Lower at home" starts at about 9% below the group's trend, and "Higher at home" at 10% above. With a tenth of the trend, a home that didn't change while its group rose 10% would be told that it went up with the group.
+- **Which reason comes first when the home joined the month before, but fewer than three homes did?** We say that the month before isn't compared, since it has no middle. We could instead keep that for a month that the home itself didn't join, and go on to its readings or to "too few homes have a change". Only the wording depends on this.
 
 ## Rules that always hold
 
@@ -20,9 +16,10 @@
 - Only they can change its readings or its details.
 - Nobody gets into a household unless someone who lives there has invited them.
 - Only its household, or the person whom it's for, ends an invitation.
-- Nobody is removed from a household but by themselves, or by a housemate who came before them. That order holds even if the server's clock is set back.
+- Nobody is removed from a household but by themselves, or by a housemate who came before them. So nobody else removes its first resident, even one who's disabled. That order holds even if the server's clock is set back.
 - Nobody is shown a middle that comes from fewer than three homes.
 - Below three homes, nobody is told how many join a month, even by which months are listed.
+- Before a home is set up, its resident is told that an organizer, or a neighbor who enters false readings, could work out its monthly totals.
 - When the last person leaves a home, its readings go with it. Until then, no change takes away more than one.
 
 ### Readings
@@ -45,6 +42,8 @@
 ## Other rules
 - A person lives in one home at a time, and a home has one meter at a time.
 - A meter's number is whole kWh, of up to eight digits. Dates start at the year 2000.
+- A reading counts from the start of its day. So readings on March 1 and April 1 cover March, and one on March 31 leaves a day open.
+- If nobody saw a replaced meter's last number, the days since the reading before stay unknown, and their months stay out of the comparison.
 - The server doesn't know the club's time zone, so it takes a reading's date, or a "like this since" date, once that has begun anywhere. The forms stop at the device's today.
 - A replacement can't be moved past another reading, or deleted from between two. If it never happened, untick it.
 - A reading belongs to the meter that the home had on its date. A correction can't move it past a replacement, in either direction, but it can be deleted and added again.
@@ -54,7 +53,7 @@
 - Where a month with too few homes shows, it says "Fewer than three homes". A household sees all of its own months, and an organizer sees those from the group's first middle to its last.
 - Past months are compared among the homes that are in the group today, with their readings as they stand today.
 - A home that gives a "like this since" date stays out of the months that began before it.
-- A month's verdict sets the home's change in daily use, from the month before, against the middle of its group's changes. If either ends at least a tenth above the other, the home has changed by itself. Otherwise it moved with its group, if the group's two months are a tenth apart in the same way, or else it's in step.
+- A month's verdict sets the home's change in daily use, from the month before, against the middle of its group's changes. If either ends at least a tenth above the other, the home has changed by itself. Otherwise it moved with its group, if the group's two months are a tenth apart in the same way, or else it's in step. The tenth is of the lower figure, so "Lower at home" starts at about 9% below the group's trend, and "Higher at home" at 10% above.
 - A change is rounded to the nearest percent. A home has one only if it joins both months, used something in the first, and every day of both lies between neighboring readings at most 45 days apart. Without one it gets no verdict and doesn't count toward its group's change, which takes three. It still has its total, and counts toward the middle.
 - A month is compared if the home joins it and the group has a middle. If it then has no verdict, its summary and its row give the first reason that applies: the month before isn't compared, the home used nothing in it, the home's readings are too far apart, or too few homes have a change. The summary names the earliest pair of readings that's too far apart.
 - An invitation to a household is for one email address, and works once. It isn't mailed: it shows when that address signs in. A home can have ten open.

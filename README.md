@@ -8,6 +8,11 @@ A web app for an energy club. Households read their electric meters whenever the
 
 That needs Node 22.15 or later. Open http://127.0.0.1:8081, sign in, and make a group under Club. Residents sign up with a mailed code, which `stet run` prints, and set up their homes. You then put each home in a group. Under People you can name more organizers and admins, and any admin can demote or disable another. With no settings, the server starts with no organizer.
 
+## What to know before you use it
+- **A verdict is still an estimate.** It takes readings at most 45 days apart, all through its month and the one before. But the use between two readings is spread evenly, so a cold week near the turn of a month can be counted partly in the wrong one. Readings near the first make for the truest verdicts.
+- **A home's monthly totals aren't secret.** An organizer, or a neighbor who enters false readings, could work them out. A middle is often one home's exact total, and an organizer can tell whose by moving homes in and out of a group.
+- **Nobody else can remove a household's first resident.** If they've gone, the way out is to download the readings, leave the household, set up a new home and paste them into that. The old home keeps its readings, so ask an organizer to take it out of its group when they put the new one in.
+
 ## What's proved, and what's tested
 Run `stet prove --thorough`, and then `stet test --thorough --scripts`. The scene of a stray click needs Chromium.
 

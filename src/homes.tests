@@ -26,6 +26,11 @@ test "a newcomer sets up their home, and later changes its details" with scenari
   play(() => {
     ann = joined("ann")
     tab = ann.open_tab("/")
+    expect tab.has_text(
+      css("form"),
+      "An organizer, or a neighbor who enters false readings, could work out your home's monthly totals.",
+    )
+    expect not tab.has_text(css("main"), "no name on it")
     tab.type("Name of your home", "14 Alder Street")
     tab.click("Duplex")
     tab.click("Add my home")

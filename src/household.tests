@@ -1,9 +1,9 @@
 import tasks
 import test_tabs { css }
 import server/scenarios { becomes_true, move_clock }
-import ../share/logbook { reading }
+import ../share/logbook { reading, replaced }
 import ./account { joined, signed_in }
-import ./homes { Neighbor, neighbor }
+import ./homes { Neighbor, gas_townhouse, neighbor }
 import ./main { play }
 import ./readings { enter, numbers_of }
 import ./groups
@@ -166,5 +166,30 @@ test "when the last two leave at once, one stays with the readings" with scenari
       expect replies.count(reply => reply.status() == 200) == 1
       expect replies.count(reply => reply.contains("You're the only one left.")) == 1
     })
+  })
+}
+
+test "someone who can't remove the first resident takes the readings to a new home"
+    with scenarios, test_tabs {
+  play(() => {
+    ann = neighbor("ann")
+    history = [reading("2027-01-01", 100, "Away, mostly"), replaced("2027-02-01", 400, 0)]
+    enter(ann, history)
+    bo = housemate_of(ann, "bo").client
+    tab = bo.open_tab("/readings")
+    tab.click("Spreadsheet")
+    tab.click("Download your readings")
+    rows = tab.downloads()[0].text().lines().join("\n")
+    tab.click("Your home")
+    tab.click("Leave this household")
+    tab.click("Leave")
+
+    _ = bo.send(Server.homes.set_up(gas_townhouse("Oak")))
+    tab.visit("/readings")
+    tab.click("Spreadsheet")
+    tab.click("Paste old readings")
+    tab.type("Rows", rows)
+    tab.click("Add these")
+    expect bo.send(Server.readings.list()) == history
   })
 }

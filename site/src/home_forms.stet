@@ -16,6 +16,9 @@ pub view NewHomeForm() {
   >
     <h2>"Set up your home"</h2>
     <HomeFields home={edit @draft}/>
+    <p class="alert">
+      "An organizer, or a neighbor who enters false readings, could work out your home's monthly totals."
+    </p>
     <footer><button class="primary">"Add my home"</button></footer>
   </form>
 }

@@ -24,7 +24,7 @@ pub view Newcomer() {
       <hgroup>
         <h2>"What happens next"</h2>
         <p>
-          "Your organizer puts your home in a group with others like it. Once your readings cover a whole month, its total counts toward the group's middle. If yours is the middle home, the group sees that total, with no name on it. Nobody outside your household sees the readings themselves."
+          "Your organizer puts your home in a group with others like it. Once your readings cover a whole month, its total counts toward the group's middle. If yours is the middle home, the group sees that total. Nobody outside your household sees the readings themselves."
         </p>
       </hgroup>
       <hgroup>
