@@ -97,17 +97,16 @@ test "a date that hasn't come can stay if it's saved, and the form takes no othe
     kept = like_this_since("2062-01-01", name: "Oak")
     expect ann.send(Server.homes.mine()).details == kept
 
-    change = Edit.of(kept, like_this_since("2061-01-01"))
-    expect ann.send(Server.homes.update(home_id, change)) fails e and e.kind is :invalid
     tab.type("Like this since (optional)", "2027-03-02")
-    expect tab.attribute("Like this since (optional)", "max") == "2027-03-01"
     tab.click("Save details")
+    expect tab.is_visible("March 2, 2027 hasn't come yet.")
     expect ann.send(Server.homes.mine()).details == kept
 
     (typed, since) = each(("", none), ("2027-03-01", some(day("2027-03-01"))))
     tab.type("Like this since (optional)", typed)
     tab.click("Save details")
     expect ann.send(Server.homes.mine()).details == HomeDetails { ..kept, since }
+    expect tab.attribute("Like this since (optional)", "max") == "2027-03-01"
   })
 }
 

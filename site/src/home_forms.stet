@@ -25,10 +25,10 @@ pub view NewHomeForm() {
 
 pub view HomeEditor(home: MyHome) {
   var draft = Draft.of(home.details)
-  var today = words.today()  // This is read again as a date is typed, since a tab may stay open.
+  var today = words.today()  // The date's field reads this again, since a tab may stay open.
 
   // A saved date may be later than today, and mustn't hold up the other details.
-  live is_since_changed = @draft.since.value() != home.details.since
+  live is_saved_ahead = home.details.since is some(since) and since > @today
 
   <form
     class="card"
@@ -47,9 +47,9 @@ pub view HomeEditor(home: MyHome) {
         <input
           type="date"
           aria-label="Like this since (optional)"
-          max={if @is_since_changed { "{@today}" }}
+          max={if not @is_saved_ahead { "{@today}" }}
           value={edit @draft.since}
-          on.input={@today = words.today()}
+          on.focus={@today = words.today()}
         />
         <small>
           "If your heating or type of home has changed, say when. Earlier months won't be compared."
