@@ -20,12 +20,13 @@ Run `stet prove --thorough`, and then `stet test --thorough --scripts`. The scen
 - The days between two neighboring readings add up to exactly their difference, and no day gets more than one kWh above another. At a replacement, the difference is taken on the old meter, or else is unknown.
 - A month's days are the calendar's, so each day is in exactly one month, and a month's use is the sum of its days.
 - A home joins a month exactly when its readings cover every day of it, and the month didn't begin before its "like this since" date.
-- A middle is the median of the homes that join its month, and there is one exactly when three or more do. Every month that a home joins is listed once, oldest first.
-- A home's change is that of its daily use from the month before, to the nearest percent. It has one exactly when it joins both months and used something in the first. The group's change is the median of those, and there is one exactly when three or more homes have one.
-- Each pair of changes gets the verdict that NOTES.md describes. That never blames a home whose change is no higher than its group's, or praises one whose change is no lower. Those changes come from the evenly spread days, so a verdict can still be wrong about homes that are seldom read, as NOTES.md's first question shows.
+- A middle is the median of the homes that join its month, and there is one exactly when three or more do. Just those months are listed, once each and oldest first, so the list is the same whether none, one or two homes join a month.
+- A home's change is that of its daily use from the month before, to the nearest percent. It has one exactly when it joins both months, used something in the first, and every day of both lies between neighboring readings at most 45 days apart. The group's change is the median of those, and there is one exactly when three or more homes have one.
+- Each pair of changes gets the verdict that NOTES.md describes. That never blames a home whose change is no higher than its group's, or praises one whose change is no lower. Those changes come from the evenly spread days, which is why a verdict is an estimate.
 
 **Proved of every change that the server can save:**
 - Only a household changes its home's readings and details, or invites someone to it.
+- No "like this since" date is entered, or changed, to one that hasn't come. That a saved one doesn't block other changes is only tested.
 - A home's count of readings never drops by more than one at a time, unless the home is deleted.
 - Nobody is removed from a household but by themselves or an earlier housemate, and a newcomer always counts as the latest.
 - Nobody enters an existing household without an invitation to their address, and only they or the household can end that invitation. Looking up that address is only tested.
@@ -33,25 +34,26 @@ Run `stet prove --thorough`, and then `stet test --thorough --scripts`. The scen
 - A deleted home leaves no readings, residents or invitations in the store's tables.
 
 **Proved of adding, pasting, correcting and deleting readings.** A fifth way to change them would need its own claims.
-- Each saves just what was asked for, and leaves the home's other readings, other homes and the app's other tables as they were.
+- Each saves just what was asked for, and leaves the home's other readings, other homes and the app's other tables as they were. Of pasted rows that differ only in their notes, the first is saved.
+- A correction never moves a reading past a replacement. Unless it ticks or unticks one, every reading stays on the meter that it was on.
 - A replacement is never moved past another reading. If two of the other readings were on different meters, they still are after a deletion or a correction, unless that unticks the replacement.
 - A household's ordinary next reading is accepted if its date has come and its number isn't lower. That other fair changes are accepted is only tested, against a plain model of the rules.
 
 **Proved of who sees readings:**
 - Only three functions can open them, which the compiler checks. One gives the caller their own home's, and one checks a save. The third works out a group's middles from just its homes, each with its own readings and date, and only for its households and the organizers.
-- For anyone who doesn't live in a home, its readings make no difference to a query's reply or refusal, unless that shows the middles of the home's group and they've changed. Those depend only on which months each home joins, and its totals for them.
+- For anyone who doesn't live in a home, its readings make no difference to a query's reply or refusal, unless that shows the middles of the home's group and they've changed. Those depend only on which months each home joins, its totals for them, and whether it passes the rule of 45 days.
 - That covers the queries listed in src/privacy.stet, which are all but the list of accounts, a person's invitations and the two that give their role. It trusts sign-in to say who is calling, and says nothing of timing or panics.
 
-The other queries, and the mutations' replies, are only tested for leaks, by playing a scene twice with different readings. A correction, a deletion and a paste are each hidden from a removed housemate, someone with an open invitation, a neighbor and an organizer. An added reading is hidden from a neighbor, an organizer and a visitor. The scenes of an added reading leave out deleting a group, withdrawing an account and resetting a password, none of which can open readings. Whoever runs the server can read its files.
+The other queries, and the mutations' replies, are only tested for leaks, by playing a scene twice with different readings. A correction, a deletion and a paste are each hidden from a removed housemate, someone with an open invitation, a neighbor and an organizer. An added reading is hidden from a neighbor, an organizer and a visitor. In a group of two, the months that one home covers are hidden from the other and from an organizer. The scenes of an added reading leave out deleting a group, withdrawing an account and resetting a password, none of which can open readings. Whoever runs the server can read its files.
 
 **Checked on every save:** a home's readings are in order, with one for a date, no new one in the future, and no meter running backward. No home is left with nobody in it, and only an organizer sets someone else's name.
 
-**Only tested:** the screens and their figures, including that each month's totals and changes reach its verdict and its place on the chart. So are the hour at which a date comes, the refusals' wording, reading and writing spreadsheets, the limit on invitations and when they end, groups' names, reminders, accounts, and what happens with stale screens, races, lost replies and restarts.
+**Only tested:** the screens and their figures, including that each month's totals and changes reach its verdict and its place on the chart, and which reason is given for a month with no verdict. So are the hour at which a date comes, the refusals' wording, reading and writing spreadsheets, the limit on invitations and when they end, groups' names, reminders, accounts, and what happens with stale screens, races, lost replies and restarts.
 
 The proofs take the word of Stet's libraries, such as its store, and are about calls that return.
 
 ## Finding your way
-- share/ has the arithmetic, which both sides use. Read logbook, daily_use, monthly_use, comparison and verdict, in that order.
+- share/ has the arithmetic, which both sides use. Read logbook, daily_use, monthly_use, long_gaps, comparison and verdict, in that order.
 - src/ is the server. state.stet and rules.stet have the data and its rules, and access.stet says who may see what. privacy.stet and two_meters.stet are only proofs. The tests that open the page are here too.
 - site/src/ is the page, which starts in app.stet.
 
