@@ -142,13 +142,17 @@ pub fn compare(homes: [MeteredHome], month: YearMonth) -> GroupMonth? {
   changes = homes.filter_map(home => home.change_in(month))
   prove every previous: YearMonth {
     if is_month_before(previous, month) {
-      every home in homes {
-        if home.change_in(month) is not none { home.joins(previous) and home.joins(month) }
+      changes.size <= homes.count(home => home.joins(previous) and home.joins(month))
+    }
+  } by {
+    prove changes.size == homes.count(home => home.change_in(month) is not none)
+    prove every home in homes {
+      if is_month_before(previous, month) and home.change_in(month) is not none {
+        home.joins(previous) and home.joins(month)
       }
     }
   }
 
-  prove changes.size == homes.count(home => home.change_in(month) is not none)
   GroupMonth { month, homes: totals.size, middle, change: middle_of(changes) }
 }
 
