@@ -144,13 +144,6 @@ pub fn compare(homes: [MeteredHome], month: YearMonth) -> GroupMonth? {
     if is_month_before(previous, month) {
       changes.size <= homes.count(home => home.joins(previous) and home.joins(month))
     }
-  } by {
-    prove changes.size == homes.count(home => home.change_in(month) is not none)
-    prove every home in homes {
-      if is_month_before(previous, month) and home.change_in(month) is not none {
-        home.joins(previous) and home.joins(month)
-      }
-    }
   }
 
   GroupMonth { month, homes: totals.size, middle, change: middle_of(changes) }
