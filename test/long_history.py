@@ -1,6 +1,6 @@
 #!/usr/bin/env python3
 """Gives the built server a group whose homes were each read on every day from 2000 through 2026,
-and checks every month's middle, before and after a restart."""
+and checks every month's middle and change, before and after a restart."""
 import calendar
 import contextlib
 import datetime
@@ -80,7 +80,7 @@ def add_home(resident, daily_use):
         {"date": str(FIRST_DAY + datetime.timedelta(day)), "number": day * daily_use, "note": "", "replacement": None}
         for day in range((LAST_DAY - FIRST_DAY).days + 1)
     ]
-    assert resident.call("readings/add_many", home_id=home_id, readings=readings) == len(readings)
+    assert resident.call("readings/add_many", home_id=home_id, readings=readings + readings[::10]) == len(readings)
 
 
 def check_middles(resident):
@@ -90,6 +90,7 @@ def check_middles(resident):
     lengths = [calendar.monthrange(year, month)[1] for year in range(2000, 2027) for month in range(1, 13)]
     assert [month["middle"] for month in months] == [days * MIDDLE_USE for days in lengths]
     assert all(month["homes"] == len(DAILY_USES) for month in months)
+    assert [month.get("change") for month in months] == [None] + [0] * (len(months) - 1)
 
 
 def main(folder):
