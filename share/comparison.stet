@@ -37,9 +37,10 @@ pub fn MeteredHome.change_in(self, month: YearMonth) -> Int? {
   claim every previous: YearMonth {
     if is_month_before(previous, month) {
       match (@compared_use(previous), @compared_use(month)) {
-        (some(earlier), some(later)) if earlier > 0 and @is_read_often_for(month) => result
-            is some(percent)
-          and is_nearest_percent(percent, earlier, length_of(previous), later, length_of(month))
+        (some(earlier), some(later)) if earlier > 0 and @is_read_often_for(month) => {
+          result is some(percent)
+            and is_nearest_percent(percent, earlier, length_of(previous), later, length_of(month))
+        }
         else => result is none
       }
     }

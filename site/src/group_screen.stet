@@ -41,7 +41,8 @@ view GroupScreen(id: Text) at "/club/{id}" in Shell {
 // Gives every month from the first that has a middle to the last.
 fn with_gaps(history: [GroupMonth]) -> List<(YearMonth, GroupMonth?)> {
   (some(first), some(last)) = (history.first(), history.last()) else return []
-  first.month.through(last.month).map(month => (month, history.first_where(it => it.month == month)))
+  first.month.through(last.month)
+    .map(month => (month, history.first_where(it => it.month == month)))
 }
 
 fn points_of(history: [GroupMonth]) -> List<Point> {
@@ -78,7 +79,11 @@ view CoverageTable(history: List<GroupMonth>, size: Int) {
     view cell(row, field) {
       match field {
         "start" => "{month_and_year(row.start.year_month())}"
-        "homes" => if row.homes is some(homes) { "{homes} of {size}" } else { <span class="muted">{few_homes}</span> }
+        "homes" => if row.homes is some(homes) {
+          "{homes} of {size}"
+        } else {
+          <span class="muted">{few_homes}</span>
+        }
         "middle" => "{row.middle.map(kwh) else "–"}"
         else => "{row.change.map(rose_or_fell) else "–"}"
       }

@@ -61,8 +61,8 @@ fn Obstacle.new(home: MeteredHome, group: [GroupMonth], month: YearMonth) -> Obs
 
 // Gives every month from the first to the last that has a reading or a middle.
 pub fn all_months(home: MeteredHome, group: [GroupMonth]) -> List<HomeMonth> {
-  known = home.logbook.readings.map(reading => reading.date.year_month())
-    + group.map(it => it.month)
+  known =
+    home.logbook.readings.map(reading => reading.date.year_month()) + group.map(it => it.month)
   first = known.min() else return []
   first.through(known.max() else first).map(month => HomeMonth(home, group, month))
 }

@@ -38,7 +38,11 @@ pub view MonthsTable(history: List<HomeMonth>) {
         "start" => <a class="row-link" href="/months/{month}">{month_and_year(month)}</a>
         "own" => "{row.own.map(kwh) else "–"}"
         "middle" => "{row.middle.map(kwh) else "–"}"
-        "homes" => if row.homes is some(homes) { "{homes}" } else { <span class="muted">{few_homes}</span> }
+        "homes" => if row.homes is some(homes) {
+          "{homes}"
+        } else {
+          <span class="muted">{few_homes}</span>
+        }
         "difference" => "{row.difference.map(above_or_below) else "–"}"
         else => if history.first_where(it => it.month == month) is some(shown) {
           <Outcome shown={shown}/>
