@@ -86,14 +86,19 @@ fn set_up_users(name: Str) -> Customer {
   partner = moves_in_with(owner, "partner-{name}")
   ask_in(owner, "guest-{name}")
 
+  // It takes three homes for the group to have a middle to keep from the other's people.
+  (east, west) = (neighbor("east-{name}"), neighbor("west-{name}"))
   details = housing.GroupDetails { ..gas_townhouses, name: "Near {name}" }
-  put_in_group(admin, owner.home_id, admin.send(Server.groups.add(details)))
+  group_id = admin.send(Server.groups.add(details))
+  for home in [owner, east, west] { put_in_group(admin, home.home_id, group_id) }
   readings.enter(owner, [
     reading("2026-12-10", 20, "{name} was away"),
     replaced("2027-02-10", 90, 5),
   ])
+  readings.mend(owner, replaced("2027-02-10", 90, 5), replaced("2027-02-10", 90, 6))
+  for home in [east, west] { readings.enter(home, middles.january(300)) }
   Customer {
-    people: [owner.client, partner, guest],
+    people: [owner.client, partner, guest, east.client, west.client],
     staff: [copy admin, copy clerk],
     staff_only: ["/_calls/people/*", "/_calls/groups/*", "/_calls/middles/of_group"],
     refused: [(signed_out, "/_calls/account/my_name"), (clerk, only_for_admins)],
