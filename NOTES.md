@@ -1,26 +1,27 @@
 # Notes
 
 ## Open questions
-- **Which reason comes first when the home joined the month before, but fewer than three homes did?** We say that the month before isn't compared, since it has no middle. We could instead keep that for a month that the home itself didn't join, and go on to its readings or to "too few homes have a change". Only the wording depends on this.
+- **Does "Too early to tell" name the other projects that it includes?** We name them as soon as one month counts, since that month's row already includes them. We could instead wait until there's a total. Only that sentence depends on this.
 
 ## Rules that always hold
 
 ### Who may see and do what
 - **A visitor** can sign up or sign in, and sees nothing else.
-- **A resident** sets up a home, or accepts an invitation to one. They see and change that home's details and readings, and see the middle of its group.
+- **A resident** sets up a home, or accepts an invitation to one. They see and change that home's details, readings and projects, and see the middle of its group.
 - **An organizer** makes groups and puts homes in them. They see each home's details, who lives there, and each group's middle. They can invite and disable residents, and can have a home of their own.
 - **An admin** is an organizer who also gives out roles.
 
 ### Privacy
 - Only the people who live in a home can see its readings and their notes. An organizer or an admin can't.
 - Only they can change its readings or its details.
+- Only they can see or change its projects, which make no difference to what anyone else is sent.
 - Nobody gets into a household unless someone who lives there has invited them.
 - Only its household, or the person whom it's for, ends an invitation.
 - Nobody is removed from a household but by themselves, or by a housemate who came before them. So nobody else removes its first resident, even one who's disabled. That order holds even if the server's clock is set back.
 - Nobody is shown a middle that comes from fewer than three homes.
 - Below three homes, nobody is told how many join a month, even by which months are listed.
 - Before a home is set up, its resident is told that an organizer, or a neighbor who enters false readings, could work out its monthly totals.
-- When the last person leaves a home, its readings go with it. Until then, no change takes away more than one.
+- When the last person leaves a home, its readings and projects go with it. Until then, no change takes away more than one reading.
 
 ### Readings
 - A home has at most one reading for a date, and none is entered for a date that hasn't come. If the server's clock is set back behind a saved reading, that can stay, or be deleted or given an earlier date.
@@ -33,11 +34,18 @@
 ### Comparing
 - A month's use is the sum of its days.
 - A home joins a month's comparison only when its readings cover every day of that month.
-- No verdict, a home's own or a neighbor's, rests on readings that are more than 45 days apart. Beyond a home's totals, the comparison learns only whether it passes that rule.
+- No verdict, a home's own or a neighbor's, rests on readings that are more than 45 days apart. Beyond a home's totals, the middles and verdicts learn only whether it passes that rule.
 - The middle is the median: no more than half of the homes used more, and no more than half used less.
 - Only an organizer makes or changes a group, puts a home in one, or takes out a home that still fits.
 - No "like this since" date is entered or changed to one that hasn't come. One that's already saved can stay, and doesn't block other changes to the home.
 - A home is only ever in a group that takes its type and its heating.
+
+### Projects
+- A home has at most 50 projects. None is given a date that hasn't come.
+- A home's own readings never move its neighbors' trend. That always comes from three or more other homes, and below three it tells nothing of how many.
+- Of a neighbor, the trend learns only its monthly totals, and which months pass the rule of 100 days.
+- A result sets only whole months after the project against the same whole months before it, and is exactly the sum of the rows that count.
+- Results are never added together.
 
 ## Other rules
 - A person lives in one home at a time, and a home has one meter at a time.
@@ -55,7 +63,7 @@
 - A home that gives a "like this since" date stays out of the months that began before it.
 - A month's verdict sets the home's change in daily use, from the month before, against the middle of its group's changes. If either ends at least a tenth above the other, the home has changed by itself. Otherwise it moved with its group, if the group's two months are a tenth apart in the same way, or else it's in step. The tenth is of the lower figure, so "Lower at home" starts at about 9% below the group's trend, and "Higher at home" at 10% above.
 - A change is rounded to the nearest percent. A home has one only if it joins both months, used something in the first, and every day of both lies between neighboring readings at most 45 days apart. Without one it gets no verdict and doesn't count toward its group's change, which takes three. It still has its total, and counts toward the middle.
-- A month is compared if the home joins it and the group has a middle. If it then has no verdict, its summary and its row give the first reason that applies: the month before isn't compared, the home used nothing in it, the home's readings are too far apart, or too few homes have a change. The summary names the earliest pair of readings that's too far apart.
+- A month is compared if the home joins it and the group has a middle. If it then has no verdict, its summary and its row give the first reason that applies: the month before isn't compared (the home missed it, or it has no middle), the home used nothing in it, the home's readings are too far apart, or too few homes have a change. The summary names the earliest pair of readings that's too far apart.
 - An invitation to a household is for one email address, and works once. It isn't mailed: it shows when that address signs in. A home can have ten open.
 - When someone leaves a household, the invitations from them and to them end. The last person leaves by deleting the home.
 - Disabling an account leaves its home in its group. An organizer can take it out.
@@ -66,3 +74,12 @@
 - A resident can ask for a reminder, which is mailed at 15:00 UTC on the first of each month. It stops when they leave their household.
 - A meter that rolls over to zero is entered as a replacement, with the old number carried on, such as 100020 for 00020.
 - The reading form warns of a number that means over 60 kWh a day and over five times the home's average, or over 300 a day if there's no average yet. It can still be saved.
+- A project has a name of 1 to 60 characters, and a date from the year 2000 on that has come, as for a reading. If the clock is set back behind a saved project, it can keep its date. Two projects can share a name or a date.
+- A project's months begin on or after its date, and their same month a year before ended before that date. It lists those that have ended, by the device's today or by the home's latest reading.
+- A home can be measured in a month if its readings cover it and the one a year before, every day of both lies between neighboring readings at most 100 days apart, and it used something in the earlier one. A neighbor's "like this since" date keeps its months out. The home's own doesn't, and the 45 days don't apply.
+- The neighbors' trend is the middle of the changes in total, from a year before, of the other homes in the group today that can be measured. Each change is first rounded to the nearest percent.
+- A month counts if the home can be measured in it and it has a trend. Its expected use is its total of a year before, moved by the trend, to the nearest kWh. Halves round up, here and in each percent.
+- A month that doesn't count shows what's known of it, no expected use, and the first reason that applies: the readings don't cover it, they don't cover the year before, they're too far apart, nothing was used a year before, or "Fewer than three neighbors".
+- With fewer than three months that count, a result is "Too early to tell", and has no total. If the sums of expected and used differ by at most 5% of the expected, it's "No clear difference". Otherwise it's "Saved" or "Used more", with the difference and its nearest percent of the expected, unless nothing was expected.
+- A result says that it includes each other project that's dated after the first day of the earliest year-before month used, and no later than the last day of the last month that counts.
+- The overview shows the result of the latest-dated project, or of the one that was added last if several share that date. Its chart marks each project, at the edge if it's outside the months that are drawn.
