@@ -6,7 +6,7 @@ import server/private_rows
 import ../share/comparison { GroupMonth, MeteredHome }
 import ../share/logbook { Logbook }
 import ./roles { Role }
-import ./state { Home, State }
+import ./state { Home, HomeProjects, State }
 
 // The home that a caller lives in. Only this module can make one.
 pub check OwnHome { pub readonly id: Text, pub readonly row: Home }
@@ -52,6 +52,15 @@ pub fn own_logbook(db: State, user: User) -> Logbook {
   }
 
   open_logbook(db, own_home(db, user).id)
+}
+
+// Gives the projects of the caller's own home, and no other.
+pub fn own_projects(db: State, user: User) -> HomeProjects {
+  claim if succeeds {
+    db.residents.row(user.id) is some(resident) and result == db.projects_of(resident.home_id)
+  }
+
+  db.projects.get(own_home(db, user).id) else HomeProjects {}
 }
 
 // This is the only way that a home's readings reach anyone outside it: as part of its group's

@@ -9,6 +9,7 @@ import ./household { ask_in, housemate_of }
 import ./main { play }
 import ./middles { new_block }
 import ./people { invited }
+import ./projects { add_project, change_project }
 import ./readings
 import ../share/housing
 
@@ -96,6 +97,8 @@ fn set_up_users(name: Str) -> Customer {
     replaced("2027-02-10", 90, 5),
   ])
   readings.mend(owner, replaced("2027-02-10", 90, 5), replaced("2027-02-10", 90, 6))
+  attic = add_project(owner, "{name}'s attic", "2026-12-01")
+  change_project(owner, attic, "{name}'s loft", "2026-12-01")
   for home in [east, west] { readings.enter(home, middles.january(300)) }
   Customer {
     people: [owner.client, partner, guest, east.client, west.client],

@@ -58,6 +58,7 @@ export mutation delete(user: User, edit db: State, id: Text) {
 
   _ = db.invitations.remove_range(:under(home.id))
   db.logbooks.remove(home.id)
+  db.projects.remove(home.id)
   db.residents.remove(user.id)
   db.reminders.remove(user.id)
   db.homes.remove(home.id)

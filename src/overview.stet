@@ -2,12 +2,19 @@
 import server/backend { User }
 import ../share/comparison { GroupMonth }
 import ../share/logbook { Reading }
+import ../share/project { Project }
+import ./access
 import ./homes { MyHome }
 import ./middles
 import ./readings
 import ./state { State }
 
-pub data Overview { home: MyHome, readings: List<Reading>, middles: List<GroupMonth> }
+pub data Overview {
+  home: MyHome,
+  readings: List<Reading>,
+  middles: List<GroupMonth>,
+  projects: List<Project>,
+}
 
 // This is none for someone who has no home yet.
 export query get(user: User, db: State) -> Overview? {
@@ -16,5 +23,6 @@ export query get(user: User, db: State) -> Overview? {
     home: homes.mine(user, db),
     readings: readings.list(user, db),
     middles: middles.of_my_group(user, db),
+    projects: access.own_projects(db, user).list,
   }
 }

@@ -9,6 +9,7 @@ import ./household
 import ./middles
 import ./overview
 import ./people
+import ./projects
 import ./readings
 import ./reminders
 import ./reset
@@ -30,6 +31,7 @@ pub fn add(edit router: backend.Router) {
   middles.add_routes(edit router)
   overview.add_routes(edit router)
   people.add_routes(edit router)
+  projects.add_routes(edit router)
   readings.add_routes(edit router)
   reminders.add_routes(edit router)
   reset.add_routes(edit router)

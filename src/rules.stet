@@ -84,6 +84,16 @@ fn readings_in(row: Private<Logbook>?) -> List<logbook.Reading> {
   stored.read(private_rows.read_as(stored.owner))?.readings else panic("its owner can read a row")
 }
 
+fn dates_no_project_ahead(before: State, after: State, now: Moment) -> Bool {
+  after.projects.all_changes(before.projects, (_, old_row, new_row) => {
+    (previous, row) = (old_row else HomeProjects {}, new_row else HomeProjects {})
+    row.list.all(project => {
+      has_come(project.details.date, now)
+        or previous.list.any(it => it.id == project.id and it.details.date == project.details.date)
+    })
+  })
+}
+
 // The server doesn't know the club's time zone, so a date has come once it has begun anywhere.
 pub fn has_come(date: time.Date, now: Moment) -> Bool { date <= time.date(now + 14h) }
 
@@ -107,6 +117,7 @@ fn deletes_whole_homes(before: State, after: State) -> Bool {
   after.homes.all_changes(before.homes, (id, _, new_home) => {
     new_home is not none
       or (not after.logbooks.has(id)
+        and not after.projects.has(id)
         and after.invitations.count_under(id) == 0
         and after.household_size(id) == 0)
   })

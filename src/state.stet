@@ -8,6 +8,7 @@ import server/saved_state
 import server/store
 import ../share/housing { GroupDetails, HomeDetails }
 import ../share/logbook { Logbook }
+import ../share/project { Project, most_projects }
 import ./roles { Role }
 
 // A form shows the message that follows each `where`.
@@ -24,6 +25,11 @@ pub HomeIndexes is store.Indexes<Text, Home> {
     if home.group_id is some(group_id) { @group.add(group_id) }
   }
 }
+
+// The projects are in the order that they were added. Each home counts its own ids, since the
+// store's come from a counter that other households see.
+pub data HomeProjects { list: List<Project> = [], last_id: Int = 0 }
+  where list.size <= most_projects
 
 pub data Resident { home_id: Text, joined: Moment }
 pub data ResidentIndexes { home: store.Index<Text> }
@@ -59,6 +65,9 @@ pub type State {
   // By home id, which is also the owner. A home's readings share one row, so that the row's type
   // can keep them in order, and no key gives away their dates or their number.
   pub logbooks: store.Table<Text, Private<Logbook>> = store.Table(),
+
+  // By home id.
+  pub projects: store.Table<Text, HomeProjects> = store.Table(),
 
   // By home id and email address, since the person who is invited may have no account yet.
   pub invitations: store.Table<(Text, Text), Invitation, store.InMemory, InvitationIndexes> =
@@ -139,6 +148,11 @@ pub spec fn State.logbook_of(self, home_id: Str) -> Logbook {
   stored.read(private_rows.read_as(stored.owner)) else Logbook {}
 }
 
+// A home's projects, for claims. Code gets them from access.stet.
+pub spec fn State.projects_of(self, home_id: Str) -> HomeProjects {
+  @projects.row(home_id) else HomeProjects {}
+}
+
 // A home that's in no group passes too.
 pub fn State.fits_its_group(self, home: Home) -> Bool {
   group_id = home.group_id else return true
@@ -171,6 +185,7 @@ pub State is saved_state.Stored {
       groups: _,
       homes: _,
       logbooks: _,
+      projects: _,
       invitations: _,
       names: _,
       residents: _,
@@ -274,6 +289,18 @@ pub State is saved_state.Stored {
       "no reading is entered for a date that hasn't come",
       enters_none_ahead(before, after, tx.now),
     )
+
+    kept_projects = tx.keeps_rule(
+      "only its household changes a home's projects",
+      after.projects.all_changes(before.projects, (id, _, _) => before.lives_in(tx.user_id, id)),
+    )
+    proved require kept_projects
+
+    kept_dates = tx.keeps_rule(
+      "no project is given a date that hasn't come",
+      dates_no_project_ahead(before, after, tx.now),
+    )
+    proved require kept_dates
   }
 
   // These also run on all the saved rows, when a new release starts.

@@ -3,6 +3,7 @@
 
 import server/scenarios
 import ../share/logbook { day, reading }
+import ../share/project { ProjectDetails }
 
 fn townhouses(heating: housing.Heating) -> Group {
   Group {
@@ -22,6 +23,11 @@ fn read_meter(edit db: State, date: Str, owner: Str = "elm") {
   db.logbooks.put("elm", Private(owner, Logbook { readings: [reading(date, 100)] }))
 }
 
+fn insulate(edit db: State, date: Str, name: housing.Name = "Attic", id: Int = 1) {
+  project = Project { id, details: ProjectDetails { name, date: day(date) } }
+  db.projects.put("elm", HomeProjects { list: [project], last_id: id })
+}
+
 // Ann lives on Elm Street, which has no group yet. Cy and a lodger live on Ash Street, which is in
 // one.
 fn sample_state() -> State {
@@ -30,6 +36,7 @@ fn sample_state() -> State {
   sample.homes.insert("elm", townhouse("Elm"))
   move_in(edit sample, "ann", "elm")
   read_meter(edit sample, "2027-01-01")
+  insulate(edit sample, "2027-01-01")
   sample.homes.insert("ash", Home { ..townhouse("Ash"), group_id: "gas" })
   move_in(edit sample, "cy", "ash")
   sample.residents.put("lodger", Resident { home_id: "ash", joined: Moment.epoch() + 1h })
@@ -117,6 +124,19 @@ test "no home is said to be like this since a date that hasn't come" {
   })
 }
 
+test "only its household changes a home's projects" {
+  caller = each("ann", "cy", "bo", "organizer")
+  expect is_allowed(caller, db => insulate(edit db, "2027-02-01")) == (caller == "ann")
+  expect is_allowed(caller, db => db.projects.remove("elm")) == (caller == "ann")
+}
+
+test "no project is given a date that hasn't come, though it can keep one" {
+  expect is_allowed("ann", db => insulate(edit db, "2027-03-01"))
+  expect not is_allowed("ann", db => insulate(edit db, "2027-03-02"))
+  expect is_allowed("ann", db => insulate(edit db, "2027-01-01", name: "Loft"), today: "2026-12-30")
+  expect not is_allowed("ann", db => insulate(edit db, "2027-01-01", id: 2), today: "2026-12-30")
+}
+
 // The rule and the code both call `has_come`, so they'd agree on a mistake in it.
 test "a date comes at 10:00 UTC on the day before, when it begins in Kiribati" {
   (date, midnight_there) = (day("2027-03-02"), day("2027-03-01").start_of_day() + 10h)
@@ -175,11 +195,12 @@ test "of two housemates who were saved with the same time, neither removes the o
   expect not db.may_remove("twin", "ann") and not db.may_remove("ann", "twin")
 }
 
-test "a home, its readings, its invitations and its last resident go together" {
-  forgotten = each("nothing", "home", "readings", "invitation", "resident")
+test "a home, its readings, its projects, its invitations and its last resident go together" {
+  forgotten = each("nothing", "home", "readings", "projects", "invitation", "resident")
   is_saved = is_allowed("ann", db => {
     if forgotten != "home" { db.homes.remove("elm") }
     if forgotten != "readings" { db.logbooks.remove("elm") }
+    if forgotten != "projects" { db.projects.remove("elm") }
     if forgotten != "invitation" { db.invitations.remove(("elm", "di@example.com")) }
     if forgotten != "resident" { db.residents.remove("ann") }
   })
