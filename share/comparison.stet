@@ -3,7 +3,7 @@ import time { Date, YearMonth }
 import ./daily_use { sum_of_days }
 import ./housing { least_homes }
 import ./logbook { Logbook }
-import ./long_gaps { is_long_gap, is_read_often, long_gap_in }
+import ./long_gaps { is_long_gap, is_read_often, long_gap_in, most_days_apart }
 import ./monthly_use { covers, end_of, length_of, start_of, use_in }
 
 // `since` is when the home took its present type and heating, if those have changed.
@@ -26,7 +26,7 @@ pub fn MeteredHome.compared_use(self, month: YearMonth) -> Int? {
   if total.missing_days > 0 or @was_different_in(month) { none } else { total.used }
 }
 
-spec fn MeteredHome.joins(self, month: YearMonth) -> Bool {
+pub spec fn MeteredHome.joins(self, month: YearMonth) -> Bool {
   covers(@logbook, month) and if @since is some(since) { since.day_number() <= start_of(month) }
 }
 
@@ -53,8 +53,8 @@ pub fn MeteredHome.change_in(self, month: YearMonth) -> Int? {
   claim every previous: YearMonth {
     if is_month_before(previous, month) and result is not none {
       every i: Int {
-        not is_long_gap(@logbook.readings, i, previous)
-          and not is_long_gap(@logbook.readings, i, month)
+        not is_long_gap(@logbook.readings, i, previous, 45)
+          and not is_long_gap(@logbook.readings, i, month, 45)
       }
     }
   }
@@ -66,7 +66,8 @@ pub fn MeteredHome.change_in(self, month: YearMonth) -> Int? {
   earlier = (try @compared_use(previous)) * length_of(month)
   later = (try @compared_use(month)) * length_of(previous)
   if earlier == 0 { return none }
-  if long_gap_in(@logbook, previous) is not none or long_gap_in(@logbook, month) is not none {
+  if long_gap_in(@logbook, previous, most_days_apart) is not none
+      or long_gap_in(@logbook, month, most_days_apart) is not none {
     return none
   }
 
@@ -74,9 +75,9 @@ pub fn MeteredHome.change_in(self, month: YearMonth) -> Int? {
 }
 
 spec fn MeteredHome.is_read_often_for(self, month: YearMonth) -> Bool {
-  is_read_often(@logbook, month)
+  is_read_often(@logbook, month, 45)
     and month.plus_months(-1) is some(previous)
-    and is_read_often(@logbook, previous)
+    and is_read_often(@logbook, previous, 45)
 }
 
 spec fn month_number(month: YearMonth) -> Int { 12 * month.year + month.month }
@@ -260,7 +261,7 @@ proof fn covered_is_spanned(logbook: Logbook, month: YearMonth) {
 }
 
 // With an even number of values, this is halfway between the middle two, rounded up.
-fn middle_of(values: [Int]) -> Int? {
+pub fn middle_of(values: [Int]) -> Int? {
   claim (result is none) == (values.size < 3)
   claim if result is some(middle) { is_median(middle, values) and is_halfway(middle, values) }
 
@@ -270,13 +271,13 @@ fn middle_of(values: [Int]) -> Int? {
   low + (high - low + 1) / 2
 }
 
-spec fn is_median(middle: Int, values: [Int]) -> Bool {
+pub spec fn is_median(middle: Int, values: [Int]) -> Bool {
   2 * values.count(it => it < middle) <= values.size
     and 2 * values.count(it => it > middle) <= values.size
 }
 
 // Anything between the middle two values is a median, so this says which.
-spec fn is_halfway(middle: Int, values: [Int]) -> Bool {
+pub spec fn is_halfway(middle: Int, values: [Int]) -> Bool {
   sorted = values.sorted()
   half = values.size / 2
   0 <= 2 * middle - sorted[half] - sorted[values.size - 1 - half] <= 1
