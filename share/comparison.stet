@@ -223,11 +223,8 @@ fn months_spanned(homes: [MeteredHome]) -> List<YearMonth> {
 }
 
 // This only adds the claims, which std's `through` doesn't make.
-fn months_through(first: YearMonth, last: YearMonth) -> List<YearMonth> {
-  claim every month: YearMonth {
-    if first <= month <= last { result.has(month) }
-  }
-
+pub fn months_through(first: YearMonth, last: YearMonth) -> List<YearMonth> {
+  claim every month: YearMonth { result.has(month) == (first <= month <= last) }
   claim are_rising(result)
 
   months = first.through(last)
@@ -238,7 +235,7 @@ fn months_through(first: YearMonth, last: YearMonth) -> List<YearMonth> {
   months
 }
 
-spec fn are_rising(months: [YearMonth]) -> Bool {
+pub spec fn are_rising(months: [YearMonth]) -> Bool {
   every i, earlier in months {
     every j, later in months {
       if i < j { earlier < later }

@@ -1,10 +1,12 @@
 // Who may see and do what. Queries and mutations get a household's rows from these functions, and
 // don't test the user themselves.
 import calls
+import time { YearMonth }
 import server/backend { User }
 import server/private_rows
 import ../share/comparison { GroupMonth, MeteredHome }
 import ../share/logbook { Logbook }
+import ../share/trend { Trend }
 import ./roles { Role }
 import ./state { Home, HomeProjects, State }
 
@@ -63,22 +65,39 @@ pub fn own_projects(db: State, user: User) -> HomeProjects {
   db.projects.get(own_home(db, user).id) else HomeProjects {}
 }
 
+pub data GroupFigures { middles: List<GroupMonth> = [], trends: List<Trend> = [] }
+
 // This is the only way that a home's readings reach anyone outside it: as part of its group's
-// middles, which the group's households and the organizers may see.
-pub fn group_months(db: State, user: User, group_id: Str) -> List<GroupMonth> {
+// middles, which the group's households and the organizers may see, or of a neighbor's trends. Those
+// are for `trend_months`, and leave out the caller's own home.
+pub fn group_months(
+  db: State,
+  user: User,
+  group_id: Str,
+  trend_months: [YearMonth] = [],
+) -> GroupFigures {
   spec is_member = db.residents.row(user.id) is some(resident)
     and db.homes.row(resident.home_id) is some(home)
     and home.group_id == group_id
   claim succeeds == (is_member or user.role >= Role.organizer.rank())
   claim if succeeds {
-    result == comparison.compare_all_months(metered_homes(db, db.homes_in(group_id)))
+    result.middles == comparison.compare_all_months(metered_homes(db, db.homes_in(group_id)))
+  }
+
+  claim if succeeds {
+    others = db.homes_in(group_id).filter(((id, _)) => not db.lives_in(user.id, id))
+    result.trends == trend.trends_in(metered_homes(db, others), trend_months)
   }
 
   if user.role < Role.organizer.rank() and own_home(db, user).row.group_id != group_id {
     fail calls.forbidden("Your home isn't in that group.")
   }
 
-  comparison.compare_all_months(metered_homes(db, db.homes_in(group_id)))
+  homes = db.homes_in(group_id)
+  middles = comparison.compare_all_months(metered_homes(db, homes))
+  if trend_months.is_empty() { return GroupFigures { middles } }
+  neighbors = homes.filter(((id, _)) => not db.lives_in(user.id, id))
+  GroupFigures { middles, trends: trend.trends_in(metered_homes(db, neighbors), trend_months) }
 }
 
 // Gives each home its own readings, and its own "like this since" date.

@@ -3,6 +3,7 @@ import server/backend { User }
 import ../share/comparison { GroupMonth }
 import ../share/logbook { Reading }
 import ../share/project { Project }
+import ../share/trend { Trend }
 import ./access
 import ./homes { MyHome }
 import ./middles
@@ -14,15 +15,19 @@ pub data Overview {
   readings: List<Reading>,
   middles: List<GroupMonth>,
   projects: List<Project>,
+  trends: List<Trend>,  // for the projects' months
 }
 
 // This is none for someone who has no home yet.
 export query get(user: User, db: State) -> Overview? {
   if not homes.has_one(user, db) { return none }
+  projects = access.own_projects(db, user).list
+  group = middles.with_trends(user, db, project.months_of_all(projects))
   Overview {
     home: homes.mine(user, db),
     readings: readings.list(user, db),
-    middles: middles.of_my_group(user, db),
-    projects: access.own_projects(db, user).list,
+    middles: group.middles,
+    projects,
+    trends: group.trends,
   }
 }

@@ -1,12 +1,13 @@
-// Proves that a home's readings reach an outsider only through its group's middles. Nothing calls
-// this code.
+// Proves that a home's readings reach an outsider only through its group's middles and its
+// neighbors' trends. Nothing calls this code.
 import calls { CallError }
 import error
 import server/backend { Staff, User }
 import server/private_rows { Private }
 import ../share/comparison { GroupMonth }
 import ../share/logbook { Logbook, Reading }
-import ./access
+import ../share/project
+import ./access { GroupFigures }
 import ./account
 import ./groups
 import ./homes
@@ -68,8 +69,8 @@ fn reply_to(db: State, user: User, staff: Staff, asked: Query) -> Reply fails no
 }
 
 // Whatever a home's readings become, someone who doesn't live there now is sent the same reply,
-// unless that shows the middles of the home's group and those have changed. This includes an
-// organizer, someone who was removed, and someone who's only invited.
+// unless that shows the middles of the home's group, or a neighbor's trends, and those have changed.
+// This includes an organizer, someone who was removed, and someone who's only invited.
 pub fn readings_change_no_reply(
   edit db: State,
   user: User,
@@ -102,14 +103,15 @@ pub fn readings_change_no_reply(
   proof_only(is_hidden)
 }
 
-// The middles of the home's group, if this query is meant to show them to this caller.
+// The middles of the home's group, if this query is meant to show them to this caller. Only the
+// overview has trends.
 fn middles_shown(
   db: State,
   user: User,
   staff: Staff,
   asked: Query,
   home_id: Str,
-) -> List<GroupMonth>? {
+) -> GroupFigures? {
   group_id = try db.homes.get(home_id)?.group_id
   match asked {
     :middles_of(id) if id == group_id => access.group_months(
@@ -122,7 +124,9 @@ fn middles_shown(
     :my_middles | :my_overview => {
       own_home = try db.homes.get((try db.residents.get(user.id)).home_id)
       if own_home.group_id != group_id { return none }
-      access.group_months(db, user, group_id) catch _ { return none }
+      projects = access.own_projects(db, user).list catch _ { return none }
+      months = if asked is :my_overview { project.months_of_all(projects) } else { [] }
+      access.group_months(db, user, group_id, trend_months: months) catch _ { return none }
     }
     else => none
   }
