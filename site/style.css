@@ -22,6 +22,7 @@
 fieldset[name=code] { display: contents }
 
 main > .alert { max-width: none }
+.spread { display: flex; justify-content: space-between; align-items: start; gap: 1rem }
 .columns.top { align-items: start }
 .columns.apart { column-gap: 3rem }
 li:has(> .housemate) { align-items: center; gap: 0.75rem }

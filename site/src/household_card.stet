@@ -10,7 +10,7 @@ pub view HouseholdCard(home_id: Str, people: People) {
   <section class="card stack">
     <hgroup>
       <h2>"Your household"</h2>
-      <p>"These are the only people who can see and change your readings."</p>
+      <p>"These are the only people who can see and change your readings and projects."</p>
     </hgroup>
     <ul class="list">
       for person in people.housemates { <HousemateRow home_id={home_id} person={person}/> }
@@ -91,7 +91,7 @@ pub view MovingOutCard(home_id: Str, people: People) {
   }
 
   fn delete() {
-    detail = "All of its readings will be deleted. This can't be undone."
+    detail = "All of its readings and projects will be deleted. This can't be undone."
     if await dialog.confirm(
       "Delete this home?",
       detail,

@@ -45,6 +45,9 @@ pub view Shell(children: view()) in Layout {
           <a href="/readings" aria-current={current("readings")}>
             <Icon name={icons.gauge}/>"Readings"
           </a>
+          <a href="/projects" aria-current={current("projects")}>
+            <Icon name={icons.hammer}/>"Projects"
+          </a>
           <a href="/home" aria-current={current("home")}><Icon name={icons.house}/>"Your home"</a>
         }
         if @is_organizer {

@@ -5,7 +5,15 @@ import time { Date, YearMonth }
 // Nobody is told whether that's none, one or two.
 pub const few_homes = "Fewer than three homes"
 
-pub fn kwh(units: Int) -> Text { "{units.with_commas()} kWh" }
+pub fn kwh(units: i128) -> Text { "{with_commas(units)} kWh" }
+
+// A project's figures can be too large for an Int.
+pub fn with_commas(number: i128) -> Text {
+  if Int.of(number) is some(small) { return small.with_commas() }
+  "{with_commas(number / 1000)},{Int((number % 1000).abs()).zero_pad(3)}"
+}
+
+expect with_commas(i128(Int.max_value()) * 1000 + 7) == "9,223,372,036,854,775,807,007"
 
 pub fn daily_rate(units: Int, days: Int) -> F64 { F64(units) / F64(days) }
 
