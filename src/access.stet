@@ -68,8 +68,8 @@ pub fn own_projects(db: State, user: User) -> HomeProjects {
 pub data GroupFigures { middles: List<GroupMonth> = [], trends: List<Trend> = [] }
 
 // This is the only way that a home's readings reach anyone outside it: as part of its group's
-// middles, which the group's households and the organizers may see, or of a neighbor's trends. Those
-// are for `trend_months`, and leave out the caller's own home.
+// middles, which the group's households and the organizers may see, or of a neighbor's trends.
+// Those are for `trend_months`, and leave out the caller's own home.
 pub fn group_months(
   db: State,
   user: User,

@@ -69,8 +69,8 @@ fn reply_to(db: State, user: User, staff: Staff, asked: Query) -> Reply fails no
 }
 
 // Whatever a home's readings become, someone who doesn't live there now is sent the same reply,
-// unless that shows the middles of the home's group, or a neighbor's trends, and those have changed.
-// This includes an organizer, someone who was removed, and someone who's only invited.
+// unless that shows the middles of the home's group, or a neighbor's trends, and those have
+// changed. This includes an organizer, someone who was removed, and someone who's only invited.
 pub fn readings_change_no_reply(
   edit db: State,
   user: User,
@@ -105,13 +105,7 @@ pub fn readings_change_no_reply(
 
 // The middles of the home's group, if this query is meant to show them to this caller. Only the
 // overview has trends.
-fn middles_shown(
-  db: State,
-  user: User,
-  staff: Staff,
-  asked: Query,
-  home_id: Str,
-) -> GroupFigures? {
+fn middles_shown(db: State, user: User, staff: Staff, asked: Query, home_id: Str) -> GroupFigures? {
   group_id = try db.homes.get(home_id)?.group_id
   match asked {
     :middles_of(id) if id == group_id => access.group_months(

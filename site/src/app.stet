@@ -10,6 +10,7 @@ import ./home_screen
 import ./month_screen
 import ./overview_screen
 import ./people_screen
+import ./project_screen
 import ./projects_screen
 import ./readings_screen
 import ./reset_screens

@@ -46,7 +46,7 @@ fn with_gaps(history: [GroupMonth]) -> List<(YearMonth, GroupMonth?)> {
 }
 
 fn points_of(history: [GroupMonth]) -> List<Point> {
-  with_gaps(history).map(((month, group)) => Point { month, own: none, middle: group?.middle })
+  with_gaps(history).map(((month, group)) => Point { month, own: none, other: group?.middle })
 }
 
 data CoverageRow { start: Date, homes: Int?, middle: Int?, change: Int? }

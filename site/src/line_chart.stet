@@ -1,12 +1,17 @@
-// A home's line and its group's, month by month. Everything is placed in percent, so that the chart
-// fills any width while its text keeps its size.
+// A home's line and the one that it's set against, month by month. Everything is placed in percent,
+// so that the chart fills any width while its text keeps its size.
 import locale
 import time { YearMonth }
 import ./scale { Scale }
-import ./words { few_homes, kwh, month_and_year }
+import ./words { few_homes, kwh, month_and_year, with_commas }
 
 // A line has a gap where its value is none.
-pub data Point { key month: YearMonth, own: Int?, middle: Int? }
+pub data Point { key month: YearMonth, own: i128?, other: i128? }
+
+pub table Against | own_label: Str | other_label: Str {
+  middle          | "Your home"    | "Middle of the group"
+  expected        | "Used"         | "Expected"
+}
 
 table Span   | label: Str | months: Int {
   year       | "1 year"   | 13
@@ -16,9 +21,9 @@ table Span   | label: Str | months: Int {
 
 // `points` has to have every month from its first to its last. A span has one month more than its
 // label says, so that it reaches back to the same season.
-pub view LineChart(title: Str, points: List<Point>) {
+pub view LineChart(title: Str, points: List<Point>, against: Against = :middle) {
   var span = Span.year
-  live end = (points.find_last_where(it => it.own is not none or it.middle is not none) else -1) + 1
+  live end = (points.find_last_where(it => it.own is not none or it.other is not none) else -1) + 1
   live shown = points[max(0, @end - @span.months)..@end].list()
 
   <figure class="card stack">
@@ -33,17 +38,17 @@ pub view LineChart(title: Str, points: List<Point>) {
       }
     </div>
     <figcaption class="row muted">
-      if @shown.any(it => it.own is not none) { <span class="key own">"Your home"</span> }
-      if @shown.any(it => it.middle is not none) {
-        <span class="key middle">"Middle of the group"</span>
+      if @shown.any(it => it.own is not none) { <span class="key own">{against.own_label}</span> }
+      if @shown.any(it => it.other is not none) {
+        <span class="key middle">{against.other_label}</span>
       }
     </figcaption>
-    <Plot points={@shown}/>
+    <Plot points={@shown} against={against}/>
   </figure>
 }
 
-view Plot(points: List<Point>) {
-  live axis = Scale(points.map(it => max(it.own else 0, it.middle else 0)).max() else 0)
+view Plot(points: List<Point>, against: Against) {
+  live axis = Scale(points.map(it => max(it.own else 0, it.other else 0)).max() else 0)
 
   <div
     class="plot"
@@ -54,16 +59,18 @@ view Plot(points: List<Point>) {
     <svg aria-hidden="true">
       for mark in @axis.marks() {
         <line class="rule" x1="0" x2="100%" y1="{@axis.depth(mark)}%" y2="{@axis.depth(mark)}%"/>
-        <text x="-8" y="{@axis.depth(mark)}%">{mark.with_commas()}</text>
+        <text x="-8" y="{@axis.depth(mark)}%">{with_commas(mark)}</text>
       }
-      <g class="middle"><Line values={points.map(it => it.middle)} axis={@axis}/></g>
+      <g class="middle"><Line values={points.map(it => it.other)} axis={@axis}/></g>
       <g class="own"><Line values={points.map(it => it.own)} axis={@axis}/></g>
     </svg>
-    for i, point in points { <MonthColumn point={point} is_first={i == 0}/> }
+    for i, point in points {
+      <MonthColumn point={point} against={against} is_first={i == 0}/>
+    }
   </div>
 }
 
-view Line(values: List<Int?>, axis: Scale) {
+view Line(values: List<i128?>, axis: Scale) {
   for i in 1..values.size {
     (some(from), some(to)) = (values[i - 1], values[i]) else continue
     <line
@@ -82,7 +89,7 @@ view Line(values: List<Int?>, axis: Scale) {
 // How far across the chart the middle of a column is, in percent.
 fn across(position: Int, count: Int) -> F64 { 100.0 * (F64(position) + 0.5) / F64(count) }
 
-view MonthColumn(point: Point, is_first: Bool) {
+view MonthColumn(point: Point, against: Against, is_first: Bool) {
   live number = point.month.month
 
   <a
@@ -90,8 +97,8 @@ view MonthColumn(point: Point, is_first: Bool) {
     class.quarter={@number % 3 == 1}
     href={if point.own is not none { "/months/{point.month}" }}
     tabindex="0"
-    aria-label={summary(point)}
-    data-tip={summary(point)}
+    aria-label={summary(point, against)}
+    data-tip={summary(point, against)}
   >
     <span class="label">
       <span class="name">{locale.month_name(@number, short: true)}</span>
@@ -100,9 +107,15 @@ view MonthColumn(point: Point, is_first: Bool) {
   </a>
 }
 
-fn summary(point: Point) -> Text {
+fn summary(point: Point, against: Against) -> Text {
   var parts = List<Text>()
-  if point.own is some(own) { parts.push("your home {kwh(own)}") }
-  parts.push(point.middle.map(middle => "middle {kwh(middle)}") else few_homes.lower_ascii())
+  if point.own is some(own) { parts.push("{against.own_label.lower_ascii()} {kwh(own)}") }
+  parts.push(match (against, point.other) {
+    (:middle, some(middle)) => "middle {kwh(middle)}"
+    (:middle, none) => few_homes.lower_ascii()
+    (:expected, some(expected)) => "expected {kwh(expected)}"
+    (:expected, none) => "doesn't count"
+  })
+
   "{month_and_year(point.month)}: {parts.join(", ")}"
 }

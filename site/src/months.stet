@@ -54,7 +54,10 @@ fn Obstacle.new(home: MeteredHome, group: [GroupMonth], month: YearMonth) -> Obs
   used = home.compared_use(previous) else return :no_month_before
   if not group.any(it => it.month == previous) { return :no_month_before }
   if used == 0 { return :nothing_used_before }
-  if long_gap_in(home.logbook, previous, most_days_apart) is some(gap) { return :too_far_apart(gap) }
+  if long_gap_in(home.logbook, previous, most_days_apart) is some(gap) {
+    return :too_far_apart(gap)
+  }
+
   if long_gap_in(home.logbook, month, most_days_apart) is some(gap) { return :too_far_apart(gap) }
   :too_few_changes
 }

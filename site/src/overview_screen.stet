@@ -46,7 +46,7 @@ view HomeOverview(mine: Overview) {
       points={@history.map(it => Point {
         month: it.month,
         own: it.own.whole(),
-        middle: it.group?.middle,
+        other: it.group?.middle,
       })}
     />
   } else {

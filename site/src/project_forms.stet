@@ -16,7 +16,9 @@ pub view AddProjectButton(home_id: Str) {
   <button class="primary" on.click={@is_open = true}>
     <Icon name={icons.plus}/>"Add a project"
   </button>
-  if @is_open { <NewProjectDialog home_id={home_id} on.close={@is_open = false}/> }
+  if @is_open {
+    <NewProjectDialog home_id={home_id} on.close={@is_open = false}/>
+  }
 }
 
 view NewProjectDialog(home_id: Str, on.close) {

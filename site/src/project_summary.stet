@@ -43,10 +43,12 @@ pub view ProjectSummary(mine: Overview, project: Project, children: view() = vie
   </section>
 }
 
-// Names a project above its result.
+// Names a project above its result, and links to its months.
 pub view ProjectHeading(project: Project) {
+  live name = project.details.name
+
   <hgroup>
-    <h2>{project.details.name}</h2>
+    <h2><a href="/projects/{project.id}" aria-label="Month by month for {@name}">{@name}</a></h2>
     <p>{locale.date(project.details.date, :long)}</p>
   </hgroup>
 }
