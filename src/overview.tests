@@ -4,8 +4,11 @@ import ../share/logbook { MeterNumber, day, reading, replaced }
 import ./homes { Neighbor, neighbor }
 import ./main { play }
 import ./middles { Block, new_block }
+import ./projects { add_project }
+import ./projects_screen { results, saved_270 }
 import ./readings { enter }
 import ./readings_screen { table_rows }
+import ./trends { add_neighbors, anns_winters }
 
 // Readings on the first of each month, from December 2026.
 pub fn winter(numbers: [MeterNumber]) -> List<Reading> {
@@ -175,5 +178,60 @@ test "a saving at home stays the headline until a later month has been compared"
       == ["210 kWh", "6.8 a day", "380 kWh", "From 3 homes", "170 kWh below"]
     expect table_rows(tab)[1]
       == "February 2027 | 190 kWh | – | Fewer than three homes | – | Too few homes"
+  })
+}
+
+test "the overview has the latest-dated project's result, and the same months as without it"
+    with scenarios, test_tabs {
+  play(() => {
+    block = new_block()
+    (ann, _) = (block.add("ann", anns_winters()), add_neighbors(block))
+    tab = ann.client.open_tab("/")
+    months = table_rows(tab)
+    expect results(tab).is_empty()
+    _ = add_project(ann, "Attic insulation", "2025-10-01")
+    tab.reload()
+    expect results(tab) == saved_270 and table_rows(tab) == months
+
+    _ = (add_project(ann, "Chest freezer", "2025-11-20"), add_project(ann, "Boiler", "2024-10-01"))
+    tab.reload()
+    expect tab.texts(css(".project h2")) == ["Chest freezer"]
+    expect results(tab)[..2]
+      == ["Too early to tell", "It takes 3 months that count, and this has 1."]
+
+    _ = add_project(ann, "Blinds", "2025-11-20")
+    tab.reload()
+    expect tab.texts(css(".project h2")) == ["Blinds"]
+  })
+}
+
+// Gives how far across the chart each project's mark is.
+fn marks(tab: BrowserTab) -> List<Text> {
+  List.filled_by(tab.count(css(".mark")), i => {
+    style = tab.attribute(css(".mark:nth-of-type({i + 1})"), "style") else never
+    (style.cut(':').1?.cut('%').0.trim().to_float() else never).to_fixed(0)
+  })
+}
+
+test "the chart marks each project at its date, or at the edge" with scenarios, test_tabs {
+  play(() => {
+    ann = neighbor("ann")
+    enter(ann, anns_winters())
+    _ = (add_project(ann, "Freezer", "2025-11-20"), add_project(ann, "Attic", "2025-10-01"))
+    _ = (add_project(ann, "Blinds", "2026-01-01"), add_project(ann, "Boiler", "2024-11-01"))
+    tab = ann.client.open_tab("/")
+    expect tab.texts(css(".marked li > :last-child")) == [
+      "Boiler, Nov 1, 2024 (before these months)",
+      "Attic, Oct 1, 2025",
+      "Freezer, Nov 20, 2025",
+      "Blinds, Jan 1, 2026 (after these months)",
+    ]
+
+    // The chart has the 13 months from December 2024, and then the 15 from October.
+    expect marks(tab) == ["0", "77", "89", "100"]
+    tab.click("2 years")
+    expect marks(tab) == ["7", "80", "91", "100"]
+    tab.click("Attic")
+    expect tab.texts(css("h1")) == ["Attic"]
   })
 }

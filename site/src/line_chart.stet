@@ -1,7 +1,9 @@
 // A home's line and the one that it's set against, month by month. Everything is placed in percent,
 // so that the chart fills any width while its text keeps its size.
 import locale
-import time { YearMonth }
+import time { Date, YearMonth }
+import ../../share/monthly_use { length_of }
+import ../../share/project { Project }
 import ./scale { Scale }
 import ./words { few_homes, kwh, month_and_year, with_commas }
 
@@ -20,8 +22,14 @@ table Span   | label: Str | months: Int {
 }
 
 // `points` has to have every month from its first to its last. A span has one month more than its
-// label says, so that it reaches back to the same season.
-pub view LineChart(title: Str, points: List<Point>, against: Against = :middle) {
+// label says, so that it reaches back to the same season. The projects that are `marked` are
+// numbered in the order given.
+pub view LineChart(
+  title: Str,
+  points: List<Point>,
+  against: Against = :middle,
+  marked: List<Project> = [],
+) {
   var span = Span.year
   live end = (points.find_last_where(it => it.own is not none or it.other is not none) else -1) + 1
   live shown = points[max(0, @end - @span.months)..@end].list()
@@ -43,11 +51,27 @@ pub view LineChart(title: Str, points: List<Point>, against: Against = :middle) 
         <span class="key middle">{against.other_label}</span>
       }
     </figcaption>
-    <Plot points={@shown} against={against}/>
+    <Plot points={@shown} against={against} marked={marked}/>
+    if not marked.is_empty() {
+      <ol class="marked" aria-label="Your projects">
+        for i, project in marked {
+          place = Place(@shown, project.details.date)
+          <li>
+            <span class="flag" class.outside={place is not :within(_)}>"{i + 1}"</span>
+            <span>
+              <a href="/projects/{project.id}">{project.details.name}</a>
+              ", {locale.date(project.details.date)}"
+              if place is :before { " (before these months)" }
+              if place is :after { " (after these months)" }
+            </span>
+          </li>
+        }
+      </ol>
+    }
   </figure>
 }
 
-view Plot(points: List<Point>, against: Against) {
+view Plot(points: List<Point>, against: Against, marked: List<Project>) {
   live axis = Scale(points.map(it => max(it.own else 0, it.other else 0)).max() else 0)
 
   <div
@@ -67,7 +91,31 @@ view Plot(points: List<Point>, against: Against) {
     for i, point in points {
       <MonthColumn point={point} against={against} is_first={i == 0}/>
     }
+    for i, project in marked {
+      place = Place(points, project.details.date)
+      <span class="mark tier-{i % 3}" style.left="{place.across()}%" aria-hidden="true">
+        <span class="flag" class.outside={place is not :within(_)}>"{i + 1}"</span>
+      </span>
+    }
   </div>
+}
+
+// Where a date is on the chart. One that's outside its months is marked at the edge.
+type Place = before | within(percent: F64) | after
+
+fn Place.new(points: [Point], date: Date) -> Place {
+  month = date.year_month()
+  position = points.find_where(it => it.month == month)
+    else return if points.any(it => it.month < month) { :after } else { :before }
+  :within(100.0 * (F64(position) + F64(date.day - 1) / F64(length_of(month))) / F64(points.size))
+}
+
+fn Place.across(self) -> F64 {
+  match self {
+    :before => 0.0
+    :within(percent) => percent
+    :after => 100.0
+  }
 }
 
 view Line(values: List<i128?>, axis: Scale) {

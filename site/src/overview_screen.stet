@@ -7,6 +7,7 @@ import ./months { all_months, metered_home }
 import ./months_table { MonthsTable }
 import ./newcomer { Newcomer }
 import ./next_steps { NextSteps }
+import ./project_summary { ProjectHeading, ProjectSummary, latest_first }
 import ./reading_forms { AddReadingButton }
 import ./welcome { Street }
 
@@ -22,6 +23,7 @@ view OverviewScreen() at "/" in Shell {
 
 view HomeOverview(mine: Overview) {
   live history = all_months(metered_home(mine), mine.middles)
+  live projects = latest_first(mine.projects)
 
   // A month that has been compared says more than a later one that's waiting for the neighbors.
   live last_compared = @history.last_where(it => it.difference() is not none)
@@ -40,6 +42,9 @@ view HomeOverview(mine: Overview) {
   </header>
   <NextSteps mine={mine}/>
   if @featured is some(featured) { <MonthSummary shown={featured}/> }
+  if @projects.first() is some(latest) {
+    <ProjectSummary mine={mine} project={latest}><ProjectHeading project={latest}/></ProjectSummary>
+  }
   if @history.any(it => it.own.whole() is not none or it.group is not none) {
     <LineChart
       title="Your line and your group's"
@@ -48,6 +53,7 @@ view HomeOverview(mine: Overview) {
         own: it.own.whole(),
         other: it.group?.middle,
       })}
+      marked={@projects.reversed()}
     />
   } else {
     <div class="empty">
