@@ -11,6 +11,13 @@
 }
 
 .brand svg { fill: var(--lamp) }
+
+/* Here the links are in the top bar, which has no room for their icons too. */
+@media (48rem < width < 64rem) {
+  .shell nav svg { display: none }
+  .shell nav a { padding-inline: 0.4rem }
+}
+
 .form-card { max-width: 34rem }
 
 .sign-in { width: 100%; max-width: 24rem; margin-inline: auto }
@@ -22,6 +29,7 @@
 fieldset[name=code] { display: contents }
 
 main > .alert { max-width: none }
+h1 { overflow-wrap: anywhere }
 .spread { display: flex; justify-content: space-between; align-items: start; gap: 1rem }
 .columns.top { align-items: start }
 .columns.apart { column-gap: 3rem }
@@ -43,7 +51,7 @@ li:has(> .housemate) { align-items: center; gap: 0.75rem }
 .meter-number { padding: 0.1em 0.3em 0.1em 0.42em; border-radius: 0.25em }
 .meter-input { height: 3.5rem; font-size: 1.9rem; letter-spacing: 0.3em; text-align: center; caret-color: var(--lamp) }
 
-td.wraps { white-space: normal }
+td.wraps, .pin-first td.wraps .badge { white-space: normal }
 .remarks { display: inline-flex; flex-wrap: wrap; align-items: center; gap: 0.25rem 0.5rem }
 
 .tiles { display: grid; grid-template-columns: repeat(auto-fill, minmax(min(100%, 18rem), 1fr)); gap: 1rem }

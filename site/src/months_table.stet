@@ -17,9 +17,9 @@ pub view MonthsTable(history: List<HomeMonth>) {
     column("start", "Month"),
     column("own", "Your home", numeric: true),
     column("middle", "Middle", numeric: true),
-    column("homes", "Homes", numeric: true),
+    column("homes", "Homes", numeric: true, cell_class: "wraps"),
     column("difference", "Difference", numeric: true),
-    column("outcome", "How it went", sortable: false, has_data: false),
+    column("outcome", "How it went", sortable: false, cell_class: "wraps", has_data: false),
   ]
   live rows = history.map(it => MonthRow {
     start: it.month.first_day(),
@@ -31,7 +31,7 @@ pub view MonthsTable(history: List<HomeMonth>) {
 
   live table = data_table.table(@rows, row => "{row.start}", @columns, default_sort: "-start")
 
-  <data_table.Table table={@table} label="Month by month" cards={false} class="pin-first">
+  <data_table.Table table={@table} label="Month by month" class="pin-first">
     view cell(row, field) {
       month = row.start.year_month()
       match field {
