@@ -28,6 +28,12 @@ pub fn long_gap_in(logbook: Logbook, month: YearMonth, most_days: Int) -> LongGa
     (earlier, later) = (logbook.readings[i - 1], logbook.readings[i])
     if day_of(earlier) >= end_of(month) { break }
     if day_of(later) - day_of(earlier) > most_days {
+      spec day = max(day_of(earlier), start_of(month))
+      prove every j in 1..readings.size {
+        (day_of(readings[j - 1]) <= day < day_of(readings[j])) == (j == i)
+      }
+
+      prove not is_read_often(logbook, month, most_days)
       return LongGap { from: earlier.date, to: later.date }
     }
   }

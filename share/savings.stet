@@ -1,8 +1,9 @@
 // Sets what a home used after a project against what its neighbors' trend would have it use. An
 // expected use is a total times a trend, which the largest readings take beyond an Int.
 import time { Date, YearMonth }
+import ./daily_use { is_covered }
 import ./logbook { Logbook }
-import ./monthly_use { covers, use_in }
+import ./monthly_use { covers, end_of, use_in }
 import ./project { Project, ProjectDetails, is_set_across }
 import ./trend { Trend, Unmeasured, is_year_before, measure, total_of }
 
@@ -98,8 +99,25 @@ pub fn months_of(
   }
 
   latest = max(today, logbook.readings.last()?.date else today)
+  prove every month: YearMonth {
+    if covers(logbook, month) { month.last_day() < latest }
+  } by {
+    covered_has_ended(logbook, month)
+  }
+
   ended = details.months().filter(month => month.last_day() < latest)
   ended.map(month => ProjectMonth(logbook, trends, month))
+}
+
+proof fn covered_has_ended(logbook: Logbook, month: YearMonth) {
+  claim if covers(logbook, month) {
+    logbook.readings.last() is some(last) and month.last_day() < last.date
+  }
+
+  if covers(logbook, month) {
+    prove is_covered(logbook.readings, end_of(month) - 1)
+    prove logbook.readings[logbook.readings.size - 1].date.day_number() >= end_of(month)
+  }
 }
 
 pub type Finding = too_early | no_clear_difference(Uses) | saved(Uses) | used_more(Uses)
@@ -169,5 +187,13 @@ pub fn also_included(projects: [Project], id: Int, rows: [ProjectMonth]) -> List
   months = rows.filter(row => row.uses() is not none).map(row => row.month)
   from = months.filter_map(month => month.plus_months(-12)?.first_day()).min() else return []
   to = months.map(month => month.last_day()).max() else return []
+  prove every row in counted { months.has(row.month) }
+  prove every row in counted { row.month.last_day() <= to }
+  prove any row in counted { row.month.last_day() == to }
+  prove every row in counted {
+    if row.month.plus_months(-12) is some(before) { from <= before.first_day() }
+  }
+
+  prove any row in counted { row.month.plus_months(-12)?.first_day() == from }
   projects.filter(it => it.id != id and from < it.details.date <= to)
 }

@@ -85,19 +85,27 @@ pub fn group_months(
   }
 
   claim if succeeds {
-    others = db.homes_in(group_id).filter(((id, _)) => not db.lives_in(user.id, id))
-    result.trends == trend.trends_in(metered_homes(db, others), trend_months)
+    result.trends
+      == trend.trends_in(metered_homes(db, other_homes_in(db, user, group_id)), trend_months)
   }
 
   if user.role < Role.organizer.rank() and own_home(db, user).row.group_id != group_id {
     fail calls.forbidden("Your home isn't in that group.")
   }
 
-  homes = db.homes_in(group_id)
-  middles = comparison.compare_all_months(metered_homes(db, homes))
+  middles = comparison.compare_all_months(metered_homes(db, db.homes_in(group_id)))
   if trend_months.is_empty() { return GroupFigures { middles } }
-  neighbors = homes.filter(((id, _)) => not db.lives_in(user.id, id))
-  GroupFigures { middles, trends: trend.trends_in(metered_homes(db, neighbors), trend_months) }
+  neighbors = metered_homes(db, other_homes_in(db, user, group_id))
+  GroupFigures { middles, trends: trend.trends_in(neighbors, trend_months) }
+}
+
+fn other_homes_in(db: State, user: User, group_id: Str) -> List<(Text, Home)> {
+  spec own = db.residents.row(user.id)?.home_id
+  claim result == db.homes_in(group_id).filter(((id, _)) => id != own)
+  claim every it in result { it.0 != own and db.homes.row(it.0)?.group_id == group_id }
+
+  own_id = db.residents.get(user.id)?.home_id
+  db.homes_in(group_id).filter(((id, _)) => id != own_id)
 }
 
 // Gives each home its own readings, and its own "like this since" date.

@@ -1,5 +1,5 @@
 // Proves that a home's readings reach an outsider only through its group's middles and its
-// neighbors' trends. Nothing calls this code.
+// neighbors' trends, and that its projects don't at all. Nothing calls this code.
 import calls { CallError }
 import error
 import server/backend { Staff, User }
@@ -16,7 +16,7 @@ import ./middles
 import ./overview
 import ./readings
 import ./reminders
-import ./state { State }
+import ./state { HomeProjects, State }
 
 // Every query that takes `db`. Add a case for each new one.
 pub type Query =
@@ -84,23 +84,49 @@ pub fn readings_change_no_reply(
   // This doesn't call `lives_in`, or a mistake there would change the rule along with the code.
   if db.residents.get(user.id)?.home_id == home_id { return proof_only(true) }
 
-  before = reply_to(db, user, staff, asked)
-  middles_before = middles_shown(db, user, staff, asked, home_id)
-  if other is some(book) {
-    db.logbooks.put(home_id, Private(home_id, book))
-  } else {
-    db.logbooks.remove(home_id)
+  // One search over all the queries is too long, so those that show no middles have their own.
+  if not shows_middles(asked) {
+    return readings_change_no_plain_reply(edit db, user, staff, asked, home_id, other)
   }
 
+  before = reply_to(db, user, staff, asked)
+  middles_before = middles_shown(db, user, staff, asked, home_id)
+  replace_logbook(edit db, home_id, other)
   after = reply_to(db, user, staff, asked)
   middles_after = middles_shown(db, user, staff, asked, home_id)
 
-  // One search over all the queries is too long, so those that show middles go first.
   spec is_hidden = identical(before, after) or not identical(middles_before, middles_after)
   prove if asked is :middles_of(_) { is_hidden }
   prove if asked is :my_middles { is_hidden }
   prove if asked is :my_overview { is_hidden }
   proof_only(is_hidden)
+}
+
+fn shows_middles(asked: Query) -> Bool { asked is :middles_of(_) | :my_middles | :my_overview }
+
+fn readings_change_no_plain_reply(
+  edit db: State,
+  user: User,
+  staff: Staff,
+  asked: Query,
+  home_id: Str,
+  other: Logbook?,
+) -> ProofOnly<Bool> fails nothing {
+  proved require db.residents.row(user.id)?.home_id != home_id and not shows_middles(asked)
+  claim result
+
+  before = reply_to(db, user, staff, asked)
+  replace_logbook(edit db, home_id, other)
+  after = reply_to(db, user, staff, asked)
+  proof_only(identical(before, after))
+}
+
+fn replace_logbook(edit db: State, home_id: Str, other: Logbook?) {
+  if other is some(book) {
+    db.logbooks.put(home_id, Private(home_id, book))
+  } else {
+    db.logbooks.remove(home_id)
+  }
 }
 
 // The middles of the home's group, if this query is meant to show them to this caller. Only the
@@ -124,4 +150,34 @@ fn middles_shown(db: State, user: User, staff: Staff, asked: Query, home_id: Str
     }
     else => none
   }
+}
+
+// Whatever a home's projects become, someone who doesn't live there now is sent the same reply.
+pub fn projects_change_no_reply(
+  edit db: State,
+  user: User,
+  staff: Staff,
+  asked: Query,
+  home_id: Str,
+  other: HomeProjects?,
+) -> ProofOnly<Bool> fails nothing {
+  claim result
+
+  if db.residents.get(user.id)?.home_id == home_id { return proof_only(true) }
+
+  before = reply_to(db, user, staff, asked)
+  if other is some(row) { db.projects.put(home_id, row) } else { db.projects.remove(home_id) }
+  after = reply_to(db, user, staff, asked)
+  proof_only(identical(before, after))
+}
+
+// Whatever a home's readings become, its own household is sent the same trends.
+pub fn own_readings_move_no_trend(edit db: State, user: User, other: Logbook?) -> ProofOnly<Bool> {
+  claim if succeeds { result }
+
+  home_id = db.residents.get(user.id)?.home_id else return proof_only(true)
+  before = overview.get(user, db)?.trends
+  replace_logbook(edit db, home_id, other)
+  after = overview.get(user, db)?.trends
+  proof_only(identical(before, after))
 }

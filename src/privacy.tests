@@ -1,10 +1,12 @@
 // The proof covers the queries. These scenes cover the whole server, with its mutations and its
-// sign-in. Each is played with and without a change to Ann's readings, and fails if any route then
-// sends an outsider something different. access.tests does the same for adding a reading.
+// sign-in. Each is played with and without a change to a home's readings or projects, and fails if
+// any route then sends an outsider something different. access.tests does the same for adding a
+// reading.
 import calls { Edit, Seen }
 import server/scenarios { TestClient, checkpoint }
 import server/two_worlds
 import ../share/logbook { reading, replaced }
+import ../share/project { Project }
 import ./account { joined, mailed_code }
 import ./groups { ListedGroup, gas_townhouses }
 import ./homes { Neighbor }
@@ -12,7 +14,9 @@ import ./household { ask_in, housemate_of, id_of }
 import ./main { play }
 import ./middles { new_block }
 import ./people
+import ./projects { add_project, details }
 import ./reset
+import ./trends { anns_winters }
 
 fn midway() -> Reading { reading("2027-01-20", 170, "Away") }
 
@@ -75,6 +79,59 @@ fn guess_the_reading(outsider: TestClient, home_id: Str) {
   _ = outsider.post_call(Server.readings.add_many(home_id, [guess]))
   _ = outsider.post_call(Server.readings.correct(home_id, guess.date, Edit.of(guess, guess)))
   _ = outsider.post_call(Server.readings.delete(home_id, Seen.of(guess)))
+}
+
+test "no outsider can tell that a home has a project" with scenarios {
+  set_time_limit(10m)
+  two_worlds.run(play, worlds => {
+    block = new_block()
+    (ann, bo) = (block.add("ann", anns_winters()), block.add("bo", anns_winters()))
+    _ = (block.add("cy", anns_winters()), block.add("flo", anns_winters()))
+    lodger = housemate_of(ann, "lodger")
+    ann.client.send(Server.household.remove(ann.home_id, id_of(lodger)))
+
+    attic = Project { id: 1, details: details("Attic insulation", "2025-10-01") }
+    outsiders = [lodger.client, bo.client, block.organizer]
+    expect worlds
+        .secretly(
+          owner: ann.client,
+          outsiders: outsiders,
+          () => ann.client.post_call(Server.projects.add(ann.home_id, attic.details)),
+        )
+        .status()
+      == 200
+
+    // Bo's own project mustn't show it, by its id or by its trends.
+    _ = add_project(bo, "Boiler", "2025-11-01")
+    for outsider in outsiders {
+      unchanged = Edit.of(attic.details, attic.details)
+      _ = outsider.post_call(Server.projects.add(ann.home_id, attic.details))
+      _ = outsider.post_call(Server.projects.correct(ann.home_id, attic.id, unchanged))
+      _ = outsider.post_call(Server.projects.delete(ann.home_id, Seen.of(attic)))
+    }
+
+    run_the_club(block.organizer)
+  })
+}
+
+// Cy's totals are the same either way, and so is which of Cy's months pass the 45 days.
+test "no route tells whether one or two neighbors can be measured" with scenarios {
+  set_time_limit(10m)
+  two_worlds.run(play, worlds => {
+    block = new_block()
+    (ann, _) = (block.add("ann", anns_winters()), block.add("bo", anns_winters()))
+    _ = add_project(ann, "Attic insulation", "2025-10-01")
+    cy = block.add("cy", [
+      reading("2024-09-15", 0), reading("2025-01-01", 1080), reading("2025-10-01", 3810),
+      reading("2026-01-01", 4730),
+    ])
+    _ = worlds.secretly(
+      owner: cy.client,
+      outsiders: [ann.client, block.organizer],
+      () => cy.client.post_call(Server.readings.add(cy.home_id, reading("2024-11-04", 500))),
+    )
+    run_the_club(block.organizer)
+  })
 }
 
 // Makes the calls for which two_worlds finds no arguments.
