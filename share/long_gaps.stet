@@ -33,15 +33,8 @@ pub fn long_gap_in(logbook: Logbook, month: YearMonth, most_days: Int) -> LongGa
         (day_of(readings[j - 1]) <= day < day_of(readings[j])) == (j == i)
       }
 
-      prove not is_read_often(logbook, month, most_days)
       return LongGap { from: earlier.date, to: later.date }
     }
-  }
-
-  prove every i in 1..readings.size {
-    day_of(readings[i]) - day_of(readings[i - 1]) <= most_days
-      or day_of(readings[i - 1]) >= end_of(month)
-      or day_of(readings[i]) <= start_of(month)
   }
 
   none

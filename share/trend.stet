@@ -104,11 +104,6 @@ pub fn trend_in(neighbors: [MeteredHome], month: YearMonth) -> Trend? {
 
   percents = neighbors.filter_map(home => yearly_change(home, month))
   if month.plus_months(-12) is some(before) {
-    prove is_year_before(before, month)
-    prove every home in neighbors {
-      if yearly_change(home, month) is not none { home.joins(before) and home.joins(month) }
-    }
-
     prove percents.size == neighbors.count(home => yearly_change(home, month) is not none)
     prove percents.size <= neighbors.count(home => home.joins(before) and home.joins(month))
   }
@@ -145,13 +140,6 @@ pub proof fn only_totals_make_a_trend(
 
   claim trend_in(neighbors, month) == trend_in(others, month)
 
-  if month.plus_months(-12) is some(before) { prove is_year_before(before, month) }
-  prove every i, home in neighbors {
-    yearly_change(home, month) == yearly_change(others[i], month)
-  }
-
   prove neighbors.map(home => yearly_change(home, month))
     == others.map(home => yearly_change(home, month))
-  prove neighbors.filter_map(home => yearly_change(home, month))
-    == others.filter_map(home => yearly_change(home, month))
 }

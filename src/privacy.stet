@@ -96,8 +96,6 @@ pub fn readings_change_no_reply(
   middles_after = middles_shown(db, user, staff, asked, home_id)
 
   spec is_hidden = identical(before, after) or not identical(middles_before, middles_after)
-  prove if asked is :middles_of(_) { is_hidden }
-  prove if asked is :my_middles { is_hidden }
   prove if asked is :my_overview { is_hidden }
   proof_only(is_hidden)
 }
