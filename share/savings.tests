@@ -65,7 +65,7 @@ test "a result includes the other projects from its first year-before month to i
 
 // A home that uses `earlier` on each day of 2024, and all that a meter can show on each day of
 // 2025, with a new meter each day.
-fn extreme(earlier: fn(Date) -> logbook.MeterNumber) -> MeteredHome {
+pub fn extreme(earlier: fn(Date) -> logbook.MeterNumber) -> MeteredHome {
   readings = day("2024-01-01").through(day("2026-01-01")).map(date => {
     eve = date.plus_days(-1) else never
     old_number = if eve.year == 2025 { 99_999_999 } else { earlier(eve) }

@@ -2,6 +2,7 @@
 import test_tabs { BrowserTab, css }
 import server/scenarios
 import ../share/logbook { Reading, reading }
+import ../share/savings { extreme }
 import ./groups { put_in_group }
 import ./homes { Neighbor, like_this_since }
 import ./main { play }
@@ -203,5 +204,32 @@ test "a new project has no months yet, and a deleted one no screen" with scenari
     delete_project(ann, ann.client.send(Server.overview.get())?.projects.first() else never)
     tab.reload()
     expect tab.has_text(css("main"), "Your home has no such project.")
+  })
+}
+
+test "the page keeps up with 50 projects, and with figures that are too large for an Int"
+    with scenarios, test_tabs {
+  set_time_limit(5m)
+  play(() => {
+    block = new_block()
+    paste = [(block.add("ann", []), extreme(_ => 99_999_999))] + ["bo", "cy", "di"].map(
+      name => (block.add(name, []), extreme(date => if date.day == 1 { 1 } else { 0 }))
+    )
+    for (resident, home) in paste {
+      _ = resident.client.send(Server.readings.add_many(resident.home_id, home.logbook.readings))
+    }
+
+    ann = paste[0].0
+    for i in 1..50 {
+      _ = add_project(ann, "Bulb {i}", "2024-12-{(i % 31 + 1).zero_pad(2)}")
+    }
+
+    _ = add_project(ann, "Attic insulation", "2025-01-01")
+    expect ann.client.open_tab("/").count(css(".marked li")) == 50
+    tab = open_project(ann)
+    expect table_rows(tab)[0]
+      == "January 2025 | 3,099,999,969 kWh | +309,999,996,800% | 9,609,999,807,800,000,961 kWh | 3,099,999,969 kWh | Counts"
+    expect tab.texts(css(".stats dd")) == ["111,389,997,772,200,011,139 kWh", "36,499,999,635 kWh"]
+    expect dots(tab, "middle").size == 12
   })
 }

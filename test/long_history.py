@@ -1,6 +1,7 @@
 #!/usr/bin/env python3
 """Gives the built server a group whose homes were each read on every day from 2000 through 2026,
-and checks every month's middle and change, before and after a restart."""
+and checks every month's middle and change, and the trends for 50 projects, before and after a
+restart."""
 import calendar
 import contextlib
 import datetime
@@ -93,6 +94,29 @@ def check_middles(resident):
     assert [month.get("change") for month in months] == [None] + [0] * (len(months) - 1)
 
 
+def add_projects(resident):
+    """Adds one for every half year from 2001 on, and the last for 2026."""
+    home_id = resident.call("homes/mine")["id"]
+    dates = [f"{year}-{month}-01" for year in range(2001, 2026) for month in ("01", "07")][:49] + ["2026-01-01"]
+    for date in dates:
+        resident.call("projects/add", home_id=home_id, details={"name": "é" * 60, "date": date})
+
+
+def check_trends(resident):
+    started = time.monotonic()
+    overview = resident.call("overview/get")
+    print(f"With 50 projects, it took {time.monotonic() - started:.3f} s.")
+    assert len(overview["projects"]) == 50
+
+    # Every home uses the same each day, so only a leap day makes a trend.
+    leap_years = {f"{year}-02": 4 for year in range(2004, 2027, 4)}
+    years_after = {f"{year}-02": -3 for year in range(2001, 2027, 4)}
+    months = [f"{year}-{month:02}" for year in range(2001, 2027) for month in range(1, 13)]
+    assert [(it["month"], it["percent"]) for it in overview["trends"]] == [
+        (month, (leap_years | years_after).get(month, 0)) for month in months
+    ]
+
+
 def main(folder):
     with running_server(folder):
         residents = [sign_up(folder, f"user{use}") for use in DAILY_USES]
@@ -104,10 +128,13 @@ def main(folder):
         group_id = organizer.call("groups/add", details={"name": "All", "home_types": ["duplex"], "heatings": ["gas"]})
         for home in organizer.call("groups/club")["homes"]:
             organizer.call("groups/place", seen=home["placement"], group_id=group_id)
+        add_projects(residents[2])
         check_middles(residents[0])
+        check_trends(residents[2])
 
     with running_server(folder):
         check_middles(residents[1])
+        check_trends(residents[2])
 
 
 with tempfile.TemporaryDirectory() as temporary:
