@@ -1,7 +1,8 @@
 # Notes
 
 ## Open questions
-- **Does "Too early to tell" name the other projects that it includes?** We name them as soon as one month counts, since that month's row already includes them. We could instead wait until there's a total. Only that sentence depends on this.
+- **Is it all right that a bill's middle waits for its months to end?** We work it out from the monthly middles, so a bill that ends in mid-January says "Fewer than three homes" until three homes cover all of January. The middle of the homes' own use over just those days would come sooner, and fits the ticket's cases too. But anyone could then ask for one day after another, and read off a neighbor's daily use and the dates of their readings.
+- **Is a bill from before a home's "like this since" date set against the middle?** We show both figures and no difference, as a month's row does, since the home's form promises that it won't be compared. Only that figure depends on this.
 
 ## Rules that always hold
 
@@ -47,6 +48,12 @@
 - A result sets only whole months after the project against the same whole months before it, and is exactly the sum of the rows that count.
 - Results are never added together.
 
+### Bills
+- A home's use for two periods that meet adds up to exactly its use for the whole.
+- From one reading's date to the next, it's exactly what the Readings screen lists for them.
+- A period's middle comes from the group's monthly middles alone, so it tells nothing more of a neighbor. For a calendar month, it's that month's middle.
+- Checking a bill saves nothing, and gives no verdict.
+
 ## Other rules
 - A person lives in one home at a time, and a home has one meter at a time.
 - A meter's number is whole kWh, of up to eight digits. Dates start at the year 2000.
@@ -81,5 +88,11 @@
 - A month counts if the home can be measured in it and it has a trend. Its expected use is its total of a year before, moved by the trend, to the nearest kWh. Halves round up, here and in each percent.
 - A month that doesn't count shows what's known of it, no expected use, and the first reason that applies: the readings don't cover it, they don't cover the year before, they're too far apart, nothing was used a year before, or "Fewer than three neighbors".
 - With fewer than three months that count, a result is "Too early to tell", and has no total. If the sums of expected and used differ by at most 5% of the expected, it's "No clear difference". Otherwise it's "Saved" or "Used more", with the difference and its nearest percent of the expected, unless nothing was expected.
-- A result says that it includes each other project that's dated after the first day of the earliest year-before month used, and no later than the last day of the last month that counts.
-- The overview shows the result of the latest-dated project, or of the one that was added last if several share that date. Its chart marks each project, at the edge if it's outside the months that are drawn.
+- A result says that it includes each other project that's dated after the first day of the earliest year-before month used, and no later than the last day of the last month that counts. "Too early to tell" does too, as soon as one month counts.
+- A result that has a total says that it's an estimate. Until six months count, it adds that it's rough.
+- Under "Latest project", the overview shows the result of the latest-dated project, or of the one that was added last if several share that date. Its chart marks each project, at the edge if it's outside the months that are drawn.
+- A bill's period runs from the start of its first date to the start of its second. Both are from the year 2000 on, and the second is 1 to 366 days after the first. They needn't have come. Other dates get the first of those that they break, and no figures.
+- A home's use in a period is the sum of its days, shown with their number and the kWh a day. If its readings miss any, it's told how many instead, and gets no difference from the middle.
+- For a period's middle, each month's middle is spread evenly over that month's days, as the use between two readings is, and the period's days are added up. If any of them is in a month with no middle, it says "Fewer than three homes". It shows even if the home's own readings miss days. A home in no group is shown nothing about a group.
+- A period that begins before the home's "like this since" date shows its use and the middle, and "Before your home changed" in place of the difference.
+- A bill's dates stay on the screen only. They aren't sent to the server or kept on the device.
