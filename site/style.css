@@ -30,6 +30,7 @@ fieldset[name=code] { display: contents }
 
 main > .alert { max-width: none }
 h1 { overflow-wrap: anywhere }
+.eyebrow { font-size: 0.8rem; font-weight: 600; letter-spacing: 0.06em; text-transform: uppercase; color: var(--muted-foreground) }
 .spread { display: flex; justify-content: space-between; align-items: start; gap: 1rem }
 .columns.top { align-items: start }
 .columns.apart { column-gap: 3rem }

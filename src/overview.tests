@@ -188,9 +188,11 @@ test "the overview has the latest-dated project's result, and the same months as
     (ann, _) = (block.add("ann", anns_winters()), add_neighbors(block))
     tab = ann.client.open_tab("/")
     months = table_rows(tab)
-    expect results(tab).is_empty()
+    expect results(tab).is_empty() and not tab.is_visible("Latest project")
     _ = add_project(ann, "Attic insulation", "2025-10-01")
     tab.reload()
+    expect tab.texts(css(".project hgroup > *"))
+      == ["Latest project", "Attic insulation", "October 1, 2025"]
     expect results(tab) == saved_270 and table_rows(tab) == months
 
     _ = (add_project(ann, "Chest freezer", "2025-11-20"), add_project(ann, "Boiler", "2024-10-01"))

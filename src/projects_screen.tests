@@ -1,5 +1,6 @@
 import test_tabs { BrowserTab, css }
 import server/scenarios { becomes_true, move_clock }
+import ../share/logbook { Reading, day }
 import ./homes { neighbor }
 import ./household { housemate_of }
 import ./main { play }
@@ -80,6 +81,35 @@ test "a result names the other projects that it includes, and the latest is list
       "1,760 kWh",
       "1,490 kWh",
     ]
+  })
+}
+
+// Readings on the first of each month, from January 2025 on.
+fn steady(months: Int) -> List<Reading> {
+  List.filled_by(months + 1, i => Reading {
+    date: day("2025-01-01").plus_months(i) else never,
+    number: 300 * i,
+  })
+}
+
+test "a result is called rough until six months count" with scenarios, test_tabs {
+  play(() => {
+    (counted, caution) = each(
+      (5, "This is an estimate, and rough until about six months count."),
+      (6, "This is an estimate."),
+      (11, "This is an estimate."),
+    )
+    block = new_block()
+    for name in ["bo", "cy", "di"] { _ = block.add(name, steady(12 + counted)) }
+
+    // All twelve of its months are listed, however many count.
+    ann = block.add("ann", steady(24))
+    attic = add_project(ann, "Attic insulation", "2026-01-01")
+    for address in ["/", "/projects", "/projects/{attic.id}"] {
+      tab = ann.client.open_tab(address)
+      expect results(tab)[1] == "Over {counted} months, you used within 5% of what was expected."
+      expect tab.texts(css(".project small")) == [caution]
+    }
   })
 }
 

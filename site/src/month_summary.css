@@ -1,6 +1,5 @@
 .verdict { display: flex; gap: 1rem; align-items: start }
 .verdict h2 { font: 700 1.5rem / 1.2 var(--font-heading) }
-.eyebrow { font-size: 0.8rem; font-weight: 600; letter-spacing: 0.06em; text-transform: uppercase; color: var(--muted-foreground) }
 
 .emblem { flex: none; display: grid; place-items: center; width: 3.5rem; height: 3.5rem; border-radius: 50% }
 .emblem :global(svg) { width: 1.75rem; height: 1.75rem }

@@ -43,7 +43,9 @@ view HomeOverview(mine: Overview) {
   <NextSteps mine={mine}/>
   if @featured is some(featured) { <MonthSummary shown={featured}/> }
   if @projects.first() is some(latest) {
-    <ProjectSummary mine={mine} project={latest}><ProjectHeading project={latest}/></ProjectSummary>
+    <ProjectSummary mine={mine} project={latest}>
+      <ProjectHeading project={latest} label="Latest project"/>
+    </ProjectSummary>
   }
   if @history.any(it => it.own.whole() is not none or it.group is not none) {
     <LineChart

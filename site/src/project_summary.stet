@@ -38,16 +38,23 @@ pub view ProjectSummary(mine: Overview, project: Project, children: view() = vie
         <div><dt>"Expected"</dt><dd class="expected">{kwh(sums.expected)}</dd></div>
         <div><dt>"Used"</dt><dd class="used">{kwh(sums.used)}</dd></div>
       </dl>
-      <small class="muted">"This is an estimate, and rough until about six months count."</small>
+      <small class="muted">
+        if @counted < 6 {
+          "This is an estimate, and rough until about six months count."
+        } else {
+          "This is an estimate."
+        }
+      </small>
     }
   </section>
 }
 
 // Names a project above its result, and links to its months.
-pub view ProjectHeading(project: Project) {
+pub view ProjectHeading(project: Project, label: Str? = none) {
   live name = project.details.name
 
   <hgroup>
+    if label is some(text) { <p class="eyebrow">{text}</p> }
     <h2><a href="/projects/{project.id}" aria-label="Month by month for {@name}">{@name}</a></h2>
     <p>{locale.date(project.details.date, :long)}</p>
   </hgroup>
