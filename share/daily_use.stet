@@ -30,6 +30,33 @@ pub fn use_on(logbook: Logbook, day: Int) -> Int? {
   share(try used_between(earlier, later), day_of(later) - day_of(earlier), day - day_of(earlier))
 }
 
+// `used` is the kWh on the days that the readings cover, and `missing_days` counts the others.
+pub data Tally { used: Int, missing_days: Size }
+
+// The total, if no day is missing.
+pub fn Tally.whole(self) -> Int? {
+  if @missing_days == 0 { @used } else { none }
+}
+
+// Adds up the days from `from` up to `to`, which isn't included.
+pub fn use_over(logbook: Logbook, from: Int, to: Int) -> Tally {
+  claim result.used == sum_of_days(logbook, from, to)
+  claim result.missing_days
+    == range_list(from, to).count(day => not is_covered(logbook.readings, day))
+  claim (result.missing_days == 0) == every day in from..to { is_covered(logbook.readings, day) }
+  claim result.used >= 0
+
+  var used = 0, missing_days = 0
+  for day in from..to {
+    match use_on(logbook, day) {
+      some(units) => used += units
+      none => missing_days += 1
+    }
+  }
+
+  Tally { used, missing_days }
+}
+
 // Returns the position of the first reading that was made after this day.
 pub fn next_reading(logbook: Logbook, day: Int) -> Int {
   claim 0 <= result <= logbook.readings.size

@@ -5,23 +5,23 @@ pub fn month_of(text: Str) -> YearMonth { YearMonth.parse(text) else panic("that
 test "a reading on the first of the next month completes a month, and one on its last day doesn't" {
   (march, first) = (month_of("2026-03"), reading("2026-03-01", 0))
   expect use_in(Logbook([first, reading("2026-04-01", 310)]), march)
-    == MonthUse { used: 310, missing_days: 0 }
+    == Tally { used: 310, missing_days: 0 }
   expect use_in(Logbook([first, reading("2026-03-31", 300)]), march)
-    == MonthUse { used: 300, missing_days: 1 }
+    == Tally { used: 300, missing_days: 1 }
 }
 
 test "two readings can cover several months, across a new year and a leap day" {
   book = Logbook([reading("2023-12-22", 0), reading("2024-03-11", 800)])
-  expect use_in(book, month_of("2023-12")) == MonthUse { used: 100, missing_days: 21 }
-  expect use_in(book, month_of("2024-01")) == MonthUse { used: 310, missing_days: 0 }
-  expect use_in(book, month_of("2024-02")) == MonthUse { used: 290, missing_days: 0 }
-  expect use_in(book, month_of("2024-03")) == MonthUse { used: 100, missing_days: 21 }
+  expect use_in(book, month_of("2023-12")) == Tally { used: 100, missing_days: 21 }
+  expect use_in(book, month_of("2024-01")) == Tally { used: 310, missing_days: 0 }
+  expect use_in(book, month_of("2024-02")) == Tally { used: 290, missing_days: 0 }
+  expect use_in(book, month_of("2024-03")) == Tally { used: 100, missing_days: 21 }
 }
 
 test "February has a leap day in 2000, but not in 2100" {
   (year, days) = each((2000, 29), (2100, 28))
   book = Logbook([reading("{year}-02-01", 0), reading("{year}-02-28", 270)])
-  expect use_in(book, month_of("{year}-02")) == MonthUse { used: 270, missing_days: days - 27 }
+  expect use_in(book, month_of("{year}-02")) == Tally { used: 270, missing_days: days - 27 }
 }
 
 test "a gap in the middle of a month leaves it incomplete" {
@@ -31,7 +31,7 @@ test "a gap in the middle of a month leaves it incomplete" {
     replaced("2026-03-12", none, 0),
     reading("2026-04-01", 200),
   ])
-  expect use_in(book, month_of("2026-03")) == MonthUse { used: 290, missing_days: 2 }
+  expect use_in(book, month_of("2026-03")) == Tally { used: 290, missing_days: 2 }
 }
 
 type Wait = Int where 1 <= it <= 70

@@ -1,9 +1,10 @@
 // A household's months, each beside its group's.
 import time { YearMonth }
 import ../../share/comparison { GroupMonth, MeteredHome }
+import ../../share/daily_use { Tally }
 import ../../share/logbook { Logbook }
 import ../../share/long_gaps { LongGap, long_gap_in, most_days_apart }
-import ../../share/monthly_use { MonthUse, use_in }
+import ../../share/monthly_use { use_in }
 import ../../share/verdict { Verdict }
 import ../../src/overview { Overview }
 
@@ -15,7 +16,7 @@ pub fn metered_home(mine: Overview) -> MeteredHome {
 // reason to give if the month is compared but has no verdict.
 pub data HomeMonth {
   key month: YearMonth,
-  own: MonthUse,
+  own: Tally,
   compared: Int?,
   change: Int?,
   obstacle: Obstacle,
