@@ -1,4 +1,6 @@
+import ./comparison { MeteredHome, compare_all_months }
 import ./logbook { Reading, day, reading, replaced }
+import ./monthly_use { month_of }
 
 fn period(from: Str, to: Str) -> Period { Period(day(from), day(to)) }
 
@@ -12,6 +14,21 @@ pub fn anns_spring() -> List<Reading> {
 // The same, but that her meter was replaced on April 14.
 pub fn anns_two_meters(old_number: logbook.MeterNumber?) -> List<Reading> {
   anns_spring()[..2] + [replaced("2026-04-14", old_number, 0), reading("2026-06-01", 960)]
+}
+
+// Readings on the first of March, April, May and June.
+pub fn monthly_spring(numbers: [logbook.MeterNumber]) -> List<Reading> {
+  List.filled_by(numbers.size, i => reading("2026-0{3 + i}-01", numbers[i]))
+}
+
+// The middles of a home that has these readings, Bo's and Cy's.
+fn middles_with(readings: [Reading]) -> List<GroupMonth> {
+  homes: List<List<Reading>> = [
+    readings.list(),
+    monthly_spring([0, 620, 1070, 1380]),
+    monthly_spring([0, 310, 550, 705]),
+  ]
+  compare_all_months(homes.map(it => MeteredHome { logbook: Logbook(it) }))
 }
 
 test "a period has 1 to 366 days, from the year 2000 on" {
@@ -47,4 +64,53 @@ test "no unit is lost or gained where two periods meet, on any day" {
   (from, to) = (day("2024-02-10"), day("2024-03-20"))
   between = from.plus_days(each(1..39)) else never
   expect Period(from, between).use_in(book).used + Period(between, to).use_in(book).used == 108
+}
+
+test "a period's middle is its part of each month's, and takes one for every day" {
+  middles = middles_with(anns_spring())
+  expect period("2026-03-15", "2026-04-14").middle_in(middles) == 535
+  expect period("2026-03-01", "2026-04-01").middle_in(middles) == 620
+  expect period("2026-03-10", "2026-05-10").middle_in(middles) == 980
+  expect period("2026-05-31", "2026-06-01").middle_in(middles) == 10
+  expect period("2026-05-31", "2026-06-02").middle_in(middles) is none
+  expect period("2026-02-28", "2026-03-02").middle_in(middles) is none
+  expect period("2026-03-15", "2026-05-10").middle_in([middles[0], middles[2]]) is none
+  expect period("2025-03-15", "2025-04-14").middle_in(middles) is none
+}
+
+test "the middle home, if it's read on each first, is never a kWh off the middle" {
+  readings = monthly_spring([0, 400, 777])
+  from = day("2026-03-01").plus_days(each(0..40)) else never
+  bill = Period(from, from.plus_days(17) else never)
+  expect bill.middle_in(middles_with(readings)) == bill.use_in(Logbook(readings)).whole()
+}
+
+type Start = Int where 0 <= it <= 500
+type Length = Int where 1 <= it <= 366
+
+// The model goes a month at a time, and rounds nothing.
+test "a middle is within a kWh of the months' exact parts" (
+  start: Start,
+  days: Length,
+  sizes: [u32; 30],
+  without: u8,
+) {
+  months = month_of("2023-11").through(month_of("2026-04"))
+  middles = List
+    .filled_by(30, i => GroupMonth { month: months[i], homes: 3, middle: sizes[i] })
+    .filter(it => it.month != months.get(without))
+  from = day("2023-11-01").plus_days(start) else never
+  dates = from.through(from.plus_days(days - 1) else never)
+  found = Period(from, from.plus_days(days) else never).middle_in(middles)
+  if dates.any(date => date.year_month() == months.get(without)) {
+    expect found is none
+    return
+  }
+
+  exact = middles.sum(it => {
+    taken = dates.count(date => date.year_month() == it.month)
+    F64(it.middle * taken) / F64(it.month.last_day().day)
+  })
+
+  expect (F64(found else never) - exact).abs() < 1.0
 }

@@ -12,7 +12,7 @@ pub proof fn a_reading_starts_its_day(reading: Reading, date: Date) {
 
 // Returns what the day at `index` gets, when `units` are spread over `days`. It's the running total
 // that's rounded, so the units that are left over fall at even intervals, and not all in one month.
-fn share(units: Int, days: Int, index: Int) -> Int {
+pub fn share(units: Int, days: Int, index: Int) -> Int {
   require units >= 0 and 0 <= index < days
   claim units / days <= result <= units / days + 1
 
