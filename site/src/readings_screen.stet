@@ -10,6 +10,7 @@ import widgets/menus
 import ../../share/logbook { Reading }
 import ../../src/homes
 import ../../src/readings
+import ./bill_check { BillCheck }
 import ./layout { Shell }
 import ./reading_forms { AddReadingButton, CorrectionDialog }
 import ./spreadsheet_menu { SpreadsheetMenu }
@@ -62,6 +63,7 @@ view ReadingsScreen() at "/readings" in Shell {
       <AddReadingButton home_id={@home.id} saved={@saved}/>
     </div>
   </header>
+  <BillCheck home={@home} saved={@saved}/>
   if @saved.is_empty() {
     <p class="empty">"There are no readings yet. Start with what your meter says today."</p>
   } else {

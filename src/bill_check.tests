@@ -1,0 +1,188 @@
+// Checking a bill's dates on the Readings screen.
+import test_tabs { BrowserTab, css }
+import server/scenarios { becomes_true }
+import ../share/bill { anns_spring, anns_two_meters, monthly_spring }
+import ../share/logbook { Reading, reading }
+import ./groups { put_in_group }
+import ./homes { Neighbor, like_this_since, neighbor }
+import ./main { play }
+import ./middles { Block, new_block }
+import ./readings { enter }
+import ./readings_screen { table_rows }
+
+// Adds Ann, Bo and Cy.
+pub fn three_homes(
+  block: Block,
+  anns: [Reading] = anns_spring(),
+) -> (Neighbor, Neighbor, Neighbor) {
+  (
+    block.add("ann", anns),
+    block.add("bo", monthly_spring([0, 620, 1070, 1380])),
+    block.add("cy", monthly_spring([0, 310, 550, 705])),
+  )
+}
+
+// Gives the figures, or else what's said in their place.
+fn shown(tab: BrowserTab) -> Text {
+  tab.texts(css(".bill dd, .bill [role=status] p")).join(" | ")
+}
+
+pub fn check_bill(tab: BrowserTab, from: Str, to: Str) -> Text {
+  tab.type("From", from)
+  tab.type("To", to)
+  shown(tab)
+}
+
+fn about(middle: Str) -> Text { "About {middle} kWh | Estimated from whole months" }
+
+const no_middle = "– | Fewer than three homes"
+
+test "a bill from one reading to the next has the use that's listed for them"
+    with scenarios, test_tabs {
+  play(() => {
+    (ann, _, cy) = three_homes(new_block())
+    tab = ann.client.open_tab("/readings")
+    expect check_bill(tab, "2026-03-15", "2026-04-14")
+      == "750 kWh | 30 days, 25.0 kWh a day | {about("535")} | 215 kWh above"
+    expect table_rows(tab)[1] == "Apr 14, 2026 | 02170 | 750 kWh | 30 | 25.0"
+    expect check_bill(cy.client.open_tab("/readings"), "2026-03-15", "2026-04-14")
+      == "274 kWh | 30 days, 9.1 kWh a day | {about("535")} | 261 kWh below"
+  })
+}
+
+test "a bill for a calendar month has that month's figures" with scenarios, test_tabs {
+  play(() => {
+    tab = three_homes(new_block()).0.client.open_tab("/readings")
+    expect check_bill(tab, "2026-03-01", "2026-04-01")
+      == "845 kWh | 31 days, 27.3 kWh a day | {about("620")} | 225 kWh above"
+    tab.click("Overview")
+    expect table_rows(tab)[3].starts_with("March 2026 | 845 kWh | 620 kWh | 3 | 225 kWh above")
+  })
+}
+
+test "two bills that meet add up to the whole, on one meter or two" with scenarios, test_tabs {
+  play(() => {
+    (ann, _, _) = three_homes(new_block(), anns: each(anns_spring(), anns_two_meters(2170)))
+    tab = ann.client.open_tab("/readings")
+    expect check_bill(tab, "2026-03-10", "2026-03-20")
+      == "275 kWh | 10 days, 27.5 kWh a day | {about("200")} | 75 kWh above"
+    expect check_bill(tab, "2026-03-20", "2026-05-10")
+      == "1,145 kWh | 51 days, 22.5 kWh a day | {about("780")} | 365 kWh above"
+    expect check_bill(tab, "2026-03-10", "2026-05-10")
+      == "1,420 kWh | 61 days, 23.3 kWh a day | {about("980")} | 440 kWh above"
+  })
+}
+
+test "a bill with days that aren't covered has no total and no difference"
+    with scenarios, test_tabs {
+  play(() => {
+    block = new_block()
+    tab = three_homes(block).0.client.open_tab("/readings")
+    expect check_bill(tab, "2026-05-20", "2026-06-10") == "– | 9 days aren't covered | {no_middle}"
+    expect check_bill(tab, "2026-05-20", "2026-06-02") == "– | 1 day isn't covered | {no_middle}"
+    expect check_bill(block.add("di", []).client.open_tab("/readings"), "2026-03-15", "2026-04-14")
+      == "– | 30 days aren't covered | {about("535")}"
+  })
+}
+
+test "the days before an unseen last number aren't covered" with scenarios, test_tabs {
+  play(() => {
+    tab = three_homes(new_block(), anns: anns_two_meters(none)).0.client.open_tab("/readings")
+    expect check_bill(tab, "2026-03-10", "2026-05-10") == "– | 30 days aren't covered | {no_middle}"
+  })
+}
+
+test "a home that's taken out of its group sees only its own use, and leaves too few"
+    with scenarios, test_tabs {
+  play(() => {
+    block = new_block()
+    (ann, _, cy) = three_homes(block)
+    (anns, cys) = (ann.client.open_tab("/readings"), cy.client.open_tab("/readings"))
+    expect check_bill(anns, "2026-03-15", "2026-04-14").contains(about("535"))
+    expect check_bill(cys, "2026-03-15", "2026-04-14").contains(about("535"))
+
+    put_in_group(block.organizer, cy.home_id, none)
+    expect becomes_true(5s, () => shown(anns) == "750 kWh | 30 days, 25.0 kWh a day | {no_middle}")
+    expect becomes_true(5s, () => shown(cys) == "274 kWh | 30 days, 9.1 kWh a day")
+    expect not cys.screen().contains("group")
+  })
+}
+
+test "dates that don't make a period are told what's wrong, and get no figures"
+    with scenarios, test_tabs {
+  play(() => {
+    tab = three_homes(new_block()).0.client.open_tab("/readings")
+    expect shown(tab) == "Enter both dates."
+    expect check_bill(tab, "2025-06-01", "2026-06-02")
+      == "– | 274 days aren't covered | {no_middle}"
+    expect check_bill(tab, "2025-06-01", "2026-06-03") == "The dates can be at most 366 days apart."
+    not_after = "The second date has to be after the first."
+    expect check_bill(tab, "2026-03-15", "2026-03-15") == not_after
+    expect check_bill(tab, "2026-04-14", "2026-03-15") == not_after
+    expect check_bill(tab, "1999-12-31", "2000-01-31") == "Enter dates in 2000 or later."
+    expect check_bill(tab, "9999-12-30", "9999-12-31") == "– | 1 day isn't covered | {no_middle}"
+    expect check_bill(tab, "2026-03-15", "") == "Enter both dates."
+  })
+}
+
+test "a bill that begins before the home's \"like this since\" date has no difference"
+    with scenarios, test_tabs {
+  play(() => {
+    block = new_block()
+    (ann, _, _) = three_homes(block)
+    _ = block.add("di", anns_spring())
+    ann.describe(like_this_since("2026-03-15"))
+    tab = ann.client.open_tab("/readings")
+    expect check_bill(tab, "2026-03-01", "2026-04-01")
+      == "845 kWh | 31 days, 27.3 kWh a day | {about("620")} | – | Before your home changed"
+    expect check_bill(tab, "2026-03-15", "2026-03-16")
+      == "25 kWh | 1 day, 25.0 kWh a day | {about("20")} | 5 kWh above"
+  })
+}
+
+test "no bill tells when in a month a neighbor's use fell, or that they've read a part of one"
+    with scenarios, test_tabs {
+  play(() => {
+    (ann, bo, cy) = three_homes(new_block(), anns: anns_spring() + [reading("2026-06-20", 3500)])
+    enter(cy, [reading("2026-06-20", 800)])
+    tab = ann.client.open_tab("/readings")
+    bills = [
+      ("2026-03-09", "2026-03-10"), ("2026-03-15", "2026-04-14"), ("2026-06-01", "2026-06-10"),
+    ]
+    before = bills.map(((from, to)) => check_bill(tab, from, to))
+
+    // Bo, whose home is the middle, was away for a week.
+    enter(bo, [reading("2026-03-08", 200), reading("2026-03-15", 207), reading("2026-06-20", 1600)])
+    tab.reload()
+    expect bills.map(((from, to)) => check_bill(tab, from, to)) == before
+  })
+}
+
+test "a bill follows a new reading, and its dates aren't kept" with scenarios, test_tabs {
+  play(() => {
+    ann = neighbor("ann")
+    enter(ann, [reading("2027-02-09", 4000)])
+    tab = ann.client.open_tab("/readings")
+    expect check_bill(tab, "2027-02-15", "2027-02-25") == "– | 10 days aren't covered"
+    tab.click("Add a reading")
+    tab.type("Number on the meter", "4200")
+    tab.click("Save reading")
+    expect shown(tab) == "100 kWh | 10 days, 10.0 kWh a day"
+
+    tab.reload()
+    expect tab.value("From") == "" and tab.value("To") == "" and shown(tab) == "Enter both dates."
+  })
+}
+
+test "a middle that hasn't come isn't put down to too few homes" with scenarios, test_tabs {
+  play(() => {
+    tab = three_homes(new_block()).0.client.open_tab("/readings")
+    tab.set_network(:offline)
+    expect check_bill(tab, "2026-03-15", "2026-04-14")
+      == "750 kWh | 30 days, 25.0 kWh a day | – | Loading…"
+    scenarios.wait(each(1s, 2m))
+    expect not tab.is_visible("Fewer than three homes")
+    tab.set_network(:ok)
+    expect becomes_true(1m, () => shown(tab).ends_with("215 kWh above"))
+  })
+}
