@@ -2,7 +2,7 @@
 import test_tabs { BrowserTab, css }
 import server/scenarios { becomes_true }
 import ../share/bill { anns_spring, anns_two_meters, monthly_spring }
-import ../share/logbook { Reading, reading }
+import ../share/logbook { Reading, day, reading }
 import ./groups { put_in_group }
 import ./homes { Neighbor, like_this_since, neighbor }
 import ./main { play }
@@ -36,6 +36,7 @@ pub fn check_bill(tab: BrowserTab, from: Str, to: Str) -> Text {
 fn about(middle: Str) -> Text { "About {middle} kWh | Estimated from whole months" }
 
 const no_middle = "– | Fewer than three homes"
+const unfinished = "Enter two valid dates, in 2000 or later."
 
 test "a bill from one reading to the next has the use that's listed for them"
     with scenarios, test_tabs {
@@ -112,7 +113,7 @@ test "dates that don't make a period are told what's wrong, and get no figures"
     with scenarios, test_tabs {
   play(() => {
     tab = three_homes(new_block()).0.client.open_tab("/readings")
-    expect shown(tab) == "Enter both dates."
+    expect shown(tab) == unfinished
     expect check_bill(tab, "2025-06-01", "2026-06-02")
       == "– | 274 days aren't covered | {no_middle}"
     expect check_bill(tab, "2025-06-01", "2026-06-03") == "The dates can be at most 366 days apart."
@@ -121,7 +122,10 @@ test "dates that don't make a period are told what's wrong, and get no figures"
     expect check_bill(tab, "2026-04-14", "2026-03-15") == not_after
     expect check_bill(tab, "1999-12-31", "2000-01-31") == "Enter dates in 2000 or later."
     expect check_bill(tab, "9999-12-30", "9999-12-31") == "– | 1 day isn't covered | {no_middle}"
-    expect check_bill(tab, "2026-03-15", "") == "Enter both dates."
+
+    // A field takes a year of two digits for one that's still being typed.
+    expect check_bill(tab, "2026-03-15", "0026-04-14") == unfinished
+    expect check_bill(tab, "2026-03-15", "") == unfinished
   })
 }
 
@@ -170,7 +174,7 @@ test "a bill follows a new reading, and its dates aren't kept" with scenarios, t
     expect shown(tab) == "100 kWh | 10 days, 10.0 kWh a day"
 
     tab.reload()
-    expect tab.value("From") == "" and tab.value("To") == "" and shown(tab) == "Enter both dates."
+    expect tab.value("From") == "" and tab.value("To") == "" and shown(tab) == unfinished
   })
 }
 
@@ -184,5 +188,27 @@ test "a middle that hasn't come isn't put down to too few homes" with scenarios,
     expect not tab.is_visible("Fewer than three homes")
     tab.set_network(:ok)
     expect becomes_true(1m, () => shown(tab).ends_with("215 kWh above"))
+  })
+}
+
+test "the page keeps up with the longest bill, after 27 years of the largest daily readings"
+    with scenarios, test_tabs {
+  set_time_limit(5m)
+  play(() => {
+    block = new_block()
+    ann = block.add("ann", [])
+    daily = day("2000-01-01").through(day("2027-03-01")).map(date => Reading {
+      date,
+      number: 0,
+      replacement: logbook.Replacement { old_number: 99_999_999 },
+    })
+
+    _ = ann.client.send(Server.readings.add_many(ann.home_id, daily))
+    for name in ["bo", "cy"] {
+      _ = block.add(name, [reading("2000-01-01", 0), reading("2027-03-01", 99_210_000)])
+    }
+
+    expect check_bill(ann.client.open_tab("/readings"), "2026-02-28", "2027-03-01")
+      == "36,599,999,634 kWh | 366 days, 99999999.0 kWh a day | {about("3,660,000")} | 36,596,339,634 kWh above"
   })
 }

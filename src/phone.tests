@@ -1,6 +1,8 @@
-// This scene needs Chromium, which lays the page out.
+// These scenes need Chromium, which lays the page out.
 import test_tabs { BrowserTab, css }
 import server/scenarios
+import ../share/logbook { reading }
+import ./bill_check { check_bill, three_homes }
 import ./groups { put_in_group }
 import ./homes { Neighbor, gas_townhouse }
 import ./main { play }
@@ -41,6 +43,23 @@ test "a phone shows every month's row and a project's, either way up, with no si
       check_fits(tab, width, 12 * 6)
       tab.visit("/projects")
       expect not tab.overflows_horizontally(css("html"))
+    }
+  })
+}
+
+test "a phone shows a bill's dates and figures, with no sideways scrolling"
+    with scenarios, test_tabs {
+  set_time_limit(2m)
+  play(() => {
+    largest = [reading("2026-03-01", 0), reading("2026-06-01", 99_999_999)]
+    tab = three_homes(new_block(), anns: largest).0.client.open_tab("/readings")
+    for (width, height) in [(320, 640), (390, 844), (780, 360)] {
+      tab.resize(width, height)
+      expect check_bill(tab, "2026-03-01", "2026-06-01").ends_with("99,998,619 kWh above")
+      boxes = tab.bounding_boxes(css(".bill input, .bill dd"))
+      expect boxes.size == 7
+      expect boxes.all(box => box.width > 0.0 and box.x >= 0.0 and box.x + box.width <= F64(width))
+      expect not tab.overflows_horizontally(css("html, .bill, .bill input, .bill dd"))
     }
   })
 }

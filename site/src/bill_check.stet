@@ -22,7 +22,7 @@ pub view BillCheck(home: MyHome, saved: List<Reading>) {
     </div>
     <div role="status">
       match entered(@from, @to) {
-        :unfinished => <p class="muted">"Enter both dates."</p>
+        :unfinished => <p class="muted">"Enter two valid dates, in 2000 or later."</p>
         :refused(reason) => <p class="danger">{explain(reason)}</p>
         :period(period) => <Figures period={period} home={home} saved={saved}/>
       }
