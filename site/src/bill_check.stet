@@ -80,7 +80,9 @@ view Comparison(period: Period, used: Int?, since: Date?) {
       <dd>"Estimated from whole months"</dd>
     } else {
       <dd>"–"</dd>
-      <dd>if @months is none { "{@months.failure?.message else "Loading…"}" } else { {few_homes} }</dd>
+      <dd>
+        if @months is none { "{@months.failure?.message else "Loading…"}" } else { {few_homes} }
+      </dd>
     }
   </div>
   if used is some(own) and @middle is some(units) {
