@@ -1,6 +1,6 @@
 # Meters Down the Block
 
-A web app for an energy club. Households read their electric meters whenever they remember. The app spreads the use over the days, adds those into calendar months, and draws each home's line against the middle of a group of similar homes. That helps tell a cold month for everybody from a change at home. A household can also note a project, such as insulating the attic, and see whether it saved anything against the neighbors' trend. NOTES.md has the rules, and the open questions.
+A web app for an energy club. Households read their electric meters whenever they remember. The app spreads the use over the days, adds those into calendar months, and draws each home's line against the middle of a group of similar homes. That helps tell a cold month for everybody from a change at home. A household can also note a project, such as insulating the attic, and see whether it saved anything against the neighbors' trend. On the Readings screen, it can check a bill's two dates against its readings and its group. NOTES.md has the rules, and the open questions.
 
 ## Starting it
 
@@ -11,6 +11,7 @@ That needs Node 22.15 or later. Open http://127.0.0.1:8081, sign in, and make a 
 ## What to know before you use it
 - **A verdict is still an estimate.** It takes readings at most 45 days apart, all through its month and the one before. But the use between two readings is spread evenly, so a cold week near the turn of a month can be counted partly in the wrong one. Readings near the first make for the truest verdicts.
 - **A project's result is an estimate,** and rough until about six months count. It supposes that without the project, the home's use would have moved from a year before as its neighbors' did. So anything else that changed at home is in it too, as is the even spreading between readings up to 100 days apart. It covers at most the project's first twelve months, and results can't be added together.
+- **A bill's middle is an estimate, and waits for its months to end.** It spreads each month's middle evenly over that month's days, so a cold week counts as much inside the bill's dates as outside them. There's none until three homes cover the whole of each month that the bill has a day in. A figure for just those days would give away a neighbor's readings.
 - **A home's monthly totals aren't secret.** An organizer, or a neighbor who enters false readings, could work them out. A middle is often one home's exact total, and an organizer can tell whose by moving homes in and out of a group. A trend is likewise often one neighbor's exact change.
 - **Nobody else can remove a household's first resident.** If they've gone, the way out is to download the readings, leave the household, set up a new home and paste them into that. Projects have to be typed in again. The old home keeps its readings, and would count as a neighbor, so ask an organizer to take it out of its group when they put the new one in.
 
@@ -33,6 +34,14 @@ Run `stet prove --thorough`, and then `stet test --thorough --scripts`. The scen
 - A result's sums are exactly those of the rows that count, and it has them exactly when three or more do. It's "No clear difference" exactly when they're within 5%, and is never "Saved" unless less was used, or "Used more" if it was. Its percent is the nearest.
 - The other projects that it includes are just those that NOTES.md describes.
 - That the trends for a project's months reach its rows, and its rows its result on the screen, is only tested.
+
+**Proved of a bill's arithmetic in share/, for any readings:**
+- Two dates are accepted exactly when both are from 2000 on, and the second is 1 to 366 days after the first.
+- A home's use is the sum of those days, and the days that it's said to miss are just those that its readings don't cover.
+- Two periods that meet add up to exactly the whole, which has a total exactly when both do.
+- From one reading's date to the next, the use is exactly the difference between them, and is unknown if that is.
+- The middle is the sum of the period's days, with each month's middle spread evenly. There is one exactly when every day's month has a middle, so never unless three homes join the whole of each month. For a calendar month, it's exactly that month's.
+- That those figures reach the screen is only tested, as are the kWh a day, the difference from the middle, and which fault of the dates is named. The page works them out from the home's own readings and the group's monthly middles, so a bill has no query of its own.
 
 **Proved of every change that the server can save:**
 - Only a household changes its home's readings, details and projects, or invites someone to it.
@@ -70,7 +79,7 @@ The other queries, and the mutations' replies, are only tested for leaks, by pla
 The proofs take the word of Stet's libraries, such as its store, and are about calls that return.
 
 ## Finding your way
-- share/ has the arithmetic, which both sides use. Read logbook, daily_use, monthly_use, long_gaps, comparison and verdict, in that order, and then project, trend and savings.
+- share/ has the arithmetic, which both sides use. Read logbook, daily_use, monthly_use, long_gaps, comparison and verdict, in that order, and then project, trend, savings and bill.
 - src/ is the server. state.stet and rules.stet have the data and its rules, and access.stet says who may see what. privacy.stet and two_meters.stet are only proofs. The tests that open the page are here too.
 - site/src/ is the page, which starts in app.stet.
 
