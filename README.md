@@ -18,65 +18,66 @@ That needs Node 22.15 or later. Open http://127.0.0.1:8081, sign in, and make a 
 ## What's proved, and what's tested
 Run `stet prove --thorough`, and then `stet test --thorough --scripts`. The scenes of a stray click, the chart's marks and a phone's screen need Chromium.
 
-**Proved of the arithmetic in share/, for any readings:**
+The proofs are about the arithmetic and the server. That the right figures reach each screen, from months to verdicts and from trends to results, is only tested. The arithmetic is proved to follow its rules, but it starts from evenly spread days, so a verdict, a project's result and a bill's middle can each be far from what really happened. REVIEWS.md has examples.
+
+**Proved of days, months and verdicts, for any readings:**
 - The days between two neighboring readings add up to exactly their difference, and no day gets more than one kWh above another. At a replacement, the difference is taken on the old meter, or else is unknown.
-- A month's days are the calendar's, so each day is in exactly one month, and a month's use is the sum of its days.
+- Each day is in exactly one calendar month, and a month's use is the sum of its days.
 - A home joins a month exactly when its readings cover every day of it, and the month didn't begin before its "like this since" date.
-- A middle is the median of the homes that join its month, and there is one exactly when three or more do. Just those months are listed, once each and oldest first, so the list is the same whether none, one or two homes join a month.
-- A home's change is that of its daily use from the month before, to the nearest percent. It has one exactly when it joins both months, used something in the first, and every day of both lies between neighboring readings at most 45 days apart. The group's change is the median of those, and there is one exactly when three or more homes have one.
-- Each pair of changes gets the verdict that NOTES.md describes. That never blames a home whose change is no higher than its group's, or praises one whose change is no lower. Those changes come from the evenly spread days, which is why a verdict is an estimate.
+- A month has a middle exactly when three or more homes join it, and that's their median. Only those months are listed, once each and oldest first, so the list is the same whether none, one or two homes join any other month.
+- A home's change is how far its daily use moved from the month before, to the nearest percent. It has one exactly when it joins both months, used something in the first, and was read at most 45 days apart all through both.
+- A group has a change exactly when three or more of its homes do, and that's their median.
+- A home's change and its group's get the verdict that NOTES.md describes. It's never "Higher at home" unless the home's change is the higher, or "Lower at home" unless it's the lower.
 
-**Proved of a project's arithmetic in share/, for any readings:**
-- Its months are just those that begin on or after its date, and whose same month a year before ended before it. Each that has ended is listed once. That a month still under way isn't listed is only tested.
-- A home is measured in a month exactly when NOTES.md says, and otherwise gets the first reason that applies.
-- A trend is the median of the neighbors' changes, each to the nearest percent, and there is one exactly when three or more of them can be measured.
-- A month counts exactly when the home is measured and there's a trend. It then sets a whole month after the project against the same whole month before it, and its expected use is the earlier total moved by the trend, to the nearest kWh.
-- A result's sums are exactly those of the rows that count, and it has them exactly when three or more do. It's "No clear difference" exactly when they're within 5%, and is never "Saved" unless less was used, or "Used more" if it was. Its percent is the nearest.
+**Proved of a project's result, for any readings:**
+- Its months are those that begin on or after its date, and whose same month a year before ended before that date. Each that has ended is listed once. That a month still under way isn't listed is only tested.
+- A home is measured in a month exactly when its readings cover that month and the same one a year before, are at most 100 days apart all through both, and show some use in the earlier one. Otherwise it gets the first reason that applies.
+- A month has a trend exactly when three or more neighbors can be measured, leaving out months before their "like this since" dates. It's the median of their changes from a year before, each to the nearest percent.
+- A month counts exactly when the home is measured and there's a trend. Its expected use is its total of a year before, moved by the trend, to the nearest kWh.
+- A result has sums exactly when three or more months count, and they're the sums of just those months.
+- It's "No clear difference" exactly when the use is within 5% of what was expected. Otherwise it's "Saved" if less was used, and "Used more" if not. Its percent is the nearest.
 - The other projects that it includes are just those that NOTES.md describes.
-- That the trends for a project's months reach its rows, and its rows its result on the screen, is only tested.
 
-**Proved of a bill's arithmetic in share/, for any readings:**
+**Proved of a bill, for any readings:**
 - Two dates are accepted exactly when both are from 2000 on, and the second is 1 to 366 days after the first.
 - A home's use is the sum of those days, and the days that it's said to miss are just those that its readings don't cover.
 - Two periods that meet add up to exactly the whole, which has a total exactly when both do.
 - From one reading's date to the next, the use is exactly the difference between them, and is unknown if that is.
-- The middle is the sum of the period's days, with each month's middle spread evenly. There is one exactly when every day's month has a middle, so never unless three homes join the whole of each month. For a calendar month, it's exactly that month's.
-- That those figures reach the screen is only tested, as are the kWh a day, the difference from the middle, and which fault of the dates is named. The page works them out from the home's own readings and the group's monthly middles, so a bill has no query of its own.
+- There's a middle exactly when each month that the bill has a day in has one, which takes three homes. For a calendar month, it's exactly that month's.
+- For other dates, it's the sum of the bill's days, with each month's middle spread evenly. That isn't the median of what the homes used on those days, so every home in a group can be told that it's above the middle.
 
 **Proved of every change that the server can save:**
 - Only a household changes its home's readings, details and projects, or invites someone to it.
-- No "like this since" date is entered, or changed, to one that hasn't come. That a saved one doesn't block other changes is only tested.
-- No project is given a date that hasn't come.
+- No project or "like this since" is given a date that hasn't begun anywhere in the world.
 - A home's count of readings never drops by more than one at a time, unless the home is deleted.
 - Nobody is removed from a household but by themselves or an earlier housemate, and a newcomer always counts as the latest.
 - Nobody enters an existing household without an invitation to their address, and only they or the household can end that invitation. Looking up that address is only tested.
-- Only an organizer changes a group, puts a home in one, or takes out a home that still fits. Neither a home nor a group is changed so that they don't fit.
-- A deleted home leaves no readings, projects, residents or invitations in the store's tables.
+- Only an organizer changes a group, puts a home in one, or takes out a home that still fits. No home is ever in a group that doesn't take its type and its heating.
+- A deleted home leaves no readings, projects, residents or invitations in the app. They can stay for a while in the server's files, and in any backup.
 
-**Proved of adding, pasting, correcting and deleting readings.** A fifth way to change them would need its own claims.
-- Each saves just what was asked for, and leaves the home's other readings, other homes and the app's other tables as they were. Of pasted rows that differ only in their notes, the first is saved.
-- A correction never moves a reading past a replacement. Unless it ticks or unticks one, every reading stays on the meter that it was on.
-- A replacement is never moved past another reading. If two of the other readings were on different meters, they still are after a deletion or a correction, unless that unticks the replacement.
-- A household's ordinary next reading is accepted if its date has come and its number isn't lower. That other fair changes are accepted is only tested, against a plain model of the rules.
+**Proved of adding, pasting, correcting and deleting readings:**
+- Each saves just the readings that the server was sent, and changes nothing else in the app. Of pasted rows that differ only in their notes, the first is saved. Turning typed or pasted text into those readings is only tested.
+- A correction never moves a reading past a replacement, or a replacement past another reading. Unless it ticks or unticks a replacement, every reading stays on the meter that it was on.
+- Deleting or correcting one reading never puts two others on the same meter if they weren't, unless it unticks their replacement.
+- A household's ordinary next reading is accepted if its date has come and its number isn't lower. That other fair changes are accepted is only tested.
 
 **Proved of adding, correcting and deleting projects:**
-- Each changes only that project, and leaves other homes and the app's other tables as they were. That a correction saves what was typed, and that no id is used twice, is only tested.
+- Each changes that project, and nothing else in the app. That a correction saves what was typed, and that no two of a home's projects get the same id, is only tested.
 - A household's new project is accepted exactly when its date has come and the home has fewer than 50.
 
 **Proved of who sees readings and projects:**
-- Only three functions can open them, which the compiler checks. One gives the caller their own home's, and one checks a save. The third works out a group's middles from just its homes, each with its own readings and date, and only for its households and the organizers. It works out trends from the same homes, less the caller's.
-- For anyone who doesn't live in a home, its readings make no difference to a query's reply or refusal, unless that shows the middles of the home's group, or is a neighbor's overview with its trends, and those have changed. The middles depend only on which months each home joins, its totals for them, and whether it passes the rule of 45 days. A trend depends only on the same totals, and which of those months pass the rule of 100 days.
+- Readings are opened only for their own household, to check a save, and to work out a group's middles and trends. Those come from just that group's homes. Only its households and the organizers get its middles.
+- When someone who doesn't live in a home asks the server for something, the home's readings affect the answer only through its group's middles and its neighbors' trends. Its projects don't affect it at all.
+- Middles and trends depend only on which months each home joins, its totals for them, and whether it passes the rules of 45 and 100 days. But if a home is seldom read, its totals can show the date of a reading, and the use between two.
 - A home's own readings make no difference to the trends that it's sent.
-- For anyone who doesn't live in a home, its projects make no difference to a query's reply or refusal.
-- That covers the queries listed in src/privacy.stet, which are all but the list of accounts, a person's invitations and the two that give their role. It trusts sign-in to say who is calling, and says nothing of timing or panics.
 
-The other queries, and the mutations' replies, are only tested for leaks, by playing a scene twice with different readings. A correction, a deletion and a paste are each hidden from a removed housemate, someone with an open invitation, a neighbor and an organizer. An added reading is hidden from a neighbor, an organizer and a visitor. In a group of two, the months that one home covers are hidden from the other and from an organizer, and so is whether one or two neighbors can be measured. An added project is hidden from a removed housemate, a neighbor and an organizer. The scenes of an added reading leave out deleting a group, withdrawing an account and resetting a password, none of which can open readings. Whoever runs the server can read its files.
+The proof about answers covers the queries that are listed in src/privacy.stet. That leaves out the list of accounts, a person's invitations, their role, and the reply to any change. Those are only tested for leaks, by playing a scene twice with different readings or projects, and checking that outsiders are sent the same. Not every such scene tries every call, or every kind of outsider. None of this covers how long an answer takes, or a crash. It trusts sign-in to say who is calling, and whoever runs the server can read its files.
 
 **Checked on every save:** a home's readings are in order, with one for a date, no new one in the future, and no meter running backward. A project's name has 1 to 60 characters, and a home has at most 50 projects. No home is left with nobody in it, and only an organizer sets someone else's name.
 
-**Only tested:** the screens and their figures, including that each month's totals and changes reach its verdict and its place on the chart, and which reason is given for a month with no verdict. So are the hour at which a date comes, the refusals' wording, reading and writing spreadsheets, the limit on invitations and when they end, groups' names, reminders, accounts, and what happens with stale screens, races, lost replies and restarts.
+**Only tested:** the screens, including the charts, the kWh a day, the difference from a middle, the warning of a mistyped number, and which reason is given for a missing verdict or a bill's bad dates. So are the hour at which a date comes, that a saved date doesn't block other changes if the clock is set back, the refusals' wording, reading and writing spreadsheets, the limit on invitations and when they end, groups' names, reminders, accounts, and what happens with stale screens, races, lost replies and restarts.
 
-The proofs take the word of Stet's libraries, such as its store, and are about calls that return.
+The proofs take the word of Stet's libraries, such as its store, and say nothing of a call that crashes or never ends.
 
 ## Finding your way
 - share/ has the arithmetic, which both sides use. Read logbook, daily_use, monthly_use, long_gaps, comparison and verdict, in that order, and then project, trend, savings and bill.
