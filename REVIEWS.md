@@ -33,3 +33,36 @@ README.md or NOTES.md names each of these gaps, so they aren't counted as bugs.
 6. **Should a row that's typed under the download's headings be trusted?** Below `Date,Number,Note,Old meter`, the rows `2026-02-01,20,412,` and `2026-03-01,20712,,` save February's 20,412 as 20, with the note "412". The dialog shows only the last number.
 7. **Should a household be able to remove a first resident who's disabled?** Their housemate can neither remove them nor delete the home, so its readings stay on the server even if that housemate leaves.
 8. **Should a deleted home leave the disk at once?** Its note and its project's name were still readable in the data folder just afterward. They were gone once the server had been stopped and started.
+
+## 2027-01-08, of 140ab43
+A second review of the same code, looking where the one above didn't. Two small bugs, and no lost data, panic or leak of readings. The bugs and questions above still stand.
+
+### What was tried
+This used the built server, by its calls and in Chromium. The reminders used a scene that isn't committed.
+- **Crashes and disks.** The server was killed 25 times while four homes saved readings. No confirmed save was lost, and each retry counted once. With its writes failing, it refused saves, went on reading, and recovered. With a data file cut short, changed or missing, it had every reading or refused to start, except that it dropped a cut-off last save and logged that. A second server on the same folder was refused.
+- **An upgrade.** Data from 37ce850, before there were projects, came through unchanged, and a form that was open across the upgrade saved.
+- **Mail.** Refused, deferred and hanging mails didn't hold up the others, and mail outlasted a relay that was down and a crash. Reminders skipped a disabled resident and a deleted home, and came once after 100 days down.
+- **Accounts.** Inviting an existing or higher-ranked address, withdrawn and outdated links, a disabled person joining again, two admins removing each other at once, and a changed ADMIN_EMAIL.
+- **Interrupted forms.** Going offline, a stalled server, a reload, repeated clicks, a session that ends with a form open, another person signing in there, and two organizers editing one group. Also two-digit years, and pasting back a download with odd notes.
+- **Load.** While 40 overviews were open, 100 homes of ten years each saved a reading within ten seconds. The slowest save took 39 ms.
+- **Not tried.** Backups and the Dockerfile, since this toolchain lacks the tool that `stet deploy` needs. Nor a power cut, or mail over TLS.
+
+### Bugs, worst first
+**1. A mistyped number between a home's first two readings gets no warning.** This is akin to bug 1 above, but here there is an earlier reading.
+- Input: a home has 20100 on February 1, 2026, 20380 on March 1, 20690 on April 1 and 20990 on May 1. Under "Add a reading" it types 20310, for 20110, on February 2.
+- Right: a warning. That's 210 kWh a day against the home's average of 10. NOTES.md allows up to 300 only if there's no average yet.
+- Seen: only the usual "That's 210 kWh since Feb 1, 2026, or 210.0 a day." The same 210 a day, as 20590 on March 2, does get the warning.
+
+**2. A doubled space gives two groups the same name on screen.**
+- Input: an organizer makes `Gas homes`, and then `Gas  homes` with two spaces. Both take duplexes with gas.
+- Right: "Another group has that name.", as for a space at either end. NOTES.md says that no two groups have the same name.
+- Seen: both are saved. The club has two cards called "Gas homes", and a home's menu offers "Put in Gas homes" twice, with nothing to tell them apart.
+
+### For the owner to decide
+Each of these keeps to README.md and NOTES.md, so they aren't counted as bugs.
+
+1. **Should a neighbor's moving out erase a finished result?** Four homes use 20 kWh a day, and are read on every first from January 2025 to January 2027. Ann's uses 15 from her project of January 1, 2026, which gets "Saved", by 1,825 kWh over 12 months. One neighbor deletes their home, as the last person to move out has to. Her result becomes "Too early to tell", with "It takes 3 months that count, and this has 0", though waiting can't add a month. When a second does, all 24 months lose their middles and verdicts too.
+2. **Should a change of heating ask when it happened?** Two heat-pump homes use 40 kWh a day from November through March, and 10 otherwise. Cy's used 10 all year on gas, and got a heat pump in July 2026. Cy changes the heating and saves, and nothing points out that "Like this since" is still empty. Once it's in the heat-pump group, its gas months count there. With its use unchanged, it gets "Lower at home" for November 2025 and "Higher at home" for April 2026.
+3. **Should a paste's headings be checked?** Spreadsheet columns headed `Date`, `Previous reading` and `Current reading` have 2026-02-01, 20000, 20900, then 2026-03-01, 20900, 21500, then 2026-04-01, 21500, 21800. The headings are skipped, the previous readings are saved as the numbers, and the current ones as notes. So each bill's use lands a month late, and February is 900 kWh where it was 600. The only hint is "ending at 21500".
+4. **Should disabling someone end the invitations that they sent?** A lodger invites a second address of their own, and an organizer then disables them. They sign up with that address, accept, and see the home's readings and notes again. The household's screen lists the invitation, but not who sent it or that the lodger is disabled.
+5. **Is it all right that an organizer can read any home's monthly totals, unnoticed?** They sign up two more accounts, whose homes use 0 and 900 kWh a day, and put them in a group with Vic's. All twelve middles for 2026 are then exactly Vic's totals, including a July of 31 kWh that shows the home stood empty. Residents are warned that this can be done, but Vic is told only the group's name, its middles and that it has three homes.
