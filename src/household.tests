@@ -1,5 +1,5 @@
 import tasks
-import test_tabs { css }
+import test_tabs { BrowserTab, css }
 import server/scenarios { becomes_true, move_clock }
 import ../share/logbook { reading, replaced }
 import ./account { joined, signed_in }
@@ -7,6 +7,7 @@ import ./homes { Neighbor, gas_townhouse, neighbor }
 import ./main { play }
 import ./readings { enter, numbers_of }
 import ./groups
+import ./people
 
 pub fn ask_in(host: Neighbor, name: Str) {
   address = Email.read("{name}@example.com") else panic("that isn't an address")
@@ -115,6 +116,62 @@ test "a lodger can't remove the owner, and has no way back once removed" with sc
     expect bo.client.send(Server.household.accept(ann.home_id)) fails e and e.kind is :not_found
     expect ann.client.send(Server.household.people()).invited.is_empty()
     expect numbers_of(ann) == [4200]
+  })
+}
+
+fn set_disabled(user_id: Str, is_disabled: Bool) {
+  signed_in("admin").send(Server.people.set_disabled(user_id, is_disabled))
+}
+
+fn invitations_listed(tab: BrowserTab) -> Text {
+  tab.texts(css(".list li:has(> [aria-label^=Withdraw]) small")).join(" | ")
+}
+
+test "a disabled lodger's invitation is on hold, until they're enabled or a housemate sends it"
+    with scenarios, test_tabs {
+  play(() => {
+    ann = neighbor("ann")
+    lodger = housemate_of(ann, "lodger")
+    lodger_id = id_of(lodger)
+    ask_in(lodger, "second")
+    ask_in(ann, "son")
+    second = joined("second")
+    (anns_tab, open_before) = (ann.client.open_tab("/home"), second.open_tab("/"))
+    expect invitations_listed(anns_tab) == "Invited | Invited"
+
+    open_before.set_network(:late_request(5s))
+    open_before.click("Join ann's place")
+    set_disabled(lodger_id, true)
+    expect becomes_true(20s, () => open_before.is_visible("That invitation is no longer open."))
+    expect not second.send(Server.homes.has_one())
+    seconds_tab = second.open_tab("/")
+    expect not seconds_tab.screen().contains("ann's place")
+    expect becomes_true(5s, () => invitations_listed(anns_tab) == "On hold | Invited")
+    joined("son").send(Server.household.accept(ann.home_id))
+
+    if each("enabled", "sent again") == "enabled" {
+      set_disabled(lodger_id, false)
+    } else {
+      ask_in(ann, "second")
+    }
+
+    expect becomes_true(5s, () => invitations_listed(anns_tab) == "Invited")
+    expect becomes_true(5s, () => seconds_tab.is_visible("Join ann's place"))
+    seconds_tab.click("Join ann's place")
+    expect second.send(Server.homes.mine()).id == ann.home_id
+  })
+}
+
+test "an invitation that's on hold counts among the ten, and can still be sent again"
+    with scenarios {
+  play(() => {
+    ann = neighbor("ann")
+    lodger = housemate_of(ann, "lodger")
+    for number in 1..=10 { ask_in(lodger, "guest{number}") }
+    set_disabled(id_of(lodger), true)
+    expect ask_in(ann, "cy") fails e and e.message.starts_with("You have 10 invitations open.")
+    ask_in(ann, "Guest3")
+    joined("guest3").send(Server.household.accept(ann.home_id))
   })
 }
 
