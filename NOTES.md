@@ -17,6 +17,7 @@
 - Only they can change its readings or its details.
 - Only they can see or change its projects, which make no difference to what anyone else is sent.
 - Nobody gets into a household unless someone who lives there has invited them.
+- Nobody gets into a household on the invitation of someone who's disabled.
 - Only its household, or the person whom it's for, ends an invitation.
 - Nobody is removed from a household but by themselves, or by a housemate who came before them. So nobody else removes its first resident, even one who's disabled. That order holds even if the server's clock is set back.
 - Nobody is shown a middle that comes from fewer than three homes.

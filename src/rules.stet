@@ -31,6 +31,16 @@ fn moves_in_only_if_invited(before: State, after: State, user_id: Str, address: 
   })
 }
 
+fn moves_in_by_no_disabled_sender(before: State, after: State, accounts: members.Members) -> Bool {
+  after.residents.all_changes(before.residents, (id, _, new_resident) => {
+    resident = new_resident else return true
+    if not before.homes.has(resident.home_id) { return true }
+    address = confirmed_address(accounts, id) else return false
+    invitation = before.invitations.get((resident.home_id, address)) else return false
+    accounts.get(invitation.invited_by) is some(sender) and not sender.disabled
+  })
+}
+
 fn invites_only_to_own_home(before: State, after: State, user_id: Str) -> Bool {
   after.invitations.all_changes(before.invitations, (key, _, new_invitation) => {
     invitation = new_invitation else return true

@@ -244,6 +244,12 @@ pub State is saved_state.Stored {
     )
     proved require kept_invited
 
+    kept_senders = tx.keeps_rule(
+      "nobody gets into a household on the invitation of someone who's disabled",
+      moves_in_by_no_disabled_sender(before, after, tx.members),
+    )
+    proved require kept_senders
+
     kept_invitations = tx.keeps_rule(
       "only its household invites someone to a home",
       invites_only_to_own_home(before, after, tx.user_id),

@@ -221,6 +221,7 @@ fn rule_broken_by_bo(
   address: Str = "bo@example.com",
   after_ann: Duration = 1ms,
   is_confirmed: Bool = true,
+  is_ann_disabled: Bool = false,
 ) -> Text? {
   now = day("2027-03-01").start_of_day()
   var signing_up = saved_state.fake_tx("", now)
@@ -235,9 +236,14 @@ fn rule_broken_by_bo(
     )
   }
 
+  ann = members.add_account(edit signing_up, "ann@example.com", hashed_password(), database)
+  if is_ann_disabled {
+    members.disable(edit signing_up, ann.id, members.allowed_by_app(), database)
+  }
+
   var tx = saved_state.fake_tx(bo.id, now), before = sample_state()
   tx.members = signing_up.members
-  before.invitations.put((invited_to, address), Invitation { invited_by: "ann" })
+  before.invitations.put((invited_to, address), Invitation { invited_by: ann.id })
   var after = copy before
   after.residents.put(bo.id, Resident { home_id: "elm", joined: Moment.epoch() + after_ann })
   saved_state.run_rules(before, after, edit tx)
@@ -256,4 +262,9 @@ test "an invitation only lets in someone who has confirmed its address, and only
   expect rule_broken_by_bo(address: "rob@example.com") == uninvited
   expect rule_broken_by_bo(is_confirmed: false) == uninvited
   expect rule_broken_by_bo(invited_to: "ash") == uninvited
+}
+
+test "nobody gets into a household on the invitation of someone who's disabled" with scenarios {
+  expect rule_broken_by_bo(is_ann_disabled: true)
+    == "nobody gets into a household on the invitation of someone who's disabled"
 }
