@@ -72,7 +72,8 @@
 - A month's verdict sets the home's change in daily use, from the month before, against the middle of its group's changes. If either ends at least a tenth above the other, the home has changed by itself. Otherwise it moved with its group, if the group's two months are a tenth apart in the same way, or else it's in step. The tenth is of the lower figure, so "Lower at home" starts at about 9% below the group's trend, and "Higher at home" at 10% above.
 - A change is rounded to the nearest percent. A home has one only if it joins both months, used something in the first, and every day of both lies between neighboring readings at most 45 days apart. Without one it gets no verdict and doesn't count toward its group's change, which takes three. It still has its total, and counts toward the middle.
 - A month is compared if the home joins it and the group has a middle. If it then has no verdict, its summary and its row give the first reason that applies: the month before isn't compared (the home missed it, or it has no middle), the home used nothing in it, the home's readings are too far apart, or too few homes have a change. The summary names the earliest pair of readings that's too far apart.
-- An invitation to a household is for one email address, and works once. It isn't mailed: it shows when that address signs in. A home can have ten open.
+- An invitation to a household is for one email address, and works once. It isn't mailed: it shows when that address signs in. A home can have ten open, counting any that are on hold. Inviting an address again replaces its invitation and its sender, even when ten are open.
+- While its sender is disabled, an invitation isn't shown to its guest and can't be accepted, and the household's list marks it "On hold". It works again if the sender is enabled, or a housemate invites that address. It can still be withdrawn, or declined from a screen that was already open.
 - When someone leaves a household, the invitations from them and to them end. The last person leaves by deleting the home.
 - Disabling an account leaves its home in its group. An organizer can take it out.
 - Pasted readings are added together or not at all. Their dates have to be written as 2026-01-31, and any that are already saved are skipped. The dialog names each replacement among them before they're saved.

@@ -52,6 +52,7 @@ The proofs are about the arithmetic and the server. That the right figures reach
 - A home's count of readings never drops by more than one at a time, unless the home is deleted.
 - Nobody is removed from a household but by themselves or an earlier housemate, and a newcomer always counts as the latest.
 - Nobody enters an existing household without an invitation to their address, and only they or the household can end that invitation. Looking up that address is only tested.
+- Nobody enters a household on an invitation whose sender is disabled. That it's hidden from its guest, is marked "On hold" and works again later is only tested.
 - Only an organizer changes a group, puts a home in one, or takes out a home that still fits. No home is ever in a group that doesn't take its type and its heating.
 - A deleted home leaves no readings, projects, residents or invitations in the app. They can stay for a while in the server's files, and in any backup.
 

@@ -86,6 +86,9 @@ fn set_up_users(name: Str) -> Customer {
   guest = joined("guest-{name}")
   partner = moves_in_with(owner, "partner-{name}")
   ask_in(owner, "guest-{name}")
+  disabled = housemate_of(owner, "disabled-{name}")
+  ask_in(disabled, "held-{name}")
+  household.set_disabled(household.id_of(disabled), true)
 
   // It takes three homes for the group to have a middle to keep from the other's people.
   (east, west) = (neighbor("east-{name}"), neighbor("west-{name}"))

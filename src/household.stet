@@ -2,6 +2,7 @@
 import calls
 import email { Email }
 import server/backend { Tx, User }
+import server/members { Members }
 import ./access
 import ./account
 import ./state { confirmed_address, database, Invitation, Resident, State }
@@ -27,15 +28,32 @@ export query people(user: User, db: State) -> People {
   People { housemates, invited: db.invitations.all().under(home.id).map(row => row.key().1) }
 }
 
+// An invitation is on hold while its sender is disabled.
+fn is_on_hold(accounts: Members, invitation: Invitation) -> Bool {
+  accounts.get(invitation.invited_by)?.disabled != false
+}
+
+// Which of the household's invited addresses are on hold. `people` can't say, since a query that
+// takes `db` can't read the accounts.
+export query on_hold(user: User) -> List<Text> {
+  held_addresses(user, database.state(), database.members())
+}
+
+pub fn held_addresses(user: User, db: State, accounts: Members) -> List<Text> {
+  rows = db.invitations.all().under(access.own_home(db, user).id).to_list()
+  rows.filter(((_, invitation)) => is_on_hold(accounts, invitation)).map(((key, _)) => key.1)
+}
+
 // This does the same whether or not the address has an account, so it can't be used to find
 // members.
 export mutation invite(user: User, edit db: State, home_id: Text, address: Email) {
   home = access.home_to_change(db, user, home_id)
-  if db.invitations.count_under(home.id) >= most_invitations {
+  key = (home.id, "{address}".lower_ascii())
+  if not db.invitations.has(key) and db.invitations.count_under(home.id) >= most_invitations {
     fail calls.invalid("You have {most_invitations} invitations open. Withdraw one first.")
   }
 
-  db.invitations.put((home.id, "{address}".lower_ascii()), Invitation { invited_by: user.id })
+  db.invitations.put(key, Invitation { invited_by: user.id })
 }
 
 export mutation withdraw(user: User, edit db: State, home_id: Text, address: Text) {
@@ -49,22 +67,26 @@ export mutation withdraw(user: User, edit db: State, home_id: Text, address: Tex
 
 // The homes that the caller is invited to.
 export query offers(user: User) -> List<Offer> {
-  address = confirmed_address(database.members(), user.id) else return []
-  db = database.state()
-  db.invitations.all_with_key(it => it.address, address).map(row => {
-    (home_id, sender_id) = (row.key().0, row.value().invited_by)
-    Offer {
-      home_id,
-      home_name: db.homes.get(home_id)?.details.name else panic("an invitation has a home"),
-      sender_name: account.name_of(db, sender_id),
-      sender_address: database.members().get(sender_id)?.name else "",
-    }
-  })
+  (db, accounts) = (database.state(), database.members())
+  address = confirmed_address(accounts, user.id) else return []
+  rows = db.invitations.all_with_key(it => it.address, address).to_list()
+  rows
+    .filter(((_, invitation)) => not is_on_hold(accounts, invitation))
+    .map(((key, invitation)) => {
+      (home_id, sender_id) = (key.0, invitation.invited_by)
+      Offer {
+        home_id,
+        home_name: db.homes.get(home_id)?.details.name else panic("an invitation has a home"),
+        sender_name: account.name_of(db, sender_id),
+        sender_address: accounts.get(sender_id)?.name else "",
+      }
+    })
 }
 
 export mutation accept(user: User, edit db: State, edit tx: Tx, home_id: Text) {
   access.check_has_no_home(db, user)
-  use_up_invitation(edit db, tx, home_id)
+  invitation = use_up_invitation(edit db, tx, home_id)
+  if is_on_hold(tx.members, invitation) { fail calls.not_found(not_open) }
   db.residents.insert(user.id, Resident { home_id, joined: joining_time(db, home_id, tx.now) })
 }
 
@@ -79,16 +101,16 @@ fn joining_time(db: State, home_id: Str, now: Moment) -> Moment {
 }
 
 export mutation decline(edit db: State, edit tx: Tx, home_id: Text) {
-  use_up_invitation(edit db, tx, home_id)
+  _ = use_up_invitation(edit db, tx, home_id)
 }
 
-fn use_up_invitation(edit db: State, tx: Tx, home_id: Str) {
-  if confirmed_address(tx.members, tx.user_id) is some(address)
-      and db.invitations.has((home_id, address)) {
-    db.invitations.remove((home_id, address))
-  } else {
-    fail calls.not_found("That invitation is no longer open.")
-  }
+const not_open = "That invitation is no longer open."
+
+fn use_up_invitation(edit db: State, tx: Tx, home_id: Str) -> Invitation {
+  address = confirmed_address(tx.members, tx.user_id) else fail calls.not_found(not_open)
+  invitation = db.invitations.get((home_id, address)) else fail calls.not_found(not_open)
+  db.invitations.remove((home_id, address))
+  invitation
 }
 
 // Takes the caller or a housemate out of the household. The readings stay with the home.

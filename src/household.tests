@@ -1,6 +1,6 @@
 import tasks
 import test_tabs { BrowserTab, css }
-import server/scenarios { becomes_true, move_clock }
+import server/scenarios { becomes_true, move_clock, wait }
 import ../share/logbook { reading, replaced }
 import ./account { joined, signed_in }
 import ./homes { Neighbor, gas_townhouse, neighbor }
@@ -119,7 +119,7 @@ test "a lodger can't remove the owner, and has no way back once removed" with sc
   })
 }
 
-fn set_disabled(user_id: Str, is_disabled: Bool) {
+pub fn set_disabled(user_id: Str, is_disabled: Bool) {
   signed_in("admin").send(Server.people.set_disabled(user_id, is_disabled))
 }
 
@@ -143,6 +143,7 @@ test "a disabled lodger's invitation is on hold, until they're enabled or a hous
     open_before.click("Join ann's place")
     set_disabled(lodger_id, true)
     expect becomes_true(20s, () => open_before.is_visible("That invitation is no longer open."))
+    wait(10s)
     expect not second.send(Server.homes.has_one())
     seconds_tab = second.open_tab("/")
     expect not seconds_tab.screen().contains("ann's place")
@@ -172,6 +173,29 @@ test "an invitation that's on hold counts among the ten, and can still be sent a
     expect ask_in(ann, "cy") fails e and e.message.starts_with("You have 10 invitations open.")
     ask_in(ann, "Guest3")
     joined("guest3").send(Server.household.accept(ann.home_id))
+  })
+}
+
+test "an invitation that's accepted as its sender is disabled is either used or on hold"
+    with scenarios {
+  play(() => {
+    simulate(only: [], () => {
+      ann = neighbor("ann")
+      lodger = housemate_of(ann, "lodger")
+      ask_in(lodger, "second")
+      (second, organizer, lodger_id) = (joined("second"), signed_in("admin"), id_of(lodger))
+      replies = tasks.map_index(2, i => {
+        if i == 0 {
+          return second.post_call(Server.household.accept(ann.home_id))
+        }
+
+        organizer.post_call(Server.people.set_disabled(lodger_id, true))
+      })
+
+      is_in = second.send(Server.homes.has_one())
+      expect replies.map(reply => reply.status()) == [if is_in { 200 } else { 404 }, 200]
+      expect ann.client.send(Server.household.on_hold()).size == if is_in { 0 } else { 1 }
+    })
   })
 }
 

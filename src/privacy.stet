@@ -3,6 +3,7 @@
 import calls { CallError }
 import error
 import server/backend { Staff, User }
+import server/members { Members }
 import server/private_rows { Private }
 import ../share/comparison { GroupMonth }
 import ../share/logbook { Logbook, Reading }
@@ -18,7 +19,7 @@ import ./readings
 import ./reminders
 import ./state { HomeProjects, State }
 
-// Every query that takes `db`. Add a case for each new one.
+// Every query that takes `db`, and `household.on_hold`. Add a case for each new one.
 pub type Query =
   | my_readings
   | my_overview
@@ -27,6 +28,7 @@ pub type Query =
   | my_home
   | has_home
   | my_household
+  | held_invitations(accounts: Members)
   | club
   | my_name
   | has_reminder
@@ -37,6 +39,7 @@ type Reply =
   | middles(List<GroupMonth>)
   | home(homes.MyHome)
   | people(household.People)
+  | addresses(List<Text>)
   | club(groups.Club)
   | text(Text)
   | flag(Bool)
@@ -52,6 +55,7 @@ fn answer(db: State, user: User, staff: Staff, asked: Query) -> Reply {
     :my_home => :home(homes.mine(user, db))
     :has_home => :flag(homes.has_one(user, db))
     :my_household => :people(household.people(user, db))
+    :held_invitations(accounts) => :addresses(household.held_addresses(user, db, accounts))
     :club => :club(groups.club(staff, db))
     :my_name => :text(account.my_name(user, db))
     :has_reminder => :flag(reminders.is_on(user, db))

@@ -9,6 +9,7 @@ import ./layout { Shell }
 view HomeScreen() at "/home" in Shell {
   live home = await Server.homes.mine()
   live people = await Server.household.people()
+  live on_hold = await Server.household.on_hold()
   live is_reminded = await Server.reminders.is_on()
 
   <title>"Your home"</title>
@@ -27,7 +28,7 @@ view HomeScreen() at "/home" in Shell {
   <div class="columns top">
     <HomeEditor home={@home}/>
     <div class="stack">
-      <HouseholdCard home_id={@home.id} people={@people}/>
+      <HouseholdCard home_id={@home.id} people={@people} on_hold={@on_hold}/>
       <ReminderCard is_on={@is_reminded}/>
       <MovingOutCard home_id={@home.id} people={@people}/>
     </div>

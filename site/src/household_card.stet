@@ -6,7 +6,7 @@ import ../../src/homes
 import ../../src/household { Housemate, People }
 import ./layout { Field }
 
-pub view HouseholdCard(home_id: Str, people: People) {
+pub view HouseholdCard(home_id: Str, people: People, on_hold: List<Text>) {
   <section class="card stack">
     <hgroup>
       <h2>"Your household"</h2>
@@ -16,7 +16,7 @@ pub view HouseholdCard(home_id: Str, people: People) {
       for person in people.housemates { <HousemateRow home_id={home_id} person={person}/> }
       for address in people.invited {
         <li>
-          <div>{address}<small>"Invited"</small></div>
+          <div>{address}<small>{if on_hold.has(address) { "On hold" } else { "Invited" }}</small></div>
           <button
             class="ghost small"
             aria-label="Withdraw {address}"
@@ -27,6 +27,11 @@ pub view HouseholdCard(home_id: Str, people: People) {
         </li>
       }
     </ul>
+    if not on_hold.is_empty() {
+      <small class="muted">
+        "An invitation can't be used while its sender is disabled. To let that person in, invite them yourself."
+      </small>
+    }
     <form
       on.submit={
         await Server.household.invite(home_id, form)
