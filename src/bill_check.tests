@@ -51,6 +51,21 @@ test "a bill from one reading to the next has the use that's listed for them"
   })
 }
 
+test "a bill that was high for everybody blames nobody" with scenarios, test_tabs {
+  play(() => {
+    block = new_block()
+    cold_spell = [
+      reading("2025-12-15", 0), reading("2026-01-15", 310), reading("2026-02-15", 1860),
+      reading("2026-03-15", 2140),
+    ]
+    homes = [block.add("ann", cold_spell), block.add("bo", cold_spell), block.add("cy", cold_spell)]
+    for home in homes {
+      expect check_bill(home.client.open_tab("/readings"), "2026-01-15", "2026-02-15")
+        .starts_with("1,550 kWh | 31 days, 50.0 kWh a day | {about("963")} | The same")
+    }
+  })
+}
+
 test "a bill for a calendar month has that month's figures" with scenarios, test_tabs {
   play(() => {
     tab = three_homes(new_block()).0.client.open_tab("/readings")
