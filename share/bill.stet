@@ -104,6 +104,26 @@ pub fn Period.middle_in(self, middles: [GroupMonth]) -> Int? {
   total
 }
 
+// The home's own figure that's set against the middle.
+pub fn Period.compared_use(self, logbook: Logbook) -> Int? { @use_in(logbook).whole() }
+
+// A home whose totals are the middles, in each month that a bill has a day in, is never above or
+// below.
+pub proof fn a_middle_home_is_the_same(period: Period, logbook: Logbook, middles: [GroupMonth]) {
+  require every month: YearMonth {
+    if period.has_day_in(month) {
+      monthly_use.use_in(logbook, month).whole() is some(used)
+        and middles.first_where(it => it.month == month)?.middle == used
+    }
+  }
+
+  claim period.compared_use(logbook) == period.middle_in(middles)
+}
+
+spec fn Period.has_day_in(self, month: YearMonth) -> Bool {
+  start_of(month) < @to.day_number() and @from.day_number() < end_of(month)
+}
+
 // A month's middle is spread as a home's use is between two readings.
 fn middle_on(middles: [GroupMonth], day: Int) -> Int? {
   claim if result is some(units) { units == part_of_middle(middles, day) }

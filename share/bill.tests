@@ -85,6 +85,34 @@ test "the middle home, if it's read on each first, is never a kWh off the middle
   expect bill.middle_in(middles_with(readings)) == bill.use_in(Logbook(readings)).whole()
 }
 
+type Gap = Int where 1 <= it <= 60
+type Steps = List<(Gap, u16)> where it.size <= 12
+
+// Readings on any days and of any use, which cover at least January through November of 2024.
+fn uneven_readings(steps: Steps) -> Logbook {
+  var readings: List<Reading> = [reading("2024-01-01", 0)]
+  for (gap, used) in steps.map(((gap, used)) => (Int(gap), Int(used))) + [(335, 5000)] {
+    last = readings.last() else never
+    readings.push(Reading { date: last.date.plus_days(gap) else never, number: last.number + used })
+  }
+
+  Logbook(readings)
+}
+
+type Days = Int where 1 <= it <= 160
+
+test "of three homes that read the same, none is above or below, whenever they read" (
+  steps: Steps,
+  start: Days,
+  days: Days,
+) {
+  book = uneven_readings(steps)
+  middles = compare_all_months(List.filled(3, MeteredHome { logbook: book }))
+  from = day("2023-12-31").plus_days(start) else never
+  bill = Period(from, from.plus_days(days) else never)
+  expect bill.middle_in(middles) is some(middle) and bill.compared_use(book) == middle
+}
+
 type Start = Int where 0 <= it <= 500
 type Length = Int where 1 <= it <= 366
 

@@ -63,7 +63,7 @@ view Figures(period: Period, home: MyHome, saved: List<Reading>) {
       }
     </div>
     if home.group is not none {
-      <Comparison period={period} used={@own.whole()} since={home.details.since}/>
+      <Comparison period={period} used={period.compared_use(Logbook { readings: saved })} since={home.details.since}/>
     }
   </dl>
 }
