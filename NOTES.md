@@ -1,8 +1,7 @@
 # Notes
 
 ## Open questions
-- **Is it all right that a bill's middle waits for its months to end?** We work it out from the monthly middles, so a bill that ends in mid-January says "Fewer than three homes" until three homes cover all of January. The middle of the homes' own use over just those days would come sooner, and fits the ticket's cases too. But anyone could then ask for one day after another, and read off a neighbor's daily use and the dates of their readings.
-- **Is a bill from before a home's "like this since" date set against the middle?** We show both figures and no difference, as a month's row does, since the home's form promises that it won't be compared. Only that figure depends on this.
+None.
 
 ## Rules that always hold
 
@@ -53,6 +52,7 @@
 - A home's use for two periods that meet adds up to exactly its use for the whole.
 - From one reading's date to the next, it's exactly what the Readings screen lists for them.
 - A period's middle comes from the group's monthly middles alone, so it tells nothing more of a neighbor. For a calendar month, it's that month's middle.
+- A home whose monthly totals equal the middles is never told that a bill is above or below. For a calendar month, the difference is the one in that month's row.
 - Checking a bill saves nothing, and gives no verdict.
 
 ## Other rules
@@ -95,6 +95,7 @@
 - Under "Latest project", the overview shows the result of the latest-dated project, or of the one that was added last if several share that date. Its chart marks each project, at the edge if it's outside the months that are drawn.
 - A bill's period runs from the start of its first date to the start of its second. Both are from the year 2000 on, and the second is 1 to 366 days after the first. They needn't have come. Other dates get the first of those that they break, and no figures.
 - A home's use in a period is the sum of its days, shown with their number and the kWh a day. If its readings miss any, it's told how many instead, and gets no difference from the middle.
-- For a period's middle, each month's middle is spread evenly over that month's days, as the use between two readings is, and the period's days are added up. If any of them is in a month with no middle, it says "Fewer than three homes". It shows even if the home's own readings miss days. A home in no group is shown nothing about a group.
-- A period that begins before the home's "like this since" date shows its use and the middle, and "Before your home changed" in place of the difference.
+- For a period's middle, each month's middle is spread evenly over that month's days, as the use between two readings is, and the period's days are added up. If any of them is in a month with no middle, it names the earliest such month, as in "Fewer than three homes cover all of June 2026". So it waits for a bill's last month to end. It shows even if the home's own readings miss days. A home in no group is shown nothing about a group.
+- A period's difference from the middle isn't taken from the home's use, but from its own monthly totals, evened out just as the middles are. That figure is shown beside the difference.
+- Where the use and the middle both show, "Before your home changed" takes the place of the difference if the period's first month began before the home's "like this since" date. Otherwise there's none if its readings miss a day of any of the period's months, and it's told the earliest such month.
 - A bill's dates stay on the screen only. They aren't sent to the server or kept on the device.

@@ -12,13 +12,14 @@ That needs Node 22.15 or later. Open http://127.0.0.1:8081, sign in, and make a 
 - **A verdict is still an estimate.** It takes readings at most 45 days apart, all through its month and the one before. But the use between two readings is spread evenly, so a cold week near the turn of a month can be counted partly in the wrong one. Readings near the first make for the truest verdicts.
 - **A project's result is an estimate,** and rough until about six months count. It supposes that without the project, the home's use would have moved from a year before as its neighbors' did. So anything else that changed at home is in it too, as is the even spreading between readings up to 100 days apart. It covers at most the project's first twelve months, and results can't be added together.
 - **A bill's middle is an estimate, and waits for its months to end.** It spreads each month's middle evenly over that month's days, so a cold week counts as much inside the bill's dates as outside them. There's none until three homes cover the whole of each month that the bill has a day in. A figure for just those days would give away a neighbor's readings.
+- **A bill's difference can understate a rise at home.** So that a cold week for everybody blames nobody, it sets the middle against your own monthly totals, evened out in the same way, and not against your use. A rise of your own within the bill's dates is therefore partly evened away, and one just outside them is partly counted. It takes readings that cover the whole of each of the bill's months.
 - **A home's monthly totals aren't secret.** An organizer, or a neighbor who enters false readings, could work them out. A middle is often one home's exact total, and an organizer can tell whose by moving homes in and out of a group. A trend is likewise often one neighbor's exact change.
 - **Nobody else can remove a household's first resident.** If they've gone, the way out is to download the readings, leave the household, set up a new home and paste them into that. Projects have to be typed in again. The old home keeps its readings, and would count as a neighbor, so ask an organizer to take it out of its group when they put the new one in.
 
 ## What's proved, and what's tested
 Run `stet prove --thorough`, and then `stet test --thorough --scripts`. The scenes of a stray click, the chart's marks and a phone's screen need Chromium.
 
-The proofs are about the arithmetic and the server. That the right figures reach each screen, from months to verdicts and from trends to results, is only tested. The arithmetic is proved to follow its rules, but it starts from evenly spread days, so a verdict, a project's result and a bill's middle can each be far from what really happened. REVIEWS.md has examples.
+The proofs are about the arithmetic and the server. That the right figures reach each screen, from months to verdicts and from trends to results, is only tested. The arithmetic is proved to follow its rules, but it starts from evenly spread days, so a verdict, a project's result and a bill's middle or difference can each be far from what really happened. REVIEWS.md has examples.
 
 **Proved of days, months and verdicts, for any readings:**
 - The days between two neighboring readings add up to exactly their difference, and no day gets more than one kWh above another. At a replacement, the difference is taken on the old meter, or else is unknown.
@@ -43,8 +44,10 @@ The proofs are about the arithmetic and the server. That the right figures reach
 - A home's use is the sum of those days, and the days that it's said to miss are just those that its readings don't cover.
 - Two periods that meet add up to exactly the whole, which has a total exactly when both do.
 - From one reading's date to the next, the use is exactly the difference between them, and is unknown if that is.
-- There's a middle exactly when each month that the bill has a day in has one, which takes three homes. For a calendar month, it's exactly that month's.
-- For other dates, it's the sum of the bill's days, with each month's middle spread evenly. That isn't the median of what the homes used on those days, so every home in a group can be told that it's above the middle.
+- There's a middle exactly when each month that the bill has a day in has one, which takes three homes. Otherwise the earliest month with none is the one that's named. For a calendar month, it's exactly that month's.
+- For other dates, it's the sum of the bill's days, with each month's middle spread evenly. That isn't the median of what the homes used on those days.
+- The home's figure that's set against the middle comes from its own monthly totals in just the same way. It has one exactly when its readings cover all of those months, and otherwise the earliest that they don't is the one that's named. For a calendar month, it's exactly that month's total.
+- If a home's totals for a bill's months equal the middles, its figure equals the bill's middle. Taking one from the other on the screen, and leaving that out before a "like this since" date, is only tested.
 
 **Proved of every change that the server can save:**
 - Only a household changes its home's readings, details and projects, or invites someone to it.

@@ -56,56 +56,174 @@ pub proof fn a_period_agrees_with_its_readings(logbook: Logbook, i: Int, period:
   daily_use.days_add_up(logbook, i)
 }
 
-// Adds up the period's days of the monthly middles, or returns none if a day's month has none.
+// `lacks` has the earliest of a period's months that has no total.
+pub type Evened = about(Int) | lacks(YearMonth)
+
+// Evens out the monthly middles.
 //
 // This mustn't be the middle of what each home used in the period. Anyone could ask for that a day
 // at a time, and so learn a neighbor's daily use and the dates of their readings.
-pub fn Period.middle_in(self, middles: [GroupMonth]) -> Int? {
-  spec from = @from.day_number()
-  spec to = @to.day_number()
-  claim (result is not none) == every day in from..to {
-    any it in middles { start_of(it.month) <= day < end_of(it.month) }
-  }
-
-  claim if result is some(middle) { middle == sum_of_middles(middles, from, to) }
+pub fn Period.middle_in(self, middles: [GroupMonth]) -> Evened {
+  claim @evens_to(result, month => middles.first_where(it => it.month == month)?.middle)
 
   // A calendar month gets exactly the middle that's in its row.
   claim every month: YearMonth {
-    if from == start_of(month) and to == end_of(month) {
-      result == middles.first_where(it => it.month == month)?.middle
+    if @is_just(month) {
+      result == whole(month, middles.first_where(it => it.month == month)?.middle)
     }
   }
 
-  prove every month: YearMonth {
-    if middles.first_where(it => it.month == month) is some(found) {
-      sum_of_middles(middles, start_of(month), end_of(month)) == found.middle
-    }
-  } by {
-    if middles.first_where(it => it.month == month) is some(found) {
-      running_middle(middles, found, end_of(month))
-    }
-  }
-
-  prove every month: YearMonth {
-    every it in middles {
-      (start_of(it.month) <= start_of(month) < end_of(it.month)) == (it.month == month)
-    }
-  } by {
-    a_day_has_one_month(it.month, month, start_of(month))
-  }
-
-  var total = 0
-  for day in @from.day_number()..@to.day_number() {
-    invariant total == sum_of_middles(middles, from, day)
-
-    total += try middle_on(middles, day)
-  }
-
-  total
+  @even_out(month => middles.first_where(it => it.month == month)?.middle)
 }
 
-// The home's own figure that's set against the middle.
-pub fn Period.compared_use(self, logbook: Logbook) -> Int? { @use_in(logbook).whole() }
+// The home's own figure that's set against the middle. Its real use won't do, since a cold week
+// that every home had would count in full there, and only in part in the middle.
+pub fn Period.compared_use(self, logbook: Logbook) -> Evened {
+  claim @evens_to(result, month => monthly_use.use_in(logbook, month).whole())
+
+  // A calendar month gets exactly the total that's in its row.
+  claim every month: YearMonth {
+    if @is_just(month) {
+      result == whole(month, monthly_use.use_in(logbook, month).whole())
+    }
+  }
+
+  @even_out(month => monthly_use.use_in(logbook, month).whole())
+}
+
+// Spreads each month's total as the use between two readings is, and adds up the period's days.
+fn Period.even_out(self, total_of: fn(YearMonth) -> Int?) -> Evened {
+  claim @evens_to(result, total_of)
+  claim every month: YearMonth {
+    if @is_just(month) { result == whole(month, total_of(month)) }
+  }
+
+  prove every month: YearMonth {
+    every it: YearMonth {
+      if @is_just(month) { @has_day_in(it) == (it == month) }
+    }
+  } by {
+    months_are_in_order(it, month)
+    months_are_in_order(month, it)
+  }
+
+  prove every month: YearMonth {
+    if total_of(month) is some(total) {
+      sum_of_parts(total_of, start_of(month), end_of(month)) == total
+    }
+  } by {
+    if total_of(month) is some(total) { running_total(total_of, month, total, end_of(month)) }
+  }
+
+  (from, to) = (@from.day_number(), @to.day_number())
+  var sum = 0, next = from
+  while next < to {
+    invariant from <= next <= to and sum == sum_of_parts(total_of, from, next)
+    invariant every month: YearMonth {
+      if @has_day_in(month) and start_of(month) < next and from < next {
+        total_of(month) is not none
+      }
+    }
+
+    decreases to - next
+
+    month = Date.from_day_number(next).year_month()
+    proof a_day_has_one_month(month, next)
+    prove @has_day_in(month)
+    prove every it: YearMonth {
+      if it < month { end_of(it) <= start_of(month) }
+    } by {
+      months_are_in_order(it, month)
+    }
+
+    prove every it: YearMonth {
+      if month < it { end_of(month) <= start_of(it) }
+    } by {
+      months_are_in_order(month, it)
+    }
+
+    total = total_of(month) else return :lacks(month)
+    end = min(to, end_of(month))
+    for day in next..end {
+      invariant sum == sum_of_parts(total_of, from, day)
+
+      proof a_day_has_one_month(month, day)
+      prove part_on(total_of, day)
+        == part_before(total, month, day + 1) - part_before(total, month, day)
+      sum += share(total, length_of(month), day - start_of(month))
+    }
+
+    next = end
+  }
+
+  :about(sum)
+}
+
+// There's a figure just when each of the period's months has a total.
+spec fn Period.evens_to(self, evened: Evened, total_of: fn(YearMonth) -> Int?) -> Bool {
+  match evened {
+    :about(sum) => sum == sum_of_parts(total_of, @from.day_number(), @to.day_number())
+      and every month: YearMonth {
+        if @has_day_in(month) { total_of(month) is not none }
+      }
+    :lacks(first) => @has_day_in(first) and total_of(first) is none and every month: YearMonth {
+      if @has_day_in(month) and month < first { total_of(month) is not none }
+    }
+  }
+}
+
+spec fn Period.has_day_in(self, month: YearMonth) -> Bool {
+  start_of(month) < @to.day_number() and @from.day_number() < end_of(month)
+}
+
+spec fn Period.is_just(self, month: YearMonth) -> Bool {
+  @from.day_number() == start_of(month) and @to.day_number() == end_of(month)
+}
+
+spec fn whole(month: YearMonth, total: Int?) -> Evened {
+  if total is some(units) { :about(units) } else { :lacks(month) }
+}
+
+spec fn sum_of_parts(total_of: fn(YearMonth) -> Int?, from: Int, to: Int) -> Int {
+  range_list(from, to).sum(day => part_on(total_of, day))
+}
+
+spec fn part_on(total_of: fn(YearMonth) -> Int?, day: Int) -> Int {
+  number = time.DayNumber.of(day) else return 0
+  month = Date.from_day_number(number).year_month()
+  total = total_of(month) else return 0
+  part_before(total, month, day + 1) - part_before(total, month, day)
+}
+
+// The part of a month's total that falls before this day, rounded down.
+spec fn part_before(total: Int, month: YearMonth, day: Int) -> Int {
+  total * (day - start_of(month)) / length_of(month)
+}
+
+proof fn a_day_has_one_month(month: YearMonth, day: time.DayNumber) {
+  claim (start_of(month) <= day < end_of(month))
+    == (Date.from_day_number(day).year_month() == month)
+
+  monthly_use.months_follow_the_calendar(Date.from_day_number(day), month)
+}
+
+proof fn months_are_in_order(earlier: YearMonth, later: YearMonth) {
+  claim if earlier < later { end_of(earlier) <= start_of(later) }
+
+  prove if earlier < later { earlier.last_day() < later.first_day() }
+}
+
+proof fn running_total(total_of: fn(YearMonth) -> Int?, month: YearMonth, total: Int, day: Int) {
+  require total_of(month) == total and start_of(month) <= day <= end_of(month)
+  claim sum_of_parts(total_of, start_of(month), day) == part_before(total, month, day)
+
+  decreases day - start_of(month)
+
+  if day > start_of(month) {
+    running_total(total_of, month, total, day - 1)
+    a_day_has_one_month(month, day - 1)
+  }
+}
 
 // A home whose totals are the middles, in each month that a bill has a day in, is never above or
 // below.
@@ -117,83 +235,33 @@ pub proof fn a_middle_home_is_the_same(period: Period, logbook: Logbook, middles
     }
   }
 
-  claim period.compared_use(logbook) == period.middle_in(middles)
-}
-
-spec fn Period.has_day_in(self, month: YearMonth) -> Bool {
-  start_of(month) < @to.day_number() and @from.day_number() < end_of(month)
-}
-
-// A month's middle is spread as a home's use is between two readings.
-fn middle_on(middles: [GroupMonth], day: Int) -> Int? {
-  claim if result is some(units) { units == part_of_middle(middles, day) }
-
-  found = try middles.first_where(it => start_of(it.month) <= day < end_of(it.month))
-  share(found.middle, length_of(found.month), day - start_of(found.month))
-}
-
-spec fn sum_of_middles(middles: [GroupMonth], from: Int, to: Int) -> Int {
-  range_list(from, to).sum(day => part_of_middle(middles, day))
-}
-
-spec fn part_of_middle(middles: [GroupMonth], day: Int) -> Int {
-  found = middles.first_where(it => start_of(it.month) <= day < end_of(it.month)) else return 0
-  middle_before(found, day + 1) - middle_before(found, day)
-}
-
-// The part of a month's middle that falls before this day, rounded down.
-spec fn middle_before(group: GroupMonth, day: Int) -> Int {
-  group.middle * (day - start_of(group.month)) / length_of(group.month)
-}
-
-proof fn running_middle(middles: [GroupMonth], found: GroupMonth, day: Int) {
-  require middles.first_where(it => it.month == found.month) == found
-
-  spec from = start_of(found.month)
-
-  require from <= day <= end_of(found.month)
-
-  claim sum_of_middles(middles, from, day) == middle_before(found, day)
-
-  decreases day - from
-
-  if day > from {
-    running_middle(middles, found, day - 1)
-    prove every it in middles {
-      (start_of(it.month) <= day - 1 < end_of(it.month)) == (it.month == found.month)
-    } by {
-      a_day_has_one_month(it.month, found.month, day - 1)
-    }
-
-    prove middles.first_where(it => start_of(it.month) <= day - 1 < end_of(it.month)) == found
+  claim if period.compared_use(logbook) returns own and period.middle_in(middles) returns middle {
+    own is :about(_) and own == middle
   }
-}
 
-proof fn a_day_has_one_month(one: YearMonth, other: YearMonth, day: Int) {
-  require start_of(other) <= day < end_of(other)
-  claim (start_of(one) <= day < end_of(one)) == (one == other)
+  prove every day in period.from.day_number()..period.to.day_number() {
+    part_on(month => monthly_use.use_in(logbook, month).whole(), day)
+      == part_on(month => middles.first_where(it => it.month == month)?.middle, day)
+  } by {
+    a_day_has_one_month(Date.from_day_number(day).year_month(), day)
+  }
 
-  monthly_use.months_follow_the_calendar(Date.from_day_number(day), one)
-  monthly_use.months_follow_the_calendar(Date.from_day_number(day), other)
+  sum_same(
+    range_list(period.from.day_number(), period.to.day_number()),
+    day => part_on(month => monthly_use.use_in(logbook, month).whole(), day),
+    day => part_on(month => middles.first_where(it => it.month == month)?.middle, day),
+  )
 }
 
 // However short a period is, it has no middle unless three homes join the whole of each of its
 // months.
 pub proof fn a_middle_takes_three_homes(homes: [MeteredHome], period: Period, date: Date) {
   require period.from <= date < period.to
-  claim if period.middle_in(compare_all_months(homes)) is not none {
+  claim if compare_all_months(homes) returns middles
+      and period.middle_in(middles) returns :about(_) {
     homes.count(home => home.joins(date.year_month())) >= 3
   }
 
-  spec middles = compare_all_months(homes)
-  spec day = date.day_number()
-  prove period.from.day_number() <= day < period.to.day_number()
-  if period.middle_in(middles) is not none {
-    prove any it in middles { start_of(it.month) <= day < end_of(it.month) }
-    prove every it in middles {
-      if start_of(it.month) <= day < end_of(it.month) { it.month == date.year_month() }
-    } by {
-      monthly_use.months_follow_the_calendar(date, it.month)
-    }
-  }
+  monthly_use.months_follow_the_calendar(date, date.year_month())
+  prove period.has_day_in(date.year_month())
 }

@@ -4,6 +4,8 @@ import ./monthly_use { month_of }
 
 fn period(from: Str, to: Str) -> Period { Period(day(from), day(to)) }
 
+fn lacks(month: Str) -> Evened { :lacks(month_of(month)) }
+
 pub fn anns_spring() -> List<Reading> {
   [
     reading("2026-03-01", 1000), reading("2026-03-15", 1420), reading("2026-04-14", 2170),
@@ -68,21 +70,33 @@ test "no unit is lost or gained where two periods meet, on any day" {
 
 test "a period's middle is its part of each month's, and takes one for every day" {
   middles = middles_with(anns_spring())
-  expect period("2026-03-15", "2026-04-14").middle_in(middles) == 535
-  expect period("2026-03-01", "2026-04-01").middle_in(middles) == 620
-  expect period("2026-03-10", "2026-05-10").middle_in(middles) == 980
-  expect period("2026-05-31", "2026-06-01").middle_in(middles) == 10
-  expect period("2026-05-31", "2026-06-02").middle_in(middles) is none
-  expect period("2026-02-28", "2026-03-02").middle_in(middles) is none
-  expect period("2026-03-15", "2026-05-10").middle_in([middles[0], middles[2]]) is none
-  expect period("2025-03-15", "2025-04-14").middle_in(middles) is none
+  expect period("2026-03-15", "2026-04-14").middle_in(middles) == :about(535)
+  expect period("2026-03-01", "2026-04-01").middle_in(middles) == :about(620)
+  expect period("2026-03-10", "2026-05-10").middle_in(middles) == :about(980)
+  expect period("2026-05-31", "2026-06-01").middle_in(middles) == :about(10)
+  expect period("2026-05-31", "2026-06-02").middle_in(middles) == lacks("2026-06")
+  expect period("2026-02-28", "2026-03-02").middle_in(middles) == lacks("2026-02")
+  expect period("2026-03-15", "2026-05-10").middle_in([middles[0], middles[2]]) == lacks("2026-04")
+  expect period("2025-03-15", "2025-04-14").middle_in(middles) == lacks("2025-03")
 }
 
 test "the middle home, if it's read on each first, is never a kWh off the middle" {
   readings = monthly_spring([0, 400, 777])
   from = day("2026-03-01").plus_days(each(0..40)) else never
   bill = Period(from, from.plus_days(17) else never)
-  expect bill.middle_in(middles_with(readings)) == bill.use_in(Logbook(readings)).whole()
+  used = bill.use_in(Logbook(readings)).whole() else never
+  expect bill.middle_in(middles_with(readings)) == :about(used)
+}
+
+test "a home's compared use is its part of each month's total, and takes every day of those months" {
+  (book, unseen) = (Logbook(anns_spring()), Logbook(anns_two_meters(none)))
+  expect period("2026-03-15", "2026-04-14").compared_use(book) == :about(464 + 288)
+  expect period("2026-03-01", "2026-04-01").compared_use(book) == :about(845)
+  expect period("2026-05-31", "2026-06-01").compared_use(book) == :about(20)
+  expect period("2026-05-31", "2026-06-02").compared_use(book) == lacks("2026-06")
+  expect period("2026-04-20", "2026-05-10").compared_use(unseen) == lacks("2026-04")
+  expect period("2000-01-01", "2000-01-02").compared_use(book) == lacks("2000-01")
+  expect period("9999-12-30", "9999-12-31").compared_use(book) == lacks("9999-12")
 }
 
 type Gap = Int where 1 <= it <= 60
@@ -110,7 +124,7 @@ test "of three homes that read the same, none is above or below, whenever they r
   middles = compare_all_months(List.filled(3, MeteredHome { logbook: book }))
   from = day("2023-12-31").plus_days(start) else never
   bill = Period(from, from.plus_days(days) else never)
-  expect bill.middle_in(middles) is some(middle) and bill.compared_use(book) == middle
+  expect bill.middle_in(middles) is :about(middle) and bill.compared_use(book) == :about(middle)
 }
 
 type Start = Int where 0 <= it <= 500
@@ -131,7 +145,7 @@ test "a middle is within a kWh of the months' exact parts" (
   dates = from.through(from.plus_days(days - 1) else never)
   found = Period(from, from.plus_days(days) else never).middle_in(middles)
   if dates.any(date => date.year_month() == months.get(without)) {
-    expect found is none
+    expect found == :lacks(months[without])
     return
   }
 
@@ -140,5 +154,5 @@ test "a middle is within a kWh of the months' exact parts" (
     F64(it.middle * taken) / F64(it.month.last_day().day)
   })
 
-  expect (F64(found else never) - exact).abs() < 1.0
+  expect found is :about(units) and (F64(units) - exact).abs() < 1.0
 }

@@ -55,9 +55,9 @@ test "a phone shows a bill's dates and figures, with no sideways scrolling"
     tab = three_homes(new_block(), anns: largest).0.client.open_tab("/readings")
     for (width, height) in [(320, 640), (390, 844), (780, 360)] {
       tab.resize(width, height)
-      expect check_bill(tab, "2026-03-01", "2026-06-01").ends_with("99,998,619 kWh above")
+      expect check_bill(tab, "2026-03-01", "2026-06-01").contains("| 99,998,619 kWh above |")
       boxes = tab.bounding_boxes(css(".bill input, .bill dd"))
-      expect boxes.size == 7
+      expect boxes.size == 8
       expect boxes.all(box => box.width > 0.0 and box.x >= 0.0 and box.x + box.width <= F64(width))
       expect not tab.overflows_horizontally(css("html, .bill, .bill input, .bill dd"))
     }

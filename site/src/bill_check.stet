@@ -1,11 +1,12 @@
 // Sets a household's use between a bill's two dates against its group's.
 import time { Date }
 import ../../share/bill { BadDates, Period, most_days }
+import ../../share/comparison { MeteredHome }
 import ../../share/logbook { Logbook, Reading }
 import ../../src/homes { MyHome }
 import ../../src/middles
 import ./layout { Field }
-import ./words { above_or_below, daily_rate, few_homes, kwh }
+import ./words { above_or_below, daily_rate, few_homes, kwh, month_and_year }
 
 pub view BillCheck(home: MyHome, saved: List<Reading>) {
   var from: Date? = none
@@ -46,7 +47,8 @@ fn explain(reason: BadDates) -> Text {
 }
 
 view Figures(period: Period, home: MyHome, saved: List<Reading>) {
-  live own = period.use_in(Logbook { readings: saved })
+  live metered = MeteredHome { logbook: Logbook { readings: saved }, since: home.details.since }
+  live own = period.use_in(@metered.logbook)
 
   <dl class="stats">
     <div>
@@ -58,42 +60,54 @@ view Figures(period: Period, home: MyHome, saved: List<Reading>) {
           "{daily_rate(used, period.days()).to_fixed(1)} kWh a day"
         </dd>
       } else {
-        <dd>"–"</dd>
-        <dd>"{@own.missing_days.with_noun("day isn't", "days aren't")} covered"</dd>
+        <NoFigure reason="{@own.missing_days.with_noun("day isn't", "days aren't")} covered"/>
       }
     </div>
     if home.group is not none {
-      <Comparison period={period} used={period.compared_use(Logbook { readings: saved })} since={home.details.since}/>
+      <Comparison period={period} home={@metered} has_use={@own.whole() is not none}/>
     }
   </dl>
 }
 
 // The middles are asked for here, so that the Readings screen doesn't wait for them.
-view Comparison(period: Period, used: Int?, since: Date?) {
+view Comparison(period: Period, home: MeteredHome, has_use: Bool) {
   live months = Server.middles.of_my_group()
-  live middle = period.middle_in(@months else [])
+  live middle = @months.map(middles => period.middle_in(middles))
 
   <div>
     <dt>"Middle of the group"</dt>
-    if @middle is some(units) {
-      <dd class="middle">"About {kwh(units)}"</dd>
-      <dd>"Estimated from whole months"</dd>
-    } else {
-      <dd>"–"</dd>
-      <dd>
-        if @months is none { "{@months.failure?.message else "Loading…"}" } else { {few_homes} }
-      </dd>
+    match @middle {
+      some(:about(units)) => {
+        <dd class="middle">"About {kwh(units)}"</dd>
+        <dd>"Estimated from whole months"</dd>
+      }
+      some(:lacks(month)) => <NoFigure reason="{few_homes} cover all of {month_and_year(month)}"/>
+      none => <NoFigure reason="{@months.failure?.message else "Loading…"}"/>
     }
   </div>
-  if used is some(own) and @middle is some(units) {
-    <div>
-      <dt>"Against the middle"</dt>
-      if since is some(changed) and period.from < changed {
-        <dd>"–"</dd>
-        <dd>"Before your home changed"</dd>
-      } else {
-        <dd>{above_or_below(own - units)}</dd>
-      }
-    </div>
+  if has_use and @middle is some(:about(units)) {
+    <Difference period={period} home={home} middle={units}/>
   }
+}
+
+view Difference(period: Period, home: MeteredHome, middle: Int) {
+  <div>
+    <dt>"Against the middle"</dt>
+    if home.was_different_in(period.from.year_month()) {
+      <NoFigure reason="Before your home changed"/>
+    } else {
+      match period.compared_use(home.logbook) {
+        :about(own) => {
+          <dd>{above_or_below(own - middle)}</dd>
+          <dd>"Your use counts as {kwh(own)} here, since it's evened out over whole months like the middle"</dd>
+        }
+        :lacks(month) => <NoFigure reason="Your readings don't cover all of {month_and_year(month)}"/>
+      }
+    }
+  </div>
+}
+
+view NoFigure(reason: Str) {
+  <dd>"–"</dd>
+  <dd>{reason}</dd>
 }
