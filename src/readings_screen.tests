@@ -1,7 +1,7 @@
 import calls { Edit, Seen }
 import test_tabs { BrowserTab, css, open_blank_tab }
 import server/scenarios { wait }
-import ../share/logbook { reading, replaced }
+import ../share/logbook { Reading, reading, replaced }
 import ./account { sign_in_by_form }
 import ./homes { neighbor }
 import ./main { play }
@@ -61,6 +61,89 @@ test "a slip is pointed out as it's typed, and a refused number stays in the for
     tab.click("Save reading")
     expect tab.has_text(css("dialog"), "The meter would go backward")
     expect tab.value("Number on the meter") == "433"
+  })
+}
+
+fn readings_tab(saved: [Reading]) -> BrowserTab {
+  ann = neighbor("ann")
+  enter(ann, saved)
+  ann.client.open_tab("/readings")
+}
+
+// Types into the open form, and gives its warning, or "" if there's none.
+fn warning_of(tab: BrowserTab, date: Str, number: Str) -> Text {
+  tab.type("Date", date)
+  tab.type(css(".meter-input"), number)
+  tab.texts(css("dialog .warning")).join(" | ")
+}
+
+fn too_many(rate: Str) -> Text {
+  "That would be {rate} kWh a day, which is a lot. Is there a digit too many?"
+}
+
+fn too_few(rate: Str, until: Str) -> Text {
+  "That would be {rate} kWh a day until {until}, which is a lot. Is a digit missing?"
+}
+
+test "a digit that's missing from the earliest reading is pointed out, and can still be saved"
+    with scenarios, test_tabs {
+  play(() => {
+    tab = readings_tab([
+      reading("2026-03-01", 20412), reading("2026-04-01", 20712), reading("2026-05-01", 21012),
+    ])
+    tab.click("Change Mar 1, 2026")
+    tab.click("Edit")
+    expect warning_of(tab, "2026-03-01", "20412") == ""
+    expect warning_of(tab, "2026-03-01", "2041") == too_few("602.3", "Apr 1, 2026")
+    tab.click("Cancel")
+
+    tab.click("Add a reading")
+    expect warning_of(tab, "2026-02-01", "20132") == ""
+    expect warning_of(tab, "2026-02-01", "2013") == too_few("657.1", "Mar 1, 2026")
+    tab.click("Save reading")
+    expect table_rows(tab)[3] == "Feb 1, 2026 | 02013 | – | – | –"
+  })
+}
+
+test "a slip between two readings is checked on both sides, against later readings too"
+    with scenarios, test_tabs {
+  play(() => {
+    tab = readings_tab([
+      reading("2026-02-01", 20100), reading("2026-03-01", 20380), reading("2026-04-01", 20690),
+      reading("2026-05-01", 20990),
+    ])
+    tab.click("Add a reading")
+    expect warning_of(tab, "2026-02-02", "20310") == too_many("210.0")
+    expect warning_of(tab, "2026-02-02", "20161") == too_many("61.0")
+    expect warning_of(tab, "2026-02-02", "20160") == ""
+    expect warning_of(tab, "2026-03-31", "20480") == too_few("210.0", "Apr 1, 2026")
+    expect warning_of(tab, "2026-03-31", "2048") == ""
+    expect tab.is_visible("That's below the 20380 that it showed on Mar 1, 2026.")
+  })
+}
+
+test "if both sides of a reading are too high, the warning is of the days before"
+    with scenarios, test_tabs {
+  play(() => {
+    tab = readings_tab([
+      reading("2026-01-01", 0), reading("2026-04-11", 1000), reading("2026-04-13", 1300),
+    ])
+    tab.click("Add a reading")
+    expect warning_of(tab, "2026-04-12", "1100") == too_many("100.0")
+  })
+}
+
+test "a replacement that's edited is checked without subtracting one meter from the other"
+    with scenarios, test_tabs {
+  play(() => {
+    tab = readings_tab([
+      reading("2026-01-01", 50000), reading("2026-01-11", 50700),
+      replaced("2026-01-21", 51400, 9000), reading("2026-01-31", 9700),
+    ])
+    tab.click("Change Jan 21, 2026")
+    tab.click("Edit")
+    expect warning_of(tab, "2026-01-21", "9000") == ""
+    expect warning_of(tab, "2026-01-21", "900") == too_few("880.0", "Jan 31, 2026")
   })
 }
 
