@@ -7,7 +7,7 @@ import widgets/toasts
 import ../../share/logbook { Reading }
 import ../../src/readings
 import ./layout { Field }
-import ./stretches { Stretch, stretches_of }
+import ./stretches { Stretch, doubtful_stretch }
 import ./words { daily_rate, kwh }
 
 pub view AddReadingButton(home_id: Str, saved: List<Reading>) {
@@ -116,7 +116,7 @@ view Preview(typed: Reading?, others: List<Reading>) {
     rate = daily_rate(used, stretch.days()).to_fixed(1)
     if used < 0 {
       <p class="danger">"That's below the {previous.number} that it showed on {since}."</p>
-    } else if stretch.is_doubtful(stretches_of(others.filter(other => other.date < reading.date))) {
+    } else if doubtful_stretch(reading, others) is not none {
       <p class="alert warning">
         "That would be {rate} kWh a day, which is a lot. Is there a digit too many?"
       </p>

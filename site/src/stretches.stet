@@ -19,8 +19,15 @@ pub fn stretches_of(readings: [Reading]) -> List<Stretch> {
 const doubtful_factor = 5
 const ordinary_daily_kwh = 60
 
+// Gives the stretch to warn of, if a reading that's being typed looks like a slip.
+pub fn doubtful_stretch(typed: Reading, others: [Reading]) -> Stretch? {
+  earlier = others.filter(other => other.date < typed.date)
+  stretch = Stretch(try earlier.last(), typed)
+  if stretch.is_doubtful(stretches_of(earlier)) { stretch } else { none }
+}
+
 // Whether this stretch's use is so high that its reading probably has a digit too many.
-pub fn Stretch.is_doubtful(self, history: [Stretch]) -> Bool {
+fn Stretch.is_doubtful(self, history: [Stretch]) -> Bool {
   used = @used else return false
   known = history.filter(stretch => stretch.used is not none)
   if known.is_empty() { return used > doubtful_factor * ordinary_daily_kwh * @days() }
