@@ -99,9 +99,13 @@ view Difference(period: Period, home: MeteredHome, middle: Int) {
       match period.compared_use(home.logbook) {
         :about(own) => {
           <dd>{above_or_below(own - middle)}</dd>
-          <dd>"Your use counts as {kwh(own)} here, since it's evened out over whole months like the middle"</dd>
+          <dd>
+            "Your use counts as {kwh(own)} here, since it's evened out over whole months like the middle"
+          </dd>
         }
-        :lacks(month) => <NoFigure reason="Your readings don't cover all of {month_and_year(month)}"/>
+        :lacks(
+          month
+        ) => <NoFigure reason="Your readings don't cover all of {month_and_year(month)}"/>
       }
     }
   </div>

@@ -16,7 +16,12 @@ pub view HouseholdCard(home_id: Str, people: People, on_hold: List<Text>) {
       for person in people.housemates { <HousemateRow home_id={home_id} person={person}/> }
       for address in people.invited {
         <li>
-          <div>{address}<small>{if on_hold.has(address) { "On hold" } else { "Invited" }}</small></div>
+          <div>
+            {address}
+            <small>
+              {if on_hold.has(address) { "On hold" } else { "Invited" }}
+            </small>
+          </div>
           <button
             class="ghost small"
             aria-label="Withdraw {address}"
