@@ -82,7 +82,8 @@ None.
 - A dialog closes at Escape or Cancel, and not at a click beside it.
 - A resident can ask for a reminder, which is mailed at 15:00 UTC on the first of each month. It stops when they leave their household.
 - A meter that rolls over to zero is entered as a replacement, with the old number carried on, such as 100020 for 00020.
-- The reading form warns of a number that means over 60 kWh a day and over five times the home's average, or over 300 a day if there's no average yet. It can still be saved.
+- The form that adds or edits a reading warns if the days before it, or else the days after it, come to over 60 kWh a day and over five times the home's average, or over 300 a day if there's no average yet. It gives the kWh a day. For the days after, it names the next reading's date and asks whether a digit is missing. It can still be saved. A number that's below the one before is told that instead.
+- That average is from all of the home's other readings, earlier and later. It leaves out days whose use isn't known from those, such as the days on both sides of a replacement that's being added or edited.
 - A project has a name of 1 to 60 characters, and a date from the year 2000 on that has come, as for a reading. If the clock is set back behind a saved project, it can keep its date. Two projects can share a name or a date.
 - A project's months begin on or after its date, and their same month a year before ended before that date. It lists those that have ended, by the device's today or by the home's latest reading.
 - A home can be measured in a month if its readings cover it and the one a year before, every day of both lies between neighboring readings at most 100 days apart, and it used something in the earlier one. A neighbor's "like this since" date keeps its months out. The home's own doesn't, and the 45 days don't apply.

@@ -144,6 +144,8 @@ test "a replacement that's edited is checked without subtracting one meter from 
     tab.click("Edit")
     expect warning_of(tab, "2026-01-21", "9000") == ""
     expect warning_of(tab, "2026-01-21", "900") == too_few("880.0", "Jan 31, 2026")
+    tab.click("The meter was replaced on this date")
+    expect warning_of(tab, "2026-01-21", "51400") == ""
   })
 }
 

@@ -78,7 +78,13 @@ view ReadingFields(edit reading: Draft<Reading>, others: List<Reading>, on.cance
       />
     </label>
   </div>
-  <div role="status"><Preview typed={@reading.value()} others={others}/></div>
+  <div role="status">
+    if @reading.value() is some(typed) {
+      <Preview reading={typed} others={others}/>
+    } else {
+      <Hint/>
+    }
+  </div>
   <Field label="Date" type="date" max="{@today}" value={edit @reading.date} required/>
   <label>
     <input type="checkbox" checked={edit @reading.replacement}/>
@@ -107,23 +113,31 @@ view ReadingFields(edit reading: Draft<Reading>, others: List<Reading>, on.cance
 
 // Says what the typed number would mean, so that a slip is noticed while the meter is still in
 // sight.
-view Preview(typed: Reading?, others: List<Reading>) {
-  if typed is some(reading)
-      and others.last_where(other => other.date < reading.date) is some(previous)
-      and Stretch(previous, reading).used is some(used) {
-    stretch = Stretch(previous, reading)
-    since = locale.date(previous.date)
+view Preview(reading: Reading, others: List<Reading>) {
+  previous = others.last_where(other => other.date < reading.date)
+  before = previous.map(it => Stretch(it, reading))
+
+  if previous is some(last) and before?.used is some(used) and used < 0 {
+    <p class="danger">
+      "That's below the {last.number} that it showed on {locale.date(last.date)}."
+    </p>
+  } else if doubtful_stretch(reading, others) is some(stretch) and stretch.used is some(used) {
     rate = daily_rate(used, stretch.days()).to_fixed(1)
-    if used < 0 {
-      <p class="danger">"That's below the {previous.number} that it showed on {since}."</p>
-    } else if doubtful_stretch(reading, others) is not none {
-      <p class="alert warning">
+    <p class="alert warning">
+      if stretch.to == reading.date {
         "That would be {rate} kWh a day, which is a lot. Is there a digit too many?"
-      </p>
-    } else {
-      <p class="muted">"That's {kwh(used)} since {since}, or {rate} a day."</p>
-    }
+      } else {
+        "That would be {rate} kWh a day until {locale.date(stretch.to)}, which is a lot. Is a digit missing?"
+      }
+    </p>
+  } else if before is some(stretch) and stretch.used is some(used) {
+    rate = daily_rate(used, stretch.days()).to_fixed(1)
+    <p class="muted">"That's {kwh(used)} since {locale.date(stretch.from)}, or {rate} a day."</p>
   } else {
-    <p class="muted">"Enter whole kWh, without any red digits or decimals."</p>
+    <Hint/>
   }
+}
+
+view Hint() {
+  <p class="muted">"Enter whole kWh, without any red digits or decimals."</p>
 }

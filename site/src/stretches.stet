@@ -19,14 +19,22 @@ pub fn stretches_of(readings: [Reading]) -> List<Stretch> {
 const doubtful_factor = 5
 const ordinary_daily_kwh = 60
 
-// Gives the stretch to warn of, if a reading that's being typed looks like a slip.
+// Gives the stretch to warn of, if a reading that's being typed looks like a slip. That's the one
+// before it, or else the one after.
 pub fn doubtful_stretch(typed: Reading, others: [Reading]) -> Stretch? {
-  earlier = others.filter(other => other.date < typed.date)
-  stretch = Stretch(try earlier.last(), typed)
-  if stretch.is_doubtful(stretches_of(earlier)) { stretch } else { none }
+  before = others.last_where(other => other.date < typed.date).map(it => Stretch(it, typed))
+  after = others.first_where(other => other.date > typed.date).map(it => Stretch(typed, it))
+  history = stretches_of(others).filter(stretch => stretch.is_on_one_meter(typed))
+  [before, after].filter_map(it => it).first_where(stretch => stretch.is_doubtful(history))
 }
 
-// Whether this stretch's use is so high that its reading probably has a digit too many.
+// The other readings don't show a replacement that's being typed, or one that has just been
+// unticked or moved, after which the meter can seem to run backward.
+fn Stretch.is_on_one_meter(self, typed: Reading) -> Bool {
+  not (typed.replacement is not none and @from < typed.date < @to) and (@used else 0) >= 0
+}
+
+// Whether this stretch's use is so high that a number at one end is probably mistyped.
 fn Stretch.is_doubtful(self, history: [Stretch]) -> Bool {
   used = @used else return false
   known = history.filter(stretch => stretch.used is not none)
