@@ -256,6 +256,25 @@ test "a row that's pasted twice counts once, and two that conflict are refused a
   })
 }
 
+test "a paste with other headings than the download's is refused whole" with scenarios, test_tabs {
+  play(() => {
+    tab = pasting(
+      each(
+        "Date\tPrevious reading\tCurrent reading\n2026-02-01\t20000\t20900",
+        "Date, kWh used\n2026-02-01, 900",
+      )
+    )
+    expect tab.texts(css("dialog [role=status]")) == [
+      "Line 1: the headings have to be Date, Number, Note, Old meter, in that order, though the last two can be left out.",
+    ]
+    expect tab.is_disabled("Add these")
+
+    tab.type("Rows", "date; NUMBER\n2026-02-01; 20900")
+    tab.click("Add these")
+    expect table_rows(tab) == ["Feb 1, 2026 | 20900 | – | – | –"]
+  })
+}
+
 test "a comma in a pasted note doesn't replace the meter unannounced" with scenarios, test_tabs {
   play(() => {
     tab = pasting("2025-12-31, 1200\n2026-01-31, 1500, Bill of January 31, 2026")
