@@ -139,3 +139,58 @@ test "ditto marks don't swallow a row" {
   pasted = "2026-01-31, 1, Bill\n2026-02-28, 2, \"\n2026-03-31, 3, \""
   expect parse(pasted) fails BadRow { line: 2, .. }
 }
+
+table Column | heading: Str       | cell: Str {
+  date       | "Date"             | "2026-02-01"
+  number     | "Number"           | "20900"
+  note       | "Note"             | "Away"
+  old_meter  | "Old meter"        | "30000"
+  previous   | "Previous reading" | "20000"
+  blank      | ""                 | ""
+}
+
+type Spelling = plain | capitals | small | spaced | hard_spaced
+
+fn Spelling.applied_to(self, heading: Str) -> Text {
+  match self {
+    :plain => heading
+    :capitals => heading.upper_ascii()
+    :small => heading.lower_ascii()
+    :spaced => "  {heading} "
+    :hard_spaced => "{heading}\u{a0}"
+  }
+}
+
+type Leading = Int where 1 <= it <= 4
+type Extras = List<Column> where it.size <= 3
+
+test "headings are taken just when they're the download's, on whichever line they are" (
+  gap: Gap,
+  leading: Leading,
+  extras: Extras,
+  spelling: Spelling,
+  is_first: Bool,
+) {
+  columns = Column.all[..leading] + extras
+  above = if is_first { "" } else { "2026-01-01{gap.text}20000\n\n" }
+  head = columns.map(it => spelling.applied_to(it.heading)).join(gap.text)
+  pasted = "{above}{head}\n{columns.map(it => it.cell).join(gap.text)}"
+
+  named = columns[..(columns.find_last_where(it => it is not :blank) else never) + 1]
+  meant = match named {
+    [:date, :number] => reading("2026-02-01", 20900)
+    [:date, :number, :note] => reading("2026-02-01", 20900, "Away")
+    [:date, :number, :note, :old_meter] => Reading {
+      ..replaced("2026-02-01", 30000, 20900),
+      note: "Away",
+    }
+    else => {
+      expect parse(pasted) fails bad
+        and bad.line == (if is_first { 1 } else { 3 })
+        and bad.problem.contains("Date, Number, Note, Old meter")
+      return
+    }
+  }
+
+  expect parse(pasted).last() == meant
+}
