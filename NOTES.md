@@ -77,6 +77,7 @@ None.
 - When someone leaves a household, the invitations from them and to them end. The last person leaves by deleting the home.
 - Disabling an account leaves its home in its group. An organizer can take it out.
 - Pasted readings are added together or not at all. Their dates have to be written as 2026-01-31, and any that are already saved are skipped. The dialog names each replacement among them before they're saved.
+- A pasted row whose first cell is "Date", on any line, has to have the download's headings in their order: Date, Number, Note, Old meter. Capitals, spaces around them and empty cells at the end don't matter, and the last two may be left out. Otherwise the whole paste is refused, with the line and the headings that are wanted.
 - Pasted rows with the same date, number and replacement count once, with the first one's note. Unsaved rows that share a date and differ in those refuse the whole paste, which is said to have that date twice.
 - Where commas separate the pasted columns, a row is refused if one of them could be inside a number, as in 20,412. A row of the app's own download is taken as it stands.
 - A dialog closes at Escape or Cancel, and not at a click beside it.

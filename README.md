@@ -13,6 +13,7 @@ That needs Node 22.15 or later. Open http://127.0.0.1:8081, sign in, and make a 
 - **A project's result is an estimate,** and rough until about six months count. It supposes that without the project, the home's use would have moved from a year before as its neighbors' did. So anything else that changed at home is in it too, as is the even spreading between readings up to 100 days apart. It covers at most the project's first twelve months, and results can't be added together.
 - **A bill's middle is an estimate, and waits for its months to end.** It spreads each month's middle evenly over that month's days, so a cold week counts as much inside the bill's dates as outside them. There's none until three homes cover the whole of each month that the bill has a day in. A figure for just those days would give away a neighbor's readings.
 - **A bill's difference can understate a rise at home.** So that a cold week for everybody blames nobody, it sets the middle against your own monthly totals, evened out in the same way, and not against your use. A rise of your own within the bill's dates is therefore partly evened away, and one just outside them is partly counted. It takes readings that cover the whole of each of the bill's months.
+- **Pasted rows with no headings go by position:** the date, the number, a note and the old meter's last number. Headings other than the download's are refused, but with none, nothing can tell that a column holds something else, such as a bill's previous reading.
 - **A home's monthly totals aren't secret.** An organizer, or a neighbor who enters false readings, could work them out. A middle is often one home's exact total, and an organizer can tell whose by moving homes in and out of a group. A trend is likewise often one neighbor's exact change.
 - **Nobody else can remove a household's first resident.** If they've gone, the way out is to download the readings, leave the household, set up a new home and paste them into that. Projects have to be typed in again. The old home keeps its readings, and would count as a neighbor, so ask an organizer to take it out of its group when they put the new one in.
 

@@ -1,6 +1,7 @@
 // Readings as the rows of a spreadsheet.
 import csv
 import time { Date }
+import unicode
 import ../../share/logbook { MeterNumber, Note, Reading, ReadingDate, Replacement }
 
 // The last column is blank unless the meter was replaced.
@@ -38,8 +39,11 @@ pub fn parse(pasted: Str) -> List<Reading> {
   var rows = csv.reader(tidied, separator), readings = List<Reading>()
   is_download = text.starts_with(headings.join(","))
   while rows.next() catch error { fail BadRow { line: error.line, problem: stray_quotes } } {
-    is_headings = cell(rows.row, 0).equals_no_case_ascii(headings[0])
-    if is_headings or rows.row.all(it => it.is_blank()) { continue }
+    if rows.row.all(it => it.is_blank()) { continue }
+    if is_heading(rows.row, 0) {
+      check_headings(rows.row, rows.line)
+      continue
+    }
 
     // A split number would give a download's row a cell too many.
     is_whole = is_download and rows.row.size == headings.size
@@ -54,6 +58,23 @@ pub fn parse(pasted: Str) -> List<Reading> {
   }
 
   readings
+}
+
+fn is_heading(row: [Text], column: Int) -> Bool {
+  headings.get(column) is some(it) and unicode.trim(cell(row, column)).equals_no_case_ascii(it)
+}
+
+// Cells are read by their position, so any other headings would have them misread.
+fn check_headings(row: [Text], line: Int) {
+  last = row.find_last_where(it => not unicode.trim(it).is_empty()) else 0
+  for column in 1..=max(last, 1) {
+    if not is_heading(row, column) {
+      fail BadRow {
+        line,
+        problem: "the headings have to be {headings.join(", ")}, in that order, though the last two can be left out",
+      }
+    }
+  }
 }
 
 // This goes by what ends the first cell, which is a date or its heading. `csv.guess_separator`
