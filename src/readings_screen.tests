@@ -3,6 +3,7 @@ import test_tabs { BrowserTab, css, open_blank_tab }
 import server/scenarios { wait }
 import ../share/logbook { Reading, reading, replaced }
 import ./account { sign_in_by_form }
+import ./bill_check { check_bill }
 import ./homes { neighbor }
 import ./main { play }
 import ./readings { enter, mend, numbers_of }
@@ -146,6 +147,22 @@ test "a replacement that's edited is checked without subtracting one meter from 
     expect warning_of(tab, "2026-01-21", "900") == too_few("880.0", "Jan 31, 2026")
     tab.click("The meter was replaced on this date")
     expect warning_of(tab, "2026-01-21", "51400") == ""
+  })
+}
+
+test "an exact half in the kWh a day rounds up, in the form, the list and a bill"
+    with scenarios, test_tabs {
+  play(() => {
+    tab = readings_tab([
+      reading("2026-01-01", 0), reading("2026-02-10", 754), reading("2026-03-02", 1261),
+    ])
+    tab.click("Add a reading")
+    tab.type("Date", "2026-01-21")
+    tab.type("Number on the meter", "731")
+    expect tab.is_visible("That's 731 kWh since Jan 1, 2026, or 36.6 a day.")
+    tab.click("Save reading")
+    expect tab.texts(css("tbody tr > :nth-child(5)")) == ["25.4", "1.2", "36.6", "–"]
+    expect check_bill(tab, "2026-01-01", "2026-01-21") == "731 kWh | 20 days, 36.6 kWh a day"
   })
 }
 
