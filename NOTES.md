@@ -58,6 +58,7 @@ None.
 ## Other rules
 - A person lives in one home at a time, and a home has one meter at a time.
 - A meter's number is whole kWh, of up to eight digits. Dates start at the year 2000.
+- The kWh a day are shown to the nearest tenth, and an exact half rounds up.
 - A reading counts from the start of its day. So readings on March 1 and April 1 cover March, and one on March 31 leaves a day open.
 - If nobody saw a replaced meter's last number, the days since the reading before stay unknown, and their months stay out of the comparison.
 - The server doesn't know the club's time zone, so it takes a reading's date, or a "like this since" date, once that has begun anywhere. The forms stop at the device's today.

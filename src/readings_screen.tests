@@ -166,6 +166,17 @@ test "an exact half in the kWh a day rounds up, in the form, the list and a bill
   })
 }
 
+test "the kWh a day sort as numbers" with scenarios, test_tabs {
+  play(() => {
+    tab = readings_tab([
+      reading("2026-01-01", 0), reading("2026-01-11", 1000), reading("2026-01-21", 1097),
+      reading("2026-01-31", 1351),
+    ])
+    tab.click(css("th button", text: "kWh a day"))
+    expect tab.texts(css("tbody tr > :nth-child(5)")) == ["9.7", "25.4", "100.0", "–"]
+  })
+}
+
 test "the old meter's number is filled in later, and a reading is deleted"
     with scenarios, test_tabs {
   play(() => {

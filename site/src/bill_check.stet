@@ -57,7 +57,7 @@ view Figures(period: Period, home: MyHome, saved: List<Reading>) {
         <dd class="own">{kwh(used)}</dd>
         <dd>
           "{period.days().with_noun("day", "days")}, "
-          "{daily_rate(used, period.days()).to_fixed(1)} kWh a day"
+          "{daily_rate(used, period.days())} kWh a day"
         </dd>
       } else {
         <NoFigure reason="{@own.missing_days.with_noun("day isn't", "days aren't")} covered"/>

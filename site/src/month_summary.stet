@@ -73,7 +73,7 @@ view Figures(shown: HomeMonth) {
         if shown.own.missing_days < @days { "{kwh(shown.own.used)}" } else { "–" }
       </dd>
       if shown.own.missing_days == 0 {
-        <dd>"{daily_rate(shown.own.used, @days).to_fixed(1)} a day"</dd>
+        <dd>"{daily_rate(shown.own.used, @days)} a day"</dd>
       } else {
         <dd>"{@days - shown.own.missing_days} of {@days} days covered"</dd>
       }

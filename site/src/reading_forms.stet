@@ -122,7 +122,7 @@ view Preview(reading: Reading, others: List<Reading>) {
       "That's below the {last.number} that it showed on {locale.date(last.date)}."
     </p>
   } else if doubtful_stretch(reading, others) is some(stretch) and stretch.used is some(used) {
-    rate = daily_rate(used, stretch.days()).to_fixed(1)
+    rate = daily_rate(used, stretch.days())
     <p class="alert warning">
       if stretch.to == reading.date {
         "That would be {rate} kWh a day, which is a lot. Is there a digit too many?"
@@ -131,7 +131,7 @@ view Preview(reading: Reading, others: List<Reading>) {
       }
     </p>
   } else if before is some(stretch) and stretch.used is some(used) {
-    rate = daily_rate(used, stretch.days()).to_fixed(1)
+    rate = daily_rate(used, stretch.days())
     <p class="muted">"That's {kwh(used)} since {locale.date(stretch.from)}, or {rate} a day."</p>
   } else {
     <Hint/>

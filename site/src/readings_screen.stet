@@ -15,7 +15,7 @@ import ./layout { Shell }
 import ./reading_forms { AddReadingButton, CorrectionDialog }
 import ./spreadsheet_menu { SpreadsheetMenu }
 import ./stretches { Stretch }
-import ./words { daily_rate, kwh }
+import ./words { DailyRate, daily_rate, kwh }
 
 // `used`, `days` and `rate` are since the reading before.
 data ReadingRow {
@@ -23,7 +23,7 @@ data ReadingRow {
   number: Int,
   used: Int?,
   days: Int?,
-  rate: F64?,
+  rate: DailyRate?,
   note: Text,
   reading: Reading,
 }
@@ -34,7 +34,7 @@ fn row_at(saved: [Reading], position: Int) -> ReadingRow {
   reading = saved[position]
   stretch = saved.get(position - 1).map(previous => Stretch(previous, reading))
   (used, days) = (stretch?.used, stretch?.days())
-  rate: F64? = if used is some(units) and days is some(count) {
+  rate: DailyRate? = if used is some(units) and days is some(count) {
     daily_rate(units, count)
   } else {
     none
@@ -106,7 +106,7 @@ view ReadingsTable(home_id: Str, saved: List<Reading>) {
           "Unknown"
         }
         "days" => if row.days is some(days) { "{days}" } else { "–" }
-        "rate" => if row.rate is some(rate) { "{rate.to_fixed(1)}" } else { "–" }
+        "rate" => if row.rate is some(rate) { "{rate}" } else { "–" }
         "note" => <Remarks reading={row.reading}/>
         else => <ReadingMenu
           home_id={home_id}

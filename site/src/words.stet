@@ -15,7 +15,18 @@ pub fn with_commas(number: i128) -> Text {
 
 expect with_commas(i128(Int.max_value()) * 1000 + 7) == "9,223,372,036,854,775,807,007"
 
-pub fn daily_rate(units: Int, days: Int) -> F64 { F64(units) / F64(days) }
+// A float can't hold a half such as 36.55 exactly, and would round it either way.
+pub type DailyRate = Decimal(1)
+
+pub fn daily_rate(units: Int, days: Int) -> DailyRate {
+  DailyRate.from_ratio(units, days, :half_up) else panic("a rate is over at least one day")
+}
+
+test "the kWh a day are to the nearest tenth, and a half goes up" {
+  (units, days) = (each(0..=800), each(1, 4, 20, 31, 40, 60))
+  tenths = (20 * units + days) / (2 * days)
+  expect "{daily_rate(units, days)}" == "{tenths / 10}.{tenths % 10}"
+}
 
 pub fn above_or_below(difference: Int) -> Text {
   if difference == 0 { return "The same" }
