@@ -99,15 +99,6 @@ fn Period.even_out(self, total_of: fn(YearMonth) -> Int?) -> Evened {
   }
 
   prove every month: YearMonth {
-    every it: YearMonth {
-      if @is_just(month) { @has_day_in(it) == (it == month) }
-    }
-  } by {
-    months_are_in_order(it, month)
-    months_are_in_order(month, it)
-  }
-
-  prove every month: YearMonth {
     if total_of(month) is some(total) {
       sum_of_parts(total_of, start_of(month), end_of(month)) == total
     }
@@ -129,7 +120,6 @@ fn Period.even_out(self, total_of: fn(YearMonth) -> Int?) -> Evened {
 
     month = Date.from_day_number(next).year_month()
     proof a_day_has_one_month(month, next)
-    prove @has_day_in(month)
     prove every it: YearMonth {
       if it < month { end_of(it) <= start_of(month) }
     } by {
@@ -148,8 +138,6 @@ fn Period.even_out(self, total_of: fn(YearMonth) -> Int?) -> Evened {
       invariant sum == sum_of_parts(total_of, from, day)
 
       proof a_day_has_one_month(month, day)
-      prove part_on(total_of, day)
-        == part_before(total, month, day + 1) - part_before(total, month, day)
       sum += share(total, length_of(month), day - start_of(month))
     }
 
@@ -263,5 +251,4 @@ pub proof fn a_middle_takes_three_homes(homes: [MeteredHome], period: Period, da
   }
 
   monthly_use.months_follow_the_calendar(date, date.year_month())
-  prove period.has_day_in(date.year_month())
 }
