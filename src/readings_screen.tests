@@ -1,7 +1,7 @@
 import calls { Edit, Seen }
 import test_tabs { BrowserTab, css, open_blank_tab }
 import server/scenarios { wait }
-import ../share/logbook { Reading, reading, replaced }
+import ../share/logbook { Reading, day, reading, replaced }
 import ./account { sign_in_by_form }
 import ./bill_check { check_bill }
 import ./homes { neighbor }
@@ -147,6 +147,24 @@ test "a replacement that's edited is checked without subtracting one meter from 
     expect warning_of(tab, "2026-01-21", "900") == too_few("880.0", "Jan 31, 2026")
     tab.click("The meter was replaced on this date")
     expect warning_of(tab, "2026-01-21", "51400") == ""
+  })
+}
+
+test "the page keeps up with a paste of 27 years of daily readings, and with a slip among them"
+    with scenarios, test_tabs {
+  set_time_limit(5m)
+  play(() => {
+    dates = day("2000-01-01").through(day("2027-02-01"))
+    rows = List.filled_by(dates.size, i => "{dates[i]}\t{1_000_000 + 10_000 * i}")
+    tab = pasting("")
+    tab.paste("Rows", "Date\tNumber\n{rows.join("\n")}")
+    tab.click("Add these")
+    expect tab.is_visible("Added 9,894 new readings.")
+
+    tab.click("Change Jan 31, 2027")
+    tab.click("Edit")
+    expect warning_of(tab, "2027-01-31", "99920000") == ""
+    expect warning_of(tab, "2027-01-31", "99990000") == too_many("80000.0")
   })
 }
 
