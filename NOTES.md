@@ -1,7 +1,7 @@
 # Notes
 
 ## Open questions
-None.
+- **Should disabling an organizer or an admin also hold the accounts that they've invited under People?** Those links go on working, so an admin who invited a second address as an admin can come back by it, and enable their old account. That account shows under People, where it can be withdrawn or disabled. It lets nobody into a household by itself, and the app doesn't save who sent it, so only a household's invitations are held.
 
 ## Rules that always hold
 

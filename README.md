@@ -76,7 +76,7 @@ The proofs are about the arithmetic and the server. That the right figures reach
 - Middles and trends depend only on which months each home joins, its totals for them, and whether it passes the rules of 45 and 100 days. But if a home is seldom read, its totals can show the date of a reading, and the use between two.
 - A home's own readings make no difference to the trends that it's sent.
 
-The proof about answers covers the queries that are listed in src/privacy.stet. That leaves out the list of accounts, a person's invitations, their role, and the reply to any change. Those are only tested for leaks, by playing a scene twice with different readings or projects, and checking that outsiders are sent the same. Not every such scene tries every call, or every kind of outsider. None of this covers how long an answer takes, or a crash. It trusts sign-in to say who is calling, and whoever runs the server can read its files.
+The proof about answers covers the queries that are listed in src/privacy.stet, and for invitations on hold, all but the line that fetches the data. That leaves out the list of accounts, a person's invitations, their role, and the reply to any change. Those are only tested for leaks, by playing a scene twice with different readings or projects, and checking that outsiders are sent the same. Not every such scene tries every call, or every kind of outsider. None of this covers how long an answer takes, or a crash. It trusts sign-in to say who is calling, and whoever runs the server can read its files.
 
 **Checked on every save:** a home's readings are in order, with one for a date, no new one in the future, and no meter running backward. A project's name has 1 to 60 characters, and a home has at most 50 projects. No home is left with nobody in it, and only an organizer sets someone else's name.
 

@@ -34,7 +34,7 @@ pub view HouseholdCard(home_id: Str, people: People, on_hold: List<Text>) {
     </ul>
     if not on_hold.is_empty() {
       <small class="muted">
-        "An invitation can't be used while its sender is disabled. To let that person in, invite them yourself."
+        "An invitation is on hold while its sender is disabled. It works again if you invite that address yourself."
       </small>
     }
     <form
