@@ -1,8 +1,5 @@
 # Notes
 
-## Open questions
-- **Should disabling an organizer or an admin also hold the accounts that they've invited under People?** Those links go on working, so an admin who invited a second address as an admin can come back by it, and enable their old account. That account shows under People, where it can be withdrawn or disabled. It lets nobody into a household by itself, and the app doesn't save who sent it, so only a household's invitations are held.
-
 ## Rules that always hold
 
 ### Who may see and do what
@@ -75,6 +72,7 @@
 - A month is compared if the home joins it and the group has a middle. If it then has no verdict, its summary and its row give the first reason that applies: the month before isn't compared (the home missed it, or it has no middle), the home used nothing in it, the home's readings are too far apart, or too few homes have a change. The summary names the earliest pair of readings that's too far apart.
 - An invitation to a household is for one email address, and works once. It isn't mailed: it shows when that address signs in. A home can have ten open, counting any that are on hold. Inviting an address again replaces its invitation and its sender, even when ten are open.
 - While its sender is disabled, an invitation isn't shown to its guest and can't be accepted, and the household's list marks it "On hold". It works again if the sender is enabled, or a housemate invites that address. It can still be withdrawn, or declined from a screen that was already open.
+- An account that was invited under People isn't held when whoever invited it is disabled. Its link still works, and gives it the role that it was invited with.
 - When someone leaves a household, the invitations from them and to them end. The last person leaves by deleting the home.
 - Disabling an account leaves its home in its group. An organizer can take it out.
 - Pasted readings are added together or not at all. Their dates have to be written as 2026-01-31, and any that are already saved are skipped. The dialog names each replacement among them before they're saved.

@@ -1,6 +1,6 @@
 # Meters Down the Block
 
-A web app for an energy club. Households read their electric meters whenever they remember. The app spreads the use over the days, adds those into calendar months, and draws each home's line against the middle of a group of similar homes. That helps tell a cold month for everybody from a change at home. A household can also note a project, such as insulating the attic, and see whether it saved anything against the neighbors' trend. On the Readings screen, it can check a bill's two dates against its readings and its group. NOTES.md has the rules, and the open questions.
+A web app for an energy club. Households read their electric meters whenever they remember. The app spreads the use over the days, adds those into calendar months, and draws each home's line against the middle of a group of similar homes. That helps tell a cold month for everybody from a change at home. A household can also note a project, such as insulating the attic, and see whether it saved anything against the neighbors' trend. On the Readings screen, it can check a bill's two dates against its readings and its group. NOTES.md has the rules.
 
 ## Starting it
 
@@ -15,6 +15,7 @@ That needs Node 22.15 or later. Open http://127.0.0.1:8081, sign in, and make a 
 - **A bill's difference can understate a rise at home.** So that a cold week for everybody blames nobody, it sets the middle against your own monthly totals, evened out in the same way, and not against your use. A rise of your own within the bill's dates is therefore partly evened away, and one just outside them is partly counted. It takes readings that cover the whole of each of the bill's months.
 - **Pasted rows with no headings go by position:** the date, the number, a note and the old meter's last number. Headings other than the download's are refused, but with none, nothing can tell that a column holds something else, such as a bill's previous reading.
 - **A home's monthly totals aren't secret.** An organizer, or a neighbor who enters false readings, could work them out. A middle is often one home's exact total, and an organizer can tell whose by moving homes in and out of a group. A trend is likewise often one neighbor's exact change.
+- **When you disable an organizer or an admin, check People for accounts that they invited.** Those links go on working, so withdraw or disable any that you don't trust.
 - **Nobody else can remove a household's first resident.** If they've gone, the way out is to download the readings, leave the household, set up a new home and paste them into that. Projects have to be typed in again. The old home keeps its readings, and would count as a neighbor, so ask an organizer to take it out of its group when they put the new one in.
 
 ## What's proved, and what's tested
