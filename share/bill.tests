@@ -1,34 +1,17 @@
 import ./comparison { MeteredHome, compare_all_months }
-import ./logbook { Reading, day, reading, replaced }
-import ./monthly_use { month_of }
+import ./logbook { Reading }
+import ./samples { anns_spring, anns_two_meters, day, month_of, on_firsts, reading }
 
 fn period(from: Str, to: Str) -> Period { Period(day(from), day(to)) }
 
 fn lacks(month: Str) -> Evened { :lacks(month_of(month)) }
 
-pub fn anns_spring() -> List<Reading> {
-  [
-    reading("2026-03-01", 1000), reading("2026-03-15", 1420), reading("2026-04-14", 2170),
-    reading("2026-06-01", 3130),
-  ]
-}
-
-// The same, but that her meter was replaced on April 14.
-pub fn anns_two_meters(old_number: logbook.MeterNumber?) -> List<Reading> {
-  anns_spring()[..2] + [replaced("2026-04-14", old_number, 0), reading("2026-06-01", 960)]
-}
-
-// Readings on the first of March, April, May and June.
-pub fn monthly_spring(numbers: [logbook.MeterNumber]) -> List<Reading> {
-  List.filled_by(numbers.size, i => reading("2026-0{3 + i}-01", numbers[i]))
-}
-
 // The middles of a home that has these readings, Bo's and Cy's.
 fn middles_with(readings: [Reading]) -> List<GroupMonth> {
   homes: List<List<Reading>> = [
     readings.list(),
-    monthly_spring([0, 620, 1070, 1380]),
-    monthly_spring([0, 310, 550, 705]),
+    on_firsts("2026-03", [0, 620, 1070, 1380]),
+    on_firsts("2026-03", [0, 310, 550, 705]),
   ]
   compare_all_months(homes.map(it => MeteredHome { logbook: Logbook(it) }))
 }
@@ -81,7 +64,7 @@ test "a period's middle is its part of each month's, and takes one for every day
 }
 
 test "the middle home, if it's read on each first, is never a kWh off the middle" {
-  readings = monthly_spring([0, 400, 777])
+  readings = on_firsts("2026-03", [0, 400, 777])
   from = day("2026-03-01").plus_days(each(0..40)) else never
   bill = Period(from, from.plus_days(17) else never)
   used = bill.use_in(Logbook(readings)).whole() else never

@@ -1,10 +1,9 @@
-import ./logbook { MeterNumber, day, reading }
-import ./monthly_use { month_of }
+import ./logbook { MeterNumber }
+import ./samples { day, month_of, on_firsts, reading }
 
 // A home that's read on the first of each month, from January 2027 unless it starts later.
-fn home_with(numbers: [MeterNumber], first_month: Int = 1) -> MeteredHome {
-  readings = List.filled_by(numbers.size, i => reading("2027-0{first_month + i}-01", numbers[i]))
-  MeteredHome { logbook: Logbook(readings) }
+fn home_with(numbers: [Int], from: Str = "2027-01") -> MeteredHome {
+  MeteredHome { logbook: Logbook(on_firsts(from, numbers)) }
 }
 
 expect middle_of([]) is none
@@ -53,14 +52,14 @@ test "a change takes close readings all through both months, and none outside th
 
 test "a group's change takes three homes that used something in the month before" {
   (two, february) = ([home_with([0, 310, 590]), home_with([0, 310, 870])], month_of("2027-02"))
-  third = each(home_with([0, 420], first_month: 2), home_with([0, 0, 420]))
+  third = each(home_with([0, 420], from: "2027-02"), home_with([0, 0, 420]))
   expect compare(two + [third], february) == GroupMonth { month: february, homes: 3, middle: 420 }
   expect compare(two + [home_with([0, 310, 660])], february)?.change == 25
 }
 
 test "large homes that join move the middle, but aren't taken for a cold month" {
   steady = [home_with([0, 310, 590]), home_with([0, 620, 1180]), home_with([0, 930, 1770])]
-  newcomers = [home_with([0, 5000], first_month: 2), home_with([0, 6000], first_month: 2)]
+  newcomers = [home_with([0, 5000], from: "2027-02"), home_with([0, 6000], from: "2027-02")]
   expect compare_all_months(steady[..] + newcomers) == [
     GroupMonth { month: month_of("2027-01"), homes: 3, middle: 620 },
     GroupMonth { month: month_of("2027-02"), homes: 5, middle: 840, change: 0 },
@@ -69,7 +68,7 @@ test "large homes that join move the middle, but aren't taken for a cold month" 
 }
 
 test "every month that three homes join is listed, oldest first, and none that's between them" {
-  (early, late) = (home_with([0, 10]), home_with([0, 10, 20], first_month: 5))
+  (early, late) = (home_with([0, 10]), home_with([0, 10, 20], from: "2027-05"))
   homes = [late, late, home_with([]), early, home_with([0, 10, 20]), home_with([0, 1, 2, 3]), late]
   expect compare_all_months(homes).map(it => "{it.month}") == ["2027-01", "2027-05", "2027-06"]
 }

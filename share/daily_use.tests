@@ -1,4 +1,5 @@
-import ./logbook { MeterNumber, day, reading, replaced }
+import ./logbook { MeterNumber }
+import ./samples { day, reading, replaced }
 
 fn days_from(readings: [Reading], first: Str, count: Int) -> List<Int?> {
   book = Logbook(readings)

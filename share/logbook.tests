@@ -1,12 +1,4 @@
-pub fn day(text: Str) -> Date { Date.parse(text) else panic("that isn't a date") }
-
-pub fn reading(date: Str, number: MeterNumber, note: Str = "") -> Reading {
-  Reading { date: day(date), number, note }
-}
-
-pub fn replaced(date: Str, old_number: MeterNumber?, new_number: MeterNumber) -> Reading {
-  Reading { date: day(date), number: new_number, replacement: Replacement { old_number } }
-}
+import ./samples { reading, replaced }
 
 test "readings can be entered in any order" {
   (first, second) = (reading("2026-12-31", 100), reading("2027-01-02", 100))

@@ -1,6 +1,5 @@
-import ./logbook { Reading, Replacement, day, reading, replaced }
-
-pub fn month_of(text: Str) -> YearMonth { YearMonth.parse(text) else panic("that isn't a month") }
+import ./logbook { Reading, Replacement }
+import ./samples { month_of, reading, replaced }
 
 test "a reading on the first of the next month completes a month, and one on its last day doesn't" {
   (march, first) = (month_of("2026-03"), reading("2026-03-01", 0))

@@ -1,5 +1,4 @@
-import ./logbook { day }
-import ./monthly_use { month_of }
+import ./samples { day, month_of }
 
 test "a project's months begin on or after it, and a year before they ended before it" {
   (date, first, last) = each(

@@ -1,7 +1,7 @@
 import ./comparison { MeteredHome }
 import ./daily_use
-import ./logbook { Reading, Replacement, day, reading, replaced }
-import ./monthly_use { month_of }
+import ./logbook { Reading, Replacement }
+import ./samples { day, extreme, month_of, reading }
 import ./trend { trends_in }
 
 fn attic(date: Str) -> ProjectDetails { ProjectDetails { name: "Attic", date: day(date) } }
@@ -61,18 +61,6 @@ test "a result includes the other projects from its first year-before month to i
   rows = counting([(1, 1), (1, 1), (1, 1)])
   expect also_included(projects, 1, rows).map(it => it.id) == if is_included { [2] } else { [] }
   expect also_included(projects, 1, []).is_empty()
-}
-
-// A home that uses `earlier` on each day of 2024, and all that a meter can show on each day of
-// 2025, with a new meter each day.
-pub fn extreme(earlier: fn(Date) -> logbook.MeterNumber) -> MeteredHome {
-  readings = day("2024-01-01").through(day("2026-01-01")).map(date => {
-    eve = date.plus_days(-1) else never
-    old_number = if eve.year == 2025 { 99_999_999 } else { earlier(eve) }
-    Reading { date, number: 0, replacement: Replacement { old_number } }
-  })
-
-  MeteredHome { logbook: Logbook(readings) }
 }
 
 test "the largest readings give an exact result" {

@@ -1,5 +1,5 @@
-import ./logbook { MeterNumber, day, reading, replaced }
-import ./monthly_use { month_of }
+import ./logbook { MeterNumber }
+import ./samples { day, month_of, reading, replaced }
 
 // A home that uses these in October 2024 and October 2025, and isn't read in between.
 fn octobers(earlier: MeterNumber, later: MeterNumber) -> MeteredHome {
@@ -14,7 +14,7 @@ fn octobers(earlier: MeterNumber, later: MeterNumber) -> MeteredHome {
 }
 
 // A home that uses 10 kWh a day, and is read on these dates.
-fn steady(dates: Str) -> Logbook {
+fn ten_a_day(dates: Str) -> Logbook {
   first = day("2020-01-01").day_number()
   Logbook(dates.words().list().map(date => reading(date, 10 * (day(date).day_number() - first))))
 }
@@ -44,12 +44,12 @@ test "every day of both months has to lie between readings at most 100 days apar
     ("2024-10-01 2024-11-01 2025-06-23 2025-10-02 2025-11-01", false),
     ("2024-10-01 2024-11-01 2025-10-01 2025-10-31 2026-02-09", false),
   )
-  expect measure(steady(dates), month_of("2025-10"))
+  expect measure(ten_a_day(dates), month_of("2025-10"))
     == if is_measured { :measured(310, 310) } else { :unmeasured(:too_far_apart) }
 }
 
 test "a change is in the total, so a leap day counts, and its halves go up" {
-  leap = MeteredHome { logbook: steady("2024-02-01 2024-03-01 2025-02-01 2025-03-01") }
+  leap = MeteredHome { logbook: ten_a_day("2024-02-01 2024-03-01 2025-02-01 2025-03-01") }
   expect yearly_change(leap, month_of("2025-02")) == -3
   (later, percent) = each((201, 1), (199, 0), (197, -1), (0, -100))
   expect yearly_change(octobers(200, later), month_of("2025-10")) == percent

@@ -1,7 +1,7 @@
 import server/access_test { Customer }
 import server/scenarios { TestClient, anonymous }
 import server/two_worlds
-import ../share/logbook { reading, replaced }
+import ../share/samples { on_firsts, reading, replaced }
 import ./account { joined, signed_in }
 import ./groups { gas_townhouses, put_in_group }
 import ./homes { Neighbor, neighbor }
@@ -56,7 +56,7 @@ test "a group's middle doesn't give away the readings behind a month's total" wi
   set_time_limit(5m)
   two_worlds.run(play, worlds => {
     block = new_block()
-    january = [reading("2027-01-01", 0), reading("2027-02-01", 300)]
+    january = on_firsts("2027-01", [0, 300])
     (ann, bo, _) = (block.add("ann", january), block.add("bo", january), block.add("cy", january))
     _ = worlds.secretly_either(
       owner: ann.client,
@@ -102,7 +102,7 @@ fn set_up_users(name: Str) -> Customer {
   readings.mend(owner, replaced("2027-02-10", 90, 5), replaced("2027-02-10", 90, 6))
   attic = add_project(owner, "{name}'s attic", "2026-12-01")
   change_project(owner, attic, "{name}'s loft", "2026-12-01")
-  for home in [east, west] { readings.enter(home, middles.january(300)) }
+  for home in [east, west] { readings.enter(home, on_firsts("2027-01", [0, 300])) }
   Customer {
     people: [owner.client, partner, guest, east.client, west.client],
     staff: [copy admin, copy clerk],

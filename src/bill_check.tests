@@ -1,8 +1,8 @@
 // Checking a bill's dates on the Readings screen.
 import test_tabs { BrowserTab, css }
 import server/scenarios { becomes_true }
-import ../share/bill { anns_spring, anns_two_meters, monthly_spring }
-import ../share/logbook { Reading, day, reading }
+import ../share/logbook { Reading }
+import ../share/samples { anns_spring, anns_two_meters, day, on_firsts, reading }
 import ./groups { put_in_group }
 import ./homes { Neighbor, like_this_since, neighbor }
 import ./main { play }
@@ -17,8 +17,8 @@ pub fn three_homes(
 ) -> (Neighbor, Neighbor, Neighbor) {
   (
     block.add("ann", anns),
-    block.add("bo", monthly_spring([0, 620, 1070, 1380])),
-    block.add("cy", monthly_spring([0, 310, 550, 705])),
+    block.add("bo", on_firsts("2026-03", [0, 620, 1070, 1380])),
+    block.add("cy", on_firsts("2026-03", [0, 310, 550, 705])),
   )
 }
 

@@ -2,14 +2,13 @@
 import test_tabs { css }
 import server/scenarios
 import server/two_worlds
-import ../share/logbook { reading, replaced }
+import ../share/samples { read_monthly, reading, replaced }
 import ./homes { Neighbor }
 import ./main { play }
 import ./middles { Block, new_block }
 import ./privacy { run_the_club }
 import ./readings { enter }
 import ./readings_screen { table_rows }
-import ./verdicts { read_monthly }
 import ./overview
 
 fn sent_and_shown(block: Block, resident: Neighbor) -> List<Text> {

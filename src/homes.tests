@@ -1,6 +1,6 @@
 import test_tabs { css }
 import server/scenarios { TestClient, move_clock, wait }
-import ../share/logbook { day }
+import ../share/samples { day }
 import ./account { joined, signed_in }
 import ./main { play }
 

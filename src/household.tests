@@ -1,7 +1,7 @@
 import tasks
 import test_tabs { BrowserTab, css }
 import server/scenarios { becomes_true, move_clock, wait }
-import ../share/logbook { reading, replaced }
+import ../share/samples { reading, replaced }
 import ./account { joined, signed_in }
 import ./homes { Neighbor, gas_townhouse, neighbor }
 import ./main { play }

@@ -1,6 +1,7 @@
 import server/scenarios { TestClient }
 import ../share/housing { GroupDetails, HomeDetails }
-import ../share/logbook { Reading, day, reading }
+import ../share/logbook { Reading }
+import ../share/samples { day, on_firsts, reading }
 import ./account { signed_in }
 import ./groups { gas_townhouses, put_in_group }
 import ./homes { Neighbor, gas_townhouse, neighbor }
@@ -24,10 +25,6 @@ pub fn Block.add(self, name: Str, entries: [Reading]) -> Neighbor {
   resident
 }
 
-pub fn january(used: logbook.MeterNumber) -> List<Reading> {
-  [reading("2027-01-01", 0), reading("2027-02-01", used)]
-}
-
 fn homes_and_middles(resident: Neighbor) -> List<(Int, Int)> {
   resident.client.send(Server.middles.of_my_group()).map(month => (Int(month.homes), month.middle))
 }
@@ -35,9 +32,12 @@ fn homes_and_middles(resident: Neighbor) -> List<(Int, Int)> {
 test "a middle appears once a third home of the same group covers the month" with scenarios {
   play(() => {
     (block, other_block) = (new_block(), new_block("The Lane"))
-    (ann, _) = (block.add("ann", january(100)), block.add("bo", january(900)))
+    (ann, _) = (
+      block.add("ann", on_firsts("2027-01", [0, 100])),
+      block.add("bo", on_firsts("2027-01", [0, 900])),
+    )
     cy = block.add("cy", [reading("2027-01-01", 0), reading("2027-01-31", 300)])
-    di = other_block.add("di", january(200))
+    di = other_block.add("di", on_firsts("2027-01", [0, 200]))
     expect homes_and_middles(ann).is_empty()
 
     enter(cy, [reading("2027-02-02", 320)])
@@ -54,9 +54,15 @@ test "a home's \"like this since\" date keeps that home out of a month, and no o
     with scenarios {
   play(() => {
     block = new_block()
-    (ann, bo) = (block.add("ann", january(100)), block.add("bo", january(200)))
+    (ann, bo) = (
+      block.add("ann", on_firsts("2027-01", [0, 100])),
+      block.add("bo", on_firsts("2027-01", [0, 200])),
+    )
     _ = block.add("unread", [])
-    _ = (block.add("cy", january(400)), block.add("di", january(800)))
+    _ = (
+      block.add("cy", on_firsts("2027-01", [0, 400])),
+      block.add("di", on_firsts("2027-01", [0, 800])),
+    )
     expect homes_and_middles(ann) == [(4, 300)]
 
     bo.describe(HomeDetails { ..gas_townhouse("Ash"), since: day("2027-01-02") })

@@ -1,7 +1,7 @@
 import test_tabs { css, role }
 import server/scenarios
 import ../share/housing { HomeDetails }
-import ../share/logbook { day, reading, replaced }
+import ../share/samples { day, reading, replaced }
 import ./homes { gas_townhouse, neighbor }
 import ./main { play }
 import ./middles { new_block }

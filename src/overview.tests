@@ -1,6 +1,7 @@
 import test_tabs { BrowserTab, css }
 import server/scenarios { becomes_true }
-import ../share/logbook { MeterNumber, day, reading, replaced }
+import ../share/logbook { MeterNumber }
+import ../share/samples { anns_winters, day, on_firsts, reading, replaced }
 import ./homes { Neighbor, neighbor }
 import ./main { play }
 import ./middles { Block, new_block }
@@ -8,13 +9,7 @@ import ./projects { add_project }
 import ./projects_screen { results, saved_270 }
 import ./readings { enter }
 import ./readings_screen { table_rows }
-import ./trends { add_neighbors, anns_winters }
-
-// Readings on the first of each month, from December 2026.
-pub fn winter(numbers: [MeterNumber]) -> List<Reading> {
-  dates = ["2026-12-01", "2027-01-01", "2027-02-01", "2027-03-01"]
-  List.filled_by(numbers.size, i => reading(dates[i], numbers[i]))
-}
+import ./trends { add_neighbors }
 
 // Fills a group with these homes, and returns Ann.
 //
@@ -24,8 +19,8 @@ pub fn winter(numbers: [MeterNumber]) -> List<Reading> {
 //     Cy     250        350       560
 //     Di                          100
 pub fn cold_january(block: Block) -> Neighbor {
-  _ = block.add("bo", winter([7000, 7200, 7500, 7780]))
-  _ = block.add("cy", winter([0, 250, 600, 1160]))
+  _ = block.add("bo", on_firsts("2026-12", [7000, 7200, 7500, 7780]))
+  _ = block.add("cy", on_firsts("2026-12", [0, 250, 600, 1160]))
   _ = block.add("di", [reading("2027-02-01", 50), reading("2027-03-01", 150)])
   block.add("ann", [
     reading("2026-12-01", 0), reading("2026-12-21", 200), reading("2027-01-21", 510),
@@ -60,7 +55,11 @@ test "the chart has the home's whole months, and the middle of the homes that co
 test "the home's line is broken at a month that has a gap" with scenarios, test_tabs {
   play(() => {
     ann = neighbor("ann")
-    enter(ann, winter([0, 320]) + [replaced("2027-01-02", none, 0), reading("2027-03-01", 580)])
+    enter(
+      ann,
+      on_firsts("2026-12", [0, 320])
+        + [replaced("2027-01-02", none, 0), reading("2027-03-01", 580)],
+    )
     tab = ann.client.open_tab("/")
     expect dots(tab, "own") == ["17 20", "83 30"] and tab.count(css("g.own line")) == 0
     expect dots(tab, "middle").is_empty()
@@ -81,8 +80,11 @@ test "a longer span brings in earlier months" with scenarios, test_tabs {
 test "a neighbor's reading brings the middle to a screen that's open" with scenarios, test_tabs {
   play(() => {
     block = new_block()
-    (ann, _) = (block.add("ann", winter([0, 100])), block.add("bo", winter([0, 300])))
-    cy = block.add("cy", winter([0]))
+    (ann, _) = (
+      block.add("ann", on_firsts("2026-12", [0, 100])),
+      block.add("bo", on_firsts("2026-12", [0, 300])),
+    )
+    cy = block.add("cy", on_firsts("2026-12", [0]))
     tab = ann.client.open_tab("/")
     expect tab.is_visible("December 2026: your home 100 kWh, fewer than three homes")
     enter(cy, [reading("2027-01-01", 250)])
@@ -166,9 +168,9 @@ test "a saving at home stays the headline until a later month has been compared"
     with scenarios, test_tabs {
   play(() => {
     block = new_block()
-    _ = block.add("bo", winter([0, 400, 780]))
-    _ = block.add("cy", winter([0, 500, 1000]))
-    tab = block.add("ann", winter([0, 300, 510, 700])).client.open_tab("/")
+    _ = block.add("bo", on_firsts("2026-12", [0, 400, 780]))
+    _ = block.add("cy", on_firsts("2026-12", [0, 500, 1000]))
+    tab = block.add("ann", on_firsts("2026-12", [0, 300, 510, 700])).client.open_tab("/")
     expect tab.texts(css(".verdict hgroup > *")) == [
       "January 2027",
       "You used less than your group's trend explains",

@@ -1,7 +1,7 @@
 // These scenes need Chromium, which lays the page out.
 import test_tabs { BrowserTab, css }
 import server/scenarios
-import ../share/logbook { reading }
+import ../share/samples { anns_winters, reading }
 import ./bill_check { check_bill, three_homes }
 import ./groups { put_in_group }
 import ./homes { Neighbor, gas_townhouse }
@@ -9,7 +9,7 @@ import ./main { play }
 import ./middles { new_block }
 import ./projects { add_project }
 import ./readings { enter }
-import ./trends { add_neighbors, anns_winters }
+import ./trends { add_neighbors }
 
 // Each of the table's cells shows, whole, between the screen's edges.
 fn check_fits(tab: BrowserTab, width: Int, cells: Int) {

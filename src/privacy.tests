@@ -5,8 +5,8 @@
 import calls { Edit, Seen }
 import server/scenarios { TestClient, checkpoint }
 import server/two_worlds
-import ../share/logbook { reading, replaced }
 import ../share/project { Project }
+import ../share/samples { anns_winters, on_firsts, reading, replaced }
 import ./account { joined, mailed_code }
 import ./groups { ListedGroup, gas_townhouses }
 import ./homes { Neighbor }
@@ -16,7 +16,6 @@ import ./middles { new_block }
 import ./people
 import ./projects { add_project, details }
 import ./reset
-import ./trends { anns_winters }
 
 fn midway() -> Reading { reading("2027-01-20", 170, "Away") }
 
@@ -50,8 +49,11 @@ fn check_hidden(change: concurrent fn(Neighbor) -> scenarios.Reply) {
     play,
     worlds => {
       block = new_block()
-      ann = block.add("ann", middles.january(300))
-      (bo, _) = (block.add("bo", middles.january(100)), block.add("cy", middles.january(900)))
+      ann = block.add("ann", on_firsts("2027-01", [0, 300]))
+      (bo, _) = (
+        block.add("bo", on_firsts("2027-01", [0, 100])),
+        block.add("cy", on_firsts("2027-01", [0, 900])),
+      )
 
       lodger = housemate_of(ann, "lodger")
       readings.enter(lodger, [midway()])

@@ -1,8 +1,8 @@
 // A project's months and result, as its household sees them.
 import test_tabs { BrowserTab, css }
 import server/scenarios
-import ../share/logbook { Reading, reading }
-import ../share/savings { extreme }
+import ../share/logbook { Reading }
+import ../share/samples { anns_winters, extreme, reading, two_winters }
 import ./groups { put_in_group }
 import ./homes { Neighbor, like_this_since }
 import ./main { play }
@@ -12,7 +12,7 @@ import ./projects { add_project, change_project, delete_project }
 import ./projects_screen { results, saved_270 }
 import ./readings { enter, mend }
 import ./readings_screen { table_rows }
-import ./trends { add_neighbors, anns_winters, two_winters }
+import ./trends { add_neighbors }
 
 // Ann has these readings, and insulated her attic on October 1, 2025.
 fn ann_in(block: Block, readings: [Reading] = anns_winters()) -> Neighbor {
@@ -34,7 +34,7 @@ fn column_of(tab: BrowserTab, position: Int) -> List<Text> {
 fn trends(tab: BrowserTab) -> List<Text> { column_of(tab, 3)[..3].list() }
 fn expected(tab: BrowserTab) -> List<Text> { column_of(tab, 4).filter(it => it != "–") }
 
-const usual_trends: List<Text> = ["+10%", "+20%", "+20%"]
+const trends_shown: List<Text> = ["+10%", "+20%", "+20%"]
 
 test "a project lists its months that have ended, and draws expected against used"
     with scenarios, test_tabs {
@@ -74,7 +74,7 @@ test "a corrected reading moves the result, and not the trends" with scenarios, 
     mend(ann, last, reading("2026-01-01", last.number - 610 + december))
     tab = open_project(ann)
     expect results(tab) == [headline, "Over 3 months, you used {told}.", "1,760 kWh", "{used} kWh"]
-    expect trends(tab) == usual_trends
+    expect trends(tab) == trends_shown
   })
 }
 

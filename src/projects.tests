@@ -1,7 +1,7 @@
 import tasks
 import server/scenarios { kill, move_clock, start }
 import ../share/housing { Name }
-import ../share/logbook { day }
+import ../share/samples { day }
 import ./account { signed_in }
 import ./homes { Neighbor, neighbor }
 import ./household { housemate_of, id_of }

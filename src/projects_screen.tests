@@ -1,12 +1,12 @@
 import test_tabs { BrowserTab, css }
 import server/scenarios { becomes_true, move_clock }
-import ../share/logbook { Reading, day }
+import ../share/samples { anns_winters, on_firsts }
 import ./homes { neighbor }
 import ./household { housemate_of }
 import ./main { play }
 import ./middles { new_block }
 import ./projects { add_project, listed }
-import ./trends { add_neighbors, anns_winters }
+import ./trends { add_neighbors }
 
 // Gives each result on the screen, and then the sums.
 pub fn results(tab: BrowserTab) -> List<Text> {
@@ -84,14 +84,6 @@ test "a result names the other projects that it includes, and the latest is list
   })
 }
 
-// Readings on the first of each month, from January 2025 on.
-fn steady(months: Int) -> List<Reading> {
-  List.filled_by(months + 1, i => Reading {
-    date: day("2025-01-01").plus_months(i) else never,
-    number: 300 * i,
-  })
-}
-
 test "a result is called rough until six months count" with scenarios, test_tabs {
   play(() => {
     (counted, caution) = each(
@@ -100,10 +92,11 @@ test "a result is called rough until six months count" with scenarios, test_tabs
       (11, "This is an estimate."),
     )
     block = new_block()
-    for name in ["bo", "cy", "di"] { _ = block.add(name, steady(12 + counted)) }
+    two_years = on_firsts("2025-01", List.filled_by(25, i => 300 * i))
+    for name in ["bo", "cy", "di"] { _ = block.add(name, two_years[..13 + counted]) }
 
     // All twelve of its months are listed, however many count.
-    ann = block.add("ann", steady(24))
+    ann = block.add("ann", two_years)
     attic = add_project(ann, "Attic insulation", "2026-01-01")
     for address in ["/", "/projects", "/projects/{attic.id}"] {
       tab = ann.client.open_tab(address)

@@ -1,7 +1,7 @@
 import tasks
 import server/saved_state
 import server/scenarios { anonymous, kill, move_clock, start }
-import ../share/logbook { day, reading, replaced }
+import ../share/samples { day, reading, replaced }
 import ./account { signed_in }
 import ./homes { Neighbor, neighbor }
 import ./main { play }

@@ -1,7 +1,8 @@
 import calls { Edit, Seen }
 import test_tabs { BrowserTab, css, open_blank_tab }
 import server/scenarios { wait }
-import ../share/logbook { Reading, day, reading, replaced }
+import ../share/logbook { Reading }
+import ../share/samples { day, reading, replaced }
 import ./account { sign_in_by_form }
 import ./bill_check { check_bill }
 import ./homes { neighbor }

@@ -1,6 +1,6 @@
 import test_tabs
 import server/scenarios { checkpoint, kill, start, wait }
-import ../share/logbook { day }
+import ../share/samples { day }
 import ./homes { neighbor }
 import ./household { housemate_of, id_of }
 import ./main { play }

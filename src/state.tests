@@ -2,8 +2,8 @@
 // rule were weakened or removed.
 
 import server/scenarios
-import ../share/logbook { day, reading }
 import ../share/project { ProjectDetails }
+import ../share/samples { day, reading }
 
 fn townhouses(heating: housing.Heating) -> Group {
   Group {

@@ -3,18 +3,13 @@ import test_tabs { css }
 import server/scenarios
 import ../share/comparison { GroupMonth }
 import ../share/housing { HomeDetails }
-import ../share/logbook { Reading, day, reading }
-import ../share/monthly_use { month_of }
+import ../share/logbook { Reading }
+import ../share/samples { day, month_of, read_monthly, reading }
 import ./homes { Neighbor, gas_townhouse }
 import ./main { play }
 import ./middles { new_block }
 import ./readings { enter, mend }
 import ./readings_screen { table_rows }
-
-// This home uses 310 kWh in December, and 40% more in January.
-pub fn read_monthly() -> List<Reading> {
-  [reading("2025-12-01", 1000), reading("2026-01-01", 1310), reading("2026-02-01", 1744)]
-}
 
 fn read_seldom() -> List<Reading> { [reading("2025-12-01", 1000), reading("2026-02-01", 1744)] }
 

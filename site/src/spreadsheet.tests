@@ -1,4 +1,4 @@
-import ../../share/logbook { reading, replaced }
+import ../../share/samples { reading, replaced }
 
 test "a download can be pasted back" {
   readings = [

@@ -1,4 +1,5 @@
-import ../../share/logbook { Replacement, reading }
+import ../../share/logbook { Replacement }
+import ../../share/samples { reading }
 
 // These fall on both sides of each limit.
 table Pace | daily: Int {
