@@ -1,4 +1,3 @@
-import ./logbook { MeterNumber }
 import ./samples { day, month_of, on_firsts, reading }
 
 // A home that's read on the first of each month, from January 2027 unless it starts later.

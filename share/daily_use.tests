@@ -1,4 +1,3 @@
-import ./logbook { MeterNumber }
 import ./samples { day, reading, replaced }
 
 fn days_from(readings: [Reading], first: Str, count: Int) -> List<Int?> {

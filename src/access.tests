@@ -1,17 +1,19 @@
 import server/access_test { Customer }
 import server/scenarios { TestClient, anonymous }
 import server/two_worlds
-import ../share/samples { on_firsts, reading, replaced }
-import ./account { joined, signed_in }
-import ./groups { gas_townhouses, put_in_group }
-import ./homes { Neighbor, neighbor }
-import ./household { ask_in, housemate_of }
-import ./main { play }
-import ./middles { new_block }
-import ./people { invited }
-import ./projects { add_project, change_project }
-import ./readings
 import ../share/housing
+import ../share/samples { on_firsts, reading, replaced }
+import ./groups
+import ./helpers/accounts { invited, joined, set_disabled, signed_in }
+import ./helpers/blocks { gas_townhouses, new_block, put_in_group }
+import ./helpers/households {
+  Neighbor, add_project, ask_in, change_project, enter, housemate_of, mend, neighbor, user_id_of,
+}
+import ./homes
+import ./household
+import ./main { play }
+import ./people
+import ./readings
 
 // This finds each export by itself, and fails if one lets a user see or change what's another's, or
 // use what's only for organizers.
@@ -82,27 +84,24 @@ fn set_up_users(name: Str) -> Customer {
   ((clerk, _), (leaver, leaver_id)) =
     (invited("clerk-{name}", :organizer), invited("left-{name}", :organizer))
   lodger = housemate_of(owner, "lodger-{name}")
-  evicting = owner.client.new_call(Server.household.remove(owner.home_id, household.id_of(lodger)))
+  evicting = owner.client.new_call(Server.household.remove(owner.home_id, user_id_of(lodger)))
   guest = joined("guest-{name}")
   partner = moves_in_with(owner, "partner-{name}")
   ask_in(owner, "guest-{name}")
   disabled = housemate_of(owner, "disabled-{name}")
   ask_in(disabled, "held-{name}")
-  household.set_disabled(household.id_of(disabled), true)
+  set_disabled(user_id_of(disabled), true)
 
   // It takes three homes for the group to have a middle to keep from the other's people.
   (east, west) = (neighbor("east-{name}"), neighbor("west-{name}"))
   details = housing.GroupDetails { ..gas_townhouses, name: "Near {name}" }
   group_id = admin.send(Server.groups.add(details))
   for home in [owner, east, west] { put_in_group(admin, home.home_id, group_id) }
-  readings.enter(owner, [
-    reading("2026-12-10", 20, "{name} was away"),
-    replaced("2027-02-10", 90, 5),
-  ])
-  readings.mend(owner, replaced("2027-02-10", 90, 5), replaced("2027-02-10", 90, 6))
+  enter(owner, [reading("2026-12-10", 20, "{name} was away"), replaced("2027-02-10", 90, 5)])
+  mend(owner, replaced("2027-02-10", 90, 5), replaced("2027-02-10", 90, 6))
   attic = add_project(owner, "{name}'s attic", "2026-12-01")
   change_project(owner, attic, "{name}'s loft", "2026-12-01")
-  for home in [east, west] { readings.enter(home, on_firsts("2027-01", [0, 300])) }
+  for home in [east, west] { enter(home, on_firsts("2027-01", [0, 300])) }
   Customer {
     people: [owner.client, partner, guest, east.client, west.client],
     staff: [copy admin, copy clerk],

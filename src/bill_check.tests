@@ -1,37 +1,13 @@
 // Checking a bill's dates on the Readings screen.
-import test_tabs { BrowserTab, css }
+import test_tabs
 import server/scenarios { becomes_true }
 import ../share/logbook { Reading }
-import ../share/samples { anns_spring, anns_two_meters, day, on_firsts, reading }
-import ./groups { put_in_group }
-import ./homes { Neighbor, like_this_since, neighbor }
+import ../share/samples { anns_spring, anns_two_meters, day, reading }
+import ./helpers/blocks { new_block, put_in_group, three_homes }
+import ./helpers/households { enter, like_this_since, neighbor }
+import ./helpers/screens { bill_figures, check_bill, table_rows }
 import ./main { play }
-import ./middles { Block, new_block }
-import ./readings { enter }
-import ./readings_screen { table_rows }
-
-// Adds Ann, Bo and Cy.
-pub fn three_homes(
-  block: Block,
-  anns: [Reading] = anns_spring(),
-) -> (Neighbor, Neighbor, Neighbor) {
-  (
-    block.add("ann", anns),
-    block.add("bo", on_firsts("2026-03", [0, 620, 1070, 1380])),
-    block.add("cy", on_firsts("2026-03", [0, 310, 550, 705])),
-  )
-}
-
-// Gives the figures, or else what's said in their place.
-fn shown(tab: BrowserTab) -> Text {
-  tab.texts(css(".bill dd, .bill [role=status] p")).join(" | ")
-}
-
-pub fn check_bill(tab: BrowserTab, from: Str, to: Str) -> Text {
-  tab.type("From", from)
-  tab.type("To", to)
-  shown(tab)
-}
+import ./readings
 
 fn about(middle: Str) -> Text { "About {middle} kWh | Estimated from whole months" }
 
@@ -130,9 +106,9 @@ test "a home that's taken out of its group sees only its own use, and leaves too
     put_in_group(block.organizer, cy.home_id, none)
     expect becomes_true(
       5s,
-      () => shown(anns) == "750 kWh | 30 days, 25.0 kWh a day | {no_middle("March 2026")}",
+      () => bill_figures(anns) == "750 kWh | 30 days, 25.0 kWh a day | {no_middle("March 2026")}",
     )
-    expect becomes_true(5s, () => shown(cys) == "274 kWh | 30 days, 9.1 kWh a day")
+    expect becomes_true(5s, () => bill_figures(cys) == "274 kWh | 30 days, 9.1 kWh a day")
     expect not cys.screen().contains("group")
   })
 }
@@ -141,7 +117,7 @@ test "dates that don't make a period are told what's wrong, and get no figures"
     with scenarios, test_tabs {
   play(() => {
     tab = three_homes(new_block()).0.client.open_tab("/readings")
-    expect shown(tab) == unfinished
+    expect bill_figures(tab) == unfinished
     expect check_bill(tab, "2025-06-01", "2026-06-02")
       == "– | 274 days aren't covered | {no_middle("June 2025")}"
     expect check_bill(tab, "2025-06-01", "2026-06-03") == "The dates can be at most 366 days apart."
@@ -205,12 +181,12 @@ test "a bill has no difference until the home's readings cover all of its months
     enter(di, [reading("2026-03-01", 0)])
     expect becomes_true(
       5s,
-      () => shown(tab).ends_with("Your readings don't cover all of April 2026"),
+      () => bill_figures(tab).ends_with("Your readings don't cover all of April 2026"),
     )
 
     // A change at home is the reason that's given first.
     di.describe(like_this_since("2026-03-02"))
-    expect becomes_true(5s, () => shown(tab) == "{figures} | – | Before your home changed")
+    expect becomes_true(5s, () => bill_figures(tab) == "{figures} | – | Before your home changed")
   })
 }
 
@@ -241,10 +217,10 @@ test "a bill follows a new reading, and its dates aren't kept" with scenarios, t
     tab.click("Add a reading")
     tab.type("Number on the meter", "4200")
     tab.click("Save reading")
-    expect shown(tab) == "100 kWh | 10 days, 10.0 kWh a day"
+    expect bill_figures(tab) == "100 kWh | 10 days, 10.0 kWh a day"
 
     tab.reload()
-    expect tab.value("From") == "" and tab.value("To") == "" and shown(tab) == unfinished
+    expect tab.value("From") == "" and tab.value("To") == "" and bill_figures(tab) == unfinished
   })
 }
 
@@ -255,9 +231,9 @@ test "a middle that hasn't come isn't put down to too few homes" with scenarios,
     expect check_bill(tab, "2026-03-15", "2026-04-14")
       == "750 kWh | 30 days, 25.0 kWh a day | – | Loading…"
     scenarios.wait(each(1s, 2m))
-    expect not shown(tab).contains("Fewer than three homes")
+    expect not bill_figures(tab).contains("Fewer than three homes")
     tab.set_network(:ok)
-    expect becomes_true(1m, () => shown(tab).ends_with(evened("752", "217 kWh above")))
+    expect becomes_true(1m, () => bill_figures(tab).ends_with(evened("752", "217 kWh above")))
   })
 }
 

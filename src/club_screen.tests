@@ -1,13 +1,12 @@
 import test_tabs { css }
-import server/scenarios { becomes_true, wait }
+import server/scenarios { becomes_true }
 import ../share/housing { HomeDetails }
-import ./account { joined, signed_in }
-import ./groups { gas_townhouses, placement_of }
-import ./homes { gas_townhouse, neighbor }
+import ./groups
+import ./helpers/accounts { joined, signed_in }
+import ./helpers/blocks { cold_january, gas_townhouses, new_block, placement_of }
+import ./helpers/households { gas_townhouse, neighbor }
+import ./helpers/screens { dots, table_rows }
 import ./main { play }
-import ./middles { new_block }
-import ./overview { cold_january, dots }
-import ./readings_screen { table_rows }
 
 test "an organizer makes a group, and is offered it only for the homes that fit"
     with scenarios, test_tabs {

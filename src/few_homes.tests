@@ -3,13 +3,13 @@ import test_tabs { css }
 import server/scenarios
 import server/two_worlds
 import ../share/samples { read_monthly, reading, replaced }
-import ./homes { Neighbor }
+import ./helpers/blocks { Block, new_block, run_the_club }
+import ./helpers/households { Neighbor, enter }
+import ./helpers/screens { table_rows }
 import ./main { play }
-import ./middles { Block, new_block }
-import ./privacy { run_the_club }
-import ./readings { enter }
-import ./readings_screen { table_rows }
+import ./middles
 import ./overview
+import ./readings
 
 fn sent_and_shown(block: Block, resident: Neighbor) -> List<Text> {
   [

@@ -1,22 +1,9 @@
-import server/scenarios { TestClient }
-import ./account { joined, signed_in }
-import ./homes { gas_townhouse, neighbor }
+import server/scenarios
+import ./helpers/accounts { joined, signed_in }
+import ./helpers/blocks { gas_townhouses, placement_of, put_in_group }
+import ./helpers/households { gas_townhouse, neighbor }
+import ./homes
 import ./main { play }
-
-pub const gas_townhouses = GroupDetails {
-  name: "Gas townhouses",
-  home_types: [:townhouse],
-  heatings: [:gas],
-}
-
-pub fn placement_of(organizer: TestClient, home_id: Str) -> Placement {
-  placements = organizer.send(Server.groups.club()).homes.map(home => home.placement)
-  placements.first_where(it => it.id == home_id) else panic("that home isn't listed")
-}
-
-pub fn put_in_group(organizer: TestClient, home_id: Str, group_id: Text?) {
-  organizer.send(Server.groups.place(Seen.of(placement_of(organizer, home_id)), group_id))
-}
 
 test "only an organizer adds a group, and no two have the same name" with scenarios {
   play(() => {

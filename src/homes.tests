@@ -1,26 +1,9 @@
 import test_tabs { css }
-import server/scenarios { TestClient, move_clock, wait }
+import server/scenarios { move_clock, wait }
 import ../share/samples { day }
-import ./account { joined, signed_in }
+import ./helpers/accounts { joined, signed_in }
+import ./helpers/households { Neighbor, gas_townhouse, like_this_since, neighbor }
 import ./main { play }
-
-// Someone who has set up a home.
-pub type Neighbor { pub client: TestClient, pub home_id: Text }
-
-pub fn gas_townhouse(name: housing.Name) -> HomeDetails {
-  HomeDetails { name, home_type: :townhouse, heating: :gas }
-}
-
-pub fn neighbor(name: Str) -> Neighbor {
-  client = joined(name)
-  home_id = client.send(Server.homes.set_up(gas_townhouse("{name}'s place")))
-  Neighbor { client, home_id }
-}
-
-pub fn Neighbor.describe(self, details: HomeDetails) {
-  saved = @client.send(Server.homes.mine()).details
-  _ = @client.send(Server.homes.update(@home_id, Edit.of(saved, details)))
-}
 
 test "a newcomer sets up their home, and later changes its details" with scenarios, test_tabs {
   play(() => {
@@ -59,10 +42,6 @@ test "nobody has two homes, or changes one that isn't theirs" with scenarios {
         and e.kind is :not_found
     }
   })
-}
-
-pub fn like_this_since(date: Str, name: housing.Name = "Elm") -> HomeDetails {
-  HomeDetails { ..gas_townhouse(name), since: day(date) }
 }
 
 test "a \"like this since\" date is refused until it has come" with scenarios {

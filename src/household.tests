@@ -2,29 +2,15 @@ import tasks
 import test_tabs { BrowserTab, css }
 import server/scenarios { becomes_true, move_clock, wait }
 import ../share/samples { reading, replaced }
-import ./account { joined, signed_in }
-import ./homes { Neighbor, gas_townhouse, neighbor }
-import ./main { play }
-import ./readings { enter, numbers_of }
 import ./groups
+import ./helpers/accounts { joined, set_disabled, signed_in }
+import ./helpers/households {
+  Neighbor, ask_in, enter, gas_townhouse, housemate_of, neighbor, numbers_of, user_id_of,
+}
+import ./homes
+import ./main { play }
 import ./people
-
-pub fn ask_in(host: Neighbor, name: Str) {
-  address = Email.read("{name}@example.com") else panic("that isn't an address")
-  host.client.send(Server.household.invite(host.home_id, address))
-}
-
-pub fn housemate_of(host: Neighbor, name: Str) -> Neighbor {
-  ask_in(host, name)
-  client = joined(name)
-  client.send(Server.household.accept(host.home_id))
-  Neighbor { client, home_id: host.home_id }
-}
-
-pub fn id_of(resident: Neighbor) -> Text {
-  housemates = resident.client.send(Server.household.people()).housemates
-  housemates.first_where(person => person.is_me)?.id else panic("they aren't listed")
-}
+import ./readings
 
 test "someone who is invited before they sign up joins the home, and sees its readings"
     with scenarios, test_tabs {
@@ -101,7 +87,7 @@ test "a lodger can't remove the owner, and has no way back once removed" with sc
     ask_in(ann, "bo")
     bos_tab = bo.client.open_tab("/home")
     expect not bos_tab.is_visible("Remove ann") and not bos_tab.is_visible("Delete this home")
-    expect bo.client.send(Server.household.remove(ann.home_id, id_of(ann))) fails e
+    expect bo.client.send(Server.household.remove(ann.home_id, user_id_of(ann))) fails e
       and e.kind is :forbidden
     expect bo.client.send(Server.homes.delete(ann.home_id)) fails e
       and e.message.starts_with("Someone else lives here too")
@@ -119,10 +105,6 @@ test "a lodger can't remove the owner, and has no way back once removed" with sc
   })
 }
 
-pub fn set_disabled(user_id: Str, is_disabled: Bool) {
-  signed_in("admin").send(Server.people.set_disabled(user_id, is_disabled))
-}
-
 fn invitations_listed(tab: BrowserTab) -> Text {
   tab.texts(css(".list li:has(> [aria-label^=Withdraw]) small")).join(" | ")
 }
@@ -132,7 +114,7 @@ test "a disabled lodger's invitation is on hold, until they're enabled or a hous
   play(() => {
     ann = neighbor("ann")
     lodger = housemate_of(ann, "lodger")
-    lodger_id = id_of(lodger)
+    lodger_id = user_id_of(lodger)
     ask_in(lodger, "second")
     ask_in(ann, "son")
     second = joined("second")
@@ -169,7 +151,7 @@ test "an invitation that's on hold counts among the ten, and can still be sent a
     ann = neighbor("ann")
     lodger = housemate_of(ann, "lodger")
     for number in 1..=10 { ask_in(lodger, "guest{number}") }
-    set_disabled(id_of(lodger), true)
+    set_disabled(user_id_of(lodger), true)
     expect ask_in(ann, "cy") fails e and e.message.starts_with("You have 10 invitations open.")
     ask_in(ann, "Guest3")
     joined("guest3").send(Server.household.accept(ann.home_id))
@@ -183,7 +165,7 @@ test "an invitation that's accepted as its sender is disabled is either used or 
       ann = neighbor("ann")
       lodger = housemate_of(ann, "lodger")
       ask_in(lodger, "second")
-      (second, organizer, lodger_id) = (joined("second"), signed_in("admin"), id_of(lodger))
+      (second, organizer, lodger_id) = (joined("second"), signed_in("admin"), user_id_of(lodger))
       replies = tasks.map_index(2, i => {
         if i == 0 {
           return second.post_call(Server.household.accept(ann.home_id))
@@ -206,12 +188,12 @@ test "who came first doesn't change when the server's clock is set back" with sc
     bo = housemate_of(ann, "bo")
     cy = housemate_of(ann, "cy")
     for (later, earlier) in [(bo, ann), (cy, ann), (cy, bo)] {
-      expect later.client.send(Server.household.remove(ann.home_id, id_of(earlier))) fails e
+      expect later.client.send(Server.household.remove(ann.home_id, user_id_of(earlier))) fails e
         and e.kind is :forbidden
     }
 
-    bo.client.send(Server.household.remove(ann.home_id, id_of(cy)))
-    ann.client.send(Server.household.remove(ann.home_id, id_of(bo)))
+    bo.client.send(Server.household.remove(ann.home_id, user_id_of(cy)))
+    ann.client.send(Server.household.remove(ann.home_id, user_id_of(bo)))
   })
 }
 
@@ -242,7 +224,9 @@ test "when the last two leave at once, one stays with the readings" with scenari
       both = [housemate_of(ann, "bo"), ann]
       replies = tasks.map_index(
         2,
-        i => both[i].client.post_call(Server.household.remove(both[i].home_id, id_of(both[i]))),
+        i => both[i].client.post_call(
+          Server.household.remove(both[i].home_id, user_id_of(both[i]))
+        ),
       )
       expect replies.count(reply => reply.status() == 200) == 1
       expect replies.count(reply => reply.contains("You're the only one left.")) == 1

@@ -1,29 +1,9 @@
-import server/scenarios { TestClient }
-import ../share/housing { GroupDetails, HomeDetails }
-import ../share/logbook { Reading }
+import server/scenarios
+import ../share/housing { HomeDetails }
 import ../share/samples { day, on_firsts, reading }
-import ./account { signed_in }
-import ./groups { gas_townhouses, put_in_group }
-import ./homes { Neighbor, gas_townhouse, neighbor }
+import ./helpers/blocks { new_block, put_in_group }
+import ./helpers/households { Neighbor, enter, gas_townhouse }
 import ./main { play }
-import ./readings { enter }
-
-// A group, with the organizer who made it.
-pub type Block { pub organizer: TestClient, pub group_id: Text }
-
-pub fn new_block(name: housing.Name = "The Row") -> Block {
-  organizer = signed_in("admin")
-  group_id = organizer.send(Server.groups.add(GroupDetails { ..gas_townhouses, name }))
-  Block { organizer, group_id }
-}
-
-// Adds a home that has these readings.
-pub fn Block.add(self, name: Str, entries: [Reading]) -> Neighbor {
-  resident = neighbor(name)
-  put_in_group(@organizer, resident.home_id, @group_id)
-  enter(resident, entries)
-  resident
-}
 
 fn homes_and_middles(resident: Neighbor) -> List<(Int, Int)> {
   resident.client.send(Server.middles.of_my_group()).map(month => (Int(month.homes), month.middle))

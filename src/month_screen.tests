@@ -2,12 +2,10 @@ import test_tabs { css, role }
 import server/scenarios
 import ../share/housing { HomeDetails }
 import ../share/samples { day, reading, replaced }
-import ./homes { gas_townhouse, neighbor }
+import ./helpers/blocks { cold_january, new_block }
+import ./helpers/households { enter, gas_townhouse, neighbor }
+import ./helpers/screens { table_rows }
 import ./main { play }
-import ./middles { new_block }
-import ./overview { cold_january }
-import ./readings { enter }
-import ./readings_screen { table_rows }
 
 test "the table has each month's figures, or the reason that it isn't compared"
     with scenarios, test_tabs {

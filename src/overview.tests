@@ -1,43 +1,10 @@
 import test_tabs { BrowserTab, css }
 import server/scenarios { becomes_true }
-import ../share/logbook { MeterNumber }
 import ../share/samples { anns_winters, day, on_firsts, reading, replaced }
-import ./homes { Neighbor, neighbor }
+import ./helpers/blocks { add_neighbors, cold_january, new_block }
+import ./helpers/households { add_project, enter, neighbor }
+import ./helpers/screens { dots, results, saved_270, table_rows }
 import ./main { play }
-import ./middles { Block, new_block }
-import ./projects { add_project }
-import ./projects_screen { results, saved_270 }
-import ./readings { enter }
-import ./readings_screen { table_rows }
-import ./trends { add_neighbors }
-
-// Fills a group with these homes, and returns Ann.
-//
-//            December   January   February
-//     Ann    310        420       180, in 9 days
-//     Bo     200        300       280
-//     Cy     250        350       560
-//     Di                          100
-pub fn cold_january(block: Block) -> Neighbor {
-  _ = block.add("bo", on_firsts("2026-12", [7000, 7200, 7500, 7780]))
-  _ = block.add("cy", on_firsts("2026-12", [0, 250, 600, 1160]))
-  _ = block.add("di", [reading("2027-02-01", 50), reading("2027-03-01", 150)])
-  block.add("ann", [
-    reading("2026-12-01", 0), reading("2026-12-21", 200), reading("2027-01-21", 510),
-    reading("2027-02-10", 910, "Guests"),
-  ])
-}
-
-// Gives how far across and down each of a line's dots is.
-pub fn dots(tab: BrowserTab, line: Str) -> List<Text> {
-  List.filled_by(tab.count(css("g.{line} circle")), i => {
-    dot = css("g.{line} circle:nth-of-type({i + 1})")
-    percents = ["cx", "cy"].map(
-      name => (tab.attribute(dot, name) else "").replace("%", "").to_float() else never
-    )
-    percents.map(percent => percent.to_fixed(0)).join(" ")
-  })
-}
 
 test "the chart has the home's whole months, and the middle of the homes that cover each"
     with scenarios, test_tabs {

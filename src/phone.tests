@@ -2,14 +2,11 @@
 import test_tabs { BrowserTab, css }
 import server/scenarios
 import ../share/samples { anns_winters, reading }
-import ./bill_check { check_bill, three_homes }
-import ./groups { put_in_group }
-import ./homes { Neighbor, gas_townhouse }
+import ./helpers/blocks { add_neighbors, new_block, put_in_group, three_homes }
+import ./helpers/households { Neighbor, add_project, enter, gas_townhouse }
+import ./helpers/screens { check_bill }
+import ./homes
 import ./main { play }
-import ./middles { new_block }
-import ./projects { add_project }
-import ./readings { enter }
-import ./trends { add_neighbors }
 
 // Each of the table's cells shows, whole, between the screen's edges.
 fn check_fits(tab: BrowserTab, width: Int, cells: Int) {

@@ -3,19 +3,17 @@
 // any route then sends an outsider something different. access.tests does the same for adding a
 // reading.
 import calls { Edit, Seen }
-import server/scenarios { TestClient, checkpoint }
+import server/scenarios { TestClient }
 import server/two_worlds
 import ../share/project { Project }
 import ../share/samples { anns_winters, on_firsts, reading, replaced }
-import ./account { joined, mailed_code }
-import ./groups { ListedGroup, gas_townhouses }
-import ./homes { Neighbor }
-import ./household { ask_in, housemate_of, id_of }
+import ./helpers/accounts { joined }
+import ./helpers/blocks { new_block, run_the_club }
+import ./helpers/households {
+  Neighbor, add_project, ask_in, enter, housemate_of, project_details, user_id_of,
+}
 import ./main { play }
-import ./middles { new_block }
-import ./people
-import ./projects { add_project, details }
-import ./reset
+import ./projects
 
 fn midway() -> Reading { reading("2027-01-20", 170, "Away") }
 
@@ -56,8 +54,8 @@ fn check_hidden(change: concurrent fn(Neighbor) -> scenarios.Reply) {
       )
 
       lodger = housemate_of(ann, "lodger")
-      readings.enter(lodger, [midway()])
-      ann.client.send(Server.household.remove(ann.home_id, id_of(lodger)))
+      enter(lodger, [midway()])
+      ann.client.send(Server.household.remove(ann.home_id, user_id_of(lodger)))
       guest = joined("guest")
       ask_in(ann, "guest")
 
@@ -90,9 +88,9 @@ test "no outsider can tell that a home has a project" with scenarios {
     (ann, bo) = (block.add("ann", anns_winters()), block.add("bo", anns_winters()))
     _ = (block.add("cy", anns_winters()), block.add("flo", anns_winters()))
     lodger = housemate_of(ann, "lodger")
-    ann.client.send(Server.household.remove(ann.home_id, id_of(lodger)))
+    ann.client.send(Server.household.remove(ann.home_id, user_id_of(lodger)))
 
-    attic = Project { id: 1, details: details("Attic insulation", "2025-10-01") }
+    attic = Project { id: 1, details: project_details("Attic insulation", "2025-10-01") }
     outsiders = [lodger.client, bo.client, block.organizer]
     expect worlds
         .secretly(
@@ -134,18 +132,4 @@ test "no route tells whether one or two neighbors can be measured" with scenario
     )
     run_the_club(block.organizer)
   })
-}
-
-// Makes the calls for which two_worlds finds no arguments.
-pub fn run_the_club(organizer: TestClient) {
-  id = organizer.send(Server.groups.add(gas_townhouses))
-  organizer.send(Server.groups.delete(Seen.of(ListedGroup { id, details: gas_townhouses })))
-
-  organizer.send(Server.people.invite("ed", "ed@example.com", :resident))
-  ed = organizer.send(Server.people.list()).first_where(it => it.is_invited) else never
-  organizer.send(Server.people.withdraw(ed.id))
-
-  since = checkpoint()
-  organizer.send(Server.people.invite("di", "di@example.com", :resident))
-  organizer.send(Server.reset.set_password(mailed_code("di", since), "a-password"))
 }

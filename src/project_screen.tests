@@ -3,16 +3,15 @@ import test_tabs { BrowserTab, css }
 import server/scenarios
 import ../share/logbook { Reading }
 import ../share/samples { anns_winters, extreme, reading, two_winters }
-import ./groups { put_in_group }
-import ./homes { Neighbor, like_this_since }
+import ./helpers/blocks { Block, add_neighbors, new_block, put_in_group }
+import ./helpers/households {
+  Neighbor, add_project, change_project, delete_project, enter, like_this_since, mend,
+}
+import ./helpers/screens { dots, results, saved_270, table_rows }
 import ./main { play }
-import ./middles { Block, new_block }
-import ./overview { dots }
-import ./projects { add_project, change_project, delete_project }
-import ./projects_screen { results, saved_270 }
-import ./readings { enter, mend }
-import ./readings_screen { table_rows }
-import ./trends { add_neighbors }
+import ./middles
+import ./overview
+import ./readings
 
 // Ann has these readings, and insulated her attic on October 1, 2025.
 fn ann_in(block: Block, readings: [Reading] = anns_winters()) -> Neighbor {

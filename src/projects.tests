@@ -1,33 +1,13 @@
 import tasks
 import server/scenarios { kill, move_clock, start }
-import ../share/housing { Name }
-import ../share/samples { day }
-import ./account { signed_in }
-import ./homes { Neighbor, neighbor }
-import ./household { housemate_of, id_of }
+import ./helpers/accounts { signed_in }
+import ./helpers/households {
+  Neighbor, add_project, change_project, delete_project, gas_townhouse, housemate_of,
+  listed_projects, neighbor, project_details, user_id_of,
+}
+import ./homes
+import ./household
 import ./main { play }
-import ./overview
-
-pub fn details(name: Name, date: Str) -> ProjectDetails { ProjectDetails { name, date: day(date) } }
-
-pub fn add_project(resident: Neighbor, name: Name, date: Str) -> Project {
-  id = resident.client.send(Server.projects.add(resident.home_id, details(name, date)))
-  Project { id, details: details(name, date) }
-}
-
-pub fn change_project(resident: Neighbor, saved: Project, name: Name, date: Str) {
-  change = Edit.of(saved.details, details(name, date))
-  _ = resident.client.send(Server.projects.correct(resident.home_id, saved.id, change))
-}
-
-pub fn delete_project(resident: Neighbor, saved: Project) {
-  resident.client.send(Server.projects.delete(resident.home_id, Seen.of(saved)))
-}
-
-pub fn listed(resident: Neighbor) -> List<Text> {
-  mine = resident.client.send(Server.overview.get()) else panic("they have no home")
-  mine.projects.map(it => "{it.details.name} {it.details.date}")
-}
 
 test "a household adds, corrects and deletes its projects, which outlast a restart" with scenarios {
   play(() => {
@@ -38,9 +18,10 @@ test "a household adds, corrects and deletes its projects, which outlast a resta
     change_project(housemate, attic, "Loft", "2025-09-30")
     kill()
     start([])
-    expect listed(ann) == ["Loft 2025-09-30", "Freezer 2025-10-01"]
+    expect listed_projects(ann) == ["Loft 2025-09-30", "Freezer 2025-10-01"]
     delete_project(housemate, freezer)
-    expect listed(ann) == ["Loft 2025-09-30"] and listed(housemate) == listed(ann)
+    expect listed_projects(ann) == ["Loft 2025-09-30"]
+      and listed_projects(housemate) == listed_projects(ann)
   })
 }
 
@@ -49,7 +30,7 @@ test "no neighbor, organizer or removed housemate changes a project" with scenar
     ann = neighbor("ann")
     lodger = housemate_of(ann, "lodger")
     attic = add_project(lodger, "Attic", "2025-10-01")
-    ann.client.send(Server.household.remove(ann.home_id, id_of(lodger)))
+    ann.client.send(Server.household.remove(ann.home_id, user_id_of(lodger)))
     bo = neighbor("bo")
     _ = add_project(bo, "Attic", "2025-10-01")
     for client in [bo.client, signed_in("admin"), lodger.client] {
@@ -59,7 +40,8 @@ test "no neighbor, organizer or removed housemate changes a project" with scenar
       expect delete_project(outsider, attic) fails e and e.kind is :not_found
     }
 
-    expect listed(ann) == ["Attic 2025-10-01"] and listed(bo) == ["Attic 2025-10-01"]
+    expect listed_projects(ann) == ["Attic 2025-10-01"]
+      and listed_projects(bo) == ["Attic 2025-10-01"]
   })
 }
 
@@ -85,7 +67,7 @@ test "a project takes a name of 1 to 60 characters, and a date that has come" wi
     longest = add_project(ann, "é".repeat(60), "2027-03-01")
     expect change_project(ann, longest, "Attic", "2027-03-02") fails e
       and e.message == "March 2, 2027 hasn't come yet."
-    expect listed(ann) == ["{"é".repeat(60)} 2027-03-01"]
+    expect listed_projects(ann) == ["{"é".repeat(60)} 2027-03-01"]
   })
 }
 
@@ -97,7 +79,7 @@ test "a project that's ahead of the clock can keep its date" with scenarios {
     expect change_project(ann, attic, "Attic", "2027-02-28") fails e and e.kind is :invalid
     change_project(ann, attic, "Loft", "2027-03-01")
     _ = add_project(ann, "Freezer", "2027-02-01")
-    expect listed(ann) == ["Loft 2027-03-01", "Freezer 2027-02-01"]
+    expect listed_projects(ann) == ["Loft 2027-03-01", "Freezer 2027-02-01"]
   })
 }
 
@@ -112,10 +94,10 @@ test "of two housemates who add a 50th project at once, one is refused" with sce
     })
 
     expect refusals.sorted() == ["", "A home can have 50 projects. Delete one first."]
-    expect listed(ann).size == 50
+    expect listed_projects(ann).size == 50
     delete_project(ann, saved[0])
     _ = add_project(ann, "Freezer", "2026-01-01")
-    expect listed(ann).size == 50
+    expect listed_projects(ann).size == 50
   })
 }
 
@@ -129,11 +111,11 @@ test "a stale screen doesn't undo a correction, or touch a project that was adde
       and e.code == "changed_elsewhere"
     expect delete_project(ann, attic) fails e and e.code == "changed_elsewhere"
 
-    delete_project(ann, Project { ..attic, details: details("Attic", "2025-11-01") })
+    delete_project(ann, Project { ..attic, details: project_details("Attic", "2025-11-01") })
     _ = add_project(ann, "Attic", "2025-10-01")
     expect change_project(ann, attic, "Loft", "2025-10-01") fails e and e.kind is :not_found
     expect delete_project(ann, attic) fails e and e.kind is :not_found
-    expect listed(ann) == ["Attic 2025-10-01"]
+    expect listed_projects(ann) == ["Attic 2025-10-01"]
   })
 }
 
@@ -142,7 +124,7 @@ test "projects go with their home" with scenarios {
     ann = neighbor("ann")
     _ = add_project(ann, "Attic", "2025-10-01")
     ann.client.send(Server.homes.delete(ann.home_id))
-    home_id = ann.client.send(Server.homes.set_up(homes.gas_townhouse("Oak")))
-    expect listed(Neighbor { client: ann.client, home_id }).is_empty()
+    home_id = ann.client.send(Server.homes.set_up(gas_townhouse("Oak")))
+    expect listed_projects(Neighbor { client: ann.client, home_id }).is_empty()
   })
 }

@@ -1,24 +1,10 @@
-import test_tabs { BrowserTab, css }
+import test_tabs { css }
 import server/scenarios { becomes_true, move_clock }
 import ../share/samples { anns_winters, on_firsts }
-import ./homes { neighbor }
-import ./household { housemate_of }
+import ./helpers/blocks { add_neighbors, new_block }
+import ./helpers/households { add_project, housemate_of, listed_projects, neighbor }
+import ./helpers/screens { results, saved_270 }
 import ./main { play }
-import ./middles { new_block }
-import ./projects { add_project, listed }
-import ./trends { add_neighbors }
-
-// Gives each result on the screen, and then the sums.
-pub fn results(tab: BrowserTab) -> List<Text> {
-  tab.texts(css(".result p")) + tab.texts(css(".project .stats dd"))
-}
-
-pub const saved_270: List<Text> = [
-  "Saved",
-  "Over 3 months, you used 270 kWh less than expected, or 15%.",
-  "1,760 kWh",
-  "1,490 kWh",
-]
 
 test "a household adds a project, sees what it saved, renames it and deletes it"
     with scenarios, test_tabs {
@@ -33,7 +19,8 @@ test "a household adds a project, sees what it saved, renames it and deletes it"
     tab.type("Name of the project", " ")
     tab.type("Date", "2025-10-01")
     tab.click("Save project")
-    expect tab.is_visible("Enter a name of up to 60 characters.") and listed(ann).is_empty()
+    expect tab.is_visible("Enter a name of up to 60 characters.")
+      and listed_projects(ann).is_empty()
     tab.type("Name of the project", "Attic insulation")
     tab.click("Save project")
     expect tab.texts(css(".project hgroup > *")) == ["Attic insulation", "October 1, 2025"]
@@ -52,7 +39,7 @@ test "a household adds a project, sees what it saved, renames it and deletes it"
     tab.click("Change Loft")
     tab.click("Delete")
     tab.click("Delete project")
-    expect results(tab).is_empty() and listed(ann).is_empty()
+    expect results(tab).is_empty() and listed_projects(ann).is_empty()
   })
 }
 
@@ -117,6 +104,6 @@ test "a project that's dated after the device's today can still be renamed"
     tab.click("Edit")
     tab.type("Name of the project", "Loft")
     tab.click("Save project")
-    expect listed(ann) == ["Loft 2027-03-01"]
+    expect listed_projects(ann) == ["Loft 2027-03-01"]
   })
 }

@@ -2,24 +2,10 @@ import tasks
 import server/saved_state
 import server/scenarios { anonymous, kill, move_clock, start }
 import ../share/samples { day, reading, replaced }
-import ./account { signed_in }
-import ./homes { Neighbor, neighbor }
+import ./helpers/accounts { signed_in }
+import ./helpers/households { Neighbor, enter, gas_townhouse, mend, neighbor, numbers_of }
+import ./homes
 import ./main { play }
-
-pub fn enter(resident: Neighbor, entries: [Reading]) {
-  for entry in entries {
-    resident.client.send(Server.readings.add(resident.home_id, entry))
-  }
-}
-
-pub fn mend(resident: Neighbor, saved: Reading, corrected: Reading) {
-  change = Edit.of(saved, corrected)
-  _ = resident.client.send(Server.readings.correct(resident.home_id, saved.date, change))
-}
-
-pub fn numbers_of(resident: Neighbor) -> List<Int> {
-  resident.client.send(Server.readings.list()).map(entry => Int(entry.number))
-}
 
 test "a reading that can't be right is refused, with the reason" with scenarios {
   play(() => {
@@ -282,7 +268,7 @@ test "a paste adds the first of each new row, or is refused for a reason that's 
 ) {
   ann = backend.fake_user("ann")
   var db = State {}, tx = saved_state.fake_tx(ann.id, day("2027-03-01").start_of_day())
-  home_id = homes.set_up(ann, edit db, edit tx, homes.gas_townhouse("Elm"))
+  home_id = homes.set_up(ann, edit db, edit tx, gas_townhouse("Elm"))
   kept = [saved].filter_map(it => it)
   for entry in kept { add(ann, edit db, edit tx, home_id, entry.reading()) }
 

@@ -3,20 +3,11 @@ import test_tabs { BrowserTab, css, open_blank_tab }
 import server/scenarios { wait }
 import ../share/logbook { Reading }
 import ../share/samples { day, reading, replaced }
-import ./account { sign_in_by_form }
-import ./bill_check { check_bill }
-import ./homes { neighbor }
+import ./helpers/accounts { sign_in_by_form }
+import ./helpers/households { enter, mend, neighbor, numbers_of }
+import ./helpers/screens { check_bill, table_rows }
 import ./main { play }
-import ./readings { enter, mend, numbers_of }
-
-// Gives each row of the screen's table, with a bar between the cells that have any text.
-pub fn table_rows(tab: BrowserTab) -> List<Text> {
-  List.filled_by(tab.count(css("tbody tr")), i => {
-    tab.texts(css("tbody tr:nth-child({i + 1}) > *"))
-      .filter(cell => not cell.is_blank())
-      .join(" | ")
-  })
-}
+import ./readings
 
 test "a resident enters readings and a replacement, and sees the use between them"
     with scenarios, test_tabs {

@@ -1,8 +1,8 @@
 import test_tabs
 import server/scenarios { checkpoint, kill, start, wait }
 import ../share/samples { day }
-import ./homes { neighbor }
-import ./household { housemate_of, id_of }
+import ./helpers/households { housemate_of, neighbor, user_id_of }
+import ./household
 import ./main { play }
 
 test "the next reminder is on the coming first of a month" {
@@ -22,7 +22,7 @@ test "only those who still want a reminder get one, even after a restart"
     tab.close()
     for is_wanted in [true, false] { bo.client.send(Server.reminders.switch(is_wanted)) }
     cy.client.send(Server.reminders.switch(true))
-    cy.client.send(Server.household.remove(cy.home_id, id_of(cy)))
+    cy.client.send(Server.household.remove(cy.home_id, user_id_of(cy)))
 
     // A scene starts at 09:00 on March 1, so the first is due in six hours.
     since = checkpoint()

@@ -1,20 +1,11 @@
 // Which of its neighbors' trends a household is sent.
 import server/scenarios
-import ../share/samples { anns_winters, reading, two_winters }
-import ./groups { put_in_group }
-import ./homes { Neighbor, like_this_since }
+import ../share/samples { anns_winters, reading }
+import ./helpers/blocks { add_neighbors, new_block, put_in_group }
+import ./helpers/households { Neighbor, add_project, change_project, enter, like_this_since, mend }
 import ./main { play }
-import ./middles { Block, new_block }
-import ./projects { add_project, change_project }
-import ./readings { mend }
+import ./middles
 import ./overview
-
-// Adds Bo, Cy and Di, whose trends are +10%, +20% and +20%, and returns Di.
-pub fn add_neighbors(block: Block) -> Neighbor {
-  _ = block.add("bo", two_winters([300, 400, 500], [330, 480, 600]))
-  _ = block.add("cy", two_winters([200, 200, 200], [210, 230, 260]))
-  block.add("di", two_winters([500, 600, 800], [600, 750, 880]))
-}
 
 fn trends_of(resident: Neighbor) -> List<Text> {
   mine = resident.client.send(Server.overview.get()) else panic("they have no home")
@@ -46,7 +37,7 @@ test "a home's own readings and date never move its neighbors' trend" with scena
     (ann, _) = (block.add("ann", []), add_neighbors(block))
     _ = add_project(ann, "Attic", "2025-10-01")
     expect trends_of(ann) == trends_sent
-    readings.enter(ann, anns_winters())
+    enter(ann, anns_winters())
     mend(ann, anns_winters()[7], reading("2026-01-01", 99_999))
     expect trends_of(ann) == trends_sent
     ann.describe(like_this_since("2025-10-01"))

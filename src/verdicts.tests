@@ -5,11 +5,11 @@ import ../share/comparison { GroupMonth }
 import ../share/housing { HomeDetails }
 import ../share/logbook { Reading }
 import ../share/samples { day, month_of, read_monthly, reading }
-import ./homes { Neighbor, gas_townhouse }
+import ./helpers/blocks { new_block }
+import ./helpers/households { Neighbor, enter, gas_townhouse, mend }
+import ./helpers/screens { table_rows }
 import ./main { play }
-import ./middles { new_block }
-import ./readings { enter, mend }
-import ./readings_screen { table_rows }
+import ./middles
 
 fn read_seldom() -> List<Reading> { [reading("2025-12-01", 1000), reading("2026-02-01", 1744)] }
 
