@@ -1,8 +1,7 @@
 import server/scenarios
-import ../share/housing { HomeDetails }
-import ../share/samples { day, on_firsts, reading }
+import ../share/samples { on_firsts, reading }
 import ./helpers/blocks { new_block, put_in_group }
-import ./helpers/households { Neighbor, enter, gas_townhouse }
+import ./helpers/households { Neighbor, enter, like_this_since }
 import ./main { play }
 
 fn homes_and_middles(resident: Neighbor) -> List<(Int, Int)> {
@@ -45,7 +44,7 @@ test "a home's \"like this since\" date keeps that home out of a month, and no o
     )
     expect homes_and_middles(ann) == [(4, 300)]
 
-    bo.describe(HomeDetails { ..gas_townhouse("Ash"), since: day("2027-01-02") })
+    bo.describe(like_this_since("2027-01-02"))
     expect homes_and_middles(ann) == [(3, 400)] and homes_and_middles(bo) == [(3, 400)]
   })
 }

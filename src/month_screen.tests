@@ -1,9 +1,8 @@
 import test_tabs { css, role }
 import server/scenarios
-import ../share/housing { HomeDetails }
 import ../share/samples { day, reading, replaced }
 import ./helpers/blocks { cold_january, new_block }
-import ./helpers/households { enter, gas_townhouse, neighbor }
+import ./helpers/households { enter, like_this_since, neighbor }
 import ./helpers/screens { table_rows }
 import ./main { play }
 
@@ -18,7 +17,7 @@ test "the table has each month's figures, or the reason that it isn't compared"
       "December 2026 | 310 kWh | 250 kWh | 3 | 60 kWh above | Month before isn't compared",
     ]
 
-    ann.describe(HomeDetails { ..gas_townhouse("Elm"), since: day("2026-12-15") })
+    ann.describe(like_this_since("2026-12-15"))
     tab.reload()
     expect table_rows(tab)[2]
       == "December 2026 | 310 kWh | – | Fewer than three homes | – | Before your home changed"

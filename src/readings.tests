@@ -3,7 +3,9 @@ import server/saved_state
 import server/scenarios { anonymous, kill, move_clock, start }
 import ../share/samples { day, reading, replaced }
 import ./helpers/accounts { signed_in }
-import ./helpers/households { Neighbor, enter, gas_townhouse, mend, neighbor, numbers_of }
+import ./helpers/households {
+  Neighbor, delete_reading, enter, gas_townhouse, mend, neighbor, numbers_of,
+}
 import ./homes
 import ./main { play }
 
@@ -31,11 +33,10 @@ test "a replacement isn't deleted or moved so that two meters get mixed" with sc
   play(() => {
     (ann, swap) = (neighbor("ann"), replaced("2027-01-20", 300, 7000))
     enter(ann, [reading("2027-01-10", 200), swap, reading("2027-02-10", 7200)])
-    expect ann.client.send(Server.readings.delete(ann.home_id, Seen.of(swap))) fails e
+    expect delete_reading(ann, swap) fails e
       and e.message.starts_with("That reading keeps two meters apart.")
 
-    too_far = Edit.of(swap, replaced("2027-02-11", none, 7000))
-    expect ann.client.send(Server.readings.correct(ann.home_id, swap.date, too_far)) fails e
+    expect mend(ann, swap, replaced("2027-02-11", none, 7000)) fails e
       and e.message.starts_with("A replacement can't move past another reading")
     nearby = Edit.of(swap, replaced("2027-01-22", 300, 7000))
     expect ann.client.send(Server.readings.correct(ann.home_id, swap.date, nearby)).date
@@ -46,16 +47,15 @@ test "a replacement isn't deleted or moved so that two meters get mixed" with sc
 test "a replacement can be deleted once it's unticked, or if it's first or last" with scenarios {
   play(() => {
     (ann, swap) = (neighbor("ann"), replaced("2027-01-20", 300, 7000))
-    deleting = Server.readings.delete(ann.home_id, Seen.of(swap))
     (earlier, later) = (reading("2027-01-10", 200), reading("2027-02-10", 7200))
     (one, other) = each((earlier, later), (later, earlier))
     enter(ann, [swap, one])
-    ann.client.send(deleting)
+    delete_reading(ann, swap)
 
     enter(ann, [swap, other])
     plain = Reading { ..swap, replacement: none }
-    _ = ann.client.send(Server.readings.correct(ann.home_id, swap.date, Edit.of(swap, plain)))
-    ann.client.send(Server.readings.delete(ann.home_id, Seen.of(plain)))
+    mend(ann, swap, plain)
+    delete_reading(ann, plain)
     expect numbers_of(ann) == [200, 7200]
   })
 }
@@ -64,7 +64,7 @@ test "a reading that belongs past a replacement can be deleted and added again" 
   play(() => {
     (ann, mistyped) = (neighbor("ann"), reading("2026-02-10", 90))
     enter(ann, [mistyped, replaced("2027-01-20", 300, 5)])
-    ann.client.send(Server.readings.delete(ann.home_id, Seen.of(mistyped)))
+    delete_reading(ann, mistyped)
     enter(ann, [reading("2027-02-10", 90)])
     expect numbers_of(ann) == [5, 90]
   })
@@ -91,15 +91,9 @@ test "a screen that's out of date can't overwrite or delete a corrected reading"
   play(() => {
     (ann, first) = (neighbor("ann"), reading("2027-01-10", 200))
     enter(ann, [first])
-    _ = ann.client.send(
-      Server.readings.correct(ann.home_id, first.date, Edit.of(first, reading("2027-01-10", 210)))
-    )
-
-    stale = Edit.of(first, reading("2027-01-10", 220))
-    expect ann.client.send(Server.readings.correct(ann.home_id, first.date, stale)) fails e
-      and e.code == "changed_elsewhere"
-    expect ann.client.send(Server.readings.delete(ann.home_id, Seen.of(first))) fails e
-      and e.code == "changed_elsewhere"
+    mend(ann, first, reading("2027-01-10", 210))
+    expect mend(ann, first, reading("2027-01-10", 220)) fails e and e.code == "changed_elsewhere"
+    expect delete_reading(ann, first) fails e and e.code == "changed_elsewhere"
     expect numbers_of(ann) == [210]
   })
 }
@@ -109,14 +103,11 @@ test "no outsider adds, corrects or deletes a home's reading" with scenarios {
     (ann, first) = (neighbor("ann"), reading("2027-01-10", 200))
     enter(ann, [first])
     second = reading("2027-01-11", 210)
-    for outsider in [neighbor("bo").client, signed_in("admin")] {
-      expect outsider.send(Server.readings.add(ann.home_id, second)) fails e
-        and e.kind is :not_found
-      expect outsider.send(
-        Server.readings.correct(ann.home_id, first.date, Edit.of(first, second))
-      ) fails e and e.kind is :not_found
-      expect outsider.send(Server.readings.delete(ann.home_id, Seen.of(first))) fails e
-        and e.kind is :not_found
+    for client in [neighbor("bo").client, signed_in("admin")] {
+      outsider = Neighbor { client, home_id: ann.home_id }
+      expect enter(outsider, [second]) fails e and e.kind is :not_found
+      expect mend(outsider, first, second) fails e and e.kind is :not_found
+      expect delete_reading(outsider, first) fails e and e.kind is :not_found
     }
 
     expect anonymous().send(Server.readings.list()) fails e and e.kind is :signed_out
@@ -158,10 +149,7 @@ test "readings that were saved while the server's clock was ahead can be deleted
     enter(ann, misdated)
     move_clock(-72h)
     enter(ann, [reading("2027-02-25", 200)])
-    for entry in misdated {
-      ann.client.send(Server.readings.delete(ann.home_id, Seen.of(entry)))
-    }
-
+    for entry in misdated { delete_reading(ann, entry) }
     expect numbers_of(ann) == [200]
   })
 }

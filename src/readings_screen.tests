@@ -1,10 +1,10 @@
-import calls { Edit, Seen }
+import calls { Edit }
 import test_tabs { BrowserTab, css, open_blank_tab }
 import server/scenarios { wait }
 import ../share/logbook { Reading }
 import ../share/samples { day, reading, replaced }
 import ./helpers/accounts { sign_in_by_form }
-import ./helpers/households { enter, mend, neighbor, numbers_of }
+import ./helpers/households { delete_reading, enter, mend, neighbor, numbers_of }
 import ./helpers/screens { check_bill, table_rows }
 import ./main { play }
 import ./readings
@@ -364,7 +364,7 @@ test "an editor whose reading was deleted doesn't come back by itself" with scen
     tab = ann.client.open_tab("/readings")
     tab.click("Change Mar 1, 2027")
     tab.click("Edit")
-    ann.client.send(Server.readings.delete(ann.home_id, Seen.of(latest)))
+    delete_reading(ann, latest)
     wait(5s)
 
     tab.click("Add a reading")
@@ -391,7 +391,7 @@ test "an editor is open until its reading goes, whatever is done elsewhere" (ste
       if is_there == (step is :put_back) { continue }
       saved = ann.client.send(Server.readings.list()).last() else never
       match step {
-        :take_away => ann.client.send(Server.readings.delete(ann.home_id, Seen.of(saved)))
+        :take_away => delete_reading(ann, saved)
         :move_away => mend(ann, saved, reading("2027-02-0{i + 1}", 4000))
         :put_back => enter(ann, [edited])
         :add_note => mend(ann, saved, reading("2027-03-01", 4000, "Note {i}"))

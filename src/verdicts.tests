@@ -2,11 +2,10 @@
 import test_tabs { css }
 import server/scenarios
 import ../share/comparison { GroupMonth }
-import ../share/housing { HomeDetails }
 import ../share/logbook { Reading }
 import ../share/samples { day, month_of, read_monthly, reading }
 import ./helpers/blocks { new_block }
-import ./helpers/households { Neighbor, enter, gas_townhouse, mend }
+import ./helpers/households { Neighbor, enter, like_this_since, mend }
 import ./helpers/screens { table_rows }
 import ./main { play }
 import ./middles
@@ -103,7 +102,7 @@ test "a month with no verdict gives the first reason that applies, and the earli
     enter(ann, [reading("2025-12-01", 0)])
     expect january_reasons(ann) == too_far_apart("January 5, 2026 and March 1, 2026")
 
-    ann.describe(HomeDetails { ..gas_townhouse("Elm"), since: day("2025-12-15") })
+    ann.describe(like_this_since("2025-12-15"))
     expect january_reasons(ann) == no_month_before
   })
 }

@@ -63,6 +63,10 @@ pub fn mend(resident: Neighbor, saved: Reading, corrected: Reading) {
   _ = resident.client.send(Server.readings.correct(resident.home_id, saved.date, change))
 }
 
+pub fn delete_reading(resident: Neighbor, saved: Reading) {
+  resident.client.send(Server.readings.delete(resident.home_id, Seen.of(saved)))
+}
+
 pub fn numbers_of(resident: Neighbor) -> List<Int> {
   resident.client.send(Server.readings.list()).map(entry => Int(entry.number))
 }
