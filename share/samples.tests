@@ -26,6 +26,9 @@ pub fn on_firsts(month: Str, numbers: [Int]) -> List<Reading> {
 // This home uses 310 kWh in December 2025, and 40% more in January.
 pub fn read_monthly() -> List<Reading> { on_firsts("2025-12", [1000, 1310, 1744]) }
 
+// This home uses 20 kWh a day in December 2025, and 10 in January and February.
+pub fn light_january() -> List<Reading> { on_firsts("2025-12", [0, 620, 930, 1210]) }
+
 pub fn anns_spring() -> List<Reading> {
   [
     reading("2026-03-01", 1000), reading("2026-03-15", 1420), reading("2026-04-14", 2170),

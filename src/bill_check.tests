@@ -3,7 +3,7 @@ import test_tabs
 import server/scenarios { becomes_true }
 import ../share/logbook { Reading }
 import ../share/samples { anns_spring, anns_two_meters, day, reading }
-import ./helpers/blocks { new_block, put_in_group, three_homes }
+import ./helpers/blocks { new_block, put_in_group, three_alike, three_homes }
 import ./helpers/households { enter, like_this_since, neighbor }
 import ./helpers/screens { bill_figures, check_bill, table_rows }
 import ./main { play }
@@ -34,13 +34,12 @@ test "a bill from one reading to the next has the use that's listed for them"
 
 test "a bill that was high for everybody blames nobody" with scenarios, test_tabs {
   play(() => {
-    block = new_block()
     cold_spell = [
       reading("2025-12-15", 0), reading("2026-01-15", 310), reading("2026-02-15", 1860),
       reading("2026-03-15", 2140),
     ]
-    homes = [block.add("ann", cold_spell), block.add("bo", cold_spell), block.add("cy", cold_spell)]
-    for home in homes {
+    (ann, bo, cy) = three_alike(new_block(), cold_spell)
+    for home in [ann, bo, cy] {
       expect check_bill(home.client.open_tab("/readings"), "2026-01-15", "2026-02-15")
         == "1,550 kWh | 31 days, 50.0 kWh a day | {about("963")} | {evened("963", "The same")}"
     }

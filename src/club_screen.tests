@@ -43,6 +43,18 @@ test "an organizer makes a group, and is offered it only for the homes that fit"
   })
 }
 
+test "an organizer deletes the one group that has no homes" with scenarios, test_tabs {
+  play(() => {
+    (row, _, lane) = (new_block("The Row"), new_block("Empty"), new_block("The Lane"))
+    _ = (row.add("ann", []), lane.add("bo", []))
+    tab = row.organizer.open_tab("/club")
+    expect tab.texts(css(".tiles h2")) == ["The Row", "Empty", "The Lane"]
+    tab.click("Delete Empty")
+    tab.click("Delete group")
+    expect tab.texts(css(".tiles h2")) == ["The Row", "The Lane"]
+  })
+}
+
 test "a home isn't placed if its heating changes while the organizer's request is on its way"
     with scenarios, test_tabs {
   play(() => {

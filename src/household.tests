@@ -145,6 +145,35 @@ test "a disabled lodger's invitation is on hold, until they're enabled or a hous
   })
 }
 
+test "an invitation that's on hold can be withdrawn or declined, and then stays ended"
+    with scenarios, test_tabs {
+  play(() => {
+    ann = neighbor("ann")
+    lodger = housemate_of(ann, "lodger")
+    lodger_id = user_id_of(lodger)
+    for name in ["one", "two"] { ask_in(lodger, name) }
+    (one, two) = (joined("one"), joined("two"))
+
+    // The delay keeps this screen from hearing of the hold before its button is pressed.
+    open_before = two.open_tab("/")
+    open_before.set_network(:late_request(5s))
+    set_disabled(lodger_id, true)
+    anns_tab = ann.client.open_tab("/home")
+    expect invitations_listed(anns_tab) == "On hold | On hold"
+
+    anns_tab.click("Withdraw one@example.com")
+    expect invitations_listed(anns_tab) == "On hold"
+    open_before.click("Decline ann's place")
+    wait(20s)
+    expect invitations_listed(anns_tab) == ""
+
+    set_disabled(lodger_id, false)
+    for guest in [one, two] { expect guest.send(Server.household.offers()).is_empty() }
+    anns_tab.reload()
+    expect invitations_listed(anns_tab) == ""
+  })
+}
+
 test "an invitation that's on hold counts among the ten, and can still be sent again"
     with scenarios {
   play(() => {

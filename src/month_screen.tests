@@ -1,7 +1,8 @@
 import test_tabs { css, role }
 import server/scenarios
-import ../share/samples { day, reading, replaced }
-import ./helpers/blocks { cold_january, new_block }
+import ../share/samples { light_january, reading, replaced }
+import ./helpers/accounts { joined }
+import ./helpers/blocks { cold_january, new_block, three_alike }
 import ./helpers/households { enter, like_this_since, neighbor }
 import ./helpers/screens { table_rows }
 import ./main { play }
@@ -69,5 +70,29 @@ test "a month lists the stretch that has its last day, and not one that ends as 
     ])
     expect ann.client.open_tab("/months/2027-01").texts(css(".list strong"))
       == ["300 kWh", "20 kWh"]
+  })
+}
+
+test "a month that began before the home changed has its figures, but no difference or verdict"
+    with scenarios, test_tabs {
+  play(() => {
+    block = new_block()
+    _ = three_alike(block, light_january())
+    di = block.add("di", light_january())
+    di.describe(like_this_since("2026-01-15"))
+    tab = di.client.open_tab("/months/2026-01")
+    expect tab.texts(css(".alert")) == [
+      "Your home isn't in this month's comparison, because its type or heating was different then.",
+    ]
+    expect tab.texts(css(".stats dd")) == ["310 kWh", "10.0 a day", "310 kWh", "From 3 homes"]
+    expect tab.count(css(".verdict, .reason")) == 0
+  })
+}
+
+test "someone who has no home is told to set one up, at a month and under Projects"
+    with scenarios, test_tabs {
+  play(() => {
+    tab = joined("ed").open_tab(each("/months/2026-01", "/projects"))
+    expect tab.texts(css(".empty")) == ["Set up your home first."]
   })
 }

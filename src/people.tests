@@ -1,6 +1,7 @@
 import test_tabs
 import server/scenarios { anonymous, checkpoint }
-import ./helpers/accounts { account_id, invited, mailed_code, signed_in }
+import ./helpers/accounts { account_id, invited, mailed_code, set_disabled, signed_in }
+import ./helpers/screens { table_rows }
 import ./main { play }
 import ./people
 import ./reset
@@ -44,5 +45,21 @@ test "an admin can disable another, even the first, but not themselves" with sce
     ann.send(Server.people.set_disabled(account_id(ann, "admin"), true))
     expect first.send(Server.people.list()) fails e and e.kind is :signed_out
     expect ann.send(Server.people.set_disabled(ann_id, true)) fails e and e.kind is :forbidden
+  })
+}
+
+test "an account that a disabled admin invited isn't held" with scenarios, test_tabs {
+  play(() => {
+    ((gus, gus_id), since) = (invited("gus", :admin), checkpoint())
+    gus.send(Server.people.invite("hal", "hal@example.com", :admin))
+    set_disabled(gus_id, true)
+    expect table_rows(signed_in("admin").open_tab("/people")) == [
+      "Admin | admin@example.com | admin | Active",
+      "gus | gus@example.com | admin | Disabled",
+      "hal | hal@example.com | admin | Invited",
+    ]
+
+    anonymous().send(Server.reset.set_password(mailed_code("hal", since), "a-password"))
+    expect signed_in("hal").send(Server.account.is_admin())
   })
 }

@@ -208,6 +208,21 @@ test "the old meter's number is filled in later, and a reading is deleted"
   })
 }
 
+test "a meter that rolls over is entered as a replacement, with the old number carried on"
+    with scenarios, test_tabs {
+  play(() => {
+    tab = readings_tab([
+      reading("2026-03-25", 99950), replaced("2026-04-04", 100020, 20), reading("2026-04-14", 120),
+    ])
+    expect table_rows(tab) == [
+      "Apr 14, 2026 | 00120 | 100 kWh | 10 | 10.0",
+      "Apr 4, 2026 | 00020 | 70 kWh | 10 | 7.0 | Replaced at 100020",
+      "Mar 25, 2026 | 99950 | – | – | –",
+    ]
+    expect check_bill(tab, "2026-03-25", "2026-04-14") == "170 kWh | 20 days, 8.5 kWh a day"
+  })
+}
+
 test "a reading is added once, whatever the network does" with scenarios, test_tabs {
   play(() => {
     ann = neighbor("ann")
@@ -310,6 +325,23 @@ test "a paste with other headings than the download's is refused whole" with sce
     tab.type("Rows", "date; NUMBER\n2026-02-01; 20900")
     tab.click("Add these")
     expect table_rows(tab) == ["Feb 1, 2026 | 20900 | – | – | –"]
+  })
+}
+
+test "only the download's exact headings vouch for a comma, and bars can separate the cells"
+    with scenarios, test_tabs {
+  play(() => {
+    tab = pasting("Date,Number,Note,Old meter\n2026-01-31,20,412,")
+    expect tab.texts(css("dialog [role=status]")) == ["1 reading, ending at 20 on Jan 31, 2026."]
+
+    tab.type("Rows", "date,number,note,old meter\n2026-01-31,20,412,")
+    expect tab.texts(css("dialog [role=status]"))
+      == ["Line 2: write the number with no comma, or add a space if the comma ends a column."]
+    expect tab.is_disabled("Add these")
+
+    tab.type("Rows", "Date|Number\n2026-02-01|20900|Away")
+    tab.click("Add these")
+    expect table_rows(tab) == ["Feb 1, 2026 | 20900 | – | – | – | Away"]
   })
 }
 

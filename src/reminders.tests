@@ -1,7 +1,10 @@
 import test_tabs
 import server/scenarios { checkpoint, kill, start, wait }
-import ../share/samples { day }
+import ../share/samples { day, light_january }
+import ./helpers/accounts { set_disabled }
+import ./helpers/blocks { new_block, three_alike }
 import ./helpers/households { housemate_of, neighbor, user_id_of }
+import ./helpers/screens { table_rows }
 import ./household
 import ./main { play }
 
@@ -40,5 +43,21 @@ test "only those who still want a reminder get one, even after a restart"
     start([])
     wait(1m)
     expect since.outgoing_calls("MAIL ann@example.com").size == 2
+  })
+}
+
+test "a disabled resident gets no reminder, and their home still counts in its group"
+    with scenarios, test_tabs {
+  play(() => {
+    (ann, bo, cy) = three_alike(new_block(), light_january())
+    for resident in [bo, cy] { resident.client.send(Server.reminders.switch(true)) }
+    months = table_rows(ann.client.open_tab("/"))
+    set_disabled(user_id_of(cy), true)
+    expect table_rows(ann.client.open_tab("/")) == months
+    expect months[2].starts_with("January 2026 | 310 kWh | 310 kWh | 3 |")
+
+    since = checkpoint()
+    wait(7h)
+    expect ["bo", "cy"].map(name => since.outgoing_calls("MAIL {name}@example.com").size) == [1, 0]
   })
 }

@@ -3,8 +3,8 @@ import test_tabs { css }
 import server/scenarios
 import ../share/comparison { GroupMonth }
 import ../share/logbook { Reading }
-import ../share/samples { day, month_of, read_monthly, reading }
-import ./helpers/blocks { new_block }
+import ../share/samples { light_january, month_of, read_monthly, reading }
+import ./helpers/blocks { new_block, three_alike }
 import ./helpers/households { Neighbor, enter, like_this_since, mend }
 import ./helpers/screens { table_rows }
 import ./main { play }
@@ -117,5 +117,26 @@ test "a month that too few homes join isn't compared, and so gives the next no v
     expect ann.client.open_tab("/").texts(css(".reason"))
       == ["There's no verdict, because the month before isn't compared."]
     expect ann.client.open_tab("/months/2025-12").count(css(".reason")) == 0
+  })
+}
+
+test "a lighter month for everybody is down with the group, and a level one is in step"
+    with scenarios, test_tabs {
+  play(() => {
+    (ann, bo, cy) = three_alike(new_block(), light_january())
+    for resident in [ann, bo, cy] {
+      expect row_of(resident, "January 2026")
+        == "January 2026 | 310 kWh | 310 kWh | 3 | The same | Down with the group"
+      expect resident.client.open_tab("/months/2026-01").texts(css(".verdict h2, .reason")) == [
+        "A lighter month, for you and your group",
+        "From the month before, your daily use fell 50%. In a typical home of your group, it fell 50%.",
+      ]
+      expect row_of(resident, "February 2026")
+        == "February 2026 | 280 kWh | 280 kWh | 3 | The same | In step"
+      expect resident.client.open_tab("/months/2026-02").texts(css(".verdict h2, .reason")) == [
+        "You kept in step with your group",
+        "From the month before, your daily use stayed the same. In a typical home of your group, it stayed the same.",
+      ]
+    }
   })
 }

@@ -71,6 +71,11 @@ pub fn three_homes(
   )
 }
 
+// Adds Ann, Bo and Cy, who all have these readings.
+pub fn three_alike(block: Block, readings: [Reading]) -> (Neighbor, Neighbor, Neighbor) {
+  (block.add("ann", readings), block.add("bo", readings), block.add("cy", readings))
+}
+
 // Adds Bo, Cy and Di, whose trends are +10%, +20% and +20%, and returns Di.
 pub fn add_neighbors(block: Block) -> Neighbor {
   _ = block.add("bo", two_winters([300, 400, 500], [330, 480, 600]))
