@@ -74,7 +74,8 @@ test "the largest readings give an exact result" {
   })
 }
 
-// The rest is a slow model, from the ticket's words. It shares only `use_on` with the code.
+// The rest is a slow model, of NOTES.md's rules for projects. It shares only `use_on` with the
+// code.
 
 type Wait = Int where 1 <= it <= 104
 type Daily = Int where 0 <= it <= 30

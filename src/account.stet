@@ -23,9 +23,8 @@ export query is_organizer(user: User) -> Bool { user.role >= Role.organizer.rank
 export query is_admin(user: User) -> Bool { user.role >= Role.admin.rank() }
 
 // The page calls this twice: the first call mails a code, and the second brings it. Without that, a
-// stranger could take someone's address, and accept the invitations that are meant for them. The
-// function that's passed last runs in the transaction that adds the user. It can refuse them or
-// save rows.
+// stranger could take someone's address, and accept the invitations that are meant for them. Their
+// name is saved in the transaction that adds their account.
 export mutation join(
   edit session: Session,
   name: UserName,

@@ -13,7 +13,12 @@ test "a newcomer sets up their home, and later changes its details" with scenari
       css("form"),
       "An organizer, or a neighbor who enters false readings, could work out your home's monthly totals.",
     )
-    expect not tab.has_text(css("main"), "no name on it")
+
+    // The sentence ends there, since nothing promises that the total can't be traced to the home.
+    expect tab.has_text(
+      css("main"),
+      "If yours is the middle home, the group sees that total. Nobody",
+    )
     tab.type("Name of your home", "14 Alder Street")
     tab.click("Duplex")
     tab.click("Add my home")

@@ -4,7 +4,7 @@ import calls
 
 pub type Role = resident | organizer | admin
 
-// The gap is for roles that you add later, since a saved rank can't change its meaning.
+// These numbers are saved with the accounts, so they can't be changed to close the gap.
 pub table Role.rank(self) -> Int {
   :resident  => 0
   :organizer => 1
