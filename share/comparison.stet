@@ -4,6 +4,7 @@ import ./daily_use { sum_of_days }
 import ./housing { least_homes }
 import ./logbook { Logbook }
 import ./long_gaps { is_long_gap, is_read_often, long_gap_in, most_days_apart }
+import ./median { is_halfway, is_median, middle_of }
 import ./monthly_use { covers, end_of, length_of, start_of, use_in }
 
 // `since` is when the home took its present type and heating, if those have changed.
@@ -255,27 +256,4 @@ proof fn covered_is_spanned(logbook: Logbook, month: YearMonth) {
 
   prove daily_use.is_covered(logbook.readings, start_of(month))
   prove logbook.readings[logbook.readings.size - 1].date.day_number() > start_of(month)
-}
-
-// With an even number of values, this is halfway between the middle two, rounded up.
-pub fn middle_of(values: [Int]) -> Int? {
-  claim (result is none) == (values.size < 3)
-  claim if result is some(middle) { is_median(middle, values) and is_halfway(middle, values) }
-
-  if values.size < least_homes { return none }
-  sorted = values.sorted()
-  (low, high) = (sorted[(sorted.size - 1) / 2], sorted[sorted.size / 2])
-  low + (high - low + 1) / 2
-}
-
-pub spec fn is_median(middle: Int, values: [Int]) -> Bool {
-  2 * values.count(it => it < middle) <= values.size
-    and 2 * values.count(it => it > middle) <= values.size
-}
-
-// Anything between the middle two values is a median, so this says which.
-pub spec fn is_halfway(middle: Int, values: [Int]) -> Bool {
-  sorted = values.sorted()
-  half = values.size / 2
-  0 <= 2 * middle - sorted[half] - sorted[values.size - 1 - half] <= 1
 }

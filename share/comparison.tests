@@ -5,13 +5,6 @@ fn home_with(numbers: [Int], from: Str = "2027-01") -> MeteredHome {
   MeteredHome { logbook: Logbook(on_firsts(from, numbers)) }
 }
 
-expect middle_of([]) is none
-expect middle_of([100, 200]) is none
-expect middle_of([9000, 100, 200]) == 200
-expect middle_of([5, 5, 5, 9]) == 5
-expect middle_of([400, 100, 211, 200]) == 206
-expect middle_of([-10, -3, -6, 20]) == -4
-
 test "a home that's one day short stays out of the month" {
   short = MeteredHome { logbook: Logbook([reading("2027-01-02", 0), reading("2027-02-01", 10)]) }
   (two, january) = ([home_with([0, 100]), home_with([0, 200])], month_of("2027-01"))

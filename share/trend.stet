@@ -1,10 +1,11 @@
 // How the use in a month has moved since the same month a year before, in one home and among its
 // neighbors.
 import time { YearMonth }
-import ./comparison { MeteredHome, is_halfway, is_median, middle_of }
+import ./comparison { MeteredHome }
 import ./daily_use { sum_of_days }
 import ./logbook { Logbook }
 import ./long_gaps { is_read_often, long_gap_in }
+import ./median { is_halfway, is_median, middle_of }
 import ./monthly_use { covers, end_of, start_of, use_in }
 
 // This is longer than a verdict's limit, so that a home that's read every two or three months can
