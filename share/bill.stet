@@ -1,9 +1,12 @@
 // What a home used between a bill's two dates, and about what the middle of its group did.
 import time { Date, YearMonth }
+import ./calendar {
+  a_day_has_one_month, end_of, length_of, months_are_in_order, months_follow_the_calendar, start_of,
+}
 import ./comparison { GroupMonth, MeteredHome, compare_all_months }
 import ./daily_use { Tally, is_covered, share, sum_of_days, use_over }
 import ./logbook { Logbook, ReadingDate, used_between }
-import ./monthly_use { end_of, length_of, start_of }
+import ./monthly_use
 
 pub const most_days = 366
 
@@ -188,19 +191,6 @@ spec fn part_before(total: Int, month: YearMonth, day: Int) -> Int {
   total * (day - start_of(month)) / length_of(month)
 }
 
-proof fn a_day_has_one_month(month: YearMonth, day: time.DayNumber) {
-  claim (start_of(month) <= day < end_of(month))
-    == (Date.from_day_number(day).year_month() == month)
-
-  monthly_use.months_follow_the_calendar(Date.from_day_number(day), month)
-}
-
-proof fn months_are_in_order(earlier: YearMonth, later: YearMonth) {
-  claim if earlier < later { end_of(earlier) <= start_of(later) }
-
-  prove if earlier < later { earlier.last_day() < later.first_day() }
-}
-
 proof fn running_total(total_of: fn(YearMonth) -> Int?, month: YearMonth, total: Int, day: Int) {
   require total_of(month) == total and start_of(month) <= day <= end_of(month)
   claim sum_of_parts(total_of, start_of(month), day) == part_before(total, month, day)
@@ -250,5 +240,5 @@ pub proof fn a_middle_takes_three_homes(homes: [MeteredHome], period: Period, da
     homes.count(home => home.joins(date.year_month())) >= 3
   }
 
-  monthly_use.months_follow_the_calendar(date, date.year_month())
+  months_follow_the_calendar(date, date.year_month())
 }

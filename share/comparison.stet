@@ -1,11 +1,12 @@
 // Which homes join a month's comparison, and what their middle is.
 import time { Date, YearMonth }
+import ./calendar { are_rising, end_of, is_month_before, length_of, months_through, start_of }
 import ./daily_use { sum_of_days }
 import ./housing { least_homes }
 import ./logbook { Logbook }
 import ./long_gaps { is_long_gap, is_read_often, long_gap_in, most_days_apart }
 import ./median { is_halfway, is_median, middle_of }
-import ./monthly_use { covers, end_of, length_of, start_of, use_in }
+import ./monthly_use { covered_is_spanned, covers, is_spanned, use_in }
 
 // `since` is when the home took its present type and heating, if those have changed.
 pub data MeteredHome { logbook: Logbook, since: Date? = none }
@@ -79,12 +80,6 @@ spec fn MeteredHome.is_read_often_for(self, month: YearMonth) -> Bool {
   is_read_often(@logbook, month, 45)
     and month.plus_months(-1) is some(previous)
     and is_read_often(@logbook, previous, 45)
-}
-
-spec fn month_number(month: YearMonth) -> Int { 12 * month.year + month.month }
-
-spec fn is_month_before(previous: YearMonth, month: YearMonth) -> Bool {
-  month_number(previous) + 1 == month_number(month)
 }
 
 // Whether the later use per day, over the earlier, is within half a point of `100 + percent`
@@ -221,39 +216,4 @@ fn months_spanned(homes: [MeteredHome]) -> List<YearMonth> {
   last = homes.filter_map(home => home.logbook.readings.last()?.date).max() else return []
 
   months_through(first.year_month(), last.year_month())
-}
-
-// This only adds the claims, which std's `through` doesn't make.
-pub fn months_through(first: YearMonth, last: YearMonth) -> List<YearMonth> {
-  claim every month: YearMonth { result.has(month) == (first <= month <= last) }
-  claim are_rising(result)
-
-  months = first.through(last)
-  prove every month: YearMonth {
-    if first <= month <= last { months[month_number(month) - month_number(first)] == month }
-  }
-
-  months
-}
-
-pub spec fn are_rising(months: [YearMonth]) -> Bool {
-  every i, earlier in months {
-    every j, later in months {
-      if i < j { earlier < later }
-    }
-  }
-}
-
-spec fn is_spanned(logbook: Logbook, month: YearMonth) -> Bool {
-  logbook.readings.first() is some(first)
-    and logbook.readings.last() is some(last)
-    and first.date.year_month() <= month <= last.date.year_month()
-}
-
-proof fn covered_is_spanned(logbook: Logbook, month: YearMonth) {
-  require covers(logbook, month)
-  claim is_spanned(logbook, month)
-
-  prove daily_use.is_covered(logbook.readings, start_of(month))
-  prove logbook.readings[logbook.readings.size - 1].date.day_number() > start_of(month)
 }

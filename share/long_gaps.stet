@@ -1,9 +1,10 @@
 // Finds readings that are too far apart for a verdict or a trend. Spreading the use evenly hides
 // whatever changed between them.
 import time { Date, YearMonth }
+import ./calendar { end_of, start_of }
 import ./daily_use { day_of, next_reading }
 import ./logbook { Logbook, Reading }
-import ./monthly_use { covers, end_of, start_of }
+import ./monthly_use { covers }
 
 // This is a verdict's limit.
 pub const most_days_apart = 45

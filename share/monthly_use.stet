@@ -1,20 +1,8 @@
 // Adds a home's days into calendar months.
-import time { Date, YearMonth }
+import time { YearMonth }
+import ./calendar { end_of, start_of }
 import ./daily_use { Tally, is_covered, sum_of_days, use_over }
 import ./logbook { Logbook }
-
-// The numbers of a month's days run from `start_of` up to `end_of`, which isn't included.
-pub fn start_of(month: YearMonth) -> Int { month.first_day().day_number() }
-pub fn end_of(month: YearMonth) -> Int { start_of(month) + length_of(month) }
-pub fn length_of(month: YearMonth) -> Int { time.days_in_month(month.year, month.month) }
-
-// A month's days are just the dates that the calendar puts in it, so each is in exactly one month.
-pub proof fn months_follow_the_calendar(date: Date, month: YearMonth) {
-  claim (start_of(month) <= date.day_number() < end_of(month))
-    == (date.year == month.year and date.month == month.month)
-  claim length_of(month) == month.last_day().day
-  claim end_of(month) - start_of(month) == length_of(month)
-}
 
 pub fn use_in(logbook: Logbook, month: YearMonth) -> Tally {
   claim result.used == sum_of_days(logbook, start_of(month), end_of(month))
@@ -26,4 +14,34 @@ pub fn use_in(logbook: Logbook, month: YearMonth) -> Tally {
 
 pub spec fn covers(logbook: Logbook, month: YearMonth) -> Bool {
   every day in start_of(month)..end_of(month) { is_covered(logbook.readings, day) }
+}
+
+pub spec fn total_of(logbook: Logbook, month: YearMonth) -> Int {
+  sum_of_days(logbook, start_of(month), end_of(month))
+}
+
+// The month is among those from the first reading to the last.
+pub spec fn is_spanned(logbook: Logbook, month: YearMonth) -> Bool {
+  logbook.readings.first() is some(first)
+    and logbook.readings.last() is some(last)
+    and first.date.year_month() <= month <= last.date.year_month()
+}
+
+pub proof fn covered_is_spanned(logbook: Logbook, month: YearMonth) {
+  require covers(logbook, month)
+  claim is_spanned(logbook, month)
+
+  prove is_covered(logbook.readings, start_of(month))
+  prove logbook.readings[logbook.readings.size - 1].date.day_number() > start_of(month)
+}
+
+pub proof fn covered_has_ended(logbook: Logbook, month: YearMonth) {
+  claim if covers(logbook, month) {
+    logbook.readings.last() is some(last) and month.last_day() < last.date
+  }
+
+  if covers(logbook, month) {
+    prove is_covered(logbook.readings, end_of(month) - 1)
+    prove logbook.readings[logbook.readings.size - 1].date.day_number() >= end_of(month)
+  }
 }

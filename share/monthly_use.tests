@@ -1,3 +1,4 @@
+import ./calendar { length_of }
 import ./logbook { Reading, Replacement }
 import ./samples { month_of, reading, replaced }
 

@@ -1,6 +1,6 @@
 // What a household has done at home, such as insulating the attic.
 import time { Date, YearMonth }
-import ./comparison { are_rising, months_through }
+import ./calendar { are_rising, months_through }
 import ./housing { Name }
 import ./logbook { ReadingDate }
 

@@ -1,11 +1,11 @@
 // Sets what a home used after a project against what its neighbors' trend would have it use. An
 // expected use is a total times a trend, which the largest readings take beyond an Int.
 import time { Date, YearMonth }
-import ./daily_use { is_covered }
+import ./calendar { is_year_before }
 import ./logbook { Logbook }
-import ./monthly_use { covers, end_of, use_in }
+import ./monthly_use { covered_has_ended, covers, total_of, use_in }
 import ./project { Project, ProjectDetails, is_set_across }
-import ./trend { Trend, Unmeasured, is_year_before, measure, total_of }
+import ./trend { Trend, Unmeasured, measure }
 
 pub const least_months = 3
 pub const unclear_percent = 5
@@ -107,17 +107,6 @@ pub fn months_of(
 
   ended = details.months().filter(month => month.last_day() < latest)
   ended.map(month => ProjectMonth(logbook, trends, month))
-}
-
-proof fn covered_has_ended(logbook: Logbook, month: YearMonth) {
-  claim if covers(logbook, month) {
-    logbook.readings.last() is some(last) and month.last_day() < last.date
-  }
-
-  if covers(logbook, month) {
-    prove is_covered(logbook.readings, end_of(month) - 1)
-    prove logbook.readings[logbook.readings.size - 1].date.day_number() >= end_of(month)
-  }
 }
 
 pub type Finding = too_early | no_clear_difference(Uses) | saved(Uses) | used_more(Uses)

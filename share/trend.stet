@@ -1,12 +1,12 @@
 // How the use in a month has moved since the same month a year before, in one home and among its
 // neighbors.
 import time { YearMonth }
+import ./calendar { is_year_before }
 import ./comparison { MeteredHome }
-import ./daily_use { sum_of_days }
 import ./logbook { Logbook }
 import ./long_gaps { is_read_often, long_gap_in }
 import ./median { is_halfway, is_median, middle_of }
-import ./monthly_use { covers, end_of, start_of, use_in }
+import ./monthly_use { covers, total_of, use_in }
 
 // This is longer than a verdict's limit, so that a home that's read every two or three months can
 // be measured.
@@ -48,14 +48,6 @@ pub fn measure(logbook: Logbook, month: YearMonth) -> Measurement {
   }
 
   if earlier == 0 { :unmeasured(:nothing_used_before) } else { :measured(earlier, later) }
-}
-
-pub spec fn is_year_before(before: YearMonth, month: YearMonth) -> Bool {
-  before.year + 1 == month.year and before.month == month.month
-}
-
-pub spec fn total_of(logbook: Logbook, month: YearMonth) -> Int {
-  sum_of_days(logbook, start_of(month), end_of(month))
 }
 
 // Returns a neighbor's change in total from a year before, to the nearest percent. A half goes up.

@@ -2,7 +2,7 @@
 // so that the chart fills any width while its text keeps its size.
 import locale
 import time { Date, YearMonth }
-import ../../share/monthly_use { length_of }
+import ../../share/calendar { length_of }
 import ../../share/project { Project }
 import ./scale { Scale }
 import ./words { few_homes, kwh, month_and_year, with_commas }

@@ -1,8 +1,8 @@
 // What one month came to, and how it compares.
 import icons { Icon }
 import locale
+import ../../share/calendar { length_of }
 import ../../share/long_gaps { most_days_apart }
-import ../../share/monthly_use { length_of }
 import ../../share/verdict { Verdict }
 import ./months { HomeMonth, Obstacle }
 import ./words { above_or_below, daily_rate, few_homes, kwh, month_and_year, rose_or_fell }

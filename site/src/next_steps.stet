@@ -2,8 +2,9 @@
 import icons { Icon }
 import locale
 import time { Date, YearMonth }
+import ../../share/calendar { end_of }
 import ../../share/logbook { Logbook }
-import ../../share/monthly_use { end_of, use_in }
+import ../../share/monthly_use { use_in }
 import ../../src/overview { Overview }
 import ./words { month_and_year }
 
