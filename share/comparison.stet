@@ -4,7 +4,7 @@ import ./calendar { are_rising, end_of, is_month_before, length_of, months_throu
 import ./daily_use { sum_of_days }
 import ./housing { least_homes }
 import ./logbook { Logbook }
-import ./long_gaps { is_long_gap, is_read_often, long_gap_in, most_days_apart }
+import ./long_gaps { is_long_gap, is_read_often, long_gap_in_either, most_days_for_a_verdict }
 import ./median { is_halfway, is_median, middle_of }
 import ./monthly_use { covered_is_spanned, covers, is_spanned, use_in }
 
@@ -68,8 +68,7 @@ pub fn MeteredHome.change_in(self, month: YearMonth) -> Int? {
   earlier = (try @compared_use(previous)) * length_of(month)
   later = (try @compared_use(month)) * length_of(previous)
   if earlier == 0 { return none }
-  if long_gap_in(@logbook, previous, most_days_apart) is not none
-      or long_gap_in(@logbook, month, most_days_apart) is not none {
+  if long_gap_in_either(@logbook, previous, month, most_days_for_a_verdict) is not none {
     return none
   }
 

@@ -6,14 +6,27 @@ import ./daily_use { day_of, next_reading }
 import ./logbook { Logbook, Reading }
 import ./monthly_use { covers }
 
-// This is a verdict's limit.
-pub const most_days_apart = 45
+// A trend's limit is the longer, so that a home that's read every two or three months can be
+// measured.
+pub const most_days_for_a_verdict = 45
+pub const most_days_for_a_trend = 100
 
 // The dates of two neighboring readings.
 pub data LongGap { from: Date, to: Date }
 
+// Returns the earliest gap of over `most_days` that has a day of either month.
+pub fn long_gap_in_either(
+  logbook: Logbook,
+  earlier: YearMonth,
+  later: YearMonth,
+  most_days: Int,
+) -> LongGap? {
+  if long_gap_in(logbook, earlier, most_days) is some(gap) { return gap }
+  long_gap_in(logbook, later, most_days)
+}
+
 // Returns the earliest gap of over `most_days` that has a day of this month.
-pub fn long_gap_in(logbook: Logbook, month: YearMonth, most_days: Int) -> LongGap? {
+fn long_gap_in(logbook: Logbook, month: YearMonth, most_days: Int) -> LongGap? {
   spec readings = logbook.readings
   claim if covers(logbook, month) { (result is none) == is_read_often(logbook, month, most_days) }
   claim (result is none) == every i: Int { not is_long_gap(readings, i, month, most_days) }

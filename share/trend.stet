@@ -4,13 +4,9 @@ import time { YearMonth }
 import ./calendar { is_year_before }
 import ./comparison { MeteredHome }
 import ./logbook { Logbook }
-import ./long_gaps { is_read_often, long_gap_in }
+import ./long_gaps { is_read_often, long_gap_in_either, most_days_for_a_trend }
 import ./median { is_halfway, is_median, middle_of }
 import ./monthly_use { covers, total_of, use_in }
-
-// This is longer than a verdict's limit, so that a home that's read every two or three months can
-// be measured.
-pub const most_days_apart = 100
 
 pub type Unmeasured = not_covered | year_before_not_covered | too_far_apart | nothing_used_before
 pub type Measurement = measured(earlier: Int, later: Int) | unmeasured(Unmeasured)
@@ -42,8 +38,7 @@ pub fn measure(logbook: Logbook, month: YearMonth) -> Measurement {
   later = use_in(logbook, month).whole() else return :unmeasured(:not_covered)
   before = month.plus_months(-12) else return :unmeasured(:year_before_not_covered)
   earlier = use_in(logbook, before).whole() else return :unmeasured(:year_before_not_covered)
-  if long_gap_in(logbook, before, most_days_apart) is not none
-      or long_gap_in(logbook, month, most_days_apart) is not none {
+  if long_gap_in_either(logbook, before, month, most_days_for_a_trend) is not none {
     return :unmeasured(:too_far_apart)
   }
 

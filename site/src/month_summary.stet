@@ -2,7 +2,7 @@
 import icons { Icon }
 import locale
 import ../../share/calendar { length_of }
-import ../../share/long_gaps { most_days_apart }
+import ../../share/long_gaps { most_days_for_a_verdict }
 import ../../share/verdict { Verdict }
 import ./months { HomeMonth, Obstacle }
 import ./words { above_or_below, daily_rate, few_homes, kwh, month_and_year, rose_or_fell }
@@ -39,7 +39,7 @@ fn explain(obstacle: Obstacle) -> Text {
     :nothing_used_before => "your home used nothing in the month before"
     :too_far_apart(gap) => {
       (from, to) = (locale.date(gap.from, :long), locale.date(gap.to, :long))
-      "your readings of {from} and {to} are more than {most_days_apart} days apart"
+      "your readings of {from} and {to} are more than {most_days_for_a_verdict} days apart"
     }
     :too_few_changes => "too few homes have a change from the month before"
   }

@@ -3,7 +3,7 @@ import time { YearMonth }
 import ../../share/comparison { GroupMonth, MeteredHome }
 import ../../share/daily_use { Tally }
 import ../../share/logbook { Logbook }
-import ../../share/long_gaps { LongGap, long_gap_in, most_days_apart }
+import ../../share/long_gaps { LongGap, long_gap_in_either, most_days_for_a_verdict }
 import ../../share/monthly_use { use_in }
 import ../../share/verdict { Verdict }
 import ../../src/overview { Overview }
@@ -55,11 +55,10 @@ fn Obstacle.new(home: MeteredHome, group: [GroupMonth], month: YearMonth) -> Obs
   used = home.compared_use(previous) else return :no_month_before
   if not group.any(it => it.month == previous) { return :no_month_before }
   if used == 0 { return :nothing_used_before }
-  if long_gap_in(home.logbook, previous, most_days_apart) is some(gap) {
+  if long_gap_in_either(home.logbook, previous, month, most_days_for_a_verdict) is some(gap) {
     return :too_far_apart(gap)
   }
 
-  if long_gap_in(home.logbook, month, most_days_apart) is some(gap) { return :too_far_apart(gap) }
   :too_few_changes
 }
 

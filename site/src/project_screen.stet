@@ -4,9 +4,9 @@ import locale
 import time { Date }
 import extra/data_table
 import extra/data_table { column }
+import ../../share/long_gaps { most_days_for_a_trend }
 import ../../share/project { Project }
 import ../../share/savings { ProjectMonth, Standing }
-import ../../share/trend { most_days_apart }
 import ../../src/overview { Overview }
 import ./layout { Shell }
 import ./line_chart { LineChart, Point }
@@ -115,7 +115,9 @@ view Remark(standing: Standing) {
         "Your readings don't cover the year before. "
         <a href="/readings">"Try pasting old bills"</a>
       }
-      :unmeasured(:too_far_apart) => "Your readings are too far apart (over {most_days_apart} days)"
+      :unmeasured(
+        :too_far_apart
+      ) => "Your readings are too far apart (over {most_days_for_a_trend} days)"
       :unmeasured(:nothing_used_before) => "You used nothing a year before"
       :too_few_neighbors => "Fewer than three neighbors"
     }
