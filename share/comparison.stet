@@ -7,6 +7,7 @@ import ./logbook { Logbook }
 import ./long_gaps { is_long_gap, is_read_often, long_gap_in_either, most_days_for_a_verdict }
 import ./median { is_halfway, is_median, middle_of }
 import ./monthly_use { covered_is_spanned, covers, is_spanned, use_in }
+import ./percent { nearest_percent }
 
 // `since` is when the home took its present type and heating, if those have changed.
 pub data MeteredHome { logbook: Logbook, since: Date? = none }
@@ -72,7 +73,7 @@ pub fn MeteredHome.change_in(self, month: YearMonth) -> Int? {
     return none
   }
 
-  (200 * later + earlier) / (2 * earlier) - 100
+  Int(nearest_percent(later, earlier)) - 100
 }
 
 spec fn MeteredHome.is_read_often_for(self, month: YearMonth) -> Bool {

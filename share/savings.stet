@@ -4,6 +4,7 @@ import time { Date, YearMonth }
 import ./calendar { is_year_before }
 import ./logbook { Logbook }
 import ./monthly_use { covered_has_ended, covers, total_of, use_in }
+import ./percent { nearest_percent }
 import ./project { Project, ProjectDetails, is_set_across }
 import ./trend { Trend, Unmeasured, measure }
 
@@ -157,7 +158,7 @@ pub fn Uses.percent(self) -> i128? {
   }
 
   if @expected <= 0 { return none }
-  (200 * @difference() + @expected) / (2 * @expected)
+  nearest_percent(@difference(), @expected)
 }
 
 // Gives the other projects whose effect is mixed into these rows of the project `id`.

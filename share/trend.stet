@@ -7,6 +7,7 @@ import ./logbook { Logbook }
 import ./long_gaps { is_read_often, long_gap_in_either, most_days_for_a_trend }
 import ./median { is_halfway, is_median, middle_of }
 import ./monthly_use { covers, total_of, use_in }
+import ./percent { nearest_percent }
 
 pub type Unmeasured = not_covered | year_before_not_covered | too_far_apart | nothing_used_before
 pub type Measurement = measured(earlier: Int, later: Int) | unmeasured(Unmeasured)
@@ -67,7 +68,7 @@ fn yearly_change(home: MeteredHome, month: YearMonth) -> Int? {
 
   if home.was_different_in(try month.plus_months(-12)) { return none }
   :measured(earlier, later) = measure(home.logbook, month) else return none
-  (200 * later + earlier) / (2 * earlier) - 100
+  Int(nearest_percent(later, earlier)) - 100
 }
 
 // Nobody saves more than all that they used.
