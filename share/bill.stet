@@ -3,7 +3,7 @@ import time { Date, YearMonth }
 import ./calendar {
   a_day_has_one_month, end_of, length_of, months_are_in_order, months_follow_the_calendar, start_of,
 }
-import ./comparison { GroupMonth, MeteredHome, compare_all_months }
+import ./comparison { GroupMonth, MeteredHome, compare_all_months, middle_for }
 import ./daily_use { Tally, is_covered, share, sum_of_days, use_over }
 import ./logbook { Logbook, ReadingDate, used_between }
 import ./monthly_use
@@ -67,27 +67,25 @@ pub type Evened = about(Int) | lacks(YearMonth)
 // This mustn't be the middle of what each home used in the period. Anyone could ask for that a day
 // at a time, and so learn a neighbor's daily use and the dates of their readings.
 pub fn Period.middle_in(self, middles: [GroupMonth]) -> Evened {
-  claim @evens_to(result, month => middles.first_where(it => it.month == month)?.middle)
+  claim @evens_to(result, month => middle_for(middles, month))
 
   // A calendar month gets exactly the middle that's in its row.
   claim every month: YearMonth {
-    if @is_just(month) {
-      result == whole(month, middles.first_where(it => it.month == month)?.middle)
-    }
+    if @is_just(month) { result == unspread(month, middle_for(middles, month)) }
   }
 
-  @even_out(month => middles.first_where(it => it.month == month)?.middle)
+  @even_out(month => middle_for(middles, month))
 }
 
 // The home's own figure that's set against the middle. Its real use won't do, since a cold week
 // that every home had would count in full there, and only in part in the middle.
-pub fn Period.compared_use(self, logbook: Logbook) -> Evened {
+pub fn Period.evened_use(self, logbook: Logbook) -> Evened {
   claim @evens_to(result, month => monthly_use.use_in(logbook, month).whole())
 
   // A calendar month gets exactly the total that's in its row.
   claim every month: YearMonth {
     if @is_just(month) {
-      result == whole(month, monthly_use.use_in(logbook, month).whole())
+      result == unspread(month, monthly_use.use_in(logbook, month).whole())
     }
   }
 
@@ -98,7 +96,7 @@ pub fn Period.compared_use(self, logbook: Logbook) -> Evened {
 fn Period.even_out(self, total_of: fn(YearMonth) -> Int?) -> Evened {
   claim @evens_to(result, total_of)
   claim every month: YearMonth {
-    if @is_just(month) { result == whole(month, total_of(month)) }
+    if @is_just(month) { result == unspread(month, total_of(month)) }
   }
 
   prove every month: YearMonth {
@@ -171,7 +169,8 @@ spec fn Period.is_just(self, month: YearMonth) -> Bool {
   @from.day_number() == start_of(month) and @to.day_number() == end_of(month)
 }
 
-spec fn whole(month: YearMonth, total: Int?) -> Evened {
+// What a period of just one month evens out to.
+spec fn unspread(month: YearMonth, total: Int?) -> Evened {
   if total is some(units) { :about(units) } else { :lacks(month) }
 }
 
@@ -209,17 +208,17 @@ pub proof fn a_middle_home_is_the_same(period: Period, logbook: Logbook, middles
   require every month: YearMonth {
     if period.has_day_in(month) {
       monthly_use.use_in(logbook, month).whole() is some(used)
-        and middles.first_where(it => it.month == month)?.middle == used
+        and middle_for(middles, month) == used
     }
   }
 
-  claim if period.compared_use(logbook) returns own and period.middle_in(middles) returns middle {
+  claim if period.evened_use(logbook) returns own and period.middle_in(middles) returns middle {
     own is :about(_) and own == middle
   }
 
   prove every day in period.from.day_number()..period.to.day_number() {
     part_on(month => monthly_use.use_in(logbook, month).whole(), day)
-      == part_on(month => middles.first_where(it => it.month == month)?.middle, day)
+      == part_on(month => middle_for(middles, month), day)
   } by {
     a_day_has_one_month(Date.from_day_number(day).year_month(), day)
   }
@@ -227,7 +226,7 @@ pub proof fn a_middle_home_is_the_same(period: Period, logbook: Logbook, middles
   sum_same(
     range_list(period.from.day_number(), period.to.day_number()),
     day => part_on(month => monthly_use.use_in(logbook, month).whole(), day),
-    day => part_on(month => middles.first_where(it => it.month == month)?.middle, day),
+    day => part_on(month => middle_for(middles, month), day),
   )
 }
 

@@ -71,15 +71,15 @@ test "the middle home, if it's read on each first, is never a kWh off the middle
   expect bill.middle_in(middles_with(readings)) == :about(used)
 }
 
-test "a home's compared use is its part of each month's total, and takes every day of those months" {
+test "a home's evened use is its part of each month's total, and takes every day of those months" {
   (book, unseen) = (Logbook(anns_spring()), Logbook(anns_two_meters(none)))
-  expect period("2026-03-15", "2026-04-14").compared_use(book) == :about(464 + 288)
-  expect period("2026-03-01", "2026-04-01").compared_use(book) == :about(845)
-  expect period("2026-05-31", "2026-06-01").compared_use(book) == :about(20)
-  expect period("2026-05-31", "2026-06-02").compared_use(book) == lacks("2026-06")
-  expect period("2026-04-20", "2026-05-10").compared_use(unseen) == lacks("2026-04")
-  expect period("2000-01-01", "2000-01-02").compared_use(book) == lacks("2000-01")
-  expect period("9999-12-30", "9999-12-31").compared_use(book) == lacks("9999-12")
+  expect period("2026-03-15", "2026-04-14").evened_use(book) == :about(464 + 288)
+  expect period("2026-03-01", "2026-04-01").evened_use(book) == :about(845)
+  expect period("2026-05-31", "2026-06-01").evened_use(book) == :about(20)
+  expect period("2026-05-31", "2026-06-02").evened_use(book) == lacks("2026-06")
+  expect period("2026-04-20", "2026-05-10").evened_use(unseen) == lacks("2026-04")
+  expect period("2000-01-01", "2000-01-02").evened_use(book) == lacks("2000-01")
+  expect period("9999-12-30", "9999-12-31").evened_use(book) == lacks("9999-12")
 }
 
 type Gap = Int where 1 <= it <= 60
@@ -107,7 +107,7 @@ test "of three homes that read the same, none is above or below, whenever they r
   middles = compare_all_months(List.filled(3, MeteredHome { logbook: book }))
   from = day("2023-12-31").plus_days(start) else never
   bill = Period(from, from.plus_days(days) else never)
-  expect bill.middle_in(middles) is :about(middle) and bill.compared_use(book) == :about(middle)
+  expect bill.middle_in(middles) is :about(middle) and bill.evened_use(book) == :about(middle)
 }
 
 type Start = Int where 0 <= it <= 500

@@ -102,6 +102,19 @@ pub type EnoughHomes = Int where it >= least_homes
 // with too few has none of these, since even a count would tell what a neighbor's readings cover.
 pub data GroupMonth { month: YearMonth, homes: EnoughHomes, middle: Int, change: Int? = none }
 
+// Looks up one month's middle, which is none if the month isn't listed.
+pub fn middle_for(middles: [GroupMonth], month: YearMonth) -> Int? {
+  // A bill's code and its claims both call this, so only these would notice a mistake in it.
+  claim (result is none) == every it in middles { it.month != month }
+  claim if result is some(middle) {
+    any i, it in middles {
+      it.month == month and it.middle == middle and every j in 0..i { middles[j].month != month }
+    }
+  }
+
+  middles.first_where(it => it.month == month)?.middle
+}
+
 // It counts just the homes that join its month, which are three or more, and has their median. Its
 // change is the median of theirs, and likewise needs three of those.
 spec fn GroupMonth.is_true_of(self, homes: [MeteredHome]) -> Bool {

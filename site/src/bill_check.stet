@@ -96,7 +96,7 @@ view Difference(period: Period, home: MeteredHome, middle: Int) {
     if home.was_different_in(period.from.year_month()) {
       <NoFigure reason="Before your home changed"/>
     } else {
-      match period.compared_use(home.logbook) {
+      match period.evened_use(home.logbook) {
         :about(own) => {
           <dd>{above_or_below(own - middle)}</dd>
           <dd>
