@@ -91,6 +91,18 @@ pub fn Period.evened_use(self, logbook: Logbook) -> Evened {
   @even_out(month => monthly_use.use_in(logbook, month).whole())
 }
 
+// `own` is the home's evened use, and `above` is negative if that's below the middle.
+pub type Difference = by(above: Int, own: Int) | home_was_different | not_covered(YearMonth)
+
+// Sets the home against the period's middle, or gives the first reason why it can't be.
+pub fn Period.difference(self, home: MeteredHome, middle: Int) -> Difference {
+  if home.was_different_in(@from.year_month()) { return :home_was_different }
+  match @evened_use(home.logbook) {
+    :about(own) => :by(own - middle, own)
+    :lacks(month) => :not_covered(month)
+  }
+}
+
 // A home whose totals are the middles, in each month that a bill has a day in, is never above or
 // below.
 pub proof fn a_middle_home_is_the_same(period: Period, logbook: Logbook, middles: [GroupMonth]) {

@@ -82,6 +82,18 @@ test "a home's evened use is its part of each month's total, and takes every day
   expect period("9999-12-30", "9999-12-31").evened_use(book) == lacks("9999-12")
 }
 
+test "a difference is from the evened use, unless the home was different or misses a month" {
+  (home, spring) =
+    (MeteredHome { logbook: Logbook(anns_spring()) }, period("2026-03-15", "2026-04-14"))
+  expect spring.difference(home, 535) == :by(217, 752)
+  expect spring.difference(MeteredHome { ..home, since: day("2026-03-01") }, 800) == :by(-48, 752)
+
+  summer = period("2026-05-20", "2026-06-10")
+  expect summer.difference(home, 535) == :not_covered(month_of("2026-06"))
+  expect summer.difference(MeteredHome { ..home, since: day("2026-05-02") }, 535)
+    == :home_was_different
+}
+
 type Gap = Int where 1 <= it <= 60
 type Steps = List<(Gap, u16)> where it.size <= 12
 

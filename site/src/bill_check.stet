@@ -1,6 +1,6 @@
 // Sets a household's use between a bill's two dates against its group's.
 import time { Date }
-import ../../share/bill { BadDates, Period, most_days }
+import ../../share/bill { BadDates, Difference, Period, most_days }
 import ../../share/comparison { MeteredHome }
 import ../../share/logbook { Logbook, Reading }
 import ../../src/homes { MyHome }
@@ -86,26 +86,23 @@ view Comparison(period: Period, home: MeteredHome, has_use: Bool) {
     }
   </div>
   if has_use and @middle is some(:about(units)) {
-    <Difference period={period} home={home} middle={units}/>
+    <AgainstTheMiddle difference={period.difference(home, units)}/>
   }
 }
 
-view Difference(period: Period, home: MeteredHome, middle: Int) {
+view AgainstTheMiddle(difference: Difference) {
   <div>
     <dt>"Against the middle"</dt>
-    if home.was_different_in(period.from.year_month()) {
-      <NoFigure reason="Before your home changed"/>
-    } else {
-      match period.evened_use(home.logbook) {
-        :about(own) => {
-          <dd>{above_or_below(own - middle)}</dd>
-          <dd>
-            "Your use counts as {kwh(own)} here, since it's evened out over whole months like the middle"
-          </dd>
-        }
-        :lacks(
-          month
-        ) => <NoFigure reason="Your readings don't cover all of {month_and_year(month)}"/>
+    match difference {
+      :by(above, own) => {
+        <dd>{above_or_below(above)}</dd>
+        <dd>
+          "Your use counts as {kwh(own)} here, since it's evened out over whole months like the middle"
+        </dd>
+      }
+      :home_was_different => <NoFigure reason="Before your home changed"/>
+      :not_covered(month) => {
+        <NoFigure reason="Your readings don't cover all of {month_and_year(month)}"/>
       }
     }
   </div>
