@@ -37,7 +37,7 @@ pub fn parse(pasted: Str) -> List<Reading> {
   tidied =
     csv.repair(text, separator, csv.Leniency { quotes: :allow_bare, trim_around_quotes: true })
   var rows = csv.reader(tidied, separator), readings = List<Reading>()
-  is_download = text.starts_with(headings.join(","))
+  is_download = starts_like_a_download(text)
   while rows.next() catch error { fail BadRow { line: error.line, problem: stray_quotes } } {
     if rows.row.all(it => it.is_blank()) { continue }
     if is_heading(rows.row, 0) {
@@ -46,8 +46,8 @@ pub fn parse(pasted: Str) -> List<Reading> {
     }
 
     // A split number would give a download's row a cell too many.
-    is_whole = is_download and rows.row.size == headings.size
-    if separator == ',' and not is_whole and may_split_a_number(rows.row) {
+    is_as_downloaded = is_download and rows.row.size == headings.size
+    if separator == ',' and not is_as_downloaded and may_split_a_number(rows.row) {
       fail BadRow {
         line: rows.line,
         problem: "write the number with no comma, or add a space if the comma ends a column",
@@ -60,6 +60,12 @@ pub fn parse(pasted: Str) -> List<Reading> {
   readings
 }
 
+// Headings are recognized in two ways, for two purposes. This one says that the app wrote the rows,
+// so that 20,412 can be trusted to be a 20 with the note "412". It's strict, since headings that
+// differ by even a capital were typed by someone, who may have typed a comma in a number too.
+fn starts_like_a_download(text: Str) -> Bool { text.starts_with(headings.join(",")) }
+
+// This one only says what a column holds, which doesn't depend on capitals or spaces.
 fn is_heading(row: [Text], column: Int) -> Bool {
   headings.get(column) is some(it) and unicode.trim(cell(row, column)).equals_no_case_ascii(it)
 }
