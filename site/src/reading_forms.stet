@@ -7,7 +7,7 @@ import widgets/toasts
 import ../../share/logbook { Reading }
 import ../../src/readings
 import ./layout { Field }
-import ./stretches { Stretch, doubtful_stretch }
+import ./stretches { meaning_of }
 import ./words { daily_rate, kwh }
 
 pub view AddReadingButton(home_id: Str, saved: List<Reading>) {
@@ -114,27 +114,27 @@ view ReadingFields(edit reading: Draft<Reading>, others: List<Reading>, on.cance
 // Says what the typed number would mean, so that a slip is noticed while the meter is still in
 // sight.
 view Preview(reading: Reading, others: List<Reading>) {
-  previous = others.last_where(other => other.date < reading.date)
-  before = previous.map(it => Stretch(it, reading))
-
-  if previous is some(last) and before?.used is some(used) and used < 0 {
-    <p class="danger">
-      "That's below the {last.number} that it showed on {locale.date(last.date)}."
+  match meaning_of(reading, others) {
+    :below(previous) => <p class="danger">
+      "That's below the {previous.number} that it showed on {locale.date(previous.date)}."
     </p>
-  } else if doubtful_stretch(reading, others) is some(stretch) and stretch.used is some(used) {
-    rate = daily_rate(used, stretch.days())
-    <p class="alert warning">
-      if stretch.to == reading.date {
+    :too_much_before(stretch, used) => {
+      rate = daily_rate(used, stretch.days())
+      <p class="alert warning">
         "That would be {rate} kWh a day, which is a lot. Is there a digit too many?"
-      } else {
+      </p>
+    }
+    :too_much_after(stretch, used) => {
+      rate = daily_rate(used, stretch.days())
+      <p class="alert warning">
         "That would be {rate} kWh a day until {locale.date(stretch.to)}, which is a lot. Is a digit missing?"
-      }
-    </p>
-  } else if before is some(stretch) and stretch.used is some(used) {
-    rate = daily_rate(used, stretch.days())
-    <p class="muted">"That's {kwh(used)} since {locale.date(stretch.from)}, or {rate} a day."</p>
-  } else {
-    <Hint/>
+      </p>
+    }
+    :ordinary(stretch, used) => {
+      rate = daily_rate(used, stretch.days())
+      <p class="muted">"That's {kwh(used)} since {locale.date(stretch.from)}, or {rate} a day."</p>
+    }
+    :unknown => <Hint/>
   }
 }
 

@@ -1,4 +1,4 @@
-// The stretches of time from each reading to the next.
+// The stretches of time from each reading to the next, and what they say of a number that's typed.
 import time { Date }
 import ../../share/logbook { Reading, used_between }
 
@@ -19,28 +19,59 @@ pub fn stretches_of(readings: [Reading]) -> List<Stretch> {
 const doubtful_factor = 5
 const ordinary_daily_kwh = 60
 
-// Gives the stretch to warn of, if a reading that's being typed looks like a slip. That's the one
-// before it, or else the one after.
-pub fn doubtful_stretch(typed: Reading, others: [Reading]) -> Stretch? {
-  before = others.last_where(other => other.date < typed.date).map(it => Stretch(it, typed))
+// What a reading that's being typed would mean. Each `used` is its stretch's kWh.
+pub type Meaning =
+  | below(previous: Reading)
+  | too_much_before(stretch: Stretch, used: Int)
+  | too_much_after(stretch: Stretch, used: Int)
+  | ordinary(before: Stretch, used: Int)
+  | unknown
+
+// Gives the first that applies.
+pub fn meaning_of(typed: Reading, others: [Reading]) -> Meaning {
+  previous = others.last_where(other => other.date < typed.date)
+  if previous is some(last) and Stretch(last, typed).runs_backward() { return :below(last) }
+
+  before = previous.map(it => Stretch(it, typed))
   after = others.first_where(other => other.date > typed.date).map(it => Stretch(typed, it))
-  history = stretches_of(others).filter(stretch => stretch.is_on_one_meter(typed))
-  [before, after].filter_map(it => it).first_where(stretch => stretch.is_doubtful(history))
+  history = known_stretches(others, typed)
+  if before is some(stretch) and stretch.doubtful_use(history) is some(used) {
+    return :too_much_before(stretch, used)
+  }
+
+  if after is some(stretch) and stretch.doubtful_use(history) is some(used) {
+    return :too_much_after(stretch, used)
+  }
+
+  if before is some(stretch) and stretch.used is some(used) { return :ordinary(stretch, used) }
+  :unknown
 }
 
-// The other readings don't show a replacement that's being typed, or one that has just been
+// The stretches that the home's average is taken from. The other readings don't show a replacement
+// that's being typed, so the stretch across it is left out. Nor do they show one that has just been
 // unticked or moved, after which the meter can seem to run backward.
-fn Stretch.is_on_one_meter(self, typed: Reading) -> Bool {
-  not (typed.replacement is not none and @from < typed.date < @to) and (@used else 0) >= 0
+fn known_stretches(others: [Reading], typed: Reading) -> List<Stretch> {
+  stretches_of(others).filter(
+    it => it.used is not none and not it.spans_replacement(typed) and not it.runs_backward()
+  )
 }
 
-// Whether this stretch's use is so high that a number at one end is probably mistyped.
-fn Stretch.is_doubtful(self, history: [Stretch]) -> Bool {
-  used = @used else return false
-  known = history.filter(stretch => stretch.used is not none)
-  if known.is_empty() { return used > doubtful_factor * ordinary_daily_kwh * @days() }
+fn Stretch.spans_replacement(self, typed: Reading) -> Bool {
+  typed.replacement is not none and @from < typed.date < @to
+}
 
-  (usual_units, usual_days) = (known.sum(it => it.used else 0), known.sum(it => it.days()))
-  used > ordinary_daily_kwh * @days()
-    and used * usual_days > doubtful_factor * usual_units * @days()
+fn Stretch.runs_backward(self) -> Bool { @used is some(used) and used < 0 }
+
+// Gives this stretch's use, if that's so high that a number at one end is probably mistyped.
+fn Stretch.doubtful_use(self, history: [Stretch]) -> Int? {
+  used = try @used
+  (usual_units, usual_days) = (history.sum(it => it.used else 0), history.sum(it => it.days()))
+  is_doubtful = if history.is_empty() {
+    used > doubtful_factor * ordinary_daily_kwh * @days()
+  } else {
+    used > ordinary_daily_kwh * @days()
+      and used * usual_days > doubtful_factor * usual_units * @days()
+  }
+
+  if is_doubtful { used } else { none }
 }

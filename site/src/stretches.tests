@@ -68,7 +68,14 @@ test "wherever a reading falls, it's doubted just when the days on either side a
 ) {
   readings = readings_over(spells)
   for i, typed in readings {
-    found = doubtful_stretch(typed, readings.filter(it => it.date != typed.date))
-    expect found == spell_to_warn_of(spells, i).map(at => Stretch(readings[at], readings[at + 1]))
+    found = meaning_of(typed, readings.filter(it => it.date != typed.date))
+    if spell_to_warn_of(spells, i) is some(at) {
+      stretch = Stretch(readings[at], readings[at + 1])
+      used = spells[at].days * spells[at].pace.daily
+      expect found
+        == if at < i { :too_much_before(stretch, used) } else { :too_much_after(stretch, used) }
+    } else {
+      expect found is :ordinary(_, _) | :unknown
+    }
   }
 }
