@@ -28,9 +28,11 @@ export query people(user: User, db: State) -> People {
   People { housemates, invited: db.invitations.all().under(home.id).map(row => row.key().1) }
 }
 
-// An invitation is on hold while its sender is disabled.
+// An invitation is on hold while its sender is disabled. A sender whose account can't be found
+// mustn't let anyone in either, so that counts the same.
 fn is_on_hold(accounts: Members, invitation: Invitation) -> Bool {
-  accounts.get(invitation.invited_by)?.disabled != false
+  sender = accounts.get(invitation.invited_by) else return true
+  sender.disabled
 }
 
 // Which of the household's invited addresses are on hold. `people` can't say, since a query that
@@ -85,8 +87,9 @@ export query offers(user: User) -> List<Offer> {
 
 export mutation accept(user: User, edit db: State, edit tx: Tx, home_id: Text) {
   access.check_has_no_home(db, user)
-  invitation = use_up_invitation(edit db, tx, home_id)
+  (address, invitation) = invitation_for_caller(db, tx, home_id)
   if is_on_hold(tx.members, invitation) { fail calls.not_found(not_open) }
+  db.invitations.remove((home_id, address))
   db.residents.insert(user.id, Resident { home_id, joined: joining_time(db, home_id, tx.now) })
 }
 
@@ -100,17 +103,19 @@ fn joining_time(db: State, home_id: Str, now: Moment) -> Moment {
   max(now, latest + 1ms)
 }
 
+// One that's on hold can be declined too, since that lets nobody in.
 export mutation decline(edit db: State, edit tx: Tx, home_id: Text) {
-  _ = use_up_invitation(edit db, tx, home_id)
+  (address, _) = invitation_for_caller(db, tx, home_id)
+  db.invitations.remove((home_id, address))
 }
 
 const not_open = "That invitation is no longer open."
 
-fn use_up_invitation(edit db: State, tx: Tx, home_id: Str) -> Invitation {
+// Gives the caller's address, and this home's invitation to it.
+fn invitation_for_caller(db: State, tx: Tx, home_id: Str) -> (Text, Invitation) {
   address = confirmed_address(tx.members, tx.user_id) else fail calls.not_found(not_open)
   invitation = db.invitations.get((home_id, address)) else fail calls.not_found(not_open)
-  db.invitations.remove((home_id, address))
-  invitation
+  (address, invitation)
 }
 
 // Takes the caller or a housemate out of the household. The readings stay with the home.
