@@ -70,7 +70,7 @@ pub data GroupFigures { middles: List<GroupMonth> = [], trends: List<Trend> = []
 // This is the only way that a home's readings reach anyone outside it: as part of its group's
 // middles, which the group's households and the organizers may see, or of a neighbor's trends.
 // Those are for `trend_months`, and leave out the caller's own home.
-pub fn group_months(
+pub fn group_figures(
   db: State,
   user: User,
   group_id: Str,

@@ -21,7 +21,7 @@ import ./state { database }
 // Only these functions can look inside a saved logbook.
 claim never uses private_rows.read_as except [
   access.own_logbook,
-  access.group_months,
+  access.group_figures,
   state.State.rules,
 ]
 

@@ -4,9 +4,8 @@ import ../share/comparison { GroupMonth }
 import ../share/logbook { Reading }
 import ../share/project { Project }
 import ../share/trend { Trend }
-import ./access
+import ./access { GroupFigures }
 import ./homes { MyHome }
-import ./middles
 import ./readings
 import ./state { State }
 
@@ -22,7 +21,7 @@ pub data Overview {
 export query get(user: User, db: State) -> Overview? {
   if not homes.has_one(user, db) { return none }
   projects = access.own_projects(db, user).list
-  group = middles.with_trends(user, db, project.months_of_all(projects))
+  group = figures_for(user, db, projects)
   Overview {
     home: homes.mine(user, db),
     readings: readings.list(user, db),
@@ -30,4 +29,10 @@ export query get(user: User, db: State) -> Overview? {
     projects,
     trends: group.trends,
   }
+}
+
+// Gives the middles of the caller's group, and the neighbors' trends for these projects' months.
+fn figures_for(user: User, db: State, projects: [Project]) -> GroupFigures {
+  group_id = access.own_home(db, user).row.group_id else return GroupFigures {}
+  access.group_figures(db, user, group_id, trend_months: project.months_of_all(projects))
 }

@@ -88,23 +88,24 @@ pub fn readings_change_no_reply(
   // This doesn't call `lives_in`, or a mistake there would change the rule along with the code.
   if db.residents.get(user.id)?.home_id == home_id { return proof_only(true) }
 
-  // One search over all the queries is too long, so those that show no middles have their own.
-  if not shows_middles(asked) {
+  // One search over all the queries is too long, so those that show no group's figures have their
+  // own.
+  if not shows_figures(asked) {
     return readings_change_no_plain_reply(edit db, user, staff, asked, home_id, other)
   }
 
   before = reply_to(db, user, staff, asked)
-  middles_before = middles_shown(db, user, staff, asked, home_id)
+  figures_before = figures_shown(db, user, staff, asked, home_id)
   replace_logbook(edit db, home_id, other)
   after = reply_to(db, user, staff, asked)
-  middles_after = middles_shown(db, user, staff, asked, home_id)
+  figures_after = figures_shown(db, user, staff, asked, home_id)
 
-  spec is_hidden = identical(before, after) or not identical(middles_before, middles_after)
+  spec is_hidden = identical(before, after) or not identical(figures_before, figures_after)
   prove if asked is :my_overview { is_hidden }
   proof_only(is_hidden)
 }
 
-fn shows_middles(asked: Query) -> Bool { asked is :middles_of(_) | :my_middles | :my_overview }
+fn shows_figures(asked: Query) -> Bool { asked is :middles_of(_) | :my_middles | :my_overview }
 
 fn readings_change_no_plain_reply(
   edit db: State,
@@ -114,7 +115,7 @@ fn readings_change_no_plain_reply(
   home_id: Str,
   other: Logbook?,
 ) -> ProofOnly<Bool> fails nothing {
-  proved require db.residents.row(user.id)?.home_id != home_id and not shows_middles(asked)
+  proved require db.residents.row(user.id)?.home_id != home_id and not shows_figures(asked)
   claim result
 
   before = reply_to(db, user, staff, asked)
@@ -131,24 +132,20 @@ fn replace_logbook(edit db: State, home_id: Str, other: Logbook?) {
   }
 }
 
-// The middles of the home's group, if this query is meant to show them to this caller. Only the
-// overview has trends.
-fn middles_shown(db: State, user: User, staff: Staff, asked: Query, home_id: Str) -> GroupFigures? {
+// The figures of the home's group that this query is meant to show to this caller, if any. They're
+// its middles, and in the overview the neighbors' trends too.
+fn figures_shown(db: State, user: User, staff: Staff, asked: Query, home_id: Str) -> GroupFigures? {
   group_id = try db.homes.get(home_id)?.group_id
   match asked {
-    :middles_of(id) if id == group_id => access.group_months(
-      db,
-      User.of_staff(staff),
-      group_id,
-    ) catch _ {
-      return none
+    :middles_of(id) if id == group_id => {
+      access.group_figures(db, User.of_staff(staff), group_id) catch _ { return none }
     }
     :my_middles | :my_overview => {
       own_home = try db.homes.get((try db.residents.get(user.id)).home_id)
       if own_home.group_id != group_id { return none }
       projects = access.own_projects(db, user).list catch _ { return none }
       months = if asked is :my_overview { project.months_of_all(projects) } else { [] }
-      access.group_months(db, user, group_id, trend_months: months) catch _ { return none }
+      access.group_figures(db, user, group_id, trend_months: months) catch _ { return none }
     }
     else => none
   }
