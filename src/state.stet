@@ -178,7 +178,8 @@ pub State is saved_state.Stored {
   keeps_jobs = true
   staff_role = Role.organizer.rank()  // The lowest rank for an export that takes `Staff`.
 
-  // This runs after every change. If a rule is broken, nothing is saved.
+  // This runs after every change. If a rule is broken, nothing is saved. Each `proved require` has
+  // the prover show that no route or job can break the rule above it.
   fn rules(before: State, after: State, edit tx: saved_state.Tx) {
     // A new table won't compile until it's listed here, which is the time to give it a rule.
     State {
@@ -194,18 +195,22 @@ pub State is saved_state.Stored {
 
     is_organizer = tx.role >= Role.organizer.rank()
 
+    // People's names
+
     tx.guard_rule(
       "only an organizer can set someone else's name",
       after.names.all_changes(before.names, (id, _, _) => id == tx.user_id or is_organizer),
     )
 
-    kept_groups = tx.keeps_rule(
+    // Groups, and the homes that are in them
+
+    groups_by_organizers = tx.keeps_rule(
       "only an organizer makes or changes a group",
       after.groups.all_changes(before.groups, (_, _, _) => is_organizer),
     )
-    proved require kept_groups
+    proved require groups_by_organizers
 
-    kept_places = tx.keeps_rule(
+    placed_by_organizers = tx.keeps_rule(
       "only an organizer puts a home in a group",
       after.homes.all_new_values(
         before.homes,
@@ -213,27 +218,31 @@ pub State is saved_state.Stored {
         id => id is none or is_organizer,
       ),
     )
-    proved require kept_places
+    proved require placed_by_organizers
 
-    kept_members = tx.keeps_rule(
+    ungrouped_by_organizers = tx.keeps_rule(
       "only an organizer takes a home out of a group that it fits",
       is_organizer or ungroups_only_misfits(before, after),
     )
-    proved require kept_members
+    proved require ungrouped_by_organizers
 
-    kept_details = tx.keeps_rule(
+    // A home's details
+
+    details_by_household = tx.keeps_rule(
       "only its household changes a home's details",
       changes_only_own_details(before, after, tx.user_id),
     )
-    proved require kept_details
+    proved require details_by_household
 
-    kept_since = tx.keeps_rule(
+    no_future_since = tx.keeps_rule(
       "no home is said to be like this since a date that hasn't come",
       dates_no_home_ahead(before, after, tx.now),
     )
-    proved require kept_since
+    proved require no_future_since
 
-    kept_invited = tx.keeps_rule(
+    // Invitations
+
+    entry_by_invitation = tx.keeps_rule(
       "nobody gets into a household uninvited",
       moves_in_only_if_invited(
         before,
@@ -242,21 +251,21 @@ pub State is saved_state.Stored {
         confirmed_address(tx.members, tx.user_id),
       ),
     )
-    proved require kept_invited
+    proved require entry_by_invitation
 
-    kept_senders = tx.keeps_rule(
+    no_disabled_sender = tx.keeps_rule(
       "nobody gets into a household on the invitation of someone who's disabled",
       moves_in_by_no_disabled_sender(before, after, tx.members),
     )
-    proved require kept_senders
+    proved require no_disabled_sender
 
-    kept_invitations = tx.keeps_rule(
+    invited_by_household = tx.keeps_rule(
       "only its household invites someone to a home",
       invites_only_to_own_home(before, after, tx.user_id),
     )
-    proved require kept_invitations
+    proved require invited_by_household
 
-    kept_offers = tx.keeps_rule(
+    ended_by_household_or_guest = tx.keeps_rule(
       "only its household or its guest ends an invitation",
       ends_only_own_invitations(
         before,
@@ -265,62 +274,68 @@ pub State is saved_state.Stored {
         confirmed_address(tx.members, tx.user_id),
       ),
     )
-    proved require kept_offers
+    proved require ended_by_household_or_guest
 
-    kept_residents = tx.keeps_rule(
+    // Housemates
+
+    removed_by_earlier_housemate = tx.keeps_rule(
       "only a housemate who came earlier removes someone",
       removes_only_by_right(before, after, tx.user_id),
     )
-    proved require kept_residents
+    proved require removed_by_earlier_housemate
 
-    kept_order = tx.keeps_rule(
+    newcomers_last = tx.keeps_rule(
       "a newcomer counts as coming after their housemates",
       newcomers_come_last(before, after),
     )
-    proved require kept_order
+    proved require newcomers_last
 
-    kept_readings = tx.keeps_rule(
+    // Readings
+
+    readings_by_household = tx.keeps_rule(
       "only its household changes a home's readings",
       changes_only_own_readings(before, after, tx.user_id),
     )
-    proved require kept_readings
+    proved require readings_by_household
 
-    kept_history = tx.keeps_rule(
+    one_reading_lost_at_most = tx.keeps_rule(
       "a home that stays loses at most one reading at a time",
       loses_readings_singly(before, after),
     )
-    proved require kept_history
+    proved require one_reading_lost_at_most
 
     tx.guard_rule(
       "no reading is entered for a date that hasn't come",
       enters_none_ahead(before, after, tx.now),
     )
 
-    kept_projects = tx.keeps_rule(
+    // Projects
+
+    projects_by_household = tx.keeps_rule(
       "only its household changes a home's projects",
       after.projects.all_changes(before.projects, (id, _, _) => before.lives_in(tx.user_id, id)),
     )
-    proved require kept_projects
+    proved require projects_by_household
 
-    kept_dates = tx.keeps_rule(
+    no_future_project = tx.keeps_rule(
       "no project is given a date that hasn't come",
       dates_no_project_ahead(before, after, tx.now),
     )
-    proved require kept_dates
+    proved require no_future_project
   }
 
   // These also run on all the saved rows, when a new release starts.
   fn invariants(before: State, after: State, edit checks: saved_state.Checks) {
-    kept_fit = checks.keeps_rule("a home fits its group", changed_homes_fit(before, after))
-    proved require kept_fit
+    home_fits_group = checks.keeps_rule("a home fits its group", changed_homes_fit(before, after))
+    proved require home_fits_group
 
-    kept_homes =
+    group_takes_homes =
       checks.keeps_rule("a group takes all of its homes", changed_groups_fit(before, after))
-    proved require kept_homes
+    proved require group_takes_homes
 
-    kept_clean =
+    nothing_left_behind =
       checks.keeps_rule("a deleted home leaves nothing behind", deletes_whole_homes(before, after))
-    proved require kept_clean
+    proved require nothing_left_behind
 
     checks.guard_rule(
       "a home goes when its last resident does",
