@@ -3,8 +3,8 @@ import calls { Edit }
 import server/backend { Tx, User }
 import ../share/housing { GroupDetails, HomeDetails }
 import ./access
+import ./dates { check_has_come }
 import ./state { Home, Resident, State }
-import ./words { not_yet }
 
 pub data MyHome { id: Text, details: HomeDetails, group: GroupDetails? }
 
@@ -19,7 +19,7 @@ export query mine(user: User, db: State) -> MyHome {
 // Returns the new home's id.
 export mutation set_up(user: User, edit db: State, edit tx: Tx, details: HomeDetails) -> Text {
   access.check_has_no_home(db, user)
-  check_since(details, tx.now)
+  if details.since is some(since) { check_has_come(since, tx.now, field: "since") }
   id = tx.new_id()
   db.homes.insert(id, Home { details })
   db.residents.insert(user.id, Resident { home_id: id, joined: tx.now })
@@ -36,17 +36,14 @@ export mutation update(
 ) -> HomeDetails {
   home = access.home_to_change(db, user, id)
   details = change.over(home.row.details)
-  if details.since != home.row.details.since { check_since(details, tx.now) }
+  if details.since is some(since) and since != home.row.details.since {
+    check_has_come(since, tx.now, field: "since")
+  }
+
   var changed = Home { ..home.row, details }
   if not db.fits_its_group(changed) { changed.group_id = none }
   db.homes.put(id, changed)
   details
-}
-
-fn check_since(details: HomeDetails, now: Moment) {
-  if details.since is some(since) and not state.has_come(since, now) {
-    fail calls.invalid(not_yet(since), field: "since")
-  }
 }
 
 // This is how the last person leaves.

@@ -3,8 +3,8 @@ import calls { Edit, Seen }
 import server/backend { Tx, User }
 import ../share/project { Project, ProjectDetails, most_projects }
 import ./access
+import ./dates { check_has_come }
 import ./state { HomeProjects, State }
-import ./words { not_yet }
 
 // Returns the new project's id.
 export mutation add(
@@ -26,7 +26,7 @@ export mutation add(
 
   home = access.home_to_change(db, user, home_id)
   saved = access.own_projects(db, user)
-  check_date(details, tx.now)
+  check_has_come(details.date, tx.now, field: "date")
   if saved.list.size >= most_projects {
     fail calls.invalid("A home can have {most_projects} projects. Delete one first.")
   }
@@ -59,7 +59,7 @@ export mutation correct(
   saved = access.own_projects(db, user)
   project = find(saved, id)
   details = change.over(project.details)
-  if details.date != project.details.date { check_date(details, tx.now) }
+  if details.date != project.details.date { check_has_come(details.date, tx.now, field: "date") }
   list = saved.list.map(it => if it.id == id { Project { id, details } } else { it })
   db.projects.put(home.id, HomeProjects { ..saved, list })
   details
@@ -82,12 +82,6 @@ export mutation delete(user: User, edit db: State, home_id: Text, seen: Seen<Pro
 fn find(saved: HomeProjects, id: Int) -> Project {
   saved.list.first_where(it => it.id == id)
     else fail calls.not_found("That project has been deleted.")
-}
-
-fn check_date(details: ProjectDetails, now: Moment) {
-  if not state.has_come(details.date, now) {
-    fail calls.invalid(not_yet(details.date), field: "date")
-  }
 }
 
 // No other home's projects change, and nothing is copied to a table that outsiders can see.

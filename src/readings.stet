@@ -5,9 +5,9 @@ import server/backend { Tx, User }
 import server/private_rows { Private }
 import ../share/logbook { Conflict, Logbook, Reading, are_alike, is_first_among }
 import ./access { OwnHome }
+import ./dates { check_has_come, in_words }
 import ./state { State }
 import ./two_meters { keeps_each_on_its_meter, keeps_meters_apart, passes_no_reading }
-import ./words { in_words, not_yet }
 
 // Gives the oldest first.
 export query list(user: User, db: State) -> List<Reading> { access.own_logbook(db, user).readings }
@@ -208,10 +208,7 @@ fn save(edit db: State, home: OwnHome, kept: [Reading], added: [Reading], now: M
   claim if succeeds { is_permutation(db.logbook_of(home.id).readings, all) }
   claim if is_in_order and added.all(it => state.has_come(it.date, now)) { succeeds }
 
-  if added.first_where(reading => not state.has_come(reading.date, now)) is some(early) {
-    fail calls.invalid(not_yet(early.date))
-  }
-
+  for reading in added { check_has_come(reading.date, now) }
   book = Logbook(kept + added) catch conflict { fail calls.invalid(explain(conflict)) }
   db.logbooks.put(home.id, Private(home.id, book))
 }
