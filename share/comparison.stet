@@ -180,6 +180,7 @@ pub proof fn only_totals_are_compared(
 
   prove homes.filter_map(home => home.compared_use(month))
     == others.filter_map(home => home.compared_use(month))
+  prove every i, home in homes { home.change_in(month) == others[i].change_in(month) }
   prove homes.filter_map(home => home.change_in(month))
     == others.filter_map(home => home.change_in(month))
 }
